@@ -1,0 +1,17 @@
+# Notes
+
+## Open questions about the spec
+- **What is scratch made of?** The spec doesn't say. Here it's a slice of the matrix's own item
+  type, counted in items. A few kilobytes of stack, the same for every shape, aren't counted.
+- **How little scratch is "tiny"?** Here it's less than the matrix's longer side, which is what a
+  shuffle needs.
+
+## Rules that must always hold
+1. The item at row r and column c ends at row c and column r, whatever the shape, the scratch and
+   the method. No item is lost, doubled or changed.
+2. Transposing twice gives me back what I started with.
+3. The planner never picks a method that needs more scratch than I gave it, and it always has a
+   method, even if I gave it none.
+4. Nothing is allocated behind my back.
+5. The method that's reported is the one that ran.
+6. If my call is refused, my matrix is as I left it.
