@@ -3,6 +3,11 @@
 pub module
 
 import ./src/cycles
+import ./src/planner
+import ./src/tiles
+
+pub type Method = planner.Method
+pub type Plan = planner.Plan
 
 // The slice doesn't have `rows * columns` items.
 pub data WrongSize { rows: Size, columns: Size, size: Size }
@@ -12,16 +17,28 @@ WrongSize is Shown {
 }
 
 // Transposes a matrix that's stored row by row. Afterward the slice holds `columns` rows of `rows`
-// items each, which is to say the same matrix, stored column by column.
-pub fn in_place<T: Plain>(edit items: [T], rows: Size, columns: Size) fails WrongSize {
+// items each, which is to say the same matrix, stored column by column. Returns the plan that it
+// followed.
+pub fn in_place<T: Plain>(edit items: [T], rows: Size, columns: Size) -> Plan fails WrongSize {
   claim fails == (rows * columns != items.size)
   claim if fails { identical(items, old items) }
+  claim if succeeds { result == plan(rows, columns) }
   claim never allocates
   tested claim if succeeds { is_transpose(items, old items, rows, columns) }
 
   if rows.checked_mul(columns) != items.size { fail WrongSize { rows, columns, size: items.size } }
-  cycles.transpose(edit items, rows, columns)
+  chosen = plan(rows, columns)
+  match chosen.method {
+    :nothing => {}
+    :tiles => tiles.transpose(edit items, rows)
+    :cycles => cycles.transpose(edit items, rows, columns)
+  }
+
+  chosen
 }
+
+// Says what `in_place` would do with a matrix of this shape.
+pub fn plan(rows: Size, columns: Size) -> Plan { planner.plan(rows, columns) }
 
 // The item at row r and column c of `before` is at row c and column r of `after`.
 pub spec fn is_transpose<T: Exact>(after: [T], before: [T], rows: Int, columns: Int) -> Bool {

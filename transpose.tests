@@ -2,7 +2,7 @@ import ./src/plain
 
 test "rows become columns" {
   var items = [1, 2, 3, 4, 5, 6]
-  in_place(edit items, 2, 3)
+  _ = in_place(edit items, 2, 3)
   expect items == [1, 4, 2, 5, 3, 6]
 }
 
@@ -18,7 +18,19 @@ test "transposing twice restores the original" {
   rows = each(0..8)
   columns = each(0..8)
   var items = plain.numbered(rows, columns)
-  in_place(edit items, rows, columns)
-  in_place(edit items, columns, rows)
+  _ = in_place(edit items, rows, columns)
+  _ = in_place(edit items, columns, rows)
   expect items == plain.numbered(rows, columns)
+}
+
+test "the plan that was followed is reported" {
+  (rows, columns, report) = each(
+    (0, 5, "nothing to move"),
+    (7, 1, "nothing to move"),
+    (9, 9, "tiled swaps"),
+    (5, 7, "cycle following"),
+  )
+
+  var items = plain.numbered(rows, columns)
+  expect "{in_place(edit items, rows, columns)}" == report
 }
