@@ -3,6 +3,9 @@
 // The stack space for remembering which positions were visited: 4 KB, or 32,768 positions.
 pub const mark_words = 512
 
+// Whether to apply a permutation, or its inverse.
+pub type Direction = apply | undo
+
 // Walks once around each cycle that `next` makes of the positions in 0..count, starting from its
 // lowest position, the leader. It calls `link(leader, at, next(at))` for every step but the one
 // that would return to the leader.
@@ -11,7 +14,7 @@ pub const mark_words = 512
 // once to be a leader or not. Any other costs a walk along its cycle.
 pub inline fn each_link(
   count: Size,
-  next: fn(Int) -> Int,
+  next: pure fn(Int) -> Int,
   edit marks: [u64],
   link: fn(Int, Int, Int),
 ) {
@@ -40,7 +43,7 @@ fn is_marked(marks: [u64], position: Int) -> Bool {
 }
 
 // Whether a position is the lowest in its cycle.
-inline fn leads(position: Int, next: fn(Int) -> Int) -> Bool {
+inline fn leads(position: Int, next: pure fn(Int) -> Int) -> Bool {
   var at = next(position)
   while at > position { at = next(at) }
   at == position

@@ -1,0 +1,94 @@
+// Shuffles the items within each column of a matrix.
+//
+// Walking down one column would use a single item of each cache line, so columns are shuffled side
+// by side, in strips. The columns of a strip differ only by a small rotation. One pass down the
+// strip takes out that difference, and then the strip's rows can move whole.
+import ./permutation { Direction }
+import ./runs
+
+// Narrower strips spend their time changing pages, and wider ones outgrow the cache.
+const max_width = 64
+
+// With less scratch than this, the strips are narrower.
+pub const full_speed_scratch = max_width * max_width
+
+// Gives row r of column c the item from row `(order(r) + c / period) % rows`, or undoes that.
+// `order` has to be a permutation of the rows, modulo their number.
+pub fn shuffle<T: Plain>(
+  edit items: [T],
+  rows: Size,
+  columns: Size,
+  order: pure fn(Int) -> Int,
+  period: Size,
+  direction: Direction,
+  edit scratch: [T],
+) {
+  require items.size == rows * columns, rows > 0, period > 0, scratch.size > 0
+
+  // Rotating a strip sets aside fewer rows than it has columns, and fewer than the matrix has.
+  width = min(max_width, max(scratch.size.isqrt(), scratch.size / rows))
+  var marks = [u64(0); permutation.mark_words], all_lifts = [0; max_width]
+  var left: Size = 0
+  while left < columns {
+    // Columns that all move alike make one strip, however many they are.
+    size = if period >= width { min(period, columns - left) } else { min(width, columns - left) }
+    edit lifts = all_lifts[..if period >= width { 1 } else { size }]
+    shared = left / period
+    for k, edit lift in lifts { lift = ((left + k) / period - shared) % rows }
+
+    edit strip = items[left..]
+    layout = runs.Layout { count: rows, size, stride: columns }
+    match direction {
+      :apply => {
+        rotate_up(edit strip, layout, lifts, edit scratch)
+        runs.permute(edit strip, layout, r => (order(r) + shared) % rows, :apply, edit marks)
+      }
+      :undo => {
+        // To rotate the columns down, move all of them too far, and then rotate them up again.
+        most = highest(lifts)
+        for edit lift in lifts { lift = most - lift }
+        runs.permute(edit strip, layout, r => (order(r) + shared + most) % rows, :undo, edit marks)
+        rotate_up(edit strip, layout, lifts, edit scratch)
+      }
+    }
+
+    left += size
+  }
+}
+
+fn highest(lifts: [Int]) -> Int { lifts.max() else panic("a strip has at least one column") }
+
+// How many rows a pass down a strip fetches ahead.
+const lookahead = 6
+
+// Rotates the strip's column k up by `lifts[k]` rows.
+fn rotate_up<T: Plain>(edit strip: [T], layout: runs.Layout, lifts: [Int], edit scratch: [T]) {
+  depth = highest(lifts)
+  if depth == 0 { return }
+
+  // The top rows are overwritten first, and needed last.
+  runs.Layout { count: rows, size: width, stride } = layout
+  for r in 0..depth {
+    scratch.chunk(r, width).copy_from(strip[r * stride..][..width])
+  }
+
+  var all_offsets = [0; max_width]
+  edit offsets = all_offsets[..width]
+  for k, lift in lifts { offsets[k] = lift * stride + k }
+  for r in 0..rows - depth {
+    edit rest = strip[r * stride..]
+    runs.prefetch(rest, (depth + lookahead) * stride, width)
+    for k, offset in offsets { rest[k] = rest[offset] }
+  }
+
+  for r in rows - depth..rows {
+    for k, lift in lifts {
+      from = r + lift
+      strip[r * stride + k] = if from < rows {
+        strip[from * stride + k]
+      } else {
+        scratch[(from - rows) * width + k]
+      }
+    }
+  }
+}
