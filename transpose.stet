@@ -4,6 +4,7 @@ pub module
 
 import ./src/cycles
 import ./src/planner
+import ./src/shuffles
 import ./src/tiles
 
 pub type Method = planner.Method
@@ -19,26 +20,46 @@ WrongSize is Shown {
 // Transposes a matrix that's stored row by row. Afterward the slice holds `columns` rows of `rows`
 // items each, which is to say the same matrix, stored column by column. Returns the plan that it
 // followed.
-pub fn in_place<T: Plain>(edit items: [T], rows: Size, columns: Size) -> Plan fails WrongSize {
+//
+// `scratch` may have any size, even 0. What it holds doesn't matter, and may be overwritten.
+pub fn in_place<T: Plain>(edit items: [T], rows: Size, columns: Size, edit scratch: [T]) -> Plan
+    fails WrongSize {
   claim fails == (rows * columns != items.size)
-  claim if fails { identical(items, old items) }
-  claim if succeeds { result == plan(rows, columns) }
+  claim if fails {
+    identical(items, old items) and identical(scratch, old scratch)
+  }
+
+  claim if succeeds { result == plan(rows, columns, scratch.size) }
+  claim if succeeds {
+    identical(scratch[result.scratch..], (old scratch)[result.scratch..])
+  }
+
   claim never allocates
   tested claim if succeeds { is_transpose(items, old items, rows, columns) }
 
   if rows.checked_mul(columns) != items.size { fail WrongSize { rows, columns, size: items.size } }
-  chosen = plan(rows, columns)
+  chosen = plan(rows, columns, scratch.size)
+  edit lent = scratch[..chosen.scratch]
   match chosen.method {
     :nothing => {}
     :tiles => tiles.transpose(edit items, rows)
+    :shuffles => shuffles.transpose(edit items, rows, columns, edit lent)
     :cycles => cycles.transpose(edit items, rows, columns)
   }
 
   chosen
 }
 
-// Says what `in_place` would do with a matrix of this shape.
-pub fn plan(rows: Size, columns: Size) -> Plan { planner.plan(rows, columns) }
+// Says what `in_place` would do with a matrix of this shape, and `spare` items of scratch.
+pub fn plan(rows: Size, columns: Size, spare: Size) -> Plan { planner.plan(rows, columns, spare) }
+
+// How many items of scratch are worth sparing for this shape. Any more would go unused.
+pub fn useful_scratch(rows: Size, columns: Size) -> Size {
+  claim every spare: Size { plan(rows, columns, spare).scratch <= result }
+  claim plan(rows, columns, result).scratch == result
+
+  plan(rows, columns, 1 << 56).scratch
+}
 
 // The item at row r and column c of `before` is at row c and column r of `after`.
 pub spec fn is_transpose<T: Exact>(after: [T], before: [T], rows: Int, columns: Int) -> Bool {
