@@ -23,7 +23,7 @@ pub simd fn permute<T: Plain>(
 ) {
   Layout { count, size, stride } = layout
   var ahead = 0
-  permutation.each_link(count, source, edit marks, (leader, at, next) => {
+  permutation.each_link(count, count, _ => true, source, edit marks, (leader, at, next) => {
     if at == leader { ahead = next }
     for _ in 0..if at == leader { lookahead } else { 1 } {
       if ahead == leader { break }
