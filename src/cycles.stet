@@ -6,25 +6,32 @@
 // (1973), the positions are taken in families that share that divisor. A family's size is known,
 // so its search stops as soon as it has all moved, which is usually after a few tries.
 import ./modular
-import ./permutation
+import ./runs
 
-pub fn transpose<T: Plain>(edit items: [T], rows: Size, columns: Size) {
-  require items.size == rows * columns
+// Each position of the matrix holds `run` items, which stay together.
+pub fn transpose<T: Plain>(
+  edit items: [T],
+  rows: Size,
+  columns: Size,
+  run: Size,
+  edit marks: [u64],
+) {
+  require run > 0, items.size % run == 0, items.size / run == rows * columns
 
   if min(rows, columns) <= 1 { return }
   last = rows * columns - 1
-  var marks = [u64(0); permutation.mark_words]
   modular.each_divisor(last, divisor => {
     // The family's positions are `k * divisor`, for each k that's coprime to the modulus.
     modulus = last / divisor
     multiplier = modular.Multiplier.new(columns, modulus)
-    permutation.each_link(
-      modulus,
+    runs.permute_some(
+      edit items,
+      runs.Layout { count: modulus, size: run, stride: divisor * run },
       modular.totient(modulus),
       k => k.gcd(modulus) == 1,
       k => multiplier.times(k),
+      :apply,
       edit marks,
-      (_, at, source) => items.swap(at * divisor, source * divisor),
     )
   })
 }

@@ -1,4 +1,5 @@
 // Chooses how to transpose a matrix.
+import ./bands
 import ./shuffles
 
 pub table Method | description: Str {
@@ -31,6 +32,9 @@ pub fn plan(rows: Size, columns: Size, spare: Size) -> Plan {
 
   if min(rows, columns) <= 1 { return Plan { method: :nothing } }
   if rows == columns { return Plan { method: :tiles } }
-  if spare < max(rows, columns) { return Plan { method: :cycles } }
+  if spare < max(rows, columns) {
+    return Plan { method: :cycles, scratch: bands.useful_scratch(rows, columns, spare) }
+  }
+
   Plan { method: :shuffles, scratch: min(spare, shuffles.useful_scratch(rows, columns)) }
 }

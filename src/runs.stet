@@ -14,16 +14,38 @@ const items_per_line = 8
 pub data Layout { count: Size, size: Size, stride: Size } where size <= stride
 
 // Gives each run what the run `source(run)` had, or undoes that.
-pub simd fn permute<T: Plain>(
+pub fn permute<T: Plain>(
   edit items: [T],
   layout: Layout,
   source: pure fn(Int) -> Int,
   direction: Direction,
   edit marks: [u64],
 ) {
+  permute_some(edit items, layout, layout.count, _ => true, source, direction, edit marks)
+}
+
+// Like `permute`, but moves only the `members` runs that pass `is_member`.
+pub simd fn permute_some<T: Plain>(
+  edit items: [T],
+  layout: Layout,
+  members: Size,
+  is_member: pure fn(Int) -> Bool,
+  source: pure fn(Int) -> Int,
+  direction: Direction,
+  edit marks: [u64],
+) {
   Layout { count, size, stride } = layout
+  if size == 1 {
+    // This loop is short enough that the processor overlaps its cache misses without help.
+    permutation.each_link(count, members, is_member, source, edit marks, (leader, at, next) => {
+      items.swap(partner(leader, at, direction) * stride, next * stride)
+    })
+
+    return
+  }
+
   var ahead = 0
-  permutation.each_link(count, count, _ => true, source, edit marks, (leader, at, next) => {
+  permutation.each_link(count, members, is_member, source, edit marks, (leader, at, next) => {
     if at == leader { ahead = next }
     for _ in 0..if at == leader { lookahead } else { 1 } {
       if ahead == leader { break }
@@ -31,10 +53,13 @@ pub simd fn permute<T: Plain>(
       prefetch(items, ahead * stride, size)
     }
 
-    // Swapping each run with the next pulls the cycle one way, and with the leader, the other.
-    partner = if direction is :apply { at } else { leader }
-    swap_runs(edit items, partner * stride, next * stride, size)
+    swap_runs(edit items, partner(leader, at, direction) * stride, next * stride, size)
   })
+}
+
+// Swapping each run with the one before it turns a cycle one way, and with the leader, the other.
+inline fn partner(leader: Int, at: Int, direction: Direction) -> Int {
+  if direction is :apply { at } else { leader }
 }
 
 pub inline fn prefetch<T: Plain>(items: [T], start: Int, size: Size) {

@@ -35,6 +35,27 @@ pub simd fn transpose<T: Plain>(edit items: [T], side: Size) {
   }
 }
 
+// Writes the transpose of a matrix that's small enough to stay in the cache.
+pub simd fn copy_transposed<T: Plain>(from: [T], rows: Size, columns: Size, edit to: [T]) {
+  require from.size == rows * columns, to.size == from.size
+
+  whole_rows = rows / block * block
+  whole_columns = columns / block * block
+  for c in 0..whole_columns by block {
+    for r in 0..whole_rows by block {
+      write_transposed(edit to, c * rows + r, rows, read_block(from, r * columns + c, columns))
+    }
+  }
+
+  for r in whole_rows..rows {
+    for c in 0..whole_columns { to[c * rows + r] = from[r * columns + c] }
+  }
+
+  for c in whole_columns..columns {
+    for r in 0..rows { to[c * rows + r] = from[r * columns + c] }
+  }
+}
+
 // A block on the diagonal is its own mirror image, so the two may be the same.
 inline fn swap_blocks<T: Plain>(edit items: [T], above: Size, below: Size, stride: Size) {
   upper = read_block(items, above, stride)
