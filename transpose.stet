@@ -42,7 +42,7 @@ pub fn in_place<T: Plain>(edit items: [T], rows: Size, columns: Size, edit scrat
   edit lent = scratch[..chosen.scratch]
   match chosen.method {
     :nothing => {}
-    :tiles => tiles.transpose(edit items, rows)
+    :tiles => tiles.transpose(edit items, rows, columns)
     :shuffles => shuffles.transpose(edit items, rows, columns, edit lent)
     :cycles => bands.transpose(edit items, rows, columns, edit lent)
   }

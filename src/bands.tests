@@ -23,3 +23,9 @@ test "bands transpose larger shapes" {
   (short, long) = each((3, 10_007), (17, 1024), (67, 1009))
   expect_plain_answers(short, long, each(40, 200, 1000))
 }
+
+test "sides with a common factor need no scratch to move in runs" {
+  (short, long) = each((4, 4000), (12, 20), (45, 63), (128, 256), (150, 225))
+  expect free_run(short, long) > 1 and useful_scratch(short, long, 4 * short) == 0
+  expect_plain_answers(short, long, 0)
+}

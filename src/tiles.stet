@@ -9,8 +9,9 @@ const tile = 64
 
 type Block<T: Plain> = [[T; block]; block]
 
-pub simd fn transpose<T: Plain>(edit items: [T], side: Size) {
-  require items.size == side * side
+// The square's rows start `stride` items apart, so it may be part of a wider matrix.
+pub simd fn transpose<T: Plain>(edit items: [T], side: Size, stride: Size) {
+  require side <= stride, items.size >= (side - 1) * stride + side
 
   whole = side / block * block
   for top in 0..whole by tile {
@@ -19,11 +20,11 @@ pub simd fn transpose<T: Plain>(edit items: [T], side: Size) {
         for column in max(left, row)..min(left + tile, whole) by block {
           // Fetch the same part of the next tile and of its mirror, in the order of their rows.
           for k in 0..block {
-            items.prefetch((row + k) * side + column + tile)
-            items.prefetch((left + tile + row - top + k) * side + top + column - left)
+            items.prefetch((row + k) * stride + column + tile)
+            items.prefetch((left + tile + row - top + k) * stride + top + column - left)
           }
 
-          swap_blocks(edit items, row * side + column, column * side + row, side)
+          swap_blocks(edit items, row * stride + column, column * stride + row, stride)
         }
       }
     }
@@ -31,7 +32,9 @@ pub simd fn transpose<T: Plain>(edit items: [T], side: Size) {
 
   // The last few columns don't fill a block.
   for row in 0..side {
-    for column in max(whole, row + 1)..side { items.swap(row * side + column, column * side + row) }
+    for column in max(whole, row + 1)..side {
+      items.swap(row * stride + column, column * stride + row)
+    }
   }
 }
 

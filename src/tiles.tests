@@ -4,7 +4,17 @@ test "tiles transpose every square of up to two tiles and a bit" {
   for side in 0..=2 * tile + block + 1 {
     var items = plain.numbered(side, side)
     expected = plain.transposed(items, side, side)
-    transpose(edit items, side)
+    transpose(edit items, side, side)
     expect items == expected
+  }
+}
+
+test "a square inside a wider matrix leaves the rest alone" {
+  (side, stride) = each((3, 5), (8, 9), (75, 100))
+  var items = plain.numbered(side, stride)
+  transpose(edit items, side, stride)
+  for at, item in items {
+    (r, c) = (at / stride, at % stride)
+    expect item == if c < side { c * stride + r } else { at }
   }
 }
