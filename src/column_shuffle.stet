@@ -31,10 +31,10 @@ pub fn shuffle<T: Plain>(
   var left: Size = 0
   while left < columns {
     // Columns that all move alike make one strip, however many they are.
-    size = if period >= width { min(period, columns - left) } else { min(width, columns - left) }
+    size = min(max(period, width), columns - left)
     edit lifts = all_lifts[..if period >= width { 1 } else { size }]
+    count_groups(edit lifts, left, period, rows)
     shared = left / period
-    for k, edit lift in lifts { lift = ((left + k) / period - shared) % rows }
 
     edit strip = items[left..]
     layout = runs.Layout { count: rows, size, stride: columns }
@@ -53,6 +53,20 @@ pub fn shuffle<T: Plain>(
     }
 
     left += size
+  }
+}
+
+// Sets `lifts[k]` to `((left + k) / period - left / period) % rows`. With only a few rows, it would
+// take longer to divide for each column than to move it.
+fn count_groups(edit lifts: [Int], left: Size, period: Size, rows: Size) {
+  var groups = 0, in_group = left % period
+  for edit lift in lifts {
+    lift = groups
+    in_group += 1
+    if in_group == period {
+      in_group = 0
+      groups = if groups + 1 == rows { 0 } else { groups + 1 }
+    }
   }
 }
 
