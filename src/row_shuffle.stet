@@ -18,13 +18,20 @@ pub fn shuffle<T: Plain>(
   edit saved = scratch[..columns]
   groups = rows.gcd(columns)
   for r in 0..rows {
-    edit row = items.chunk(r, columns)
-    saved.copy_from(row)
+    edit rest = items[r * columns..]
+    saved.copy_from(rest[..columns])
 
-    // Each call is inlined, so its inner loop doesn't test the direction.
+    // Each call is inlined, so its inner loop doesn't test the direction. The moves hardly wait
+    // for memory, which leaves it free to fetch the next row.
     match direction {
-      :apply => each_move(r, rows, columns, groups, (from, to) => row[to] = saved[from])
-      :undo => each_move(r, rows, columns, groups, (from, to) => row[from] = saved[to])
+      :apply => each_move(r, rows, columns, groups, (from, to) => {
+        rest.prefetch(columns + from)
+        rest[to] = saved[from]
+      })
+      :undo => each_move(r, rows, columns, groups, (from, to) => {
+        rest.prefetch(columns + from)
+        rest[from] = saved[to]
+      })
     }
   }
 }
