@@ -16,7 +16,6 @@ pub proof fn twice_restores<T: Exact>(
   prove every at in 0..original.size { identical(twice[at], original[at]) } by {
     r = at / columns
     c = at % columns
-    prove 0 <= r < rows and 0 <= c < columns and at == r * columns + c
     item_moved(once, original, rows, columns, r, c)
     item_moved(twice, once, columns, rows, c, r)
   }

@@ -24,7 +24,6 @@ pub inline fn Multiplier.times(self, number: Size) -> Int {
   rest = u64(number) *% @factor -% quotient *% @modulus
   proof quotient_is_close(number, Int(@factor), Int(@modulus), Int(@ratio), Int(quotient))
   prove Int(rest) == number * Int(@factor) - Int(quotient) * Int(@modulus)
-  prove number * Int(@factor) / Int(@modulus) == Int(quotient) + Int(rest >= @modulus)
   Int(if rest >= @modulus { rest - @modulus } else { rest })
 }
 
@@ -35,12 +34,8 @@ proof fn quotient_is_close(number: Size, factor: Int, modulus: Int, ratio: Int, 
 
   claim 0 <= number * factor - quotient * modulus < 2 * modulus
 
-  prove ratio * modulus <= factor * one < ratio * modulus + modulus
   prove quotient * one <= number * ratio < quotient * one + one
   prove quotient * one * modulus <= number * ratio * modulus <= number * factor * one
-  prove number * factor * one <= number * ratio * modulus + number * modulus
-  prove number * ratio * modulus < quotient * one * modulus + one * modulus
-  prove number * modulus <= one * modulus
 }
 
 // Euler's totient: how many of the numbers in 0..n have no factor in common with n.
