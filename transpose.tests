@@ -45,3 +45,54 @@ test "the plan that was followed is reported" {
   var items = plain.numbered(rows, columns), scratch = List.filled(spare, -1)
   expect "{in_place(edit items, rows, columns, edit scratch)}" == report
 }
+
+// Every way to move items: tiles, shuffles both ways, and cycles of items, squares and bands.
+fn expect_every_method_works<T: Plain + Equal>(item: pure fn(Int) -> T) {
+  for (rows, columns, spare) in [
+    (19, 19, 0),
+    (13, 17, 17),
+    (18, 12, 99),
+    (13, 17, 0),
+    (16, 24, 0),
+    (101, 9, 99),
+  ] {
+    var items = List.filled_by(rows * columns, at => item(at))
+    var scratch = List.filled(spare, item(0))
+    expected = plain.transposed(items, rows, columns)
+    _ = in_place(edit items, rows, columns, edit scratch)
+    expect items == expected
+  }
+}
+
+data Complex { re: F64, im: F64 }
+
+test "items may be of any plain type" {
+  expect_every_method_works(at => u8(at % 251))
+  expect_every_method_works(at => u16(at))
+  expect_every_method_works(at => F32(at))
+  expect_every_method_works(at => Complex { re: F64(at), im: -F64(at) })
+  expect_every_method_works(at => [u8(at % 256), u8(at / 256), 7])
+  expect_every_method_works(at => if at % 3 == 0 { none } else { some(at) })
+}
+
+test "NaN and negative zero arrive unchanged" {
+  var items = [F64.from_bits(0x7ff8 << 48), -0.0, 0.0, F64.infinity(), 1.0, 2.0]
+  var scratch = List.filled(each(0, 3), 0.0)
+  expected = plain.transposed(items.map(x => x.bits()), 2, 3)
+  _ = in_place(edit items, 2, 3, edit scratch)
+  expect items.map(x => x.bits()) == expected
+}
+
+test "the planner handles the largest sides, without a matrix" {
+  largest = 1 << 56
+  expect plan(largest, largest, 0) == Plan { method: :tiles }
+  expect plan(largest, largest - 1, largest) == Plan { method: :shuffles, scratch: largest }
+  expect plan(largest, largest - 1, largest - 1) == Plan { method: :cycles }
+  expect useful_scratch(largest, 2) == largest
+}
+
+test "an empty matrix takes no time, however long its other side" {
+  (rows, columns) = each((0, 1 << 56), (1 << 56, 0))
+  var items = List<F64>(), scratch = List<F64>()
+  expect in_place(edit items, rows, columns, edit scratch) == Plan { method: :nothing }
+}

@@ -1,0 +1,23 @@
+#!/bin/sh
+# Runs each method, optimized, on about 60 million items. The benchmark checks every one of them.
+set -e
+folder=$(mktemp -d)
+trap 'rm -r "$folder"' EXIT
+stet build bench/main.stet -o "$folder/bench"
+
+# Takes the plan that's expected, and then the rows, the columns and the scratch.
+check() {
+  plan=$1
+  shift
+  report=$("$folder/bench" "$@")
+  echo "$*: $report"
+  test "${report#*an item  }" = "$plan"
+}
+
+check "tiled swaps, with no scratch" 7919 7919 0
+check "row and column shuffles, with 7,919 items of scratch" 7907 7919 7919
+check "row and column shuffles, with 10,000 items of scratch" 10000 6000 1000000
+check "row and column shuffles, with 20,000,003 items of scratch" 20000003 3 20000003
+check "cycle following, with no scratch" 7919 7907 7918
+check "cycle following, with no scratch" 4096 16384 0
+check "cycle following, with 4,040 items of scratch" 101 500009 4096
