@@ -5,6 +5,9 @@
   type, counted in items. A few kilobytes of stack, the same for every shape, aren't counted.
 - **How little scratch is "tiny"?** Here it's less than the matrix's longer side, which is what a
   shuffle needs.
+- **Should the planner prefer cycles where they're faster?** The spec keeps them for when scratch is
+  tiny, so the planner picks shuffles whenever they fit. But cycles measure 1.5 to 4.5 times as fast
+  when the sides share a large factor, or one side is very short (see the times in README.md).
 
 ## Rules that must always hold
 1. The item at row r and column c ends at row c and column r, whatever the shape, the scratch and
@@ -15,3 +18,8 @@
 4. Nothing is allocated behind my back.
 5. The method that's reported is the one that ran.
 6. If my call is refused, my matrix is as I left it.
+
+## Other rules
+- A side may be 0. The slice then has to be empty, and the other side may be any size.
+- What the scratch holds on entry never matters. Afterward, the part that the plan names may hold
+  copies of the matrix's items.

@@ -53,7 +53,7 @@ pub fn in_place<T: Plain>(edit items: [T], rows: Size, columns: Size, edit scrat
 // Says what `in_place` would do with a matrix of this shape, and `spare` items of scratch.
 pub fn plan(rows: Size, columns: Size, spare: Size) -> Plan { planner.plan(rows, columns, spare) }
 
-// How many items of scratch are worth sparing for this shape. Any more would go unused.
+// The most scratch that a plan for this shape would use. Any more would go untouched.
 pub fn useful_scratch(rows: Size, columns: Size) -> Size {
   claim every spare: Size { plan(rows, columns, spare).scratch <= result }
   claim plan(rows, columns, result).scratch == result
