@@ -49,14 +49,14 @@ These are nanoseconds per item, for F64 on one core of a Xeon server. To measure
 So more scratch isn't always faster. If the sides share a large factor, or one is very short, try passing less than the longer side, which selects cycles.
 
 ## What's proved
-- The planner never asks for more scratch than it was given, and picks shuffles only if the longer side fits in it. It never panics, and picks each method exactly as the table above says.
+- The planner never asks for more scratch than it was given, and picks shuffles only if the longer side fits in it. It never panics, and picks each method for exactly the cases under "Chosen for".
 - `in_place` returns the plan that `plan` gives, and leaves alone any scratch beyond that plan's.
 - It fails exactly when the slice has the wrong size, and then changes nothing.
-- It never allocates.
+- It never allocates. The compiler checks that for native code, and not for JavaScript.
 - If two calls each put every item in its place, they restore the original (proved.stet). That they do is only tested.
 - The multiplication that steps along a cycle is exact for any size (src/modular.stet).
 
-The generic claims are proved for Int and for the item types that this package's programs use.
+The claims on `in_place` are proved for items of Int and F64.
 
 ## What's only tested
 That the item at row r and column c ends at row c and column r. Each method is compared with a plain copy on every small shape and on larger ones, including primes, with several amounts of scratch and several item types. test/large.sh checks each method on about 60 million items, and slow/huge.sh on over 2^32.

@@ -51,7 +51,13 @@ pub fn in_place<T: Plain>(edit items: [T], rows: Size, columns: Size, edit scrat
 }
 
 // Says what `in_place` would do with a matrix of this shape, and `spare` items of scratch.
-pub fn plan(rows: Size, columns: Size, spare: Size) -> Plan { planner.plan(rows, columns, spare) }
+pub fn plan(rows: Size, columns: Size, spare: Size) -> Plan {
+  claim result.scratch <= spare
+  claim result == planner.plan(rows, columns, spare)
+  claim never panics
+
+  planner.plan(rows, columns, spare)
+}
 
 // The most scratch that a plan for this shape would use. Any more would go untouched.
 pub fn useful_scratch(rows: Size, columns: Size) -> Size {
