@@ -1,83 +1,135 @@
-// Times the package on matrices of F64, and checks every item of every answer.
+// Times the package on huge tables, each transposed there and back for a couple of seconds, and
+// checks every item of the answers.
 //
-// With no arguments, it tries a range of shapes, the largest of which takes 1.6 GB with its copy.
-// To try one shape and leave out the copy, pass ROWS COLUMNS SCRATCH.
+// With no arguments, it tries each table below with all the useful scratch, with 4,096 items of it
+// and with none. To time one case, pass ROWS COLUMNS SCRATCH, and then ITEM and SECONDS if you
+// like.
 import transpose
 
-const shapes: List<(Size, Size)> = [
-  (10_007, 10_007),
-  (8192, 8192),
-  (9973, 10_007),
-  (12_000, 8000),
-  (4096, 16_384),
-  (1009, 100_003),
-  (500_009, 101),
-  (20_000_003, 3),
+type Item = f64 | f32 | complex | u16 | u8
+data Complex { re: F64, im: F64 }
+data Table { item: Item, rows: Size, columns: Size }
+
+const tables: List<Table> = [
+  Table { item: :f64, rows: 10_007, columns: 10_007 },
+  Table { item: :f64, rows: 8192, columns: 8192 },
+  Table { item: :f64, rows: 12_000, columns: 8000 },
+  Table { item: :f64, rows: 4096, columns: 16_384 },
+  Table { item: :f64, rows: 9973, columns: 10_007 },
+  Table { item: :f64, rows: 1009, columns: 100_003 },
+  Table { item: :f64, rows: 1_000_000, columns: 64 },
+  Table { item: :f64, rows: 500_009, columns: 101 },
+  Table { item: :f64, rows: 20_000_003, columns: 3 },
+  Table { item: :f32, rows: 8192, columns: 8192 },
+  Table { item: :f32, rows: 50_257, columns: 768 },
+  Table { item: :f32, rows: 2, columns: 28_800_000 },
+  Table { item: :complex, rows: 4096, columns: 8192 },
+  Table { item: :u16, rows: 30_000, columns: 2001 },
+  Table { item: :u8, rows: 16_384, columns: 16_384 },
 ]
 
-fn numbered(size: Size) -> List<F64> { List.filled_by(size, at => F64(at)) }
-
-fn time_per_item(size: Size, work: fn()) -> Text {
-  start = Clock.monotonic()
-  work()
-  seconds = (Clock.monotonic() - start).float_seconds()
-  "{(seconds * 1e9 / F64(max(size, 1))).to_fixed(2).pad_start(6)} ns an item"
+// Narrow items have to repeat, so they're scrambled.
+fn scrambled(position: Int, bits: u8) -> u64 {
+  (u64(position) *% 0x9e37_79b9_7f4a_7c15) >> (64 - bits)
 }
 
-// Checks the transpose of a numbered matrix.
-fn check(items: [F64], rows: Size, columns: Size) {
-  for c in 0..columns {
-    for r, item in items.chunk(c, rows) {
-      if item != F64(r * columns + c) { panic("row {r}, column {c} was misplaced") }
+fn time_table(shape: Table, spare: Size, duration: Duration) {
+  match shape.item {
+    :f64 => time_items(shape, spare, duration, at => F64(at))
+    :f32 => time_items(shape, spare, duration, at => F32(scrambled(at, 24)))
+    :complex => time_items(shape, spare, duration, at => Complex { re: F64(at), im: -F64(at) })
+    :u16 => time_items(shape, spare, duration, at => u16(scrambled(at, 16)))
+    :u8 => time_items(shape, spare, duration, at => u8(scrambled(at, 8)))
+  }
+}
+
+// Prints the time of one transpose, from the fastest round, since other programs slow some down.
+fn time_items<T: Plain + Equal>(
+  shape: Table,
+  spare: Size,
+  duration: Duration,
+  item_at: pure fn(Int) -> T,
+) {
+  Table { rows, columns, .. } = shape
+  var items = List.filled_by(rows * columns, at => item_at(at))
+  var scratch = List.filled(spare, item_at(0))
+
+  // The first round is checked halfway too. Doing nothing would pass the last check.
+  _ = transpose.in_place(edit items, rows, columns, edit scratch) catch e { panic("{e}") }
+  check(items, columns, rows, (c, r) => item_at(r * columns + c))
+  _ = transpose.in_place(edit items, columns, rows, edit scratch) catch e { panic("{e}") }
+
+  // A small table takes many trips in a round, so that reading the clock doesn't count.
+  trips = 100_000 / (items.size + 100) + 1
+  seconds = fastest_round(duration, () => {
+    for _ in 0..trips {
+      _ = transpose.in_place(edit items, rows, columns, edit scratch) catch e { panic("{e}") }
+      _ = transpose.in_place(edit items, columns, rows, edit scratch) catch e { panic("{e}") }
+    }
+  })
+
+  check(items, rows, columns, (r, c) => item_at(r * columns + c))
+  nanoseconds = seconds * 1e9 / F64(2 * trips * max(items.size, 1))
+  plan = transpose.plan(rows, columns, spare)
+  Console.print("{nanoseconds.to_fixed(2).pad_start(6)} ns an item  {plan}")
+}
+
+fn fastest_round(duration: Duration, round: fn()) -> F64 {
+  end = Clock.monotonic() + duration
+  var fastest = F64.infinity()
+  loop {
+    start = Clock.monotonic()
+    round()
+    fastest = min(fastest, (Clock.monotonic() - start).float_seconds())
+    if Clock.monotonic() >= end { return fastest }
+  }
+}
+
+fn check<T: Plain + Equal>(items: [T], rows: Size, columns: Size, expected: fn(Int, Int) -> T) {
+  for r in 0..rows {
+    for c, item in items.chunk(r, columns) {
+      if item != expected(r, c) { panic("row {r}, column {c} has the wrong item") }
     }
   }
 }
 
-fn time_in_place(rows: Size, columns: Size, spare: Size) {
-  var items = numbered(rows * columns), scratch = List.filled(spare, -1.0)
-  time = time_per_item(items.size, () => {
-    _ = transpose.in_place(edit items, rows, columns, edit scratch) catch e { panic("{e}") }
-  })
-
-  check(items, rows, columns)
-  Console.print("{time}  {transpose.plan(rows, columns, spare)}")
-}
-
-// The obvious loop, which needs a second matrix. Allocating that isn't timed.
-fn time_copy(rows: Size, columns: Size) {
-  items = numbered(rows * columns)
-  var out = List.filled(items.size, -1.0)
-  time = time_per_item(items.size, () => {
-    for r in 0..rows {
-      for c in 0..columns { out[c * rows + r] = items[r * columns + c] }
-    }
-  })
-
-  check(out, rows, columns)
-  Console.print("{time}  a plain copy, for comparison")
-}
-
-fn time_every_shape() {
-  for (rows, columns) in shapes {
-    Console.print("{rows.with_commas()} by {columns.with_commas()}")
-    time_copy(rows, columns)
+fn time_every_table() {
+  for shape in tables {
+    Table { item, rows, columns } = shape
+    Console.print("{rows.with_commas()} by {columns.with_commas()}, {item.name}")
     var plans = List<transpose.Plan>()
     for spare in [transpose.useful_scratch(rows, columns), 4096, 0] {
       plan = transpose.plan(rows, columns, spare)
-      if not plans.has(plan) { time_in_place(rows, columns, spare) }
+      if not plans.has(plan) { time_table(shape, spare, 2s) }
       plans.push(plan)
     }
   }
 }
 
+data Case { shape: Table, spare: Size, duration: Duration }
+
+fn parse_case(args: [Text]) -> Case? {
+  [rows, columns, spare, ..] = args else return none
+  item = try Item.from_name(args.get(3) else "f64")
+  seconds = try (args.get(4) else "0").to_int()
+  Case {
+    shape: Table { item, rows: try parse_size(rows), columns: try parse_size(columns) },
+    spare: try parse_size(spare),
+    duration: Duration.from_seconds(seconds),
+  }
+}
+
+fn parse_size(text: Str) -> Size? { Size.of(try text.to_int()) }
+
 fn main() -> u8 {
-  match Env.args().map(arg => Size.of(try arg.to_int())) {
-    [] => time_every_shape()
-    [some(rows), some(columns), some(spare)] => time_in_place(rows, columns, spare)
-    else => {
-      Log.line("usage: bench [ROWS COLUMNS SCRATCH]")
-      return 2
-    }
+  args = Env.args().map(arg => "{arg}")
+  if args.is_empty() {
+    time_every_table()
+  } else if parse_case(args) is some(chosen) {
+    time_table(chosen.shape, chosen.spare, chosen.duration)
+  } else {
+    Log.line("usage: bench [ROWS COLUMNS SCRATCH [f64|f32|complex|u16|u8 [SECONDS]]]")
+    return 2
   }
 
   0
