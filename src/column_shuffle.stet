@@ -3,6 +3,7 @@
 // Walking down one column would use a single item of each cache line, so columns are shuffled side
 // by side, in strips. The columns of a strip differ only by a small rotation. One pass down the
 // strip takes out that difference, and then the strip's rows can move whole.
+import ./fetch
 import ./permutation { Direction }
 import ./runs
 
@@ -11,6 +12,9 @@ const max_width = 64
 
 // With less scratch than this, the strips are narrower.
 pub const full_speed_scratch = max_width * max_width
+
+// A strip has `count` rows of `size` items, which start `stride` items apart.
+data Layout { count: Size, size: Size, stride: Size }
 
 // Gives row r of column c the item from row `(order(r) + c / period) % rows`, or undoes that.
 // `order` has to be a permutation of the rows, modulo their number.
@@ -37,17 +41,33 @@ pub fn shuffle<T: Plain>(
     shared = left / period
 
     edit strip = items[left..]
-    layout = runs.Layout { count: rows, size, stride: columns }
+    layout = Layout { count: rows, size, stride: columns }
     match direction {
       :apply => {
         rotate_up(edit strip, layout, lifts, edit scratch)
-        runs.permute(edit strip, layout, r => (order(r) + shared) % rows, :apply, edit marks)
+        runs.permute(
+          edit strip,
+          rows,
+          size,
+          r => r * columns,
+          r => (order(r) + shared) % rows,
+          :apply,
+          edit marks,
+        )
       }
       :undo => {
         // To rotate the columns down, move all of them too far, and then rotate them up again.
         most = highest(lifts)
         for edit lift in lifts { lift = most - lift }
-        runs.permute(edit strip, layout, r => (order(r) + shared + most) % rows, :undo, edit marks)
+        runs.permute(
+          edit strip,
+          rows,
+          size,
+          r => r * columns,
+          r => (order(r) + shared + most) % rows,
+          :undo,
+          edit marks,
+        )
         rotate_up(edit strip, layout, lifts, edit scratch)
       }
     }
@@ -76,12 +96,12 @@ fn highest(lifts: [Int]) -> Int { lifts.max() else panic("a strip has at least o
 const lookahead = 6
 
 // Rotates the strip's column k up by `lifts[k]` rows.
-fn rotate_up<T: Plain>(edit strip: [T], layout: runs.Layout, lifts: [Int], edit scratch: [T]) {
+fn rotate_up<T: Plain>(edit strip: [T], layout: Layout, lifts: [Int], edit scratch: [T]) {
   depth = highest(lifts)
   if depth == 0 { return }
 
   // The top rows are overwritten first, and needed last.
-  runs.Layout { count: rows, size: width, stride } = layout
+  Layout { count: rows, size: width, stride } = layout
   for r in 0..depth {
     scratch.chunk(r, width).copy_from(strip[r * stride..][..width])
   }
@@ -91,7 +111,7 @@ fn rotate_up<T: Plain>(edit strip: [T], layout: runs.Layout, lifts: [Int], edit 
   for k, lift in lifts { offsets[k] = lift * stride + k }
   for r in 0..rows - depth {
     edit rest = strip[r * stride..]
-    runs.prefetch(rest, (depth + lookahead) * stride, width)
+    fetch.run<T, max_width>(rest, (depth + lookahead) * stride)
     for k, offset in offsets { rest[k] = rest[offset] }
   }
 

@@ -26,9 +26,11 @@ pub fn transpose<T: Plain>(
     multiplier = modular.Multiplier.new(columns, modulus)
     runs.permute_some(
       edit items,
-      runs.Layout { count: modulus, size: run, stride: divisor * run },
+      modulus,
+      run,
       modular.totient(modulus),
       k => k.gcd(modulus) == 1,
+      k => k * divisor * run,
       k => multiplier.times(k),
       :apply,
       edit marks,

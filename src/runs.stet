@@ -1,76 +1,111 @@
 // Moves runs of neighboring items, so that every cache line that's fetched is used in full.
+//
+// Memory is nearly twice as fast when it's read in several places at once. So swaps are gathered in
+// batches, whose runs advance side by side.
+import cpu/simd512
+import ./fetch
 import ./permutation { Direction }
 
-// How many steps along a cycle a run is fetched before it's needed.
-const lookahead = 4
+const batch_size = 8
 
-// Past this many items, the processor notices a run and fetches the rest by itself.
-const prefetched_items = 128
+// How many items of each run move in its turn, and how far ahead of them the run is fetched.
+const chunk = 32
+const lookahead = 2 * chunk
 
-// A cache line holds this many 8-byte items. The size of a T isn't known here.
-const items_per_line = 8
+// Where two runs start. The holder is already in the cache, unless the swap begins a cycle.
+data Swap { holder: Size = 0, other: Size = 0, is_first: Bool = false }
 
-// There are `count` runs of `size` items, and they start `stride` items apart.
-pub data Layout { count: Size, size: Size, stride: Size } where size <= stride
-
-// Gives each run what the run `source(run)` had, or undoes that.
+// Gives each of `count` runs what the run `source(run)` had, or undoes that. A run is the `size`
+// items from `start(run)`.
 pub fn permute<T: Plain>(
   edit items: [T],
-  layout: Layout,
+  count: Size,
+  size: Size,
+  start: pure fn(Int) -> Int,
   source: pure fn(Int) -> Int,
   direction: Direction,
   edit marks: [u64],
 ) {
-  permute_some(edit items, layout, layout.count, _ => true, source, direction, edit marks)
+  permute_some(edit items, count, size, count, _ => true, start, source, direction, edit marks)
 }
 
 // Like `permute`, but moves only the `members` runs that pass `is_member`.
-pub simd fn permute_some<T: Plain>(
+pub fn permute_some<T: Plain>(
   edit items: [T],
-  layout: Layout,
+  count: Size,
+  size: Size,
   members: Size,
   is_member: pure fn(Int) -> Bool,
+  start: pure fn(Int) -> Int,
   source: pure fn(Int) -> Int,
   direction: Direction,
   edit marks: [u64],
 ) {
-  Layout { count, size, stride } = layout
-  if size == 1 {
-    // This loop is short enough that the processor overlaps its cache misses without help.
-    permutation.each_link(count, members, is_member, source, edit marks, (leader, at, next) => {
-      items.swap(partner(leader, at, direction) * stride, next * stride)
-    })
-
-    return
-  }
-
-  var ahead = 0
+  // A batch waits until the next one is known, so that it can fetch the start of that one.
+  var waiting = [Swap {}; 2 * batch_size], waiting_count: Size = 0
   permutation.each_link(count, members, is_member, source, edit marks, (leader, at, next) => {
-    if at == leader { ahead = next }
-    for _ in 0..if at == leader { lookahead } else { 1 } {
-      if ahead == leader { break }
-      ahead = source(ahead)
-      prefetch(items, ahead * stride, size)
+    // Swapping each run with the one before it turns a cycle one way, and with the leader, the
+    // other.
+    holder = if direction is :apply { at } else { leader }
+    waiting[waiting_count] = Swap {
+      holder: start(holder),
+      other: start(next),
+      is_first: at == leader,
     }
 
-    swap_runs(edit items, partner(leader, at, direction) * stride, next * stride, size)
+    waiting_count += 1
+    if waiting_count == waiting.size {
+      swap_batch(edit items, size, waiting[..batch_size], waiting[batch_size..])
+      waiting.copy_items(batch_size, 0, batch_size)
+      waiting_count = batch_size
+    }
   })
+
+  swap_batch(edit items, size, waiting[..waiting_count], waiting[..waiting_count])
 }
 
-// Swapping each run with the one before it turns a cycle one way, and with the leader, the other.
-inline fn partner(leader: Int, at: Int, direction: Direction) -> Int {
-  if direction is :apply { at } else { leader }
+// Makes the swaps in order.
+simd fn swap_batch<T: Plain>(edit items: [T], size: Size, swaps: [Swap], following: [Swap]) {
+  require following.size == swaps.size
+
+  simd512.enable()
+  whole = size / chunk * chunk
+  for at in 0..whole by chunk {
+    (fetched, ahead) = if at + lookahead < size {
+      (swaps, at + lookahead)
+    } else {
+      (following, at + lookahead - max(size.round_up(chunk), lookahead))
+    }
+
+    for k, pair in swaps {
+      fetch_chunks(items, fetched[k], ahead)
+      swap_chunks<T, chunk>(edit items, pair.holder + at, pair.other + at)
+    }
+  }
+
+  if whole == size { return }
+  for k, pair in swaps {
+    fetch_chunks(items, following[k], min(whole, chunk))
+    swap_few(edit items, pair.holder + whole, pair.other + whole, size - whole)
+  }
 }
 
-pub inline fn prefetch<T: Plain>(items: [T], start: Int, size: Size) {
-  for k in 0..min(size, prefetched_items) by items_per_line { items.prefetch(start + k) }
-  items.prefetch(start + size - 1)
+inline fn fetch_chunks<T: Plain>(items: [T], pair: Swap, at: Int) {
+  fetch.run<T, chunk>(items, pair.other + at)
+  if pair.is_first { fetch.run<T, chunk>(items, pair.holder + at) }
 }
 
-inline fn swap_runs<T: Plain>(edit items: [T], a: Size, b: Size, size: Size) {
-  items.edit_split(max(a, b), (edit front, edit back) => {
-    edit earlier = front[min(a, b)..][..size]
-    edit later = back[..size]
-    for k in 0..size { swap(edit earlier[k], edit later[k]) }
-  })
+inline fn swap_chunks<T: Plain, size>(edit items: [T], a: Size, b: Size) {
+  var first = [items[a]; size], second = [items[a]; size]
+  first.copy_from(items[a..][..size])
+  second.copy_from(items[b..][..size])
+  items[a..][..size].copy_from(second)
+  items[b..][..size].copy_from(first)
+}
+
+// Swaps less than a chunk.
+inline fn swap_few<T: Plain>(edit items: [T], a: Size, b: Size, size: Size) {
+  whole = size / 8 * 8
+  for at in 0..whole by 8 { swap_chunks<T, 8>(edit items, a + at, b + at) }
+  for at in whole..size { items.swap(a + at, b + at) }
 }
