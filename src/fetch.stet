@@ -4,7 +4,24 @@
 // each, and asking for smaller ones too often costs little.
 const items_per_line = 4
 
+// How many items a loop moves between one fetch and the next.
+pub const chunk = 32
+
+// A sweep fetches a window at a time, in this many places at once.
+pub const window = 8192
+const lanes = 8
+
 // Fetches `size` neighboring items, which may be out of range.
 pub inline fn run<T: Plain, size>(items: [T], start: Int) {
   for line in 0..size / items_per_line { items.prefetch(start + line * items_per_line) }
+}
+
+// Fetches one chunk of the window that holds `position`. A loop that calls this for each chunk in
+// turn fetches them all, but in an order that memory serves faster than a straight line.
+pub inline fn sweep<T: Plain>(items: [T], position: Int) {
+  turn = (position & (window - 1)) / chunk
+  run<T, chunk>(
+    items,
+    (position & ~(window - 1)) + turn % lanes * (window / lanes) + turn / lanes * chunk,
+  )
 }

@@ -3,13 +3,13 @@
 // Memory is nearly twice as fast when it's read in several places at once. So swaps are gathered in
 // batches, whose runs advance side by side.
 import cpu/simd512
-import ./fetch
+import ./fetch { chunk }
 import ./permutation { Direction }
+import ./stretches
 
 const batch_size = 8
 
-// How many items of each run move in its turn, and how far ahead of them the run is fetched.
-const chunk = 32
+// Each run moves a chunk in its turn, and is fetched this far ahead.
 const lookahead = 2 * chunk
 
 // Where two runs start. The holder is already in the cache, unless the swap begins a cycle.
@@ -79,33 +79,18 @@ simd fn swap_batch<T: Plain>(edit items: [T], size: Size, swaps: [Swap], followi
 
     for k, pair in swaps {
       fetch_chunks(items, fetched[k], ahead)
-      swap_chunks<T, chunk>(edit items, pair.holder + at, pair.other + at)
+      stretches.swap_chunks<T, chunk>(edit items, pair.holder + at, pair.other + at)
     }
   }
 
   if whole == size { return }
   for k, pair in swaps {
     fetch_chunks(items, following[k], min(whole, chunk))
-    swap_few(edit items, pair.holder + whole, pair.other + whole, size - whole)
+    stretches.swap_few(edit items, pair.holder + whole, pair.other + whole, size - whole)
   }
 }
 
 inline fn fetch_chunks<T: Plain>(items: [T], pair: Swap, at: Int) {
   fetch.run<T, chunk>(items, pair.other + at)
   if pair.is_first { fetch.run<T, chunk>(items, pair.holder + at) }
-}
-
-inline fn swap_chunks<T: Plain, size>(edit items: [T], a: Size, b: Size) {
-  var first = [items[a]; size], second = [items[a]; size]
-  first.copy_from(items[a..][..size])
-  second.copy_from(items[b..][..size])
-  items[a..][..size].copy_from(second)
-  items[b..][..size].copy_from(first)
-}
-
-// Swaps less than a chunk.
-inline fn swap_few<T: Plain>(edit items: [T], a: Size, b: Size, size: Size) {
-  whole = size / 8 * 8
-  for at in 0..whole by 8 { swap_chunks<T, 8>(edit items, a + at, b + at) }
-  for at in whole..size { items.swap(a + at, b + at) }
 }
