@@ -3,15 +3,15 @@ import ./plain
 // Tries both the wide matrix and the tall one.
 fn expect_plain_answers(short: Size, long: Size, spare: Size) {
   for (rows, columns) in [(short, long), (long, short)] {
-    var items = plain.numbered(rows, columns)
-    var scratch = List.filled(useful_scratch(rows, columns, spare), -1)
+    var items = plain.numbered(rows, columns), buffer = List.filled(spare, -1)
+    var marks = [u64(0); 2]
     expected = plain.transposed(items, rows, columns)
-    transpose(edit items, rows, columns, edit scratch)
+    transpose_with(edit items, rows, columns, edit buffer, edit marks)
     expect items == expected
   }
 }
 
-test "bands transpose every small shape, with runs of every size" {
+test "bands transpose every small shape, with buffers of every size" {
   for short in 1..=10 {
     for long in short..=24 {
       for run in 0..=long + 1 { expect_plain_answers(short, long, run * short) }
@@ -20,12 +20,12 @@ test "bands transpose every small shape, with runs of every size" {
 }
 
 test "bands transpose larger shapes" {
-  (short, long) = each((3, 10_007), (17, 1024), (67, 1009))
+  (short, long) = each((2, 5000), (3, 10_007), (17, 1024), (67, 1009), (67, 2003), (263, 600))
   expect_plain_answers(short, long, each(40, 200, 1000))
 }
 
 test "sides with a common factor need no scratch to move in runs" {
   (short, long) = each((4, 4000), (12, 20), (45, 63), (128, 256), (150, 225))
-  expect free_run(short, long) > 1 and useful_scratch(short, long, 4 * short) == 0
+  expect useful_scratch(short, long, 4 * short) == 0
   expect_plain_answers(short, long, 0)
 }

@@ -37,23 +37,3 @@ proof fn quotient_is_close(number: Size, factor: Int, modulus: Int, ratio: Int, 
   prove quotient * one <= number * ratio < quotient * one + one
   prove quotient * one * modulus <= number * ratio * modulus <= number * factor * one
 }
-
-// Euler's totient: how many of the numbers in 0..n have no factor in common with n.
-pub fn totient(n: Size) -> Size {
-  var count: Int = n, rest: Int = n, factor = 2
-  while factor * factor <= rest {
-    if rest % factor == 0 { count -= count / factor }
-    while rest % factor == 0 { rest /= factor }
-    factor += 1
-  }
-
-  if rest > 1 { count - count / rest } else { count }
-}
-
-pub inline fn each_divisor(n: Size, visit: fn(Size)) {
-  for divisor in 1..=n.isqrt() {
-    if n % divisor != 0 { continue }
-    visit(divisor)
-    if divisor * divisor != n { visit(n / divisor) }
-  }
-}

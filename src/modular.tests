@@ -20,14 +20,3 @@ test "products are exact for matrices too large to test" (seed: u16) {
     expect is_exact(rng.below(modulus), rng.below(modulus), modulus)
   }
 }
-
-test "totients and divisors agree with counting" {
-  for n in 1..=400 {
-    numbers = List.filled_by(n, k => k + 1)
-    expect totient(n) == numbers.count(k => k.gcd(n) == 1)
-
-    var divisors = List<Int>()
-    each_divisor(n, divisor => divisors.push(divisor))
-    expect divisors.sorted() == numbers.filter(k => n % k == 0)
-  }
-}

@@ -10,26 +10,21 @@ pub type Direction = apply | undo
 // lowest position, the leader. It calls `link(leader, at, next(at))` for every step but the one
 // that would return to the leader.
 //
-// Only the positions that pass `is_member` are visited. There are `members` of them, and they have
-// to make up whole cycles.
-//
 // `marks` is working memory, and may have any size. A position that has a bit there is known at
 // once to be a leader or not. Any other costs a walk along its cycle.
 pub inline fn each_link(
   count: Size,
-  members: Size,
-  is_member: pure fn(Int) -> Bool,
   next: pure fn(Int) -> Int,
   edit marks: [u64],
   link: fn(Int, Int, Int),
 ) {
   marks.first_items(count.ceil_div(64)).fill(0)
   marked_below = marks.size * 64
-  var left: Int = members
+  var left: Int = count
   for leader in 0..count {
     if left == 0 { return }
     is_new = if leader < marked_below { not is_marked(marks, leader) } else { leads(leader, next) }
-    if not (is_new and is_member(leader)) { continue }
+    if not is_new { continue }
 
     var at: Int = leader
     loop {

@@ -26,24 +26,9 @@ pub fn permute<T: Plain>(
   direction: Direction,
   edit marks: [u64],
 ) {
-  permute_some(edit items, count, size, count, _ => true, start, source, direction, edit marks)
-}
-
-// Like `permute`, but moves only the `members` runs that pass `is_member`.
-pub fn permute_some<T: Plain>(
-  edit items: [T],
-  count: Size,
-  size: Size,
-  members: Size,
-  is_member: pure fn(Int) -> Bool,
-  start: pure fn(Int) -> Int,
-  source: pure fn(Int) -> Int,
-  direction: Direction,
-  edit marks: [u64],
-) {
   // A batch waits until the next one is known, so that it can fetch the start of that one.
   var waiting = [Swap {}; 2 * batch_size], waiting_count: Size = 0
-  permutation.each_link(count, members, is_member, source, edit marks, (leader, at, next) => {
+  permutation.each_link(count, source, edit marks, (leader, at, next) => {
     // Swapping each run with the one before it turns a cycle one way, and with the leader, the
     // other.
     holder = if direction is :apply { at } else { leader }
