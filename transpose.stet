@@ -2,7 +2,7 @@
 
 pub module
 
-import ./src/bands
+import ./src/cuts
 import ./src/planner
 import ./src/shuffles
 import ./src/tiles
@@ -44,7 +44,7 @@ pub fn in_place<T: Plain>(edit items: [T], rows: Size, columns: Size, edit scrat
     :nothing => {}
     :tiles => tiles.transpose(edit items, rows, columns)
     :shuffles => shuffles.transpose(edit items, rows, columns, edit lent)
-    :cycles => bands.transpose(edit items, rows, columns, edit lent)
+    :cycles => cuts.transpose(edit items, rows, columns, edit lent)
   }
 
   chosen

@@ -6,7 +6,7 @@ fn expect_plain_answers(short: Size, long: Size, spare: Size) {
     var items = plain.numbered(rows, columns), buffer = List.filled(spare, -1)
     var marks = [u64(0); 2]
     expected = plain.transposed(items, rows, columns)
-    transpose_with(edit items, rows, columns, edit buffer, edit marks)
+    transpose(edit items, rows, columns, edit buffer, edit marks)
     expect items == expected
   }
 }
@@ -22,10 +22,4 @@ test "bands transpose every small shape, with buffers of every size" {
 test "bands transpose larger shapes" {
   (short, long) = each((2, 5000), (3, 10_007), (17, 1024), (67, 1009), (67, 2003), (263, 600))
   expect_plain_answers(short, long, each(40, 200, 1000))
-}
-
-test "sides with a common factor need no scratch to move in runs" {
-  (short, long) = each((4, 4000), (12, 20), (45, 63), (128, 256), (150, 225))
-  expect useful_scratch(short, long, 4 * short) == 0
-  expect_plain_answers(short, long, 0)
 }

@@ -1,5 +1,5 @@
 // Chooses how to transpose a matrix.
-import ./bands
+import ./cuts
 import ./shuffles
 
 pub table Method | description: Str {
@@ -33,7 +33,7 @@ pub fn plan(rows: Size, columns: Size, spare: Size) -> Plan {
   if min(rows, columns) <= 1 { return Plan { method: :nothing } }
   if rows == columns { return Plan { method: :tiles } }
   if spare < max(rows, columns) {
-    return Plan { method: :cycles, scratch: bands.useful_scratch(rows, columns, spare) }
+    return Plan { method: :cycles, scratch: cuts.useful_scratch(rows, columns, spare) }
   }
 
   Plan { method: :shuffles, scratch: min(spare, shuffles.useful_scratch(rows, columns)) }
