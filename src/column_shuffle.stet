@@ -1,128 +1,138 @@
-// Shuffles the items within each column of a matrix.
+// Shuffles the items within each column of a wide matrix, by reflecting them.
 //
-// Walking down one column would use a single item of each cache line, so columns are shuffled side
-// by side, in strips. The columns of a strip differ only by a small rotation. One pass down the
-// strip takes out that difference, and then the strip's rows can move whole.
+// In column x, rows r and s trade items if `r + s - 1` is x, modulo the number of rows. So what a
+// few neighboring rows trade with a few others lies side by side, in two slanted blocks. Those are
+// read and written as the blocks of a square are, and each item stays in its column.
+import cpu/simd512
 import ./fetch
-import ./permutation { Direction }
-import ./runs
+import ./orders { Order }
+import ./tiles { Block, block }
 
-// Narrower strips spend their time changing pages, and wider ones outgrow the cache.
-const max_width = 64
+const tile_side = 128
 
-// With less scratch than this, the strips are narrower.
-pub const full_speed_scratch = max_width * max_width
+// With fewer rows than this, too few items are in whole blocks.
+const min_tiled_rows = 16
 
-// A strip has `count` rows of `size` items, which start `stride` items apart.
-data Layout { count: Size, size: Size, stride: Size }
+// Row r is stored as row `places.at(r + rows - 1)`. Reflecting twice changes nothing.
+pub fn reflect<T: Plain>(edit items: [T], rows: Size, columns: Size, places: Order) {
+  require items.size == rows * columns, 0 < rows <= columns
 
-// Gives row r of column c the item from row `(order(r) + c / period) % rows`, or undoes that.
-// `order` has to be a permutation of the rows, modulo their number.
-pub fn shuffle<T: Plain>(
-  edit items: [T],
-  rows: Size,
-  columns: Size,
-  order: pure fn(Int) -> Int,
-  period: Size,
-  direction: Direction,
-  edit scratch: [T],
-) {
-  require items.size == rows * columns, rows > 0, period > 0, scratch.size > 0
-
-  // Rotating a strip sets aside fewer rows than it has columns, and fewer than the matrix has.
-  width = min(max_width, max(scratch.size.isqrt(), scratch.size / rows))
-  var marks = [u64(0); permutation.mark_words], all_lifts = [0; max_width]
-  var left: Size = 0
-  while left < columns {
-    // Columns that all move alike make one strip, however many they are.
-    size = min(max(period, width), columns - left)
-    edit lifts = all_lifts[..if period >= width { 1 } else { size }]
-    count_groups(edit lifts, left, period, rows)
-    shared = left / period
-
-    edit strip = items[left..]
-    layout = Layout { count: rows, size, stride: columns }
-    match direction {
-      :apply => {
-        rotate_up(edit strip, layout, lifts, edit scratch)
-        runs.permute(
-          edit strip,
-          rows,
-          size,
-          r => r * columns,
-          r => (order(r) + shared) % rows,
-          :apply,
-          edit marks,
-        )
-      }
-      :undo => {
-        // To rotate the columns down, move all of them too far, and then rotate them up again.
-        most = highest(lifts)
-        for edit lift in lifts { lift = most - lift }
-        runs.permute(
-          edit strip,
-          rows,
-          size,
-          r => r * columns,
-          r => (order(r) + shared + most) % rows,
-          :undo,
-          edit marks,
-        )
-        rotate_up(edit strip, layout, lifts, edit scratch)
-      }
-    }
-
-    left += size
+  if rows < min_tiled_rows {
+    reflect_in_strips(edit items, rows, columns, places)
+  } else {
+    reflect_in_tiles(edit items, rows, columns, places)
   }
 }
 
-// Sets `lifts[k]` to `((left + k) / period - left / period) % rows`. With only a few rows, it would
-// take longer to divide for each column than to move it.
-fn count_groups(edit lifts: [Int], left: Size, period: Size, rows: Size) {
-  var groups = 0, in_group = left % period
-  for edit lift in lifts {
-    lift = groups
-    in_group += 1
-    if in_group == period {
-      in_group = 0
-      groups = if groups + 1 == rows { 0 } else { groups + 1 }
+fn reflect_in_strips<T: Plain>(edit items: [T], rows: Size, columns: Size, places: Order) {
+  var starts = [0; min_tiled_rows]
+  for r in 0..rows { starts[r] = places.at(r + rows - 1) * columns }
+  width = 2048 / (rows * rows) * rows
+  for left in 0..columns by width {
+    right = min(left + width, columns)
+    for r in 0..rows {
+      for at in left..right by fetch.chunk {
+        fetch.run<T, fetch.chunk>(items, starts[r] + at + 2 * width)
+      }
+
+      for s in 0..r {
+        first = if r + s > rows { r + s - 1 - rows } else { r + s - 1 }
+        upper = starts[r]
+        lower = starts[s]
+        for x in left + first..right by rows { items.swap(upper + x, lower + x) }
+      }
     }
   }
 }
 
-fn highest(lifts: [Int]) -> Int { lifts.max() else panic("a strip has at least one column") }
+// Some neighboring rows from `first` on. `starts` has the position of row r's column r.
+data Rows { first: Int = 0, count: Size = 0, starts: [Int; tile_side] = [0; tile_side] }
 
-// How many rows a pass down a strip fetches ahead.
-const lookahead = 6
-
-// Rotates the strip's column k up by `lifts[k]` rows.
-fn rotate_up<T: Plain>(edit strip: [T], layout: Layout, lifts: [Int], edit scratch: [T]) {
-  depth = highest(lifts)
-  if depth == 0 { return }
-
-  // The top rows are overwritten first, and needed last.
-  Layout { count: rows, size: width, stride } = layout
-  for r in 0..depth {
-    scratch.chunk(r, width).copy_from(strip[r * stride..][..width])
+fn Rows.move_to(edit self, first: Size, rows: Size, columns: Size, places: Order) {
+  if first == @first and @count > 0 { return }
+  @first = first
+  @count = min(tile_side, rows - first)
+  for k in 0..@count {
+    @starts[k] = places.at(first + k + rows - 1) * columns + first + k
   }
+}
 
-  var all_offsets = [0; max_width]
-  edit offsets = all_offsets[..width]
-  for k, lift in lifts { offsets[k] = lift * stride + k }
-  for r in 0..rows - depth {
-    edit rest = strip[r * stride..]
-    fetch.run<T, max_width>(rest, (depth + lookahead) * stride)
-    for k, offset in offsets { rest[k] = rest[offset] }
-  }
+// Row r of `upper` trades with row s of `lower` in column `r + s + shift`, if there is one.
+data Tile { upper: Rows = Rows {}, lower: Rows = Rows {}, shift: Int = 0 }
 
-  for r in rows - depth..rows {
-    for k, lift in lifts {
-      from = r + lift
-      strip[r * stride + k] = if from < rows {
-        strip[from * stride + k]
-      } else {
-        scratch[(from - rows) * width + k]
+fn reflect_in_tiles<T: Plain>(edit items: [T], rows: Size, columns: Size, places: Order) {
+  // A tile waits until the next one is known, so that it can fetch that one.
+  var waiting = [Tile {}; 2], newest = 0
+  for shift in -rows - 1..columns by rows {
+    for top in 0..rows by tile_side {
+      for left in top..rows by tile_side {
+        corner = top + left + shift
+        if corner + 2 * tile_side <= 0 or corner >= columns { continue }
+        newest = 1 - newest
+        waiting[newest].upper.move_to(top, rows, columns, places)
+        waiting[newest].lower.move_to(left, rows, columns, places)
+        waiting[newest].shift = shift
+        trade_tile(edit items, columns, waiting[1 - newest], waiting[newest])
       }
     }
+  }
+
+  trade_tile(edit items, columns, waiting[newest], waiting[newest])
+}
+
+simd fn trade_tile<T: Plain>(edit items: [T], columns: Size, tile: Tile, next: Tile) {
+  simd512.enable()
+  var above = [[items[0]; block]; block], below = [[items[0]; block]; block]
+  span = max(tile.upper.count, next.upper.count)
+  to_upper = tile.lower.first + tile.shift
+  to_lower = tile.upper.first + tile.shift
+  for i in 0..span by block {
+    for j in 0..span by block {
+      fetch_block(items, next.upper, next.lower, next.shift, i, j)
+      if next.upper.first != next.lower.first {
+        fetch_block(items, next.lower, next.upper, next.shift, i, j)
+      }
+
+      r = tile.upper.first + i
+      s = tile.lower.first + j
+      if s < r or i >= tile.upper.count or j >= tile.lower.count { continue }
+      x = r + s + tile.shift
+      if x >= 0 and x + 2 * block - 2 < columns and j + block <= tile.lower.count {
+        read_block(items, tile.upper.starts[i..][..block], to_upper + j, edit above)
+        read_block(items, tile.lower.starts[j..][..block], to_lower + i, edit below)
+        write_transposed(edit items, tile.lower.starts[j..][..block], to_lower + i, above)
+        write_transposed(edit items, tile.upper.starts[i..][..block], to_upper + j, below)
+      } else if x + 2 * block > 0 and x < columns {
+        trade_items(edit items, columns, tile, i, j)
+      }
+    }
+  }
+}
+
+inline fn fetch_block<T: Plain>(items: [T], own: Rows, other: Rows, shift: Int, i: Size, j: Size) {
+  if i >= own.count or j >= other.count { return }
+  at = other.first + shift + j
+  for start in own.starts[i..][..block] { fetch.run<T, block>(items, start + at) }
+}
+
+// For a block that's cut short by an edge of the matrix.
+fn trade_items<T: Plain>(edit items: [T], columns: Size, tile: Tile, top: Size, left: Size) {
+  corner = tile.upper.first + tile.lower.first + tile.shift
+  for j in left..min(left + block, tile.lower.count) {
+    upper = tile.lower.first + j + tile.shift
+    lower = tile.lower.starts[j] + tile.upper.first + tile.shift
+    end = min(min(top + block, tile.lower.first + j - tile.upper.first), columns - corner - j)
+    for i in max(top, -corner - j)..end { items.swap(tile.upper.starts[i] + upper, lower + i) }
+  }
+}
+
+inline fn read_block<T: Plain>(items: [T], starts: [Int], at: Int, edit rows: Block<T>) {
+  for r in 0..block { rows[r].copy_from(items[starts[r] + at..][..block]) }
+}
+
+inline fn write_transposed<T: Plain>(edit items: [T], starts: [Int], at: Int, rows: Block<T>) {
+  for r in 0..block {
+    edit row = items[starts[r] + at..][..block]
+    for c in 0..block { row[c] = rows[c][r] }
   }
 }

@@ -1,20 +1,20 @@
-import random
+import ./orders { Order }
 import ./plain
 
-test "columns are shuffled as promised, and back" {
-  (rows, columns) = each((1, 5), (3, 200), (7, 7), (64, 130), (65, 64), (150, 67))
-  period = each(1, 2, 7, 63, 64, 100)
-  var scratch = List.filled(each(1, 4, 50, 200, full_speed_scratch), -1)
-  var order = List.filled_by(rows, r => r), rng = random.new(rows)
-  rng.shuffle(edit order)
+test "columns are reflected as promised, and back" {
+  (rows, columns) = each((1, 5), (3, 2000), (7, 7), (15, 301), (16, 16), (64, 130), (131, 300))
 
+  // The rows are stored in order, or backward.
+  places = Order(1, 0, each(1, rows - 1), 0, rows)
   var items = plain.numbered(rows, columns)
-  shuffle(edit items, rows, columns, r => order[r], period, :apply, edit scratch)
-  for at, item in items {
-    (r, c) = (at / columns, at % columns)
-    expect item == (order[r] + c / period) % rows * columns + c
+  reflect(edit items, rows, columns, places)
+  for r in 0..rows {
+    for x in 0..columns {
+      s = (x + 1 - r).floor_mod(rows)
+      expect items[places.at(r + rows - 1) * columns + x] == places.at(s + rows - 1) * columns + x
+    }
   }
 
-  shuffle(edit items, rows, columns, r => order[r], period, :undo, edit scratch)
+  reflect(edit items, rows, columns, places)
   expect items == plain.numbered(rows, columns)
 }

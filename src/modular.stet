@@ -37,3 +37,16 @@ proof fn quotient_is_close(number: Size, factor: Int, modulus: Int, ratio: Int, 
   prove quotient * one <= number * ratio < quotient * one + one
   prove quotient * one * modulus <= number * ratio * modulus <= number * factor * one
 }
+
+// What to multiply `number` by to leave a remainder of 1. This is Euclid's algorithm.
+pub fn inverse(number: Size, modulus: Size) -> Size {
+  require modulus > 0, number.gcd(modulus) == 1
+
+  var larger: Int = modulus, smaller = number % modulus, factor = 0, next_factor = 1
+  while smaller > 0 {
+    (factor, next_factor) = (next_factor, factor - larger / smaller * next_factor)
+    (larger, smaller) = (smaller, larger % smaller)
+  }
+
+  factor.floor_mod(modulus)
+}

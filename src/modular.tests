@@ -20,3 +20,14 @@ test "products are exact for matrices too large to test" (seed: u16) {
     expect is_exact(rng.below(modulus), rng.below(modulus), modulus)
   }
 }
+
+test "an inverse leaves a remainder of 1" (seed: u16) {
+  var rng = random.new(seed)
+  for bits in 0..=56 {
+    modulus = 1 + rng.below(1 << bits)
+    number = rng.below(1 << 56)
+    if number.gcd(modulus) == 1 {
+      expect i128(inverse(number, modulus)) * i128(number) % i128(modulus) == i128(1 % modulus)
+    }
+  }
+}

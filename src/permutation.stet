@@ -7,8 +7,8 @@ pub const mark_words = 512
 pub type Direction = apply | undo
 
 // Walks once around each cycle that `next` makes of the positions in 0..count, starting from its
-// lowest position, the leader. It calls `link(leader, at, next(at))` for every step but the one
-// that would return to the leader.
+// lowest position, the leader. It calls `link(leader, at, next(at))` for every step, including the
+// last, which returns to the leader.
 //
 // `marks` is working memory, and may have any size. A position that has a bit there is known at
 // once to be a leader or not. Any other costs a walk along its cycle.
@@ -31,8 +31,8 @@ pub inline fn each_link(
       left -= 1
       if at < marked_below { marks[at >> 6] |= u64(1) << (at & 63) }
       following = next(at)
-      if following == leader { break }
       link(leader, at, following)
+      if following == leader { break }
       at = following
     }
   }

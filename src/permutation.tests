@@ -7,6 +7,9 @@ test "swapping along the links applies any permutation" (size: u8, seed: u8) {
   // With few marks or none, leaders have to be found by walking. The marks start out dirty.
   var marks = List.filled(each(0, 1, 4), u64.max_value())
   var items = List.filled_by(size, at => at)
-  each_link(size, at => sources[at], edit marks, (_, at, next) => items.swap(at, next))
+  each_link(size, at => sources[at], edit marks, (leader, at, next) => {
+    if next != leader { items.swap(at, next) }
+  })
+
   expect items == sources
 }

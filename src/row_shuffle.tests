@@ -1,19 +1,23 @@
 import ./plain
 
-test "rows are shuffled as promised, and back" {
-  // From about `steps_per_turn` columns for each row, the laps take turns.
-  for rows in 1..=9 {
-    for columns in rows..=rows * (2 * steps_per_turn + 2) {
-      var items = plain.numbered(rows, columns), scratch = List.filled(columns, -1)
-      period = columns / rows.gcd(columns)
-      shuffle(edit items, rows, columns, :apply, edit scratch)
-      for item in 0..items.size {
-        (r, c) = (item / columns, item % columns)
-        expect items[r * columns + ((r + c / period) % rows + c * rows) % columns] == item
-      }
+fn expect_shuffled_and_back(rows: Size, columns: Size) {
+  period = columns / rows.gcd(columns)
+  original = plain.numbered(1, columns)
+  for r in [0, rows / 2, rows - 1] {
+    var shuffled = List.filled(columns, -1), restored = List.filled(columns, -1)
+    Shuffle(rows, columns, :apply).copy_row(r, original, edit shuffled, 0)
+    for c in 0..columns { expect shuffled[(c * rows + r + c / period) % columns] == c }
 
-      shuffle(edit items, rows, columns, :undo, edit scratch)
-      expect items == plain.numbered(rows, columns)
-    }
+    Shuffle(rows, columns, :undo).copy_row(r, shuffled, edit restored, 0)
+    expect restored == original
   }
+}
+
+test "rows are shuffled as promised, and back" {
+  rows = each(1..=9)
+  for columns in rows..=rows * 34 { expect_shuffled_and_back(rows, columns) }
+}
+
+test "rows of any shape are shuffled as promised" (rows: u8, more: u16) {
+  expect_shuffled_and_back(Int(rows) + 1, Int(rows) + 1 + more / 8)
 }

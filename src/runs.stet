@@ -29,6 +29,8 @@ pub fn permute<T: Plain>(
   // A batch waits until the next one is known, so that it can fetch the start of that one.
   var waiting = [Swap {}; 2 * batch_size], waiting_count: Size = 0
   permutation.each_link(count, source, edit marks, (leader, at, next) => {
+    if next == leader { return }
+
     // Swapping each run with the one before it turns a cycle one way, and with the leader, the
     // other.
     holder = if direction is :apply { at } else { leader }

@@ -1,21 +1,28 @@
-// Transposes a rectangle by shuffling within its columns, then its rows, then its columns again.
+// Transposes a rectangle by shuffling within its rows, then its columns, then its rows again.
 //
-// The method is from Catanzaro, Keller and Garland, "A Decomposition for In-place Matrix
+// The idea is from Catanzaro, Keller and Garland, "A Decomposition for In-place Matrix
 // Transposition" (2014). Read the slice as the same wide grid throughout. An item from row r and
 // column c has to reach position `c * rows + r`, which is some other row and column of that grid.
-// 1. If the sides have a common factor, several items of a row are bound for the same column.
-//    Rotating groups of columns puts those in different rows.
-// 2. Each row can now be shuffled so that every item is in its final column.
-// 3. Each column is shuffled so that every item is in its final row.
+// 1. Each row is shuffled so that every item is in its final column. If the sides have a common
+//    factor, several items are bound for the same column, so those of group k go k further.
+// 2. Each column is shuffled so that every item is in its final row. That's a reflection, and a
+//    reordering that's the same for all columns, which step 1 does as it writes its rows.
+// 3. The rows of group k are shifted back by k, each one into the end of the one above.
 import ./column_shuffle
+import ./modular
+import ./orders { Order }
 import ./permutation { Direction }
-import ./row_shuffle
+import ./row_shuffle { Shuffle }
+import ./stretches
+
+// A small matrix may have this much scratch, though it's longer than its rows.
+const small_scratch = 4096
 
 // More scratch than this makes the shuffles no faster.
 pub fn useful_scratch(rows: Size, columns: Size) -> Size {
   longer = max(rows, columns)
-  if longer >= column_shuffle.full_speed_scratch { return longer }
-  max(longer, min(rows * columns, column_shuffle.full_speed_scratch))
+  if longer >= small_scratch { return longer }
+  max(longer, min(rows * columns, small_scratch))
 }
 
 pub fn transpose<T: Plain>(edit items: [T], rows: Size, columns: Size, edit scratch: [T]) {
@@ -26,48 +33,86 @@ pub fn transpose<T: Plain>(edit items: [T], rows: Size, columns: Size, edit scra
   // way, the long side lies along the rows, where it's read in order.
   short = min(rows, columns)
   long = max(rows, columns)
+  edit saved = scratch[..long]
+  places = row_places(short, long)
   if rows <= columns {
-    rotate_groups(edit items, short, long, :apply, edit scratch)
-    row_shuffle.shuffle(edit items, short, long, :apply, edit scratch)
-    settle_columns(edit items, short, long, :apply, edit scratch)
+    shuffle_rows(edit items, short, places, :apply, edit saved)
+    column_shuffle.reflect(edit items, short, long, places)
+    shift_groups(edit items, short, :apply, edit saved)
   } else {
-    settle_columns(edit items, short, long, :undo, edit scratch)
-    row_shuffle.shuffle(edit items, short, long, :undo, edit scratch)
-    rotate_groups(edit items, short, long, :undo, edit scratch)
+    shift_groups(edit items, short, :undo, edit saved)
+    column_shuffle.reflect(edit items, short, long, places)
+    shuffle_rows(edit items, short, places, :undo, edit saved)
   }
 }
 
-// Step 1. Rotates the first group of columns up by no rows, the second by one, and so on.
-fn rotate_groups<T: Plain>(
-  edit items: [T],
-  rows: Size,
-  columns: Size,
-  direction: Direction,
-  edit scratch: [T],
-) {
+fn row_places(rows: Size, columns: Size) -> Order {
   groups = rows.gcd(columns)
-  if groups == 1 { return }
-  period = columns / groups
-  column_shuffle.shuffle(edit items, rows, columns, r => r, period, direction, edit scratch)
+  height = rows / groups
+  Order(groups, height, 0, height - modular.inverse(columns / groups, height), height)
 }
 
-// Step 3. The item that belongs in row r and column c began in row `(r * columns + c) % rows`, and
-// step 1 lifted it by `r / group_rows`.
-fn settle_columns<T: Plain>(
+// Step 1. Rows move along cycles, so that each is written over the one that was just read.
+fn shuffle_rows<T: Plain>(
   edit items: [T],
   rows: Size,
-  columns: Size,
+  places: Order,
   direction: Direction,
-  edit scratch: [T],
+  edit saved: [T],
 ) {
-  group_rows = rows / rows.gcd(columns)
-  column_shuffle.shuffle(
-    edit items,
+  columns = saved.size
+  height = rows / rows.gcd(columns)
+  shuffle = Shuffle(rows, columns, direction)
+  var marks = [u64(0); permutation.mark_words]
+  permutation.each_link(
     rows,
-    columns,
-    r => r * columns - r / group_rows,
-    1,
-    direction,
-    edit scratch,
+    row => source_row(row, rows, columns, height, places, direction),
+    edit marks,
+    (leader, at, next) => {
+      if at == leader { saved.copy_from(items.chunk(at, columns)) }
+      r = if direction is :apply { next } else { at }
+      ahead = (source_row(next, rows, columns, height, places, direction) - next) * columns
+      if next == leader {
+        shuffle.copy_row(r, saved, edit items.chunk(at, columns), 0)
+      } else {
+        items.edit_split(max(at, next) * columns, (edit before, edit after) => {
+          edit earlier = before.chunk(min(at, next), columns)
+          edit later = after[..columns]
+          if next < at {
+            shuffle.copy_row(r, earlier, edit later, ahead)
+          } else {
+            shuffle.copy_row(r, later, edit earlier, ahead)
+          }
+        })
+      }
+    },
   )
+}
+
+fn source_row(
+  row: Size,
+  rows: Size,
+  columns: Size,
+  height: Size,
+  places: Order,
+  direction: Direction,
+) -> Size {
+  match direction {
+    :apply => (1 + row / height - row * columns).floor_mod(rows)
+    :undo => places.at(row + rows - 1)
+  }
+}
+
+// Step 3.
+fn shift_groups<T: Plain>(edit items: [T], rows: Size, direction: Direction, edit saved: [T]) {
+  groups = rows.gcd(saved.size)
+  size = items.size / groups
+  match direction {
+    :apply => for k in 1..groups {
+      stretches.rotate(edit items, k * size, k, size - k, :forward, edit saved)
+    }
+    :undo => for k in reverse 1..groups {
+      stretches.rotate(edit items, k * size, size - k, k, :backward, edit saved)
+    }
+  }
 }

@@ -10,7 +10,7 @@ pub const block = 8
 const tile_rows = 128
 const tile_columns = 64
 
-type Block<T: Plain> = [[T; block]; block]
+pub type Block<T: Plain> = [[T; block]; block]
 
 // The square's rows start `stride` items apart, so it may be part of a wider matrix. It fetches
 // its own tiles, unless it's told to fetch the square that's `ahead` items from it.
