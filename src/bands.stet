@@ -9,6 +9,7 @@
 //
 // A band is made of pieces, each of which is a square, or else fits in the buffer. Once those are
 // transposed, their short runs are moved along cycles within the band.
+import ./blocks { block }
 import ./cuts
 import ./cycles
 import ./margins
@@ -28,7 +29,7 @@ fn Band.run(self) -> Size { @pieces * @piece_rows }
 
 // Chooses among the larger bands that fit, for the one that leaves the fewest rows over.
 fn choose_band(short: Size, long: Size, buffer: Size) -> Band {
-  buffered_rows = buffer / short / tiles.block * tiles.block
+  buffered_rows = buffer / short / block * block
   piece_rows = max(short, min(buffered_rows, long))
   most = max(min(long, min(max_run, max_band / short)) / piece_rows, 1)
   var pieces: Size = most

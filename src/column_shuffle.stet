@@ -4,14 +4,17 @@
 // few neighboring rows trade with a few others lies side by side, in two slanted blocks. Those are
 // read and written as the blocks of a square are, and each item stays in its column.
 import cpu/simd512
-import ./fetch
+import ./blocks { block }
+import ./fetch { Offset, chunk }
 import ./orders { Order }
-import ./tiles { Block, block }
 
 const tile_side = 128
 
 // With fewer rows than this, too few items are in whole blocks.
 const min_tiled_rows = 16
+
+// How many columns ahead a strip fetches.
+const strip_lookahead = 512
 
 // Row r is stored as row `places.at(r + rows - 1)`. Reflecting twice changes nothing.
 pub fn reflect<T: Plain>(edit items: [T], rows: Size, columns: Size, places: Order) {
@@ -24,29 +27,32 @@ pub fn reflect<T: Plain>(edit items: [T], rows: Size, columns: Size, places: Ord
   }
 }
 
+// In each strip, each pair of rows trades a chunk of items, which are `rows` apart.
 fn reflect_in_strips<T: Plain>(edit items: [T], rows: Size, columns: Size, places: Order) {
-  var starts = [0; min_tiled_rows]
+  var starts: [Size; min_tiled_rows] = [0; min_tiled_rows]
   for r in 0..rows { starts[r] = places.at(r + rows - 1) * columns }
-  width = 2048 / (rows * rows) * rows
+  width = chunk * rows
   for left in 0..columns by width {
-    right = min(left + width, columns)
     for r in 0..rows {
-      for at in left..right by fetch.chunk {
-        fetch.run<T, fetch.chunk>(items, starts[r] + at + 2 * width)
-      }
-
+      ahead = left + strip_lookahead
+      fetch.run<T, chunk>(items, starts[r] + ahead + r * chunk)
       for s in 0..r {
-        first = if r + s > rows { r + s - 1 - rows } else { r + s - 1 }
-        upper = starts[r]
-        lower = starts[s]
-        for x in left + first..right by rows { items.swap(upper + x, lower + x) }
+        fetch.run<T, chunk>(items, starts[r] + ahead + s * chunk)
+        fetch.run<T, chunk>(items, starts[s] + ahead + r * chunk)
+        x = left + orders.wrapped(r + s - 1, rows)
+        (upper, lower) = (starts[r] + x, starts[s] + x)
+        if left + width <= columns {
+          for k in 0..chunk { items.swap(upper + k * rows, lower + k * rows) }
+        } else {
+          for at in 0..columns - x by rows { items.swap(upper + at, lower + at) }
+        }
       }
     }
   }
 }
 
 // Some neighboring rows from `first` on. `starts` has the position of row r's column r.
-data Rows { first: Int = 0, count: Size = 0, starts: [Int; tile_side] = [0; tile_side] }
+data Rows { first: Size = 0, count: Size = 0, starts: [Size; tile_side] = [0; tile_side] }
 
 fn Rows.move_to(edit self, first: Size, rows: Size, columns: Size, places: Order) {
   if first == @first and @count > 0 { return }
@@ -58,7 +64,7 @@ fn Rows.move_to(edit self, first: Size, rows: Size, columns: Size, places: Order
 }
 
 // Row r of `upper` trades with row s of `lower` in column `r + s + shift`, if there is one.
-data Tile { upper: Rows = Rows {}, lower: Rows = Rows {}, shift: Int = 0 }
+data Tile { upper: Rows = Rows {}, lower: Rows = Rows {}, shift: Offset = 0 }
 
 fn reflect_in_tiles<T: Plain>(edit items: [T], rows: Size, columns: Size, places: Order) {
   // A tile waits until the next one is known, so that it can fetch that one.
@@ -82,7 +88,7 @@ fn reflect_in_tiles<T: Plain>(edit items: [T], rows: Size, columns: Size, places
 
 simd fn trade_tile<T: Plain>(edit items: [T], columns: Size, tile: Tile, next: Tile) {
   simd512.enable()
-  var above = [[items[0]; block]; block], below = [[items[0]; block]; block]
+  var above = blocks.blank(items[0]), below = blocks.blank(items[0])
   span = max(tile.upper.count, next.upper.count)
   to_upper = tile.lower.first + tile.shift
   to_lower = tile.upper.first + tile.shift
@@ -98,10 +104,18 @@ simd fn trade_tile<T: Plain>(edit items: [T], columns: Size, tile: Tile, next: T
       if s < r or i >= tile.upper.count or j >= tile.lower.count { continue }
       x = r + s + tile.shift
       if x >= 0 and x + 2 * block - 2 < columns and j + block <= tile.lower.count {
-        read_block(items, tile.upper.starts[i..][..block], to_upper + j, edit above)
-        read_block(items, tile.lower.starts[j..][..block], to_lower + i, edit below)
-        write_transposed(edit items, tile.lower.starts[j..][..block], to_lower + i, above)
-        write_transposed(edit items, tile.upper.starts[i..][..block], to_upper + j, below)
+        blocks.read(items, n => tile.upper.starts[i..][..block][n] + (to_upper + j), edit above)
+        blocks.read(items, n => tile.lower.starts[j..][..block][n] + (to_lower + i), edit below)
+        blocks.write_transposed(
+          edit items,
+          n => tile.lower.starts[j..][..block][n] + (to_lower + i),
+          above,
+        )
+        blocks.write_transposed(
+          edit items,
+          n => tile.upper.starts[i..][..block][n] + (to_upper + j),
+          below,
+        )
       } else if x + 2 * block > 0 and x < columns {
         trade_items(edit items, columns, tile, i, j)
       }
@@ -109,7 +123,14 @@ simd fn trade_tile<T: Plain>(edit items: [T], columns: Size, tile: Tile, next: T
   }
 }
 
-inline fn fetch_block<T: Plain>(items: [T], own: Rows, other: Rows, shift: Int, i: Size, j: Size) {
+inline fn fetch_block<T: Plain>(
+  items: [T],
+  own: Rows,
+  other: Rows,
+  shift: Offset,
+  i: Size,
+  j: Size,
+) {
   if i >= own.count or j >= other.count { return }
   at = other.first + shift + j
   for start in own.starts[i..][..block] { fetch.run<T, block>(items, start + at) }
@@ -123,16 +144,5 @@ fn trade_items<T: Plain>(edit items: [T], columns: Size, tile: Tile, top: Size, 
     lower = tile.lower.starts[j] + tile.upper.first + tile.shift
     end = min(min(top + block, tile.lower.first + j - tile.upper.first), columns - corner - j)
     for i in max(top, -corner - j)..end { items.swap(tile.upper.starts[i] + upper, lower + i) }
-  }
-}
-
-inline fn read_block<T: Plain>(items: [T], starts: [Int], at: Int, edit rows: Block<T>) {
-  for r in 0..block { rows[r].copy_from(items[starts[r] + at..][..block]) }
-}
-
-inline fn write_transposed<T: Plain>(edit items: [T], starts: [Int], at: Int, rows: Block<T>) {
-  for r in 0..block {
-    edit row = items[starts[r] + at..][..block]
-    for c in 0..block { row[c] = rows[c][r] }
   }
 }

@@ -1,5 +1,9 @@
 // Asks for memory before it's needed. Nothing here changes a result.
 
+// How far something is from the start of a slice, which it needn't be in. Unlike a sum of Ints, a
+// sum of a few of these needs no check.
+pub type Offset = Int where -(1 << 59) <= it <= 1 << 59
+
 // Generic code can't ask how large an item is. This many fill a cache line if they have 16 bytes
 // each, and asking for smaller ones too often costs little.
 const items_per_line = 4

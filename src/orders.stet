@@ -25,46 +25,20 @@ inline fn Order.remainder(self, position: Size) -> Size {
   wrapped(@step.times(position) + @carry.times(position / @period), @modulus)
 }
 
-pub const batch_size = 64
-
-// Works out a batch of indexes at once, with vectors, from the terms of the first batch.
-pub type Batches {
-  order: Order,
-  in_lap: [Size; batch_size],
-  scaled: [Size; batch_size],
-  remainders: [Size; batch_size],
-}
-
-// Only the first `count` indexes of each batch will be right.
-pub fn Batches.new(order: Order, count: Size) -> Batches {
-  blank: [Size; batch_size] = [0; batch_size]
-  var batches = Batches { order, in_lap: blank, scaled: blank, remainders: blank }
-  for k in 0..min(count, batch_size) {
-    batches.in_lap[k] = k % order.period
-    batches.scaled[k] = k % order.period * order.scale
-    batches.remainders[k] = order.remainder(k)
-  }
-
-  batches
-}
-
-// Gives the indexes from `position` on, as if the remainder had started at `offset`.
-pub inline fn Batches.fill(self, position: Size, offset: Size, edit indexes: [Int; batch_size]) {
-  Order { period, scale, modulus, .. } = @order
-  in_lap = position % period
-  scaled: Size = in_lap * scale
-  lap_size: Size = period * scale
-  remainder: Size = wrapped(@order.remainder(position) + offset, modulus)
-  carried: Size = wrapped(remainder + @order.carry.times(1), modulus)
-  for k in 0..batch_size {
-    in_next_lap = in_lap + @in_lap[k] >= period
-    first = if in_next_lap { scaled - lap_size } else { scaled }
-    second = (if in_next_lap { carried } else { remainder }) + @remainders[k]
-    indexes[k] = first + @scaled[k] + if second >= modulus { second - modulus } else { second }
+// Gives the indexes from `position` on, without dividing for each one.
+pub fn Order.fill(self, position: Size, edit indexes: [Size]) {
+  step: Size = @step.times(1)
+  step_and_carry: Size = wrapped(step + @carry.times(1), @modulus)
+  var in_lap: Size = position % @period, remainder: Size = @remainder(position)
+  for edit index in indexes {
+    index = in_lap * @scale + remainder
+    ends_lap = in_lap + 1 == @period
+    in_lap = if ends_lap { 0 } else { in_lap + 1 }
+    remainder = wrapped(remainder + if ends_lap { step_and_carry } else { step }, @modulus)
   }
 }
 
 // The remainder of a number that's less than twice the modulus.
-inline fn wrapped(number: Int, modulus: Size) -> Int {
+pub inline fn wrapped(number: Int, modulus: Size) -> Int {
   if number >= modulus { number - modulus } else { number }
 }

@@ -6,6 +6,10 @@ pub const mark_words = 512
 // Whether to apply a permutation, or its inverse.
 pub type Direction = apply | undo
 
+pub fn Direction.opposite(self) -> Direction {
+  if self is :apply { :undo } else { :apply }
+}
+
 // Walks once around each cycle that `next` makes of the positions in 0..count, starting from its
 // lowest position, the leader. It calls `link(leader, at, next(at))` for every step, including the
 // last, which returns to the leader.

@@ -62,7 +62,7 @@ fn shuffle_rows<T: Plain>(
 ) {
   columns = saved.size
   height = rows / rows.gcd(columns)
-  shuffle = Shuffle(rows, columns, direction)
+  shuffle = Shuffle(rows, columns)
   var marks = [u64(0); permutation.mark_words]
   permutation.each_link(
     rows,
@@ -73,15 +73,15 @@ fn shuffle_rows<T: Plain>(
       r = if direction is :apply { next } else { at }
       ahead = (source_row(next, rows, columns, height, places, direction) - next) * columns
       if next == leader {
-        shuffle.copy_row(r, saved, edit items.chunk(at, columns), 0)
+        shuffle.copy_row(r, direction, saved, edit items.chunk(at, columns), 0)
       } else {
         items.edit_split(max(at, next) * columns, (edit before, edit after) => {
           edit earlier = before.chunk(min(at, next), columns)
           edit later = after[..columns]
           if next < at {
-            shuffle.copy_row(r, earlier, edit later, ahead)
+            shuffle.copy_row(r, direction, earlier, edit later, ahead)
           } else {
-            shuffle.copy_row(r, later, edit earlier, ahead)
+            shuffle.copy_row(r, direction, later, edit earlier, ahead)
           }
         })
       }

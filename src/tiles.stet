@@ -1,16 +1,11 @@
 // Transposes a square by swapping each tile above the diagonal with its mirror image below it.
 import cpu/simd512
+import ./blocks { block }
 import ./fetch
-
-// A block is read whole into registers before it's written. So each cache line is visited once,
-// even where the rows are a power of two apart and compete for the same few places in the cache.
-pub const block = 8
 
 // A tile is tall, so that the rows of its mirror image are long enough to be fetched quickly.
 const tile_rows = 128
 const tile_columns = 64
-
-pub type Block<T: Plain> = [[T; block]; block]
 
 // The square's rows start `stride` items apart, so it may be part of a wider matrix. It fetches
 // its own tiles, unless it's told to fetch the square that's `ahead` items from it.
@@ -30,7 +25,7 @@ pub simd fn transpose<T: Plain>(edit items: [T], side: Size, stride: Size, ahead
 }
 
 inline fn transpose_tiles<T: Plain>(edit items: [T], side: Size, stride: Size, ahead: Int?) {
-  var upper = [[items[0]; block]; block], lower = [[items[0]; block]; block]
+  var upper = blocks.blank(items[0]), lower = blocks.blank(items[0])
   for top in 0..side by tile_rows {
     bottom = min(top + tile_rows, side)
     for left in top..side by tile_columns {
@@ -57,10 +52,10 @@ inline fn transpose_tiles<T: Plain>(edit items: [T], side: Size, stride: Size, a
           }
 
           // A block on the diagonal is its own mirror image, so both are read first.
-          read_block(items, row * stride + column, stride, edit upper)
-          read_block(items, column * stride + row, stride, edit lower)
-          write_transposed(edit items, column * stride + row, stride, upper)
-          write_transposed(edit items, row * stride + column, stride, lower)
+          blocks.read(items, k => row * stride + column + k * stride, edit upper)
+          blocks.read(items, k => column * stride + row + k * stride, edit lower)
+          blocks.write_transposed(edit items, k => column * stride + row + k * stride, upper)
+          blocks.write_transposed(edit items, k => row * stride + column + k * stride, lower)
         }
       }
     }
@@ -115,11 +110,11 @@ inline fn separate<T: Plain, columns>(from: [T], edit to: [T]) {
 inline fn copy_transposed<T: Plain>(from: [T], rows: Size, columns: Size, edit to: [T]) {
   whole_rows = rows / block * block
   whole_columns = columns / block * block
-  var held = [[from[0]; block]; block]
+  var held = blocks.blank(from[0])
   for c in 0..whole_columns by block {
     for r in 0..whole_rows by block {
-      read_block(from, r * columns + c, columns, edit held)
-      write_transposed(edit to, c * rows + r, rows, held)
+      blocks.read(from, k => r * columns + c + k * columns, edit held)
+      blocks.write_transposed(edit to, k => c * rows + r + k * rows, held)
     }
   }
 
@@ -129,16 +124,5 @@ inline fn copy_transposed<T: Plain>(from: [T], rows: Size, columns: Size, edit t
 
   for c in whole_columns..columns {
     for r in 0..rows { to[c * rows + r] = from[r * columns + c] }
-  }
-}
-
-inline fn read_block<T: Plain>(items: [T], at: Size, stride: Size, edit rows: Block<T>) {
-  for r in 0..block { rows[r].copy_from(items[at + r * stride..][..block]) }
-}
-
-inline fn write_transposed<T: Plain>(edit items: [T], at: Size, stride: Size, rows: Block<T>) {
-  for r in 0..block {
-    edit row = items[at + r * stride..][..block]
-    for c in 0..block { row[c] = rows[c][r] }
   }
 }
