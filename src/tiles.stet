@@ -3,9 +3,10 @@ import cpu/simd512
 import ./blocks { block }
 import ./fetch
 
-// A tile is tall, so that the rows of its mirror image are long enough to be fetched quickly.
-const tile_rows = 128
-const tile_columns = 64
+// A tile is tall, so that the rows of its mirror image are long enough to be fetched quickly, and
+// few enough to stay in the cache even if they're a power of two apart.
+const tile_rows = 512
+const tile_columns = 32
 
 // The square's rows start `stride` items apart, so it may be part of a wider matrix. It fetches
 // its own tiles, unless it's told to fetch the square that's `ahead` items from it.

@@ -1,14 +1,19 @@
 import ./plain
 
-test "tiles transpose every square of up to two tiles and a bit" {
-  // Past the first tile, every third side still ends at each column of a block.
-  for side in 0..=2 * tile_rows + block + 1 {
-    if side > tile_rows + block and side % 3 != 0 { continue }
-    var items = plain.numbered(side, side)
-    expected = plain.transposed(items, side, side)
-    transpose(edit items, side, side)
-    expect items == expected
-  }
+fn expect_plain_answer(side: Size) {
+  var items = plain.numbered(side, side)
+  expected = plain.transposed(items, side, side)
+  transpose(edit items, side, side)
+  expect items == expected
+}
+
+test "tiles transpose every square of up to a few tiles across" {
+  for side in 0..=4 * tile_columns + block + 1 { expect_plain_answer(side) }
+}
+
+test "tiles transpose squares of up to two tiles down and a bit" {
+  // These end at each column of a block.
+  expect_plain_answer(tile_rows + each(-1, 0, 1, 10, 35, 44, 69, tile_rows + block + 6))
 }
 
 test "a square inside a wider matrix leaves the rest alone" {
