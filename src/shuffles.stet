@@ -69,7 +69,7 @@ fn shuffle_rows<T: Plain>(
     row => source_row(row, rows, columns, height, places, direction),
     edit marks,
     (leader, at, next) => {
-      if at == leader { saved.copy_from(items.chunk(at, columns)) }
+      if at == leader { stretches.copy_all(items.chunk(at, columns), edit saved) }
       r = if direction is :apply { next } else { at }
       ahead = (source_row(next, rows, columns, height, places, direction) - next) * columns
       if next == leader {

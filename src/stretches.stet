@@ -103,3 +103,18 @@ pub inline fn swap_few<T: Plain>(edit items: [T], a: Size, b: Size, size: Size) 
   for at in 0..whole by 8 { swap_chunks<T, 8>(edit items, a + at, b + at) }
   for at in whole..size { items.swap(a + at, b + at) }
 }
+
+// Like `copy_from`, but fetches what lies ahead.
+pub simd fn copy_all<T: Plain>(from: [T], edit to: [T]) {
+  require from.size == to.size
+
+  simd512.enable()
+  whole = from.size / chunk * chunk
+  for at in 0..whole by chunk {
+    fetch.sweep(from, at + fetch.window)
+    fetch.sweep(to, at + fetch.window)
+    to[at..][..chunk].copy_from(from[at..][..chunk])
+  }
+
+  to[whole..].copy_from(from[whole..])
+}
