@@ -33,15 +33,16 @@ fn reflect_in_strips<T: Plain>(edit items: [T], rows: Size, columns: Size, place
   for r in 0..rows { starts[r] = places.at(r + rows - 1) * columns }
   width = chunk * rows
   for left in 0..columns by width {
+    is_whole = left + width <= columns
+    ahead = left + strip_lookahead
     for r in 0..rows {
-      ahead = left + strip_lookahead
-      fetch.run<T, chunk>(items, starts[r] + ahead + r * chunk)
+      if is_whole { fetch.run<T, chunk>(items, starts[r] + ahead + r * chunk) }
       for s in 0..r {
-        fetch.run<T, chunk>(items, starts[r] + ahead + s * chunk)
-        fetch.run<T, chunk>(items, starts[s] + ahead + r * chunk)
         x = left + orders.wrapped(r + s - 1, rows)
         (upper, lower) = (starts[r] + x, starts[s] + x)
-        if left + width <= columns {
+        if is_whole {
+          fetch.run<T, chunk>(items, starts[r] + ahead + s * chunk)
+          fetch.run<T, chunk>(items, starts[s] + ahead + r * chunk)
           for k in 0..chunk { items.swap(upper + k * rows, lower + k * rows) }
         } else {
           for at in 0..columns - x by rows { items.swap(upper + at, lower + at) }

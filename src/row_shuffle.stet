@@ -22,9 +22,13 @@ const min_steps = 32
 const tile_steps = 128
 const tile_lanes = 64
 
+// A row of this size is quicker to copy than to cut into blocks.
+const max_short_row = tile_steps
+
 // A row of this size stays in the cache, along with the next one.
 const max_cached_row = 64 * 1024
 
+// In a longer row, lanes are fetched this far ahead.
 const lanes_ahead = 2 * block
 
 // The steps from `first` to `end` of the first `lanes` lanes.
@@ -34,6 +38,7 @@ data Patch { first: Size, end: Size, lanes: Size }
 pub type Shuffle {
   rows: Size,
   columns: Size,
+  groups: Size,
   lanes: Order,
   stride: Multiplier,
   strides: [Size; tile_steps],
@@ -49,7 +54,7 @@ pub fn Shuffle.new(rows: Size, columns: Size) -> Shuffle {
   stride = Multiplier(rows, columns)
   var strides: [Size; tile_steps] = [0; tile_steps]
   for i in 1..min(tile_steps, width) { strides[i] = stride.times(i) }
-  Shuffle { rows, columns, lanes, stride, strides, patches: cover(rows, columns) }
+  Shuffle { rows, columns, groups, lanes, stride, strides, patches: cover(rows, columns) }
 }
 
 // This is Euclid's algorithm. `up` steps move `up_gap` columns to the right, and `down` steps move
@@ -77,7 +82,7 @@ fn cover(rows: Size, columns: Size) -> [Patch; 2] {
 type Fetch = row(Offset) | later_lanes | later_steps
 
 // The next row to be copied starts `ahead` items after `from`.
-pub simd fn Shuffle.copy_row<T: Plain>(
+pub fn Shuffle.copy_row<T: Plain>(
   self,
   r: Size,
   direction: Direction,
@@ -87,6 +92,35 @@ pub simd fn Shuffle.copy_row<T: Plain>(
 ) {
   require from.size == @columns, to.size == @columns, r < @rows
 
+  if @columns <= max_short_row {
+    @copy_in_order(r, direction, from, edit to)
+  } else {
+    @copy_patches(r, direction, from, edit to, ahead)
+  }
+}
+
+fn Shuffle.copy_in_order<T: Plain>(self, r: Size, direction: Direction, from: [T], edit to: [T]) {
+  width = @columns / @groups
+  for group in 0..@groups {
+    for i, stride in @strides[..width] {
+      plain = group * width + i
+      shuffled = wrapped(stride + wrapped(r + group, @columns), @columns)
+      match direction {
+        :apply => { to[shuffled] = from[plain] }
+        :undo => { to[plain] = from[shuffled] }
+      }
+    }
+  }
+}
+
+simd fn Shuffle.copy_patches<T: Plain>(
+  self,
+  r: Size,
+  direction: Direction,
+  from: [T],
+  edit to: [T],
+  ahead: Offset,
+) {
   next_row: Offset? = if @columns <= max_cached_row { ahead } else { none }
   var all_starts: [Size; tile_steps] = [0; tile_steps], woven: Size = 0, copied: Size = 0
 

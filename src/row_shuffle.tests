@@ -15,7 +15,7 @@ fn expect_shuffled_and_back(rows: Size, columns: Size) {
 
 test "rows are shuffled as promised, and back" {
   rows = each(1..=9)
-  for columns in rows..=rows * 34 { expect_shuffled_and_back(rows, columns) }
+  for columns in rows..=rows * 34 + max_short_row { expect_shuffled_and_back(rows, columns) }
 }
 
 test "rows of any shape are shuffled as promised" (rows: u8, more: u16) {
