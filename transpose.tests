@@ -30,6 +30,13 @@ test "any shape with any scratch gives the plain answer" (rows: u8, columns: u8,
   expect items == expected
 }
 
+test "any shape with no scratch gives the plain answer" (rows: u8, columns: u8) {
+  var items = plain.numbered(rows, columns), scratch = List<Int>()
+  expected = plain.transposed(items, rows, columns)
+  _ = in_place(edit items, rows, columns, edit scratch)
+  expect items == expected
+}
+
 test "the plan that was followed is reported" {
   (rows, columns, spare, report) = each(
     (0, 5, 9, "nothing to move, with no scratch"),
@@ -55,6 +62,9 @@ fn expect_every_method_works<T: Plain + Equal>(item: pure fn(Int) -> T) {
     (13, 17, 0),
     (16, 24, 0),
     (101, 9, 99),
+    (23, 211, 211),
+    (150, 3, 150),
+    (37, 41, 0),
   ] {
     var items = List.filled_by(rows * columns, at => item(at))
     var scratch = List.filled(spare, item(0))
@@ -72,6 +82,7 @@ test "items may be of any plain type" {
   expect_every_method_works(at => F32(at))
   expect_every_method_works(at => Complex { re: F64(at), im: -F64(at) })
   expect_every_method_works(at => [u8(at % 256), u8(at / 256), 7])
+  expect_every_method_works(at => [at; 40])
   expect_every_method_works(at => if at % 3 == 0 { none } else { some(at) })
 }
 

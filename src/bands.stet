@@ -55,6 +55,7 @@ pub fn transpose<T: Plain>(
   size = run * short
   row = margins.Row { body: bands * run, margin: long % run }
   if rows >= columns {
+    // allow(may-not-terminate): what a cut leaves over is less than half of the matrix.
     cuts.transpose_with(edit items[bands * size..], row.margin, short, edit buffer, edit marks)
     for k in reverse 0..bands {
       transpose_band(edit items, k * size, band, :apply, edit buffer, edit marks)

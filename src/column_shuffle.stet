@@ -87,12 +87,11 @@ fn reflect_in_tiles<T: Plain>(edit items: [T], rows: Size, columns: Size, places
   trade_tile(edit items, columns, waiting[newest], waiting[newest])
 }
 
+// Each block fetches its share of the next tile and of that one's mirror image, row by row.
 simd fn trade_tile<T: Plain>(edit items: [T], columns: Size, tile: Tile, next: Tile) {
   simd512.enable()
   var above = blocks.blank(items[0]), below = blocks.blank(items[0])
   span = max(tile.upper.count, next.upper.count)
-  to_upper = tile.lower.first + tile.shift
-  to_lower = tile.upper.first + tile.shift
   for i in 0..span by block {
     for j in 0..span by block {
       fetch_block(items, next.upper, next.lower, next.shift, i, j)
@@ -105,18 +104,12 @@ simd fn trade_tile<T: Plain>(edit items: [T], columns: Size, tile: Tile, next: T
       if s < r or i >= tile.upper.count or j >= tile.lower.count { continue }
       x = r + s + tile.shift
       if x >= 0 and x + 2 * block - 2 < columns and j + block <= tile.lower.count {
-        blocks.read(items, n => tile.upper.starts[i..][..block][n] + (to_upper + j), edit above)
-        blocks.read(items, n => tile.lower.starts[j..][..block][n] + (to_lower + i), edit below)
-        blocks.write_transposed(
-          edit items,
-          n => tile.lower.starts[j..][..block][n] + (to_lower + i),
-          above,
-        )
-        blocks.write_transposed(
-          edit items,
-          n => tile.upper.starts[i..][..block][n] + (to_upper + j),
-          below,
-        )
+        (upper, in_upper) = (tile.upper.starts[i..][..block], s + tile.shift)
+        (lower, in_lower) = (tile.lower.starts[j..][..block], r + tile.shift)
+        blocks.read(items, k => upper[k] + in_upper, edit above)
+        blocks.read(items, k => lower[k] + in_lower, edit below)
+        blocks.write_transposed(edit items, k => lower[k] + in_lower, above)
+        blocks.write_transposed(edit items, k => upper[k] + in_upper, below)
       } else if x + 2 * block > 0 and x < columns {
         trade_items(edit items, columns, tile, i, j)
       }

@@ -47,6 +47,7 @@ fn gather_after<T: Plain>(
     stride = if row.is_small(block, buffer.size) { in_row } else { block * max(in_row / block, 1) }
     step = min(stride, to - at)
     if step > in_row {
+      // allow(may-not-terminate): a step is at most the block, and so about half of this range.
       gather_after(edit items, row, at, at, at + step, edit buffer)
     }
 
@@ -70,7 +71,11 @@ fn spread_after<T: Plain>(
     at = end - step
     block = row.block_size(origin, at)
     stretches.rotate(edit items, row.position(origin, at), step, block, :backward, edit buffer)
-    if step > in_row { spread_after(edit items, row, at, at, end, edit buffer) }
+    if step > in_row {
+      // allow(may-not-terminate): a step is at most the block, and so about half of this range.
+      spread_after(edit items, row, at, at, end, edit buffer)
+    }
+
     end = at
   }
 }

@@ -1,7 +1,11 @@
-import arrays
-
-test "an order follows its formula, singly and in batches" (sizes: [u8; 5], position: u16) {
-  [period, scale, step, carry, modulus] = arrays.map(sizes, size => Int(size) + 1)
+test "an order follows its formula, singly and in batches" (
+  lap: (u8, u8),
+  step: u8,
+  carry: u8,
+  largest: u8,
+  position: u16,
+) {
+  (period, scale, modulus) = (Int(lap.0) + 1, Int(lap.1), Int(largest) + 1)
   order = Order(period, scale, step, carry, modulus)
   var indexes: [Size; 64] = [0; 64]
   order.fill(position, edit indexes)

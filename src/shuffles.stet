@@ -15,7 +15,7 @@ import ./permutation { Direction }
 import ./row_shuffle { Shuffle }
 import ./stretches
 
-// A small matrix may have this much scratch, though it's longer than its rows.
+// A plan takes up to this much scratch if it's offered, though only the longer side is needed.
 const small_scratch = 4096
 
 // More scratch than this makes the shuffles no faster.
@@ -46,10 +46,22 @@ pub fn transpose<T: Plain>(edit items: [T], rows: Size, columns: Size, edit scra
   }
 }
 
+// The reflection takes each row r to be stored as row `places.at(r + rows - 1)`. If step 1 puts it
+// there, every item ends in its final row.
 fn row_places(rows: Size, columns: Size) -> Order {
   groups = rows.gcd(columns)
   height = rows / groups
   Order(groups, height, 0, height - modular.inverse(columns / groups, height), height)
+}
+
+// Which row is written over each row. The first formula is the inverse of the second.
+data Moves { rows: Size, columns: Size, height: Size, places: Order, direction: Direction }
+
+fn Moves.source(self, row: Size) -> Size {
+  match @direction {
+    :apply => (1 + row / @height - row * @columns).floor_mod(@rows)
+    :undo => @places.at(row + @rows - 1)
+  }
 }
 
 // Step 1. Rows move along cycles, so that each is written over the one that was just read.
@@ -61,46 +73,27 @@ fn shuffle_rows<T: Plain>(
   edit saved: [T],
 ) {
   columns = saved.size
-  height = rows / rows.gcd(columns)
+  moves = Moves { rows, columns, height: rows / rows.gcd(columns), places, direction }
   shuffle = Shuffle(rows, columns)
   var marks = [u64(0); permutation.mark_words]
-  permutation.each_link(
-    rows,
-    row => source_row(row, rows, columns, height, places, direction),
-    edit marks,
-    (leader, at, next) => {
-      if at == leader { stretches.copy_all(items.chunk(at, columns), edit saved) }
-      r = if direction is :apply { next } else { at }
-      ahead = (source_row(next, rows, columns, height, places, direction) - next) * columns
-      if next == leader {
-        shuffle.copy_row(r, direction, saved, edit items.chunk(at, columns), 0)
-      } else {
-        items.edit_split(max(at, next) * columns, (edit before, edit after) => {
-          edit earlier = before.chunk(min(at, next), columns)
-          edit later = after[..columns]
-          if next < at {
-            shuffle.copy_row(r, direction, earlier, edit later, ahead)
-          } else {
-            shuffle.copy_row(r, direction, later, edit earlier, ahead)
-          }
-        })
-      }
-    },
-  )
-}
+  permutation.each_link(rows, row => moves.source(row), edit marks, (leader, at, next) => {
+    r = if direction is :apply { next } else { at }
+    if at == leader { stretches.copy_all(items.chunk(at, columns), edit saved) }
+    if next == leader {
+      return shuffle.copy_row(r, direction, saved, edit items.chunk(at, columns), 0)
+    }
 
-fn source_row(
-  row: Size,
-  rows: Size,
-  columns: Size,
-  height: Size,
-  places: Order,
-  direction: Direction,
-) -> Size {
-  match direction {
-    :apply => (1 + row / height - row * columns).floor_mod(rows)
-    :undo => places.at(row + rows - 1)
-  }
+    ahead = (moves.source(next) - next) * columns
+    items.edit_split(max(at, next) * columns, (edit before, edit after) => {
+      edit earlier = before.chunk(min(at, next), columns)
+      edit later = after[..columns]
+      if next < at {
+        shuffle.copy_row(r, direction, earlier, edit later, ahead)
+      } else {
+        shuffle.copy_row(r, direction, later, edit earlier, ahead)
+      }
+    })
+  })
 }
 
 // Step 3.

@@ -53,10 +53,10 @@ inline fn transpose_tiles<T: Plain>(edit items: [T], side: Size, stride: Size, a
           }
 
           // A block on the diagonal is its own mirror image, so both are read first.
-          blocks.read(items, k => row * stride + column + k * stride, edit upper)
-          blocks.read(items, k => column * stride + row + k * stride, edit lower)
-          blocks.write_transposed(edit items, k => column * stride + row + k * stride, upper)
-          blocks.write_transposed(edit items, k => row * stride + column + k * stride, lower)
+          blocks.read(items, k => (row + k) * stride + column, edit upper)
+          blocks.read(items, k => (column + k) * stride + row, edit lower)
+          blocks.write_transposed(edit items, k => (column + k) * stride + row, upper)
+          blocks.write_transposed(edit items, k => (row + k) * stride + column, lower)
         }
       }
     }
@@ -114,8 +114,8 @@ inline fn copy_transposed<T: Plain>(from: [T], rows: Size, columns: Size, edit t
   var held = blocks.blank(from[0])
   for c in 0..whole_columns by block {
     for r in 0..whole_rows by block {
-      blocks.read(from, k => r * columns + c + k * columns, edit held)
-      blocks.write_transposed(edit to, k => c * rows + r + k * rows, held)
+      blocks.read(from, k => (r + k) * columns + c, edit held)
+      blocks.write_transposed(edit to, k => (c + k) * rows + r, held)
     }
   }
 
