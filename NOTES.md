@@ -2,12 +2,15 @@
 
 ## Open questions about the spec
 - **What is scratch made of?** The spec doesn't say. Here it's a slice of the matrix's own item
-  type, counted in items. A few kilobytes of stack, the same for every shape, aren't counted.
+  type, counted in items. A call's stack space, about 10 KB and 700 items, isn't counted.
 - **How little scratch is "tiny"?** Here it's less than the matrix's longer side, which is what a
   shuffle needs.
 - **Should the planner prefer cycles where they're faster?** The spec keeps them for when scratch is
-  tiny, so the planner picks shuffles whenever they fit. But cycles measure 1.5 to 4.5 times as fast
-  when the sides share a large factor, or one side is very short (see the times in README.md).
+  tiny, so the planner picks shuffles whenever they fit. But cycles are about as fast on most
+  shapes, and 1.5 to 2.7 times as fast when the sides share a large factor (see the times in
+  README.md).
+- **May a call use several threads?** The spec doesn't say. Here it doesn't, since starting them
+  allocates, which rule 4 forbids.
 
 ## Rules that must always hold
 1. The item at row r and column c ends at row c and column r, whatever the shape, the scratch and

@@ -23,30 +23,37 @@ demo/main.stet is a longer example. Build it with `stet build demo/main.stet -o 
 | `plan(rows, columns, spare)` | Returns that `Plan` without a matrix: its `method`, and how many items of `scratch` it may overwrite. |
 | `useful_scratch(rows, columns)` | The most scratch that a plan for this shape would use. |
 
-Items may be of any `Plain` type, such as a number or a record of numbers. Scratch is a slice of the same type. Besides it, a call uses one thread, and stack space for about 6 KB and 130 items.
+Items may be of any `Plain` type, such as a number or a record of numbers. Scratch is a slice of the same type. Besides it, a call uses one thread, and stack space for about 10 KB and 700 items.
 
 ## The methods
 | Method | Chosen for | How it works |
 |-|-|-|
 | `:nothing` | One row, one column or no items | These are stored just as their transposes are. |
 | `:tiles` | A square | Swaps tiles across the diagonal, 8 by 8 items at a time. It needs no scratch. |
-| `:shuffles` | A rectangle, with scratch for its longer side | Shuffles items within single rows, and within columns, up to 64 columns side by side. |
-| `:cycles` | A rectangle, with less scratch than that | Moves items along cycles of positions. It needs no scratch, but given a few times the shorter side, or sides with a common factor of 4 or more, it moves runs of neighboring items, which is much faster. |
+| `:shuffles` | A rectangle, with scratch for its longer side | Shuffles items within single rows, and then within columns, 8 by 8 items at a time. If the sides have a common factor, it then shifts the rows. |
+| `:cycles` | A rectangle, with less scratch than that | Transposes squares or small pieces of the matrix where they lie, which lines up runs of neighboring items, and moves those along cycles of positions. It needs no scratch. A matrix that fits in its buffer of 512 items is a single piece. |
 
-These are nanoseconds per item, for F64 on one core of a Xeon server. To measure your own machine, run `stet build bench/main.stet -o tmp/bench && tmp/bench`.
+These are nanoseconds per item, on one core of a Xeon server, where one pass over a large table of F64 takes about 0.6. To measure your own machine, run `stet build bench/main.stet -o tmp/bench && tmp/bench`.
 
-| Shape | Plain loop into a second matrix | All the useful scratch | 4,096 items of scratch | No scratch |
-|-|-:|-:|-:|-:|
-| 10,007 by 10,007 | 7.0 | 0.7 | 0.7 | 0.7 |
-| 8,192 by 8,192 | 31 | 1.4 | 1.4 | 1.4 |
-| 9,973 by 10,007 | 6.7 | 3.7 | 14 | 14 |
-| 12,000 by 8,000 | 5.2 | 3.9 | 2.3 | 2.3 |
-| 4,096 by 16,384 | 24 | 7.9 | 1.7 | 1.7 |
-| 1,009 by 100,003 | 6.1 | 3.3 | 8.3 | 16 |
-| 500,009 by 101 | 7.1 | 4.0 | 2.5 | 15 |
-| 20,000,003 by 3 | 1.7 | 5.2 | 2.8 | 16 |
+| Shape | Items | All the useful scratch | 4,096 items of scratch | No scratch |
+|-|-|-:|-:|-:|
+| 10,007 by 10,007 | F64 | 0.6 | 0.6 | 0.6 |
+| 8,192 by 8,192 | F64 | 1.3 | 1.3 | 1.3 |
+| 12,000 by 8,000 | F64 | 2.2 | 1.2 | 1.2 |
+| 4,096 by 16,384 | F64 | 4.4 | 1.7 | 1.7 |
+| 9,973 by 10,007 | F64 | 2.3 | 2.2 | 2.2 |
+| 1,009 by 100,003 | F64 | 2.4 | 2.2 | 2.3 |
+| 1,000,000 by 64 | F64 | 2.6 | 2.2 | 2.2 |
+| 500,009 by 101 | F64 | 2.1 | 2.4 | 2.0 |
+| 20,000,003 by 3 | F64 | 1.8 | 1.6 | 1.7 |
+| 8,192 by 8,192 | F32 | 0.8 | 0.8 | 0.8 |
+| 50,257 by 768 | F32 | 1.2 | 1.3 | 1.2 |
+| 2 by 28,800,000 | F32 | 1.1 | 0.7 | 0.7 |
+| 4,096 by 8,192 | Two F64s | 6.1 | 4.1 | 4.1 |
+| 30,000 by 2,001 | u16 | 1.1 | 0.7 | 0.8 |
+| 16,384 by 16,384 | u8 | 0.7 | 0.7 | 0.7 |
 
-So more scratch isn't always faster. If the sides share a large factor, or one is very short, try passing less than the longer side, which selects cycles.
+So scratch seldom buys speed, and if memory is short, pass none. Cycles are clearly faster if the sides share a large factor. Shuffles can be faster if no large square nearly divides both sides, as in 6,007 by 10,007 (2.0 against 2.8).
 
 ## What's proved
 - The planner never asks for more scratch than it was given, and picks shuffles only if the longer side fits in it. It never panics, and picks each method for exactly the cases under "Chosen for".
@@ -60,5 +67,7 @@ The claims on `in_place` are proved for items of Int and F64.
 
 ## What's only tested
 That the item at row r and column c ends at row c and column r. Each method is compared with a plain copy on every small shape and on larger ones, including primes, with several amounts of scratch and several item types. test/large.sh checks each method on about 60 million items, and slow/huge.sh on over 2^32.
+
+That the recursion in src/cuts.stet and src/margins.stet ends is also only tested. Its depth grows with the logarithm of the matrix's size.
 
 The indexes in the methods' loops are checked at run time wherever the compiler couldn't prove them, so an index that's out of range would panic.
