@@ -34,6 +34,13 @@ pub fn in_place<T: Plain>(edit items: [T], rows: Size, columns: Size, edit scrat
     identical(scratch[result.scratch..], (old scratch)[result.scratch..])
   }
 
+  // The method that's reported is the one that ran. Cycles may use tiles for their squares.
+  claim if succeeds { (shuffles.transpose called) == (result.method == :shuffles) }
+  claim if succeeds { (cuts.transpose called) == (result.method == :cycles) }
+  claim if succeeds and result.method != :cycles {
+    (tiles.transpose called) == (result.method == :tiles)
+  }
+
   claim never allocates
   tested claim if succeeds { is_transpose(items, old items, rows, columns) }
 
