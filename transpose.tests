@@ -1,4 +1,5 @@
 import ./src/plain
+import ./src/reach
 
 test "rows become columns" {
   var items = [1, 2, 3, 4, 5, 6], scratch = List.filled(each(0, 3), 0)
@@ -20,6 +21,15 @@ test "transposing twice restores the original" {
   var items = plain.numbered(rows, columns), scratch = [-1; 8]
   _ = in_place(edit items, rows, columns, edit scratch[..each(0, 8)])
   _ = in_place(edit items, columns, rows, edit scratch[..each(0, 8)])
+  expect items == plain.numbered(rows, columns)
+}
+
+test "transposing twice along cycles restores the original" {
+  (rows, columns, spare) = each(reach.cycle_cases)
+  var items = plain.numbered(rows, columns), scratch = List.filled(spare, -1)
+  _ = in_place(edit items, rows, columns, edit scratch)
+  expect items == plain.transposed(plain.numbered(rows, columns), rows, columns)
+  _ = in_place(edit items, columns, rows, edit scratch)
   expect items == plain.numbered(rows, columns)
 }
 
@@ -53,19 +63,21 @@ test "the plan that was followed is reported" {
   expect "{in_place(edit items, rows, columns, edit scratch)}" == report
 }
 
-// Every way to move items: tiles, shuffles both ways, and cycles of items, squares and bands.
+// These take tiles, shuffles both ways, and the `:cycles` method's ways to do without a cycle.
+const other_cases: List<(Size, Size, Size)> = [
+  (19, 19, 0),
+  (13, 17, 17),
+  (18, 12, 99),
+  (13, 17, 0),
+  (16, 24, 0),
+  (101, 9, 99),
+  (23, 211, 211),
+  (150, 3, 150),
+  (37, 41, 0),
+]
+
 fn expect_every_method_works<T: Plain + Equal>(item: pure fn(Int) -> T) {
-  for (rows, columns, spare) in [
-    (19, 19, 0),
-    (13, 17, 17),
-    (18, 12, 99),
-    (13, 17, 0),
-    (16, 24, 0),
-    (101, 9, 99),
-    (23, 211, 211),
-    (150, 3, 150),
-    (37, 41, 0),
-  ] {
+  for (rows, columns, spare) in other_cases + reach.cycle_cases {
     var items = List.filled_by(rows * columns, at => item(at))
     var scratch = List.filled(spare, item(0))
     expected = plain.transposed(items, rows, columns)
@@ -91,6 +103,16 @@ test "NaN and negative zero arrive unchanged" {
   var scratch = List.filled(each(0, 3), 0.0)
   expected = plain.transposed(items.map(x => x.bits()), 2, 3)
   _ = in_place(edit items, 2, 3, edit scratch)
+  expect items.map(x => x.bits()) == expected
+}
+
+test "NaN and negative zero arrive unchanged by every method" {
+  (rows, columns, spare) = each(other_cases + reach.cycle_cases)
+  odd = [F64.from_bits(0x7ff8 << 48), -0.0, 0.0]
+  var items = List.filled_by(rows * columns, at => if at % 7 < 3 { odd[at % 7] } else { F64(at) })
+  var scratch = List.filled(spare, 0.0)
+  expected = plain.transposed(items.map(x => x.bits()), rows, columns)
+  _ = in_place(edit items, rows, columns, edit scratch)
   expect items.map(x => x.bits()) == expected
 }
 

@@ -14,7 +14,7 @@ import ./runs
 import ./tiles
 
 // The buffer that's used when the scratch is smaller.
-const stack_items = 512
+pub const stack_items = 512
 
 // A smaller square makes runs that are too short to be worth a try.
 const min_side = 64
