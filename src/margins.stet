@@ -8,12 +8,72 @@
 // Progress is counted in items of the bodies. If the margins are gathered up to `at`, the slice
 // holds that many items, then the margins of the rows that they complete, and then the rest as it
 // was. A caller can go a little way at a time, and work on the items while they're in the cache.
-import ./stretches
+part proofs/margins
+
+import ./halving { halvings }
+import ./stretches { before_rotation }
 
 pub data Row { body: Size, margin: Size } where body > 0
 
+// The size of the margins of the rows that the first `at` items of the bodies complete.
+pub spec fn Row.margins_before(self, at: Int) -> Int {
+  opaque
+  at / @body * @margin
+}
+
+// How many items of the bodies come before position `q`, while the margins are in their rows.
+pub spec fn Row.bodies_before(self, q: Int) -> Int {
+  opaque
+  q / (@body + @margin) * @body + min(q % (@body + @margin), @body)
+}
+
+pub spec fn Row.is_in_body(self, q: Int) -> Bool {
+  opaque
+  q % (@body + @margin) < @body
+}
+
+// Where the item that belongs at `q` is, if the margins after `origin` are gathered up to `at`.
+pub spec fn Row.place(self, origin: Int, at: Int, q: Int) -> Int {
+  bodies = @bodies_before(q)
+  if @is_in_body(q) {
+    if origin <= bodies < at { bodies + @margins_before(origin) } else { q }
+  } else {
+    if origin < bodies <= at { at + q - bodies } else { q }
+  }
+}
+
+// A limit on how deep the recursion goes for a range of this size. It's at most 57 if the margin
+// is no wider than the body, as every cut's is.
+spec fn Row.depth(self, range: Int) -> Int {
+  if @margin <= @body { halvings(range - @body) } else { range }
+}
+
+spec fn Row.is_shorter(self, step: Int, range: Int) -> Bool {
+  step < range and (@margin > @body or (range > @body and 2 * step <= range + @body))
+}
+
+// `later` has the margins after `origin` gathered up to `to`, where `earlier` has them up to
+// `from`.
+pub spec fn Row.is_gathered<T: Exact>(
+  self,
+  later: [T],
+  earlier: [T],
+  origin: Int,
+  from: Int,
+  to: Int,
+) -> Bool {
+  later.size == earlier.size and every q in 0..later.size {
+    (now, was) = (@place(origin, to, q), @place(origin, from, q))
+    0 <= now < later.size and 0 <= was < later.size and identical(later[now], earlier[was])
+  }
+}
+
 // The size of the margins of the rows that end after `from`, and no later than `to`.
-fn Row.block_size(self, from: Size, to: Size) -> Size { (to / @body - from / @body) * @margin }
+fn Row.block_size(self, from: Size, to: Size) -> Size {
+  claim result == @margins_before(to) - @margins_before(from)
+
+  (to / @body - from / @body) * @margin
+}
 
 // Where the item at `at` is, once the margins that lie before `origin` are in their rows.
 fn Row.position(self, origin: Size, at: Size) -> Size { at + @block_size(0, origin) }
@@ -23,11 +83,23 @@ fn Row.is_small(self, block: Size, buffer: Size) -> Bool { block <= min(buffer, 
 
 // Given margins that are gathered up to `from`, gathers them up to `to`.
 pub fn gather<T: Plain>(edit items: [T], row: Row, from: Size, to: Size, edit buffer: [T]) {
+  require from <= to, to + to / row.body * row.margin <= items.size
+  claim row.is_gathered(items, old items, 0, from, to)
+  claim never panics except ["deep recursion"]
+  claim terminates
+
+  proof no_margins(row, from, to, items.size)
   if row.margin > 0 { gather_after(edit items, row, 0, from, to, edit buffer) }
 }
 
 // Undoes `gather` with the same arguments.
 pub fn spread<T: Plain>(edit items: [T], row: Row, from: Size, to: Size, edit buffer: [T]) {
+  require from <= to, to + to / row.body * row.margin <= items.size
+  claim row.is_gathered(old items, items, 0, from, to)
+  claim never panics except ["deep recursion"]
+  claim terminates
+
+  proof no_margins(row, from, to, items.size)
   if row.margin > 0 { spread_after(edit items, row, 0, from, to, edit buffer) }
 }
 
@@ -40,18 +112,48 @@ fn gather_after<T: Plain>(
   to: Size,
   edit buffer: [T],
 ) {
+  require origin <= from <= to, to + to / row.body * row.margin <= items.size
+  decreases row.depth(to - origin)
+  claim row.is_gathered(items, old items, origin, from, to)
+  claim never panics except ["deep recursion"]
+  claim terminates
+
+  proof stays_inside(row, origin, from, to, items.size)
   var at: Size = from
   while at < to {
+    invariant from <= at <= to, row.is_gathered(items, old items, origin, from, at)
+    decreases to - at
+
+    proof {
+      margins_grow(row, 0, origin)
+      margins_grow(row, origin, at)
+      margins_grow(row, at, to)
+    }
+
+    spec started = items
     block = row.block_size(origin, at)
     in_row = row.body - at % row.body
     stride = if row.is_small(block, buffer.size) { in_row } else { block * max(in_row / block, 1) }
     step = min(stride, to - at)
-    if step > in_row {
-      // allow(may-not-terminate): a step is at most the block, and so about half of this range.
-      gather_after(edit items, row, at, at, at + step, edit buffer)
+    prove step > 0, step <= in_row or (at > origin and step <= block)
+    proof {
+      margins_grow(row, at, at + step)
+      margins_grow(row, at + step, to)
     }
 
+    if step > in_row {
+      proof step_is_shorter(row, origin, at, step, to)
+
+      // allow(deep-input): `Row.depth` is the limit.
+      gather_after(edit items, row, at, at, at + step, edit buffer)
+    } else {
+      proof within_a_row(row, items, at, at + step)
+    }
+
+    spec joined = items
     stretches.rotate(edit items, row.position(origin, at), block, step, :forward, edit buffer)
+    proof rolled(row, items, joined, started, origin, at, at + step)
+    proof in_two_legs(row, items, started, old items, origin, from, at, at + step)
     at += step
   }
 }
@@ -64,18 +166,43 @@ fn spread_after<T: Plain>(
   to: Size,
   edit buffer: [T],
 ) {
+  require origin <= from <= to, to + to / row.body * row.margin <= items.size
+  decreases row.depth(to - origin)
+  claim row.is_gathered(old items, items, origin, from, to)
+  claim never panics except ["deep recursion"]
+  claim terminates
+
+  proof stays_inside(row, origin, to, to, items.size)
   var end: Size = to
   while end > from {
+    invariant from <= end <= to, row.is_gathered(old items, items, origin, end, to)
+    decreases end
+
+    proof margins_grow(row, end, to)
+    spec started = items
     in_row = (end - 1) % row.body + 1
     step = min(stride_back(row, origin, end, in_row, buffer.size), end - from)
     at = end - step
-    block = row.block_size(origin, at)
-    stretches.rotate(edit items, row.position(origin, at), step, block, :backward, edit buffer)
-    if step > in_row {
-      // allow(may-not-terminate): a step is at most the block, and so about half of this range.
-      spread_after(edit items, row, at, at, end, edit buffer)
+    proof {
+      margins_grow(row, 0, origin)
+      margins_grow(row, origin, at)
+      margins_grow(row, at, end)
     }
 
+    block = row.block_size(origin, at)
+    stretches.rotate(edit items, row.position(origin, at), step, block, :backward, edit buffer)
+    spec joined = items
+    if step > in_row {
+      proof goes_shallower(row, step, end - origin, to - origin)
+
+      // allow(deep-input): `Row.depth` is the limit.
+      spread_after(edit items, row, at, at, end, edit buffer)
+    } else {
+      proof within_a_row(row, items, at, end)
+    }
+
+    proof rolled(row, started, joined, items, origin, at, end)
+    proof in_two_legs(row, old items, started, items, origin, at, end, to)
     end = at
   }
 }
@@ -83,11 +210,23 @@ fn spread_after<T: Plain>(
 // How far the block should roll back from `end`. That's best if it's a multiple of what's left of
 // the block, which drops a margin for each row that it passes.
 fn stride_back(row: Row, origin: Size, end: Size, in_row: Size, buffer: Size) -> Int {
+  require origin < end, in_row > 0, end + end / row.body * row.margin <= 1 << 56
+  claim result > 0
+  claim result <= max(in_row, (end - 1) % row.body + 1) or row.is_shorter(result, end - origin)
+  claim never panics
+
+  proof {
+    margins_grow(row, 0, origin)
+    margins_grow(row, origin, end - 1)
+    margins_grow(row, end - 1, end)
+  }
+
   block = row.block_size(origin, end - 1)
   if row.is_small(block, buffer) { return in_row }
   if block <= in_row { return in_row / block * block }
 
   rows_before = origin / row.body
   rows_kept = row.position(origin, end) / (row.body + row.margin) - rows_before
+  proof rows_kept_fit(row, origin, end, rows_kept)
   max(rows_kept * row.margin, in_row)
 }
