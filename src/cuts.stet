@@ -8,9 +8,10 @@
 //    rows are spread out to where the answer's rows end.
 // If the best square spans the short side, bands.stet takes these steps in fewer passes.
 import ./bands
+import ./grid { cell, column_of, is_transposed, moved, origin_of, row_of }
 import ./margins { Row }
-import ./permutation
-import ./runs
+import ./permutation { Permutation }
+import ./runs { Layout }
 import ./tiles
 
 // The buffer that's used when the scratch is smaller.
@@ -83,6 +84,46 @@ fn margin_passes(size: Size, side: Size) -> F64 {
   if margin == 0 { 0.0 } else { 1.0 + 16.0 * F64(margin) / F64(size) }
 }
 
+// The runs of a matrix of squares. Each stays in the same row of a square, and goes to the square
+// that mirrors its own.
+type Mirror { down: Size, across: Size, side: Size, runs: Size }
+  where down > 0, across > 0, side > 0
+  claim @runs == @down * @side * @across
+
+spec fn mirrored(run: Int, down: Int, across: Int, side: Int) -> Int {
+  opaque
+  row = row_of(run, down)
+  cell(cell(column_of(run, down), column_of(row, side), side), row_of(row, side), across)
+}
+
+Mirror is Permutation {
+  fn count(self) -> Size { @runs }
+  spec fn source(self, at: Int) -> Int { mirrored(at, @down, @across, @side) }
+  spec fn target(self, at: Int) -> Int { mirrored(at, @across, @down, @side) }
+
+  inline fn next(self, at: Size) -> Size {
+    proof mirrors_back(at, @down, @across, @side)
+    row = at / @down
+    (at % @down * @side + row % @side) * @across + row / @side
+  }
+}
+
+proof fn mirrors_back(run: Int, down: Int, across: Int, side: Int) {
+  spec source = mirrored(run, down, across, side)
+  spec row = run / down
+
+  require down > 0, across > 0, side > 0, 0 <= run < down * side * across
+
+  claim source == (run % down * side + row % side) * across + row / side
+  claim 0 <= source < down * side * across, mirrored(source, across, down, side) == run
+  claim 0 <= run % down * side <= source, 0 <= (run % down * side + row % side) * across <= source
+
+  grid.position_in(run, across * side, down)
+  grid.position_in(row, across, side)
+  grid.cell_in(run % down, row % side, down, side)
+  grid.cell_in(run % down * side + row % side, row / side, down * side, across)
+}
+
 fn transpose_in_squares<T: Plain>(
   edit items: [T],
   rows: Size,
@@ -104,19 +145,8 @@ fn transpose_in_squares<T: Plain>(
     }
   }
 
-  // A run stays in the same row of a square, and goes to the square that mirrors its own.
-  runs.permute(
-    edit items,
-    height * across,
-    side,
-    run => run * side,
-    run => {
-      row = run / down
-      (run % down * side + row % side) * across + row / side
-    },
-    :apply,
-    edit marks,
-  )
+  mirror = Mirror { down, across, side, runs: height * across }
+  runs.permute(edit items, Layout { size: side }, mirror, :apply, edit marks)
 
   edit right = items[height * width..height * columns]
   transpose_with(edit right, height, before.margin, edit buffer, edit marks)

@@ -1,12 +1,51 @@
 // The orders in which the shuffles take a row's items, and a matrix's rows. They share one formula.
-import ./modular { Multiplier }
+
+part proofs/orders
+
+import ./grid
+import ./modular { Multiplier, is_multiple, quotient_of }
 
 // Counts positions in laps of `period`. The index at a position has two terms: `scale` for each
 // step into its lap, and a remainder, which gains `step` at each position and `carry` at each lap.
 pub type Order { period: Size, scale: Size, modulus: Size, step: Multiplier, carry: Multiplier }
+  claim @period > 0, @step.is_for(@step.by(), @modulus), @carry.is_for(@carry.by(), @modulus)
+  claim (@period - 1) * @scale + @modulus <= 1 << 56
+
+pub spec fn Order.index_of(self, position: Int) -> Int {
+  opaque
+  position % @period * @scale + @remainder_of(position)
+}
+
+spec fn Order.remainder_of(self, position: Int) -> Int {
+  opaque
+  (@step.by() * position + @carry.by() * (position / @period)) % @modulus
+}
+
+// Reads `groups * length` indexes as groups of `length`. Each step along a group goes `factor`
+// laps of `groups` further, and each group starts one further than the last.
+pub spec fn scattered(index: Int, groups: Int, length: Int, factor: Int) -> Int {
+  opaque
+  if groups * length > 0 {
+    (index / length + index * groups * factor).floor_mod(groups * length)
+  } else {
+    0
+  }
+}
+
+// The order is the inverse of `scattered`, as `gathers` and `gathered_from` prove.
+pub spec fn Order.inverts(self, groups: Int, length: Int, factor: Int) -> Bool {
+  @period == groups
+    and @scale == length
+    and @modulus == length
+    and @step.by() == 0
+    and is_multiple(factor * @carry.by() - 1, length)
+}
 
 pub fn Order.new(period: Size, scale: Size, step: Size, carry: Size, modulus: Size) -> Order {
-  require period > 0, modulus > 0
+  require period > 0, modulus > 0, (period - 1) * scale + modulus <= 1 << 56
+  claim result.limit() == (period - 1) * scale + modulus
+  claim result.period == period, result.scale == scale, result.modulus == modulus
+  claim result.step.by() == step % modulus, result.carry.by() == carry % modulus
 
   Order {
     period,
@@ -17,20 +56,42 @@ pub fn Order.new(period: Size, scale: Size, step: Size, carry: Size, modulus: Si
   }
 }
 
+// Every index is less than this.
+pub fn Order.limit(self) -> Size { (@period - 1) * @scale + @modulus }
+
 pub inline fn Order.at(self, position: Size) -> Size {
+  claim result == @index_of(position), result < @limit()
+  claim never panics
+
+  proof in_range(self, position)
   position % @period * @scale + @remainder(position)
 }
 
 inline fn Order.remainder(self, position: Size) -> Size {
+  claim result == @remainder_of(position), result < @modulus
+  claim never panics
+
+  proof sum_wraps(position * @step.by(), position / @period * @carry.by(), @modulus)
   wrapped(@step.times(position) + @carry.times(position / @period), @modulus)
 }
 
 // Gives the indexes from `position` on, without dividing for each one.
 pub fn Order.fill(self, position: Size, edit indexes: [Size]) {
+  claim every k in 0..indexes.size { indexes[k] == @index_of(position + k) }
+  claim never panics
+
   step: Size = @step.times(1)
   step_and_carry: Size = wrapped(step + @carry.times(1), @modulus)
   var in_lap: Size = position % @period, remainder: Size = @remainder(position)
-  for edit index in indexes {
+  for k, edit index in indexes {
+    invariant in_lap == (position + k) % @period, remainder == @remainder_of(position + k)
+    invariant every j in 0..k { indexes[j] == @index_of(position + j) }
+
+    proof {
+      in_range(self, position + k)
+      next_position(self, position + k)
+    }
+
     index = in_lap * @scale + remainder
     ends_lap = in_lap + 1 == @period
     in_lap = if ends_lap { 0 } else { in_lap + 1 }

@@ -1,5 +1,7 @@
 // Finds the cycles of a permutation in a fixed amount of memory.
 
+part proofs/permutation
+
 // The stack space for remembering which positions were visited: 4 KB, or 32,768 positions.
 pub const mark_words = 512
 
@@ -10,45 +12,139 @@ pub fn Direction.opposite(self) -> Direction {
   if self is :apply { :undo } else { :apply }
 }
 
-// Walks once around each cycle that `next` makes of the positions in 0..count, starting from its
-// lowest position, the leader. It calls `link(leader, at, next(at))` for every step, including the
-// last, which returns to the leader.
+// Gives each of `count` positions what another one had. `target` is the inverse of `source`, so no
+// two positions have the same source.
+pub trait Permutation {
+  count(self) -> Size
+  spec source(self, at: Int) -> Int
+  spec target(self, at: Int) -> Int
+  next(self, at: Size) -> Size
+    require at < @count()
+    claim result < @count(), result == @source(at), @target(result) == at
+}
+
+// A step along a cycle, whose lowest position is its leader. The last step returns to the leader.
+pub data Link { leader: Size, at: Size, next: Size }
+
+// Walks once around each cycle of a permutation.
 //
+// Between cycles, `at` and `leader` are both the next position to try. `turns` has 0 for a position
+// that hasn't been visited, and otherwise how many were left when it was.
+pub type Walk { leader: Size, at: Size, pub readonly left: Size, turns: ProofOnly<List<Int>> }
+
+pub spec fn Walk.has_visited(self, p: Int) -> Bool { 0 <= p < @turns.size and @turns[p] > 0 }
+
+// What position `p` would hold by now, if the two ends of each link but a cycle's last were
+// swapped.
+pub spec fn Walk.origin<P: Permutation>(self, order: P, p: Int) -> Int {
+  opaque
+  if @has_visited(p) { order.source(p) } else if p == @at { @leader } else { p }
+}
+
+// The leader of a cycle that's partly walked, and how far that has got.
+pub spec fn Walk.open_ends(self) -> (Int, Int)? {
+  if @at == @leader { none } else { (@leader, @at) }
+}
+
+pub spec fn exchanged(p: Int, a: Int, b: Int) -> Int {
+  if p == a { b } else if p == b { a } else { p }
+}
+
 // `marks` is working memory, and may have any size. A position that has a bit there is known at
 // once to be a leader or not. Any other costs a walk along its cycle.
-pub inline fn each_link(
-  count: Size,
-  next: pure fn(Int) -> Int,
-  edit marks: [u64],
-  link: fn(Int, Int, Int),
-) {
-  marks.first_items(count.ceil_div(64)).fill(0)
-  marked_below = marks.size * 64
-  var left: Int = count
-  for leader in 0..count {
-    if left == 0 { return }
-    is_new = if leader < marked_below { not is_marked(marks, leader) } else { leads(leader, next) }
-    if not is_new { continue }
+pub inline fn Walk.new<P: Permutation>(order: P, edit marks: [u64]) -> Walk {
+  claim result.is_valid(order, marks), result.open_ends() is none
+  claim every p in 0..order.count() { not result.has_visited(p) and result.origin(order, p) == p }
 
-    var at: Int = leader
-    loop {
-      left -= 1
-      if at < marked_below { marks[at >> 6] |= u64(1) << (at & 63) }
-      following = next(at)
-      link(leader, at, following)
-      if following == leader { break }
-      at = following
+  count = order.count()
+  marks.first_items(count.ceil_div(64)).fill(0)
+  Walk { leader: 0, at: 0, left: count, turns: proof_only(zeros(count)) }
+}
+
+// Returns the next link, or none once every position has been visited.
+pub inline fn Walk.next<P: Permutation>(edit self, order: P, edit marks: [u64]) -> Link? {
+  spec was_valid = (old self).is_valid(order, old marks)
+
+  claim if was_valid { @is_valid(order, marks) }
+  claim if was_valid and result is none {
+    every p in 0..order.count() {
+      (old self).has_visited(p) and (old self).origin(order, p) == order.source(p)
     }
+  }
+
+  claim if result is some(link) { max(link.leader, max(link.at, link.next)) < order.count() }
+  claim if result is not none { @left < old @left }
+  claim if was_valid and result is some(link) { @took(old self, order, link) }
+  claim never panics
+  claim terminates
+
+  if @left == 0 { return none }
+  if @at == @leader { @find_leader(order, marks) }
+  if max(@leader, @at) >= order.count() { return none }
+  link = Link { leader: @leader, at: @at, next: order.next(@at) }
+  spec found = self
+  if link.at < marks.size * 64 { mark(edit marks, link.at) }
+  @turns = proof_only(visited(@turns, link.at, @left))
+  @left -= 1
+  if link.next == link.leader { @leader += 1 }
+  @at = if link.next == link.leader { @leader } else { link.next }
+  proof if was_valid { stepped(self, found, order, link) }
+  link
+}
+
+// Skips the positions that were on earlier cycles.
+inline fn Walk.find_leader<P: Permutation>(edit self, order: P, marks: [u64]) {
+  spec was_valid = (old self).is_valid(order, marks)
+
+  require @at == @leader
+  claim @at == @leader, @left == old @left, @turns == old @turns
+  claim if was_valid { @is_valid(order, marks) and not @has_visited(@leader) }
+
+  while @leader < order.count() {
+    invariant @at == @leader, @left == old @left, @turns == old @turns
+    invariant if was_valid { @is_valid(order, marks) }
+
+    is_new = if @leader < marks.size * 64 { not is_marked(marks, @leader) } else { @leads(order) }
+    if is_new { return }
+    @leader += 1
+    @at = @leader
   }
 }
 
-fn is_marked(marks: [u64], position: Int) -> Bool {
+// Whether the position that's being tried is the lowest in its cycle.
+inline fn Walk.leads<P: Permutation>(self, order: P) -> Bool {
+  spec is_sound = @at == @leader and @follows(order)
+
+  require @leader < order.count()
+  claim if is_sound { result == not @has_visited(@leader) }
+
+  var at = order.next(@leader)
+  for steps in 0..order.count() {
+    invariant 0 <= at < order.count()
+    invariant if is_sound and not @has_visited(@leader) { not @has_visited(at) }
+    invariant if is_sound and @has_visited(@leader) {
+      at < @leader or 0 < @turns[at] < @turns[@leader] - steps
+    }
+
+    if at <= @leader { break }
+    at = order.next(at)
+  }
+
+  at >= @leader
+}
+
+fn is_marked(marks: [u64], position: Size) -> Bool {
+  require position < marks.size * 64
+  claim result == has_mark(marks, position)
+
   (marks[position >> 6] >> (position & 63)) & 1 == 1
 }
 
-// Whether a position is the lowest in its cycle.
-inline fn leads(position: Int, next: pure fn(Int) -> Int) -> Bool {
-  var at = next(position)
-  while at > position { at = next(at) }
-  at == position
+inline fn mark(edit marks: [u64], position: Size) {
+  require position < marks.size * 64
+  claim every p in 0..marks.size * 64 {
+    has_mark(marks, p) == (p == position or has_mark(old marks, p))
+  }
+
+  marks[position >> 6] |= u64(1) << (position & 63)
 }

@@ -1,4 +1,5 @@
 import random
+import ./listed { Listed }
 import ./plain
 
 test "runs are permuted whole, and back, and the gaps between them are left alone" {
@@ -8,12 +9,13 @@ test "runs are permuted whole, and back, and the gaps between them are left alon
   var order = List.filled_by(count, k => k), rng = random.new(size), marks = [u64(0)]
   rng.shuffle(edit order)
 
+  layout = Layout { size, gap: stride - size }
   var items = plain.numbered(count, stride)
-  permute(edit items, count, size, k => k * stride, k => order[k], :apply, edit marks)
+  permute(edit items, layout, Listed { sources: order }, :apply, edit marks)
   for at, item in items {
     expect item == if at % stride < size { order[at / stride] * stride + at % stride } else { at }
   }
 
-  permute(edit items, count, size, k => k * stride, k => order[k], :undo, edit marks)
+  permute(edit items, layout, Listed { sources: order }, :undo, edit marks)
   expect items == plain.numbered(count, stride)
 }

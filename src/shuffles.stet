@@ -8,10 +8,14 @@
 // 2. Each column is shuffled so that every item is in its final row. That's a reflection, and a
 //    reordering that's the same for all columns, which step 1 does as it writes its rows.
 // 3. The rows of group k are shifted back by k, each one into the end of the one above.
+
+part proofs/shuffles
+
 import ./column_shuffle
-import ./modular
+import ./grid
+import ./modular { quotient_of }
 import ./orders { Order }
-import ./permutation { Direction }
+import ./permutation { Direction, Link, Permutation, Walk }
 import ./row_shuffle { Shuffle }
 import ./stretches
 
@@ -34,56 +38,98 @@ pub fn transpose<T: Plain>(edit items: [T], rows: Size, columns: Size, edit scra
   short = min(rows, columns)
   long = max(rows, columns)
   edit saved = scratch[..long]
-  places = row_places(short, long)
+  shape = Shape(short, long)
   if rows <= columns {
-    shuffle_rows(edit items, short, places, :apply, edit saved)
-    column_shuffle.reflect(edit items, short, long, places)
+    shuffle_rows(edit items, shape, :apply, edit saved)
+    column_shuffle.reflect(edit items, short, long, shape.places)
     shift_groups(edit items, short, :apply, edit saved)
   } else {
     shift_groups(edit items, short, :undo, edit saved)
-    column_shuffle.reflect(edit items, short, long, places)
-    shuffle_rows(edit items, short, places, :undo, edit saved)
+    column_shuffle.reflect(edit items, short, long, shape.places)
+    shuffle_rows(edit items, shape, :undo, edit saved)
   }
 }
 
+// A wide matrix, whose rows make `groups` groups of `height`, and its columns as many of `width`.
+//
 // The reflection takes each row r to be stored as row `places.at(r + rows - 1)`. If step 1 puts it
 // there, every item ends in its final row.
-fn row_places(rows: Size, columns: Size) -> Order {
+type Shape { rows: Size, columns: Size, groups: Size, height: Size, width: Size, places: Order }
+  claim 0 < @rows <= @columns, @rows * @columns <= Size.max_items(), @groups == @rows.gcd(@columns)
+  claim @groups > 0,
+    @height > 0,
+    @width > 0,
+    @rows == @groups * @height,
+    @columns == @groups * @width
+  claim @places.inverts(@groups, @height, -@width), @places.limit() == @rows
+
+fn Shape.new(rows: Size, columns: Size) -> Shape {
+  require 0 < rows <= columns, rows * columns <= Size.max_items()
+  claim result.rows == rows, result.columns == columns
+  claim never panics
+
   groups = rows.gcd(columns)
-  height = rows / groups
-  Order(groups, height, 0, height - modular.inverse(columns / groups, height), height)
+  (height, width) = (rows / groups, columns / groups)
+  proof modular.reduced(rows, columns)
+  inverse = modular.inverse(width, height)
+  proof negated(width, inverse, height)
+  places = Order(groups, height, 0, height - inverse, height)
+  Shape { rows, columns, groups, height, width, places }
 }
 
-// Which row is written over each row. The first formula is the inverse of the second.
-data Moves { rows: Size, columns: Size, height: Size, places: Order, direction: Direction }
+spec fn Shape.place_of(self, row: Int) -> Int { @places.index_of(row + @rows - 1) }
 
-fn Moves.source(self, row: Size) -> Size {
-  match @direction {
-    :apply => (1 + row / @height - row * @columns).floor_mod(@rows)
-    :undo => @places.at(row + @rows - 1)
+// The inverse of `place_of`.
+spec fn Shape.row_at(self, place: Int) -> Int {
+  opaque
+  (1 + place / @height - place * @columns).floor_mod(@rows)
+}
+
+// Which row is written over each row.
+data Moves { shape: Shape, direction: Direction }
+
+Moves is Permutation {
+  fn count(self) -> Size { @shape.rows }
+
+  spec fn source(self, at: Int) -> Int {
+    if @direction is :apply { @shape.row_at(at) } else { @shape.place_of(at) }
+  }
+
+  spec fn target(self, at: Int) -> Int {
+    if @direction is :apply { @shape.place_of(at) } else { @shape.row_at(at) }
+  }
+
+  fn next(self, at: Size) -> Size {
+    Shape { rows, columns, height, .. } = @shape
+    proof {
+      places_invert(@shape, at)
+      unfold @shape.row_at(at)
+      grid.product_grows(at, rows, columns)
+    }
+
+    match @direction {
+      :apply => (1 + at / height - at * columns).floor_mod(rows)
+      :undo => @shape.places.at(at + rows - 1)
+    }
   }
 }
 
 // Step 1. Rows move along cycles, so that each is written over the one that was just read.
-fn shuffle_rows<T: Plain>(
-  edit items: [T],
-  rows: Size,
-  places: Order,
-  direction: Direction,
-  edit saved: [T],
-) {
-  columns = saved.size
-  moves = Moves { rows, columns, height: rows / rows.gcd(columns), places, direction }
-  shuffle = Shuffle(rows, columns)
-  var marks = [u64(0); permutation.mark_words]
-  permutation.each_link(rows, row => moves.source(row), edit marks, (leader, at, next) => {
+fn shuffle_rows<T: Plain>(edit items: [T], shape: Shape, direction: Direction, edit saved: [T]) {
+  columns = shape.columns
+  moves = Moves { shape, direction }
+  shuffle = Shuffle(shape.rows, columns)
+  var marks = [u64(0); permutation.mark_words], walk = Walk(moves, edit marks)
+  while walk.next(moves, edit marks) is some(link) {
+    Link { leader, at, next } = link
     r = if direction is :apply { next } else { at }
     if at == leader { stretches.copy_all(items.chunk(at, columns), edit saved) }
     if next == leader {
-      return shuffle.copy_row(r, direction, saved, edit items.chunk(at, columns), 0)
+      shuffle.copy_row(r, direction, saved, edit items.chunk(at, columns), 0)
+      continue
     }
 
-    ahead = (moves.source(next) - next) * columns
+    ahead = (moves.next(next) - next) * columns
     items.edit_split(max(at, next) * columns, (edit before, edit after) => {
       edit earlier = before.chunk(min(at, next), columns)
       edit later = after[..columns]
@@ -93,7 +139,7 @@ fn shuffle_rows<T: Plain>(
         shuffle.copy_row(r, direction, later, edit earlier, ahead)
       }
     })
-  })
+  }
 }
 
 // Step 3.
