@@ -7,9 +7,14 @@
 // 4. The columns and rows that were left over are transposed as matrices of their own, and those
 //    rows are spread out to where the answer's rows end.
 // If the best square spans the short side, bands.stet takes these steps in fewer passes.
+
+part proofs/cuts
+
 import ./bands
 import ./grid { cell, column_of, is_transposed, moved, origin_of, row_of }
+import ./halving { halvings }
 import ./margins { Row }
+import ./modular
 import ./permutation { Permutation }
 import ./runs { Layout }
 import ./tiles
@@ -33,6 +38,9 @@ pub fn useful_scratch(rows: Size, columns: Size, spare: Size) -> Size {
 
 pub fn transpose<T: Plain>(edit items: [T], rows: Size, columns: Size, edit scratch: [T]) {
   require items.size == rows * columns, rows > 0, columns > 0
+  claim is_transposed(items, old items, rows, columns)
+  claim never panics except ["deep recursion"]
+  claim terminates
 
   var stack = [items[0]; stack_items], marks = [u64(0); permutation.mark_words]
   edit buffer = if scratch.size > stack_items { scratch } else { stack[..] }
@@ -46,14 +54,29 @@ pub fn transpose_with<T: Plain>(
   edit buffer: [T],
   edit marks: [u64],
 ) {
+  require items.size == rows * columns
+
+  // What a cut leaves over is less than half of the matrix, so the recursion is shallow.
+  decreases 2 * halvings(items.size) + 1
+  claim is_transposed(items, old items, rows, columns)
+  claim never panics except ["deep recursion"]
+  claim terminates
+
   short = min(rows, columns)
-  if short <= 1 { return }
+  if short <= 1 {
+    proof grid.is_own_transpose(items, rows, columns)
+    return
+  }
+
   if items.size <= buffer.size {
-    return tiles.transpose_each(edit items, rows, columns, 0, edit buffer)
+    tiles.transpose_each(edit items, rows, columns, 0, edit buffer)
+    proof single_matrix(rows, columns)
+    return
   }
 
   side = choose_side(rows, columns)
   if side == short {
+    // allow(deep-input): `decreases` is the limit, which is under 120.
     bands.transpose(edit items, rows, columns, edit buffer, edit marks)
   } else {
     transpose_in_squares(edit items, rows, columns, side, edit buffer, edit marks)
@@ -61,6 +84,9 @@ pub fn transpose_with<T: Plain>(
 }
 
 fn choose_side(rows: Size, columns: Size) -> Size {
+  require rows > 0, columns > 0
+  claim 0 < result <= min(rows, columns)
+
   short = min(rows, columns)
   var best: Size = short, least = passes(rows, columns, short)
   for side in min_side..short {
@@ -73,6 +99,8 @@ fn choose_side(rows: Size, columns: Size) -> Size {
 
 // Estimates the time that a cut would take, in passes over the matrix.
 fn passes(rows: Size, columns: Size, side: Size) -> F64 {
+  require side > 0
+
   for_short_runs = if side == min(rows, columns) { 0.0 } else { 128.0 / F64(side) }
   for_runs = if max(rows, columns) < 2 * side { 0.0 } else { 1.0 + for_short_runs }
   1.0 + for_runs + margin_passes(rows, side) + margin_passes(columns, side)
@@ -80,6 +108,8 @@ fn passes(rows: Size, columns: Size, side: Size) -> F64 {
 
 // Any margin takes a pass, and a wide one takes several.
 fn margin_passes(size: Size, side: Size) -> F64 {
+  require side > 0
+
   margin = size % side
   if margin == 0 { 0.0 } else { 1.0 + 16.0 * F64(margin) / F64(size) }
 }
@@ -108,22 +138,6 @@ Mirror is Permutation {
   }
 }
 
-proof fn mirrors_back(run: Int, down: Int, across: Int, side: Int) {
-  spec source = mirrored(run, down, across, side)
-  spec row = run / down
-
-  require down > 0, across > 0, side > 0, 0 <= run < down * side * across
-
-  claim source == (run % down * side + row % side) * across + row / side
-  claim 0 <= source < down * side * across, mirrored(source, across, down, side) == run
-  claim 0 <= run % down * side <= source, 0 <= (run % down * side + row % side) * across <= source
-
-  grid.position_in(run, across * side, down)
-  grid.position_in(row, across, side)
-  grid.cell_in(run % down, row % side, down, side)
-  grid.cell_in(run % down * side + row % side, row / side, down * side, across)
-}
-
 fn transpose_in_squares<T: Plain>(
   edit items: [T],
   rows: Size,
@@ -132,24 +146,75 @@ fn transpose_in_squares<T: Plain>(
   edit buffer: [T],
   edit marks: [u64],
 ) {
-  down = rows / side
-  across = columns / side
-  height = down * side
-  width = across * side
+  require items.size == rows * columns, 0 < side <= min(rows, columns)
+  decreases 2 * halvings(items.size)
+  claim is_transposed(items, old items, rows, columns)
+  claim never panics except ["deep recursion"]
+  claim terminates
+
+  height = rows / side * side
+  width = columns / side * side
   before = Row { body: width, margin: columns - width }
   after = Row { body: height, margin: rows - height }
-  margins.gather(edit items, before, 0, height * width, edit buffer)
-  for top in 0..height by side {
-    for left in 0..width by side {
-      tiles.transpose(edit items[top * width + left..], side, width)
+  proof cut_fits(rows, columns, side)
+
+  // This is what keeps the recursion in margins.stet shallow.
+  prove before.margin <= before.body, after.margin <= after.body
+
+  (squares, top) = (height * width, height * columns)
+  proof {
+    margins.whole_rows(before, height)
+    margins.whole_rows(after, columns)
+  }
+
+  margins.gather(edit items, before, 0, squares, edit buffer)
+  spec gathered = items
+  transpose_squares(edit items[..squares], rows / side, columns / side, side, edit marks)
+  spec squared = items
+  transpose_with(edit items[squares..top], height, before.margin, edit buffer, edit marks)
+  spec widened = items
+  transpose_with(edit items[top..], after.margin, columns, edit buffer, edit marks)
+  spec parts = items
+  margins.spread(edit items, after, 0, top, edit buffer)
+  prove identical(parts[..squares], squared[..squares]),
+    identical(parts[squares..top], widened[squares..top])
+  prove identical(squared[squares..top], gathered[squares..top]),
+    identical(widened[top..], gathered[top..])
+  proof parts_join(items, parts, gathered, old items, before, after)
+}
+
+// Steps 2 and 3, for a matrix that's `down` by `across` squares.
+fn transpose_squares<T: Plain>(
+  edit items: [T],
+  down: Size,
+  across: Size,
+  side: Size,
+  edit marks: [u64],
+) {
+  require down > 0, across > 0, side > 0, down * side <= items.size, across * side <= items.size
+  require (down * side).checked_mul(across * side) == items.size
+  claim is_transposed(items, old items, down * side, across * side)
+  claim never panics
+  claim terminates
+
+  width = across * side
+  proof squares_hold_all(down, across, side)
+  for i in 0..down {
+    invariant has_flipped(items, old items, across, side, i, 0)
+
+    for j in 0..across {
+      invariant has_flipped(items, old items, across, side, i, j)
+
+      spec earlier = items
+      proof square_fits(down, across, side, i, j)
+      tiles.transpose(edit items[i * side * width + j * side..], side, width)
+      proof one_more_square(items, earlier, old items, down, across, side, i, j)
     }
   }
 
-  mirror = Mirror { down, across, side, runs: height * across }
+  spec flipped = items
+  proof grid.product_grows(1, side, down * side * across)
+  mirror = Mirror { down, across, side, runs: down * side * across }
   runs.permute(edit items, Layout { size: side }, mirror, :apply, edit marks)
-
-  edit right = items[height * width..height * columns]
-  transpose_with(edit right, height, before.margin, edit buffer, edit marks)
-  transpose_with(edit items[height * columns..], after.margin, columns, edit buffer, edit marks)
-  margins.spread(edit items, after, 0, height * columns, edit buffer)
+  proof squares_join(items, flipped, old items, down, across, side)
 }

@@ -2,7 +2,10 @@
 //
 // The first and last runs stay put, and any other position p gets the run from
 // `p * columns % last`.
-import ./grid { origin_of }
+
+part proofs/cycles
+
+import ./grid { moved, origin_of }
 import ./modular { Multiplier }
 import ./permutation { Direction, Permutation }
 import ./runs { Layout }
@@ -23,30 +26,23 @@ Transposition is Permutation {
   }
 }
 
-proof fn is_product(p: Int, rows: Int, columns: Int) {
-  spec last = rows * columns - 1
-  spec origin = origin_of(p, rows, columns)
-
-  require rows >= 0, 0 <= p < last
-
-  claim origin == p * columns % last, origin_of(origin, columns, rows) == p
-
-  grid.origin_in(p, rows, columns)
-  grid.position_in(p, columns, rows)
-  grid.cell_in(p % rows, p / rows, rows, columns)
-  last_stays(columns, rows)
-  prove p * columns == p / rows * last + origin
-  grid.cell_is(p / rows, origin, last)
-  grid.position_is(p * columns, last)
-}
-
-proof fn last_stays(rows: Int, columns: Int) {
-  require rows > 0, columns > 0
-
-  claim origin_of(rows * columns - 1, rows, columns) == rows * columns - 1
-
-  grid.cell_in(columns - 1, rows - 1, columns, rows)
-  grid.cell_in(rows - 1, columns - 1, rows, columns)
+// What `transpose` does. `run_moved` and `gap_stays` say it item by item.
+pub spec fn is_transposed<T: Exact>(
+  later: [T],
+  earlier: [T],
+  rows: Size,
+  columns: Size,
+  run: Size,
+  gap: Size,
+) -> Bool {
+  rows > 0
+    and run > 0
+    and Layout { size: run, per_row: rows, gap }.is_permuted(
+      later,
+      earlier,
+      rows * columns,
+      k => origin_of(k, rows, columns),
+    )
 }
 
 // Each position of the matrix holds `run` items, which stay together. After every `rows` positions,
@@ -60,10 +56,24 @@ pub fn transpose<T: Plain>(
   direction: Direction,
   edit marks: [u64],
 ) {
-  require (rows * run + gap).checked_mul(columns) == items.size
+  require rows > 0, columns > 0, run > 0, rows * run + gap <= items.size
+  require (rows * run + gap) * columns == items.size
+  claim match direction {
+    :apply => is_transposed(items, old items, rows, columns, run, gap)
+    :undo => is_transposed(old items, items, rows, columns, run, gap)
+  }
+
+  claim never panics
+  claim terminates
+
+  layout = Layout { size: run, per_row: rows, gap }
+  proof {
+    runs_fit(rows, columns, run, gap)
+    ends_stay(layout, rows, columns, items.size)
+  }
 
   if min(rows, columns) <= 1 { return }
   last = rows * columns - 1
   order = Transposition { rows, columns, last, multiplier: Multiplier(columns, last) }
-  runs.permute(edit items, Layout { size: run, per_row: rows, gap }, order, direction, edit marks)
+  runs.permute(edit items, layout, order, direction, edit marks)
 }

@@ -196,3 +196,66 @@ pub proof fn one_more_transposed<T: Exact>(
     prove moved(earlier, start + from, before, start + from)
   }
 }
+
+pub proof fn cell_moved<T: Exact>(
+  after: [T],
+  before: [T],
+  rows: Int,
+  columns: Int,
+  r: Int,
+  c: Int,
+) {
+  require is_transposed(after, before, rows, columns), after.size == rows * columns
+  require 0 <= r < rows, 0 <= c < columns
+
+  claim moved(after, c * rows + r, before, r * columns + c)
+
+  cell_in(r, c, rows, columns)
+  cell_in(c, r, columns, rows)
+  prove origin_of(c * rows + r, rows, columns) == r * columns + c
+}
+
+// Where row r and column c of matrix k comes from.
+pub proof fn origin_in_one(k: Int, r: Int, c: Int, rows: Int, columns: Int) {
+  spec start = k * (rows * columns)
+
+  require k >= 0, 0 <= r < rows, 0 <= c < columns
+
+  claim origin_in_each(start + c * rows + r, rows, columns) == start + r * columns + c
+  claim 0 <= c * rows + r < rows * columns
+
+  cell_in(r, c, rows, columns)
+  cell_in(c, r, columns, rows)
+  cell_is(k, c * rows + r, rows * columns)
+}
+
+// An item stays among the first `count` matrices, and transposing them again takes it back.
+pub proof fn origin_stays(p: Int, rows: Int, columns: Int, count: Int) {
+  spec size = rows * columns
+  spec origin = origin_in_each(p, rows, columns)
+
+  require rows > 0, columns > 0, p >= 0
+
+  claim origin >= 0, origin_in_each(origin, columns, rows) == p
+  claim if p < count * size { origin < count * size }
+
+  position_is(p, size)
+  origin_in(p % size, rows, columns)
+  cell_is(p / size, origin_of(p % size, rows, columns), size)
+  if p < count * size {
+    position_in(p, count, size)
+    cell_in(p / size, origin_of(p % size, rows, columns), count, size)
+  }
+}
+
+pub proof fn undoes_each<T: Exact>(after: [T], before: [T], rows: Int, columns: Int, count: Int) {
+  require rows > 0, columns > 0, after.size == count * (rows * columns)
+  require each_is_transposed(after, before, rows, columns, after.size)
+
+  claim each_is_transposed(before, after, columns, rows, after.size)
+
+  prove every p in 0..after.size { moved(before, p, after, origin_in_each(p, columns, rows)) } by {
+    origin_stays(p, columns, rows, count)
+    prove moved(after, origin_in_each(p, columns, rows), before, p)
+  }
+}

@@ -10,7 +10,9 @@
 // was. A caller can go a little way at a time, and work on the items while they're in the cache.
 part proofs/margins
 
+import ./grid
 import ./halving { halvings }
+import ./modular
 import ./stretches { before_rotation }
 
 pub data Row { body: Size, margin: Size } where body > 0

@@ -30,8 +30,72 @@ pub proof fn counted(row: Row, q: Int) {
   }
 }
 
+pub proof fn at_cell(row: Row, r: Int, c: Int) {
+  spec q = r * (row.body + row.margin) + c
+
+  require r >= 0, 0 <= c < row.body + row.margin
+
+  claim row.is_in_body(q) == (c < row.body), row.bodies_before(q) == r * row.body + min(c, row.body)
+
+  modular.remainder_is(q, r, row.body + row.margin, c)
+}
+
+// Where an item of the bodies belongs.
+pub proof fn in_body(row: Row, at: Int) {
+  spec q = at + row.margins_before(at)
+
+  require at >= 0
+
+  claim q >= at, row.is_in_body(q), row.bodies_before(q) == at
+
+  at_cell(row, at / row.body, at % row.body)
+  prove q == at / row.body * (row.body + row.margin) + at % row.body
+}
+
+pub proof fn whole_rows(row: Row, count: Int) {
+  require count >= 0
+
+  claim row.margins_before(count * row.body) == count * row.margin,
+    count * row.body / row.body == count
+}
+
+// Where row r and column c goes, if the margins of the first `count` rows are gathered.
+pub proof fn item_gathered<T: Exact>(
+  row: Row,
+  later: [T],
+  earlier: [T],
+  count: Int,
+  r: Int,
+  c: Int,
+) {
+  spec q = r * (row.body + row.margin) + c
+  spec place = if r >= count {
+    q
+  } else if c < row.body {
+    r * row.body + c
+  } else {
+    count * row.body + r * row.margin + c - row.body
+  }
+
+  require row.is_gathered(later, earlier, 0, 0, count * row.body)
+  require r >= 0, 0 <= c < row.body + row.margin, 0 <= q < later.size
+
+  claim grid.moved(later, place, earlier, q)
+
+  at_cell(row, r, c)
+  margins_grow(row, 0, 0)
+  grid.product_grows(0, r, row.body)
+  if r >= count {
+    grid.product_grows(count, r, row.body)
+  } else {
+    grid.product_grows(r + 1, count, row.body)
+  }
+
+  prove row.place(0, 0, q) == q, row.place(0, count * row.body, q) == place
+}
+
 // Puts the margins before a position in order with those before `at`.
-proof fn compared(row: Row, q: Int, at: Int) {
+pub proof fn compared(row: Row, q: Int, at: Int) {
   spec bodies = row.bodies_before(q)
 
   require q >= 0, at >= 0

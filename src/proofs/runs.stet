@@ -1,7 +1,7 @@
 // Why swaps that are made in batches, a chunk at a time, permute the runs.
 part of runs
 
-proof fn in_run(layout: Layout, run: Int) {
+pub proof fn in_run(layout: Layout, run: Int) {
   spec start = layout.start_of(run)
   spec width = layout.per_row * layout.size + layout.gap
 

@@ -11,6 +11,16 @@ proof fn in_square(r: Int, c: Int, size: Int, side: Int, stride: Int) {
   grid.product_grows(r, side - 1, stride)
 }
 
+pub proof fn whole_square<T: Exact>(after: [T], before: [T], side: Int) {
+  require side > 0,
+    after.size == side * side,
+    has_traded(after, before, side, (_, far) => far < side)
+
+  claim is_transposed(after, before, side, side)
+
+  rows_are_in(side, side)
+}
+
 // The rows of a block start at these positions, which are inside the square and far enough apart.
 proof fn block_in_square(row: Int, column: Int, size: Int, side: Int, stride: Int) {
   require 0 <= row <= side - block, 0 <= column <= side - block
