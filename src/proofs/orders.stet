@@ -21,6 +21,14 @@ proof fn in_range(order: Order, position: Int) {
     == position % order.period * order.scale + order.remainder_of(position)
 }
 
+pub proof fn below_limit(order: Order, position: Int) {
+  require position >= 0
+
+  claim 0 <= order.index_of(position) < order.limit()
+
+  in_range(order, position)
+}
+
 proof fn next_position(order: Order, position: Int) {
   spec ends_lap = position % order.period + 1 == order.period
   spec both = order.step.by() + order.carry.by()
