@@ -62,9 +62,15 @@ pub inline fn write_transposed<T: Plain>(edit items: [T], start: fn(Int) -> Int,
 
     invariant every p in 0..items.size { holds(start, p) or identical(items[p], (old items)[p]) }
 
-    edit row = items[start(c)..][..block]
-    for r in 0..block { row[r] = held[r * block + c] }
+    write_column(edit items[start(c)..][..block], held, c)
   }
+}
+
+pub inline fn write_column<T: Plain>(edit row: [T], held: Block<T>, c: Size) {
+  require row.size == block, c < block
+  claim every r in 0..block { moved(row, r, held, r * block + c) }
+
+  for r in 0..block { row[r] = held[r * block + c] }
 }
 
 // Reading a block and then writing it makes item c of row r into item r of row c.

@@ -4,6 +4,9 @@
 // sum of a few of these needs no check.
 pub type Offset = Int where -(1 << 59) <= it <= 1 << 59
 
+// How far apart two things in one slice are.
+pub type Distance = Int where -(1 << 56) <= it <= 1 << 56
+
 // Generic code can't ask how large an item is. This many fill a cache line if they have 16 bytes
 // each, and asking for smaller ones too often costs little.
 const items_per_line = 4
