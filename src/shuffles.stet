@@ -12,12 +12,13 @@
 part proofs/shuffles
 
 import ./column_shuffle
-import ./grid
+import ./copies
+import ./grid { cell, column_of, is_transposed, moved, origin_of, row_of }
 import ./modular { quotient_of }
 import ./orders { Order }
 import ./permutation { Direction, Link, Permutation, Walk }
 import ./row_shuffle { Shuffle }
-import ./stretches
+import ./stretches { before_rotation }
 
 // A plan takes up to this much scratch if it's offered, though only the longer side is needed.
 const small_scratch = 4096
@@ -32,6 +33,9 @@ pub fn useful_scratch(rows: Size, columns: Size) -> Size {
 pub fn transpose<T: Plain>(edit items: [T], rows: Size, columns: Size, edit scratch: [T]) {
   proved require scratch.size >= max(rows, columns)
   require items.size == rows * columns, rows > 0, columns > 0
+  claim is_transposed(items, old items, rows, columns)
+  claim never panics
+  claim terminates
 
   // A tall matrix is the transpose of a wide one, so it takes that one's steps backward. Either
   // way, the long side lies along the rows, where it's read in order.
@@ -39,14 +43,24 @@ pub fn transpose<T: Plain>(edit items: [T], rows: Size, columns: Size, edit scra
   long = max(rows, columns)
   edit saved = scratch[..long]
   shape = Shape(short, long)
+  proof places_differ(shape)
   if rows <= columns {
     shuffle_rows(edit items, shape, :apply, edit saved)
+    spec shuffled = items
     column_shuffle.reflect(edit items, short, long, shape.places)
-    shift_groups(edit items, short, :apply, edit saved)
+    spec reflected = items
+    shift_groups(edit items, shape, :apply, edit saved)
+    proof steps_join(items, reflected, shuffled, old items, shape, :apply)
   } else {
-    shift_groups(edit items, short, :undo, edit saved)
+    shift_groups(edit items, shape, :undo, edit saved)
+    spec reflected = items
     column_shuffle.reflect(edit items, short, long, shape.places)
+    spec shuffled = items
     shuffle_rows(edit items, shape, :undo, edit saved)
+    proof {
+      steps_join(old items, reflected, shuffled, items, shape, :undo)
+      grid.undoes(old items, items, short, long)
+    }
   }
 }
 
@@ -116,42 +130,96 @@ Moves is Permutation {
 
 // Step 1. Rows move along cycles, so that each is written over the one that was just read.
 fn shuffle_rows<T: Plain>(edit items: [T], shape: Shape, direction: Direction, edit saved: [T]) {
+  require items.size == shape.rows * shape.columns, saved.size == shape.columns
+  claim match direction {
+    :apply => shape.is_shuffled(items, old items)
+    :undo => shape.is_shuffled(old items, items)
+  }
+
+  claim never panics
+  claim terminates
+
   columns = shape.columns
   moves = Moves { shape, direction }
   shuffle = Shuffle(shape.rows, columns)
   var marks = [u64(0); permutation.mark_words], walk = Walk(moves, edit marks)
-  while walk.next(moves, edit marks) is some(link) {
+  loop {
+    invariant walk.is_valid(moves, marks), moves.has_reached(items, old items, saved, walk)
+    decreases walk.left
+
+    spec earlier = items
+    spec walked = walk
+    spec was_saved = saved
+    some(link) = walk.next(moves, edit marks) else {
+      proof all_moved(items, old items, moves)
+      return
+    }
+
     Link { leader, at, next } = link
     r = if direction is :apply { next } else { at }
+    proof {
+      row_fits(shape, at)
+      row_fits(shape, next)
+    }
+
     if at == leader { stretches.copy_all(items.chunk(at, columns), edit saved) }
     if next == leader {
       shuffle.copy_row(r, direction, saved, edit items.chunk(at, columns), 0)
-      continue
+      proof row_copied(shape, shuffle, shape.row(items, at), saved, r, direction)
+    } else {
+      following = moves.next(next)
+      proof {
+        row_fits(shape, following)
+        row_fits(shape, min(at, next))
+        rows_in_order(shape, min(at, next), max(at, next))
+      }
+
+      ahead = (following - next) * columns
+      items.edit_split(max(at, next) * columns, (edit before, edit after) => {
+        edit first = before.chunk(min(at, next), columns)
+        edit second = after[..columns]
+        if next < at {
+          shuffle.copy_row(r, direction, first, edit second, ahead)
+        } else {
+          shuffle.copy_row(r, direction, second, edit first, ahead)
+        }
+      })
+
+      proof row_copied(shape, shuffle, shape.row(items, at), shape.row(earlier, next), r, direction)
     }
 
-    ahead = (moves.next(next) - next) * columns
-    items.edit_split(max(at, next) * columns, (edit before, edit after) => {
-      edit earlier = before.chunk(min(at, next), columns)
-      edit later = after[..columns]
-      if next < at {
-        shuffle.copy_row(r, direction, earlier, edit later, ahead)
-      } else {
-        shuffle.copy_row(r, direction, later, edit earlier, ahead)
-      }
-    })
+    proof {
+      others_stay(shape, items, earlier, at)
+      row_moved(items, earlier, old items, saved, was_saved, moves, walk, walked, link)
+    }
   }
 }
 
 // Step 3.
-fn shift_groups<T: Plain>(edit items: [T], rows: Size, direction: Direction, edit saved: [T]) {
-  groups = rows.gcd(saved.size)
-  size = items.size / groups
+fn shift_groups<T: Plain>(edit items: [T], shape: Shape, direction: Direction, edit saved: [T]) {
+  require items.size == shape.rows * shape.columns
+  claim shape.has_shifted(items, old items, direction, 0, shape.groups)
+  claim never panics
+  claim terminates
+
+  proof groups_fit(shape, 0)
+  size = shape.height * shape.columns
   match direction {
-    :apply => for k in 1..groups {
+    :apply => for k in 1..shape.groups {
+      invariant shape.has_shifted(items, old items, direction, 0, k)
+
+      spec earlier = items
+      proof groups_fit(shape, k)
       stretches.rotate(edit items, k * size, k, size - k, :forward, edit saved)
+      proof group_shifted(items, earlier, old items, shape, direction, k)
     }
-    :undo => for k in reverse 1..groups {
+    :undo => for k in reverse 1..shape.groups {
+      invariant shape.has_shifted(items, old items, direction, k, shape.groups)
+
+      spec earlier = items
+      proof groups_fit(shape, k)
       stretches.rotate(edit items, k * size, size - k, k, :backward, edit saved)
+      proof group_shifted(items, earlier, old items, shape, direction, k)
     }
   }
 }

@@ -196,6 +196,12 @@ proof fn later_lane(shuffle: Shuffle, step: Int, origin: Int, more: Int) {
   )
 }
 
+pub proof fn column_is(shuffle: Shuffle, rows: Size, columns: Size, r: Int, c: Int) {
+  require shuffle.is_for(rows, columns)
+
+  claim shuffle.column_for(r, c) == (c * rows + r + c / (columns / rows.gcd(columns))) % columns
+}
+
 // Step i of a group's first lane.
 proof fn in_group(shuffle: Shuffle, r: Int, group: Int, i: Int) {
   spec width = shuffle.columns / shuffle.groups
