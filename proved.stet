@@ -1,5 +1,22 @@
 // This file is only here for its proofs. It has no "pub module" line, so users can't import it.
-import ./transpose { is_transpose }
+import ./transpose { WrongSize, is_transpose }
+
+// Transposing twice succeeds and restores the original, whatever scratch each call is given.
+pub fn there_and_back<T: Plain>(
+  edit items: [T],
+  rows: Size,
+  columns: Size,
+  edit first: [T],
+  edit second: [T],
+) fails WrongSize {
+  claim fails == (rows * columns != items.size)
+  claim identical(items, old items)
+
+  _ = transpose.in_place(edit items, rows, columns, edit first)
+  spec once = items
+  _ = transpose.in_place(edit items, columns, rows, edit second)
+  proof twice_restores(old items, once, items, rows, columns)
+}
 
 // Whatever puts each item where `is_transpose` says, doing it twice restores the original.
 pub proof fn twice_restores<T: Exact>(

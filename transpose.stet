@@ -3,6 +3,7 @@
 pub module
 
 import ./src/cuts
+import ./src/grid
 import ./src/planner
 import ./src/shuffles
 import ./src/tiles
@@ -24,6 +25,7 @@ WrongSize is Shown {
 // `scratch` may have any size, even 0. What it holds doesn't matter, and may be overwritten.
 pub fn in_place<T: Plain>(edit items: [T], rows: Size, columns: Size, edit scratch: [T]) -> Plan
     fails WrongSize {
+  claim if succeeds { is_transpose(items, old items, rows, columns) }
   claim fails == (rows * columns != items.size)
   claim if fails {
     identical(items, old items) and identical(scratch, old scratch)
@@ -42,7 +44,8 @@ pub fn in_place<T: Plain>(edit items: [T], rows: Size, columns: Size, edit scrat
   }
 
   claim never allocates
-  tested claim if succeeds { is_transpose(items, old items, rows, columns) }
+  claim never panics except ["deep recursion"]
+  claim terminates
 
   if rows.checked_mul(columns) != items.size { fail WrongSize { rows, columns, size: items.size } }
   chosen = plan(rows, columns, scratch.size)
@@ -52,6 +55,16 @@ pub fn in_place<T: Plain>(edit items: [T], rows: Size, columns: Size, edit scrat
     :tiles => tiles.transpose(edit items, rows, columns)
     :shuffles => shuffles.transpose(edit items, rows, columns, edit lent)
     :cycles => cuts.transpose(edit items, rows, columns, edit lent)
+  }
+
+  proof {
+    if chosen.method == :nothing { grid.is_own_transpose(items, rows, columns) }
+    if chosen.method == :tiles { tiles.whole_square(items, old items, rows) }
+    prove every r in 0..rows {
+      every c in 0..columns { grid.moved(items, c * rows + r, old items, r * columns + c) }
+    } by {
+      grid.cell_moved(items, old items, rows, columns, r, c)
+    }
   }
 
   chosen

@@ -389,14 +389,16 @@ proof fn block_copied<T: Exact>(
   if i <= r - own.first < i + block and j <= s - other.first < j + block {
     in_matrix(matrix, r, x)
     in_matrix(matrix, s, x)
+    (a, b) = (s - other.first - j, r - own.first - i)
+    (target, source) = (other.first + j + shift, own.first + i + shift)
     blocks.crossed(
       after,
-      k => own.starts[i + k] + (other.first + j + shift),
+      k => (own.starts.get(i + k) else 0) + target,
       held,
       before,
-      k => other.starts[j + k] + (own.first + i + shift),
-      s - other.first - j,
-      r - own.first - i,
+      k => (other.starts.get(j + k) else 0) + source,
+      a,
+      b,
     )
   }
 }
