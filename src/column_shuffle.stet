@@ -54,7 +54,8 @@ pub spec fn is_reflected<T: Exact>(
 }
 
 type Matrix { rows: Size, columns: Size, places: Order }
-  claim 0 < @rows <= @columns <= @rows * @columns <= Size.max_items(), @places.limit() <= @rows
+  where 0 < rows <= columns <= rows * columns <= Size.max_items()
+  claim @places.limit() <= @rows
 
 inline fn Matrix.start(self, r: Size) -> Size {
   require r < @rows

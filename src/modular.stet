@@ -2,8 +2,7 @@
 
 // Multiplies by a fixed factor modulo a fixed number, without dividing or overflowing. This is
 // Shoup's method: `ratio` is `factor / modulus` as a fraction of 2^64.
-pub type Multiplier { factor: u64, modulus: u64, ratio: u64 }
-  claim @factor < @modulus <= 1 << 56
+pub type Multiplier { factor: u64, modulus: u64, ratio: u64 } where factor < modulus <= 1 << 56
   claim @ratio == (Int(@factor) << 64) / @modulus
 
 pub spec fn Multiplier.is_for(self, factor: Int, modulus: Int) -> Bool {
@@ -24,7 +23,7 @@ pub fn Multiplier.new(factor: Size, modulus: Size) -> Multiplier {
   Multiplier { factor: u64(rest), modulus: u64(modulus), ratio }
 }
 
-pub inline fn Multiplier.times(self, number: Size) -> Int {
+pub inline fn Multiplier.times(self, number: Size) -> Size {
   claim result == number * Int(@factor) % Int(@modulus)
 
   // The quotient is right, or one too low. So the difference is small, though its terms may wrap.

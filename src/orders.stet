@@ -8,8 +8,8 @@ import ./modular { Multiplier, is_multiple, quotient_of }
 // Counts positions in laps of `period`. The index at a position has two terms: `scale` for each
 // step into its lap, and a remainder, which gains `step` at each position and `carry` at each lap.
 pub type Order { period: Size, scale: Size, modulus: Size, step: Multiplier, carry: Multiplier }
-  claim @period > 0, @step.is_for(@step.by(), @modulus), @carry.is_for(@carry.by(), @modulus)
-  claim (@period - 1) * @scale + @modulus <= 1 << 56
+  where period > 0, (period - 1) * scale + modulus <= 1 << 56
+  claim @step.is_for(@step.by(), @modulus), @carry.is_for(@carry.by(), @modulus)
 
 pub spec fn Order.index_of(self, position: Int) -> Int {
   opaque

@@ -100,7 +100,9 @@ inline fn Walk.find_leader<P: Permutation>(edit self, order: P, marks: [u64]) {
   claim @at == @leader, @left == old @left, @turns == old @turns
   claim if was_valid { @is_valid(order, marks) and not @has_visited(@leader) }
 
-  while @leader < order.count() {
+  count = order.count()
+  while @leader < count {
+    decreases count - @leader
     invariant @at == @leader, @left == old @left, @turns == old @turns
     invariant if was_valid { @is_valid(order, marks) }
 
@@ -118,6 +120,7 @@ inline fn Walk.leads<P: Permutation>(self, order: P) -> Bool {
   require @leader < order.count()
   claim if is_sound { result == not @has_visited(@leader) }
 
+  // No cycle is longer than this loop.
   var at = order.next(@leader)
   for steps in 0..order.count() {
     invariant 0 <= at < order.count()

@@ -48,8 +48,8 @@ pub type Shuffle {
   stride: Multiplier,
   strides: [Size; tile_steps],
   patches: [Patch; 2],
-}
-  claim 0 < @rows <= @columns, @rows * @columns <= Size.max_items()
+} where 0 < rows <= columns <= Size.max_items(), groups > 0
+  claim @rows * @columns <= Size.max_items()
   claim are_groups(@rows, @columns, @groups),
     @lanes.inverts(@groups, @columns / @groups, @rows / @groups)
   claim @stride.is_for(@rows, @columns), is_cover(@patches, @rows, @columns)

@@ -69,12 +69,13 @@ pub fn transpose<T: Plain>(edit items: [T], rows: Size, columns: Size, edit scra
 // The reflection takes each row r to be stored as row `places.at(r + rows - 1)`. If step 1 puts it
 // there, every item ends in its final row.
 type Shape { rows: Size, columns: Size, groups: Size, height: Size, width: Size, places: Order }
-  claim 0 < @rows <= @columns, @rows * @columns <= Size.max_items(), @groups == @rows.gcd(@columns)
-  claim @groups > 0,
-    @height > 0,
-    @width > 0,
-    @rows == @groups * @height,
-    @columns == @groups * @width
+  where 0 < rows <= columns,
+    rows * columns <= Size.max_items() and groups > 0,
+    height > 0,
+    width > 0,
+    rows == groups * height,
+    columns == groups * width
+  claim @groups == @rows.gcd(@columns)
   claim @places.inverts(@groups, @height, -@width), @places.limit() == @rows
 
 fn Shape.new(rows: Size, columns: Size) -> Shape {
