@@ -2,13 +2,16 @@
 
 ## Open questions about the spec
 - **What is scratch made of?** The spec doesn't say. Here it's a slice of the matrix's own item
-  type, counted in items. A call's stack space, about 10 KB and 700 items, isn't counted.
+  type, counted in items. A call's stack space, up to 16 KB and 700 items, isn't counted.
 - **How little scratch is "tiny"?** Here it's less than the matrix's longer side, which is what a
   shuffle needs.
 - **Should the planner prefer cycles where they're faster?** The spec keeps them for when scratch is
   tiny, so the planner picks shuffles whenever they fit. But cycles are about as fast on most
   shapes, and 1.5 to 2.7 times as fast when the sides share a large factor (see the times in
   README.md).
+- **How wide may an item be?** The spec doesn't say. A call keeps up to 700 items on the stack, and
+  generic code can't ask how large one is, so items of over 64 KB need a build with `--stack`.
+  Smaller buffers would raise that limit, but every caller's runs would be shorter.
 - **May a call use several threads?** The spec doesn't say. Here it doesn't, since starting them
   allocates, which rule 4 forbids.
 
@@ -26,3 +29,5 @@
 - A side may be 0. The slice then has to be empty, and the other side may be any size.
 - What the scratch holds on entry never matters. Afterward, the part that the plan names may hold
   copies of the matrix's items.
+- `:cycles` names a method, and not each of its steps. A matrix that fits in the buffer, or that's
+  one square and a margin, may be transposed by it without following any cycle.

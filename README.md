@@ -23,7 +23,9 @@ demo/main.stet is a longer example. Build it with `stet build demo/main.stet -o 
 | `plan(rows, columns, spare)` | Returns that `Plan` without a matrix: its `method`, and how many items of `scratch` it may overwrite. |
 | `useful_scratch(rows, columns)` | The most scratch that a plan for this shape would use. |
 
-Items may be of any `Plain` type, such as a number or a record of numbers. Scratch is a slice of the same type. Besides it, a call uses one thread, and stack space for about 10 KB and 700 items.
+Items may be of any `Plain` type of up to 64 KB, such as a number or a record of numbers. Scratch is a slice of the same type. Besides it, a call uses one thread, and stack space for up to 16 KB and 700 items. The most that's been measured is 13 KB for bytes, 17 KB for F64, and 649 KB for items of 1 KB.
+
+Wider items need more than a program's default stack of 64 MiB, so build with `--stack`, as in `stet build --stack 134217728` for `[F64; 16384]`. Otherwise the build fails with `frame-too-large`, or from about 100 KB, a call can panic partway through for want of stack. Transposing indexes to such items is cheaper anyway.
 
 ## The methods
 | Method | Chosen for | How it works |

@@ -1,0 +1,97 @@
+#!/bin/sh
+# Measures the stack that a call uses, and fails if it's over the README's figure.
+#
+# A C host fills a thread's stack with a pattern, makes one call, and sees how much was overwritten.
+set -e
+if ! command -v cc >/dev/null; then
+  echo "there's no C compiler" >"$SKIP_FILE"
+  exit 0
+fi
+
+mkdir -p tmp
+folder=$(mktemp -d tmp/stack_XXXXXX)
+trap 'rm -r "$folder"' EXIT
+
+cat >"$folder/probe.stet" <<'END'
+import transpose
+
+fn run<T: Plain>(rows: Size, columns: Size, spare: Size, item: T) {
+  var items = List.filled(rows * columns, item), scratch = List.filled(spare, item)
+  _ = transpose.in_place(edit items, rows, columns, edit scratch) catch e { panic("{e}") }
+}
+
+export fn of_1(rows: Size, columns: Size, spare: Size) { run(rows, columns, spare, u8(0)) }
+export fn of_8(rows: Size, columns: Size, spare: Size) { run(rows, columns, spare, 0.0) }
+export fn of_1024(rows: Size, columns: Size, spare: Size) { run(rows, columns, spare, [0.0; 128]) }
+END
+
+cat >"$folder/host.c" <<'END'
+#include "probe.h"
+#include <pthread.h>
+#include <stdio.h>
+#include <string.h>
+
+enum { fixed_bytes = 16 * 1024, items = 700, pattern = 0xa5 };
+
+typedef struct { int64_t item_size, rows, columns, spare; } Call;
+
+static _Alignas(4096) unsigned char stack[4 << 20];
+static size_t used;
+
+static void *make_call(void *argument) {
+  Call call = *(Call *)argument;
+  if (call.item_size == 1) probe_of_1(call.rows, call.columns, call.spare);
+  if (call.item_size == 8) probe_of_8(call.rows, call.columns, call.spare);
+  if (call.item_size == 1024) probe_of_1024(call.rows, call.columns, call.spare);
+  unsigned char *deepest = stack;
+  while (*deepest == pattern) deepest++;
+  used = (unsigned char *)__builtin_frame_address(0) - deepest;
+  return NULL;
+}
+
+static size_t measure(Call call) {
+  pthread_t thread;
+  pthread_attr_t attributes;
+  memset(stack, pattern, sizeof stack);
+  pthread_attr_init(&attributes);
+  pthread_attr_setstack(&attributes, stack, sizeof stack);
+  if (pthread_create(&thread, &attributes, make_call, &call) != 0) return sizeof stack;
+  pthread_join(thread, NULL);
+  return used;
+}
+
+int main(void) {
+  // Each method's paths, and then shapes whose cuts and margins recurse many times.
+  static const int64_t shapes[][2] = {
+    {100, 100}, {13, 17}, {3, 4099}, {15, 2000}, {131, 307}, {128, 192}, {233, 377},
+    {987, 1597}, {4181, 6765}, {6007, 10007}, {3, 4000037}, {1009, 20011},
+  };
+  static const int64_t item_sizes[] = {1, 8, 1024};
+  int failed = 0;
+  for (int k = 0; k < 3; k++) {
+    int64_t item_size = item_sizes[k];
+    size_t most = 0, limit = fixed_bytes + items * item_size;
+    for (size_t s = 0; s < sizeof shapes / sizeof *shapes; s++) {
+      int64_t rows = shapes[s][0], columns = shapes[s][1];
+      if (rows * columns * item_size > 256 << 20) continue;
+      for (int way = 0; way < 4; way++) {
+        int64_t spare = way & 1 ? columns : 0;
+        size_t bytes = measure(way & 2 ? (Call){item_size, rows, columns, spare}
+                                       : (Call){item_size, columns, rows, spare});
+        if (bytes > most) most = bytes;
+      }
+    }
+
+    printf("items of %d bytes: %zu bytes of stack, of %zu allowed\n", (int)item_size, most, limit);
+
+    // The cycles' buffer alone has 512 items, so less than that means that the measure is broken.
+    if (most > limit || most < 512 * (size_t)item_size) failed = 1;
+  }
+
+  return failed;
+}
+END
+
+stet build --lib c "$folder/probe.stet" -o "$folder/out"
+cc -O2 -iquote "$folder/out" "$folder/host.c" "$folder/out/libprobe.a" -pthread -Wl,-z,now -o "$folder/host"
+"$folder/host"

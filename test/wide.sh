@@ -1,0 +1,35 @@
+#!/bin/sh
+# Builds a caller whose items are as wide as the README allows, and runs every method on them.
+set -e
+mkdir -p tmp
+folder=$(mktemp -d tmp/wide_XXXXXX)
+trap 'rm -r "$folder"' EXIT
+
+# Takes the number of F64s in an item, and then any flags for the build.
+check() {
+  cat >"$folder/main.stet" <<END
+import transpose
+
+const width = $1
+
+fn main() {
+  for (rows, columns, spare) in [(19, 19, 0), (17, 33, 33), (3, 200, 200), (13, 171, 0), (171, 13, 0)] {
+    var items = List.filled_by(rows * columns, at => [F64(at); width])
+    var scratch = List.filled(spare, [0.0; width])
+    plan = transpose.in_place(edit items, rows, columns, edit scratch)
+    for at, item in items {
+      if item != [F64(at % rows * columns + at / rows); width] { panic("item {at} is wrong") }
+    }
+
+    Console.print("{rows} by {columns}, of [F64; {width}]: {plan}")
+  }
+}
+END
+  shift
+  stet build "$folder/main.stet" -o "$folder/main" "$@"
+  "$folder/main"
+}
+
+# Items of 64 KB fit the default stack of 64 MiB. Wider ones need a larger one.
+check 8192
+check 16384 --stack 134217728
