@@ -57,14 +57,10 @@ pub fn in_place<T: Plain>(edit items: [T], rows: Size, columns: Size, edit scrat
     :cycles => cuts.transpose(edit items, rows, columns, edit lent)
   }
 
-  proof {
-    if chosen.method == :nothing { grid.is_own_transpose(items, rows, columns) }
-    if chosen.method == :tiles { tiles.whole_square(items, old items, rows) }
-    prove every r in 0..rows {
-      every c in 0..columns { grid.moved(items, c * rows + r, old items, r * columns + c) }
-    } by {
-      grid.cell_moved(items, old items, rows, columns, r, c)
-    }
+  prove every r in 0..rows {
+    every c in 0..columns { grid.moved(items, c * rows + r, old items, r * columns + c) }
+  } by {
+    grid.cell_moved(items, old items, rows, columns, r, c)
   }
 
   chosen

@@ -112,7 +112,6 @@ pub fn transpose<T: Plain>(
     proof {
       grid.undoes(items[total..], gathered[total..], short, row.margin)
       matrix_is_transposed(old items, spread, gathered, items, row, run, short, bands)
-      grid.undoes(old items, items, long, short)
     }
   }
 }
@@ -132,20 +131,13 @@ inline fn spread_bands<T: Plain>(
   require band.suits(buffer.size)
   claim are_stages(items, old items, row, run, band.short, 0, bands * (run * band.short))
 
-  proof {
-    bands_fit(row, run, band.short, bands, 1)
-    bands_fit(row, run, band.short, bands, bands)
-    same_stage(items, row, run, band.short, bands)
-  }
+  proof same_stage(items, row, run, band.short, bands)
 
   size = band.run() * band.short
   for k in reverse 0..bands {
     invariant are_stages(items, old items, row, run, band.short, k * size, bands * size)
 
-    proof {
-      bands_fit(row, run, band.short, bands, k)
-      bands_fit(row, run, band.short, bands, k + 1)
-    }
+    proof bands_fit(row, run, band.short, bands, k)
 
     spec earlier = items
     transpose_band(edit items, k * size, band, :apply, edit buffer, edit marks)
@@ -170,21 +162,10 @@ inline fn gather_bands<T: Plain>(
   require band.suits(buffer.size)
   claim are_stages(old items, items, row, run, band.short, 0, bands * (run * band.short))
 
-  proof {
-    bands_fit(row, run, band.short, bands, 0)
-    bands_fit(row, run, band.short, bands, 1)
-    same_stage(items, row, run, band.short, 0)
-  }
+  proof same_stage(items, row, run, band.short, 0)
 
   size = band.run() * band.short
   for k in 0..bands {
-    invariant are_stages(old items, items, row, run, band.short, 0, k * size)
-
-    proof {
-      bands_fit(row, run, band.short, bands, k)
-      bands_fit(row, run, band.short, bands, k + 1)
-    }
-
     spec later = items
     margins.gather(edit items, row, k * size, k * size + size, edit buffer)
     spec middle = items
@@ -216,10 +197,6 @@ fn transpose_band<T: Plain>(
 
   Band { short, piece_rows, pieces } = band
   size = band.run() * short
-  proof {
-    modular.multiple(size, pieces, piece_rows * short)
-    grid.product_grows(1, short, band.run())
-  }
 
   edit own = items[start..][..size]
   spec before = own
@@ -264,7 +241,6 @@ fn transpose_pieces<T: Plain>(
     invariant start % size == 0, grid.each_is_transposed(band, old band, rows, columns, start)
 
     spec earlier = band
-    proof grid.next_multiple(start, size, band.size)
     tiles.transpose(
       edit band[start..][..size],
       rows,

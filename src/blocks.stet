@@ -88,6 +88,5 @@ pub proof fn crossed<T: Exact>(
 
   claim moved(after, target(c) + r, before, source(r) + c)
 
-  prove moved(held, r * block + c, before, source(r) + c)
   prove moved(after, target(c) + r, held, r * block + c)
 }

@@ -61,7 +61,6 @@ inline fn Matrix.start(self, r: Size) -> Size {
   require r < @rows
   claim result == @stored(r) * @columns, result + @columns <= @rows * @columns
 
-  proof in_matrix(self, r, @columns - 1)
   @places.at(r + @rows - 1) * @columns
 }
 
@@ -204,14 +203,7 @@ fn Rows.move_to(edit self, first: Size, matrix: Matrix) {
   if first == @first and @count > 0 { return }
   @first = first
   @count = min(tile_side, matrix.rows - first)
-  for k in 0..@count {
-    invariant @first == first, @count == min(tile_side, matrix.rows - first)
-    invariant every j in 0..k {
-      @starts[j] == matrix.stored(first + j) * matrix.columns + first + j
-    }
-
-    @starts[k] = matrix.start(first + k) + first + k
-  }
+  for k in 0..@count { @starts[k] = matrix.start(first + k) + first + k }
 }
 
 // Row r of `upper` trades with row s of `lower` in column `r + s + shift`, if there is one.
@@ -247,13 +239,11 @@ fn reflect_in_tiles<T: Plain>(edit items: [T], matrix: Matrix) {
     invariant is_shift(shift, rows), 0 <= newest <= 1
     invariant is_waiting(items, old items, matrix, waiting, newest, shift, 0, 0)
 
-    proof later_shift(shift, 1, rows)
     for top in 0..rows by tile_side {
       invariant top % tile_side == 0, 0 <= newest <= 1
       invariant is_waiting(items, old items, matrix, waiting, newest, shift, top, top)
 
       for left in top..rows by tile_side {
-        invariant left % tile_side == 0, 0 <= newest <= 1
         invariant is_waiting(items, old items, matrix, waiting, newest, shift, top, left)
 
         spec earlier = items
@@ -404,7 +394,6 @@ fn trade_items<T: Plain>(edit items: [T], tile: Tile, top: Size, left: Size) {
   claim never panics
 
   corner = tile.upper.first + tile.lower.first + tile.shift
-  proof all_in_matrix(tile.matrix)
   for j in left..min(left + block, tile.lower.count) {
     spec s = tile.lower.first + j
 

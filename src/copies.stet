@@ -75,6 +75,4 @@ pub proof fn crossing_wanted<T: Exact>(
   require 0 <= s < sources.size, 0 <= t < targets.size
 
   claim moved(wanted, targets[t] + write_at + s, from, sources[s] + read_at + t)
-
-  unfold can_cross(wanted, from, sources, read_at, targets, write_at)
 }

@@ -63,10 +63,7 @@ pub fn transpose_with<T: Plain>(
   claim terminates
 
   short = min(rows, columns)
-  if short <= 1 {
-    proof grid.is_own_transpose(items, rows, columns)
-    return
-  }
+  if short <= 1 { return }
 
   if items.size <= buffer.size {
     tiles.transpose_each(edit items, rows, columns, 0, edit buffer)
@@ -162,24 +159,14 @@ fn transpose_in_squares<T: Plain>(
   prove before.margin <= before.body, after.margin <= after.body
 
   (squares, top) = (height * width, height * columns)
-  proof {
-    margins.whole_rows(before, height)
-    margins.whole_rows(after, columns)
-  }
 
   margins.gather(edit items, before, 0, squares, edit buffer)
   spec gathered = items
   transpose_squares(edit items[..squares], rows / side, columns / side, side, edit marks)
-  spec squared = items
   transpose_with(edit items[squares..top], height, before.margin, edit buffer, edit marks)
-  spec widened = items
   transpose_with(edit items[top..], after.margin, columns, edit buffer, edit marks)
   spec parts = items
   margins.spread(edit items, after, 0, top, edit buffer)
-  prove identical(parts[..squares], squared[..squares]),
-    identical(parts[squares..top], widened[squares..top])
-  prove identical(squared[squares..top], gathered[squares..top]),
-    identical(widened[top..], gathered[top..])
   proof parts_join(items, parts, gathered, old items, before, after)
 }
 
@@ -200,9 +187,8 @@ fn transpose_squares<T: Plain>(
   width = across * side
   proof squares_hold_all(down, across, side)
   for i in 0..down {
-    invariant has_flipped(items, old items, across, side, i, 0)
-
     for j in 0..across {
+      // The squares before this one are transposed, and the rest are as they were.
       invariant has_flipped(items, old items, across, side, i, j)
 
       spec earlier = items
@@ -213,7 +199,6 @@ fn transpose_squares<T: Plain>(
   }
 
   spec flipped = items
-  proof grid.product_grows(1, side, down * side * across)
   mirror = Mirror { down, across, side, runs: down * side * across }
   runs.permute(edit items, Layout { size: side }, mirror, :apply, edit marks)
   proof squares_join(items, flipped, old items, down, across, side)

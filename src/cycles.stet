@@ -26,7 +26,7 @@ Transposition is Permutation {
   }
 }
 
-// What `transpose` does. `run_moved` and `gap_stays` say it item by item.
+// What `transpose` does. `run_moved` says it item by item.
 pub spec fn is_transposed<T: Exact>(
   later: [T],
   earlier: [T],
@@ -67,10 +67,7 @@ pub fn transpose<T: Plain>(
   claim terminates
 
   layout = Layout { size: run, per_row: rows, gap }
-  proof {
-    runs_fit(rows, columns, run, gap)
-    ends_stay(layout, rows, columns, items.size)
-  }
+  proof ends_stay(layout, rows, columns, items.size)
 
   if min(rows, columns) <= 1 { return }
   last = rows * columns - 1

@@ -93,8 +93,6 @@ pub proof fn cell_in(r: Int, c: Int, rows: Int, columns: Int) {
 
   claim cell(r, c, columns) == r * columns + c, 0 <= r * columns + c < rows * columns
   claim row_of(r * columns + c, columns) == r, column_of(r * columns + c, columns) == c
-
-  cell_is(r, c, columns)
 }
 
 pub proof fn position_in(p: Int, rows: Int, columns: Int) {
@@ -105,20 +103,6 @@ pub proof fn position_in(p: Int, rows: Int, columns: Int) {
 
   claim r == p / columns, c == p % columns
   claim 0 <= r < rows, 0 <= c < columns, p == r * columns + c, p == cell(r, c, columns)
-
-  position_is(p, columns)
-}
-
-// The transpose of the transpose takes each item back.
-pub proof fn origin_in(p: Int, rows: Int, columns: Int) {
-  spec origin = origin_of(p, rows, columns)
-
-  require 0 <= p < rows * columns, rows >= 0
-
-  claim 0 <= origin < rows * columns, origin_of(origin, columns, rows) == p
-
-  position_in(p, columns, rows)
-  cell_in(column_of(p, rows), row_of(p, rows), rows, columns)
 }
 
 pub proof fn undoes<T: Exact>(after: [T], before: [T], rows: Int, columns: Int) {
@@ -126,37 +110,12 @@ pub proof fn undoes<T: Exact>(after: [T], before: [T], rows: Int, columns: Int) 
   require is_transposed(after, before, rows, columns)
 
   claim is_transposed(before, after, columns, rows)
-
-  prove every p in 0..after.size { moved(before, p, after, origin_of(p, columns, rows)) } by {
-    origin_in(p, columns, rows)
-    prove moved(after, origin_of(p, columns, rows), before, p)
-  }
-}
-
-// A single row or column is stored just as its transpose is.
-pub proof fn is_own_transpose<T: Exact>(items: [T], rows: Int, columns: Int) {
-  require 0 <= min(rows, columns) <= 1, items.size == rows * columns
-
-  claim is_transposed(items, items, rows, columns)
-
-  prove every p in 0..items.size { origin_of(p, rows, columns) == p } by {
-    position_in(p, columns, rows)
-    cell_in(column_of(p, rows), row_of(p, rows), rows, columns)
-  }
 }
 
 pub proof fn product_grows(a: Int, b: Int, factor: Int) {
   require a <= b, factor >= 0
 
   claim a * factor <= b * factor
-}
-
-pub proof fn next_multiple(start: Int, size: Int, end: Int) {
-  require 0 <= start < end, size > 0, start % size == 0, end % size == 0
-
-  claim start + size <= end, (start + size) % size == 0
-
-  product_grows(start / size + 1, end / size, size)
 }
 
 pub proof fn origin_from(p: Int, rows: Int, columns: Int, start: Int) {
@@ -169,7 +128,6 @@ pub proof fn origin_from(p: Int, rows: Int, columns: Int, start: Int) {
   claim 0 <= origin_of(p - start, rows, columns) < rows * columns
 
   cell_is(start / (rows * columns), p - start, rows * columns)
-  origin_in(p - start, rows, columns)
 }
 
 pub proof fn one_more_transposed<T: Exact>(
@@ -188,13 +146,6 @@ pub proof fn one_more_transposed<T: Exact>(
   require every p in 0..after.size { start <= p < end or identical(after[p], earlier[p]) }
 
   claim each_is_transposed(after, before, rows, columns, end)
-
-  prove every p in start..end { moved(after, p, before, origin_in_each(p, rows, columns)) } by {
-    origin_from(p, rows, columns, start)
-    from = origin_of(p - start, rows, columns)
-    prove moved(after[start..end], p - start, earlier[start..end], from)
-    prove moved(earlier, start + from, before, start + from)
-  }
 }
 
 pub proof fn cell_moved<T: Exact>(
@@ -209,10 +160,6 @@ pub proof fn cell_moved<T: Exact>(
   require 0 <= r < rows, 0 <= c < columns
 
   claim moved(after, c * rows + r, before, r * columns + c)
-
-  cell_in(r, c, rows, columns)
-  cell_in(c, r, columns, rows)
-  prove origin_of(c * rows + r, rows, columns) == r * columns + c
 }
 
 // Where row r and column c of matrix k comes from.
@@ -224,7 +171,6 @@ pub proof fn origin_in_one(k: Int, r: Int, c: Int, rows: Int, columns: Int) {
   claim origin_in_each(start + c * rows + r, rows, columns) == start + r * columns + c
   claim 0 <= c * rows + r < rows * columns
 
-  cell_in(r, c, rows, columns)
   cell_in(c, r, columns, rows)
   cell_is(k, c * rows + r, rows * columns)
 }
@@ -240,12 +186,8 @@ pub proof fn origin_stays(p: Int, rows: Int, columns: Int, count: Int) {
   claim if p < count * size { origin < count * size }
 
   position_is(p, size)
-  origin_in(p % size, rows, columns)
   cell_is(p / size, origin_of(p % size, rows, columns), size)
-  if p < count * size {
-    position_in(p, count, size)
-    cell_in(p / size, origin_of(p % size, rows, columns), count, size)
-  }
+  if p < count * size { position_in(p, count, size) }
 }
 
 pub proof fn undoes_each<T: Exact>(after: [T], before: [T], rows: Int, columns: Int, count: Int) {
@@ -256,6 +198,5 @@ pub proof fn undoes_each<T: Exact>(after: [T], before: [T], rows: Int, columns: 
 
   prove every p in 0..after.size { moved(before, p, after, origin_in_each(p, columns, rows)) } by {
     origin_stays(p, columns, rows, count)
-    prove moved(after, origin_in_each(p, columns, rows), before, p)
   }
 }

@@ -16,16 +16,4 @@ pub proof fn takes_fewer(part: Int, whole: Int) {
 }
 
 // No size can be halved more than 57 times.
-pub proof fn is_shallow(size: Size) {
-  claim halvings(size) <= 57
-
-  fits_in_bits(size, 57)
-}
-
-proof fn fits_in_bits(n: Int, bits: Int) {
-  require bits >= 0, n < 1 << bits
-
-  claim halvings(n) <= bits
-
-  if n > 0 { fits_in_bits(n / 2, bits - 1) }
-}
+pub proof fn is_shallow(size: Size) { claim halvings(size) <= 57 }

@@ -90,7 +90,6 @@ pub fn gather<T: Plain>(edit items: [T], row: Row, from: Size, to: Size, edit bu
   claim never panics except ["deep recursion"]
   claim terminates
 
-  proof no_margins(row, from, to, items.size)
   if row.margin > 0 { gather_after(edit items, row, 0, from, to, edit buffer) }
 }
 
@@ -101,7 +100,6 @@ pub fn spread<T: Plain>(edit items: [T], row: Row, from: Size, to: Size, edit bu
   claim never panics except ["deep recursion"]
   claim terminates
 
-  proof no_margins(row, from, to, items.size)
   if row.margin > 0 { spread_after(edit items, row, 0, from, to, edit buffer) }
 }
 
@@ -216,12 +214,6 @@ fn stride_back(row: Row, origin: Size, end: Size, in_row: Size, buffer: Size) ->
   claim result > 0
   claim result <= max(in_row, (end - 1) % row.body + 1) or row.is_shorter(result, end - origin)
   claim never panics
-
-  proof {
-    margins_grow(row, 0, origin)
-    margins_grow(row, origin, end - 1)
-    margins_grow(row, end - 1, end)
-  }
 
   block = row.block_size(origin, end - 1)
   if row.is_small(block, buffer) { return in_row }

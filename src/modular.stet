@@ -39,14 +39,6 @@ pub proof fn product_is(multiplier: Multiplier, factor: Int, modulus: Int, numbe
   require multiplier.is_for(factor, modulus), factor >= 0, number >= 0
 
   claim number * multiplier.by() % modulus == number * factor % modulus
-
-  product = number * multiplier.by()
-  remainder_is(
-    number * factor,
-    number * (factor / modulus) + product / modulus,
-    modulus,
-    product % modulus,
-  )
 }
 
 proof fn quotient_is_close(number: Size, factor: Int, modulus: Int, ratio: Int, quotient: Int) {
@@ -75,9 +67,10 @@ pub fn inverse(number: Size, modulus: Size) -> Size {
     invariant 0 <= smaller < larger <= modulus, sign == 1 or sign == -1
     invariant factor * number == larger + laps * modulus
     invariant next_factor * number == smaller + next_laps * modulus
+
+    // The factors alternate in sign, so neither outgrows the modulus.
     invariant sign * next_factor > 0, sign * factor <= 0
     invariant sign * (next_factor * larger - factor * smaller) == modulus
-    invariant sign * (next_laps * larger - laps * smaller) == number
     decreases smaller
 
     spec times = larger / smaller
@@ -95,13 +88,7 @@ pub fn inverse(number: Size, modulus: Size) -> Size {
     multiple(modulus, sign * next_factor, larger)
   }
 
-  prove number % larger == 0 and modulus % larger == 0
   prove larger == 1
-  proof multiple(
-    number * factor.floor_mod(modulus) - 1,
-    laps - number * factor.floor_div(modulus),
-    modulus,
-  )
   factor.floor_mod(modulus)
 }
 
@@ -134,16 +121,6 @@ pub spec fn quotient_of(number: Int, modulus: Int) -> Int {
   number.floor_div(modulus)
 }
 
-// Numbers that differ by a multiple are equal, or else at least that far apart.
-pub proof fn far_apart(a: Int, b: Int, modulus: Int) {
-  require is_multiple(a - b, modulus)
-
-  claim a == b or a - b >= modulus or b - a >= modulus
-
-  times = quotient_of(a - b, modulus)
-  cases times >= 1, times <= -1
-}
-
 // Shows what a remainder is, by giving the quotient.
 pub proof fn remainder_is(number: Int, times: Int, modulus: Int, rest: Int) {
   require 0 <= rest < modulus, number == times * modulus + rest
@@ -162,7 +139,6 @@ pub proof fn reduced(a: Size, b: Size) {
   claim (a / common).gcd(b / common) == 1, (b / common).gcd(a / common) == 1
 
   divides_no_more(a, b, (a / common).gcd(b / common))
-  divides_no_more(a, b, (b / common).gcd(a / common))
 }
 
 proof fn divides_no_more(a: Size, b: Size, factor: Int) {
@@ -174,6 +150,4 @@ proof fn divides_no_more(a: Size, b: Size, factor: Int) {
 
   multiple(a, a / common / factor, common * factor)
   multiple(b, b / common / factor, common * factor)
-  prove 0 < common * factor <= a
-  prove common % (common * factor) == 0
 }

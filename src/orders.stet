@@ -63,7 +63,6 @@ pub inline fn Order.at(self, position: Size) -> Size {
   claim result == @index_of(position), result < @limit()
   claim never panics
 
-  proof in_range(self, position)
   position % @period * @scale + @remainder(position)
 }
 
@@ -85,7 +84,6 @@ pub fn Order.fill(self, position: Size, edit indexes: [Size]) {
   var in_lap: Size = position % @period, remainder: Size = @remainder(position)
   for k, edit index in indexes {
     invariant in_lap == (position + k) % @period, remainder == @remainder_of(position + k)
-    invariant every j in 0..k { indexes[j] == @index_of(position + j) }
 
     proof {
       in_range(self, position + k)

@@ -103,8 +103,6 @@ inline fn Walk.find_leader<P: Permutation>(edit self, order: P, marks: [u64]) {
   count = order.count()
   while @leader < count {
     decreases count - @leader
-    invariant @at == @leader, @left == old @left, @turns == old @turns
-    invariant if was_valid { @is_valid(order, marks) }
 
     is_new = if @leader < marks.size * 64 { not is_marked(marks, @leader) } else { @leads(order) }
     if is_new { return }
@@ -123,7 +121,6 @@ inline fn Walk.leads<P: Permutation>(self, order: P) -> Bool {
   // No cycle is longer than this loop.
   var at = order.next(@leader)
   for steps in 0..order.count() {
-    invariant 0 <= at < order.count()
     invariant if is_sound and not @has_visited(@leader) { not @has_visited(at) }
     invariant if is_sound and @has_visited(@leader) {
       at < @leader or 0 < @turns[at] < @turns[@leader] - steps

@@ -89,7 +89,6 @@ pub fn Shuffle.new(rows: Size, columns: Size) -> Shuffle {
   for i in 1..min(tile_steps, width) {
     invariant every k in 0..i { strides[k] == k * rows % columns }
 
-    proof modular.product_is(stride, rows, columns, i)
     strides[i] = stride.times(i)
   }
 
@@ -104,21 +103,14 @@ fn cover(rows: Size, columns: Size) -> [Patch; 2] {
   claim never panics
   claim terminates
 
-  proof {
-    modular.multiple(0, 0, columns)
-    modular.multiple(columns, 1, columns)
-  }
-
   var up: Size = 1, up_gap: Size = rows, down: Size = 0, down_gap: Size = columns
   while max(up, down) < min_steps and down_gap > 0 {
-    invariant is_basis(rows, columns, up, up_gap, down, down_gap), max(up, down) <= columns
     invariant if down == 0 {
       up == 1 and up_gap == rows and down_gap == columns
     } else {
       down_gap < rows
     }
 
-    invariant up_gap < rows or up == 1
     decreases up_gap + down_gap
 
     if down_gap >= up_gap {
@@ -172,8 +164,6 @@ fn Shuffle.copy_in_order<T: Plain>(self, r: Size, direction: Direction, from: [T
 
   width = @columns / @groups
   for group in 0..@groups {
-    invariant @has_columns(to, wanted, r, direction, group * width)
-
     for i, stride in @strides[..width] {
       invariant @has_columns(to, wanted, r, direction, group * width + i)
 
@@ -247,8 +237,6 @@ simd fn Shuffle.copy_patches<T: Plain>(
       invariant copied <= before + (next - begin) * patch.lanes, improves(to, earlier, wanted)
       invariant @has_cells(to, wanted, r, direction, (i, _) => begin <= i < min(next, patch.end))
 
-      proof grid.product_grows(next - begin, patch.end - patch.first, patch.lanes)
-
       // A block that would be cut short overlaps the one before it.
       first = max(min(next, patch.end - block), begin)
       edit steps = all_starts[..min(tile_steps, patch.end - first)]
@@ -312,7 +300,6 @@ inline fn Shuffle.copy_steps<T: Plain>(
 
     // One of the steps may wrap around the end of the row, and then the lanes are split there.
     right = min(lanes, left + @find_steps(first, r + left, edit steps))
-    prove @are_steps(steps, r, first, left, right - left)
     if weaves.can_weave(steps.size) and steps.size * lanes == @columns {
       // These are all the steps, so their lanes fill the plain row in order.
       proof few_steps(self, r, direction, from, steps, n, first, left, right)
@@ -331,7 +318,6 @@ inline fn Shuffle.copy_steps<T: Plain>(
     } else {
       what: Fetch = if next_row is some(start) { :row(start + copied) } else { fetching }
       @copy_lanes(r, left, right, first, steps, direction, from, edit to, what)
-      proof grid.product_grows(steps.size, tile_steps, right - left)
       copied += (right - left) * steps.size
     }
 

@@ -64,9 +64,7 @@ inline fn Layout.start(self, run: Size) -> Size {
   claim result == @start_of(run)
 
   // The runs that are moved never overlap.
-  claim every earlier in 0..run { @start_of(earlier) + @size <= result } by {
-    in_order(self, earlier, run)
-  }
+  claim every earlier in 0..run { @start_of(earlier) + @size <= result }
 
   run * @size + if @gap == 0 { 0 } else { run / @per_row * @gap }
 }
@@ -94,12 +92,13 @@ pub fn permute<T: Plain, P: Permutation>(
   // A batch waits until the next one is known, so that it can fetch the start of that one.
   var waiting = [Swap {}; 2 * batch_size], waiting_count: Size = 0, walk = Walk(order, edit marks)
   proof all_located(layout, items.size)
-  prove has_reached(items, items, layout, order, walk, direction)
   loop {
     spec pending = waiting[..waiting_count]
     spec planned = after_swaps(items, pending, layout.size)
 
     invariant waiting_count < waiting.size, walk.is_valid(order, marks)
+
+    // No swap that's waiting is of two runs that overlap.
     invariant every k in 0..waiting_count { waiting[k].fits(layout.size, items.size) }
     invariant are_of_runs(layout, pending)
     invariant has_reached(planned, old items, layout, order, walk, direction)
@@ -109,14 +108,11 @@ pub fn permute<T: Plain, P: Permutation>(
     spec expected = after_swaps(items, waiting[..waiting_count], layout.size)
     some(link) = walk.next(order, edit marks) else {
       swap_batch(edit items, layout, waiting[..waiting_count], waiting[..waiting_count])
-      proof unfold has_reached(items, old items, layout, order, earlier, direction)
       return
     }
 
     if link.next == link.leader {
-      prove has_reached(expected, old items, layout, order, walk, direction) by {
-        unfold has_reached(expected, old items, layout, order, earlier, direction)
-      }
+      prove has_reached(expected, old items, layout, order, walk, direction)
 
       continue
     }
@@ -127,7 +123,6 @@ pub fn permute<T: Plain, P: Permutation>(
     proof {
       in_order(layout, min(holder, link.next), max(holder, link.next))
       in_order(layout, max(holder, link.next), count - 1)
-      unfold layout.start_of(count - 1)
       in_run(layout, holder)
       in_run(layout, link.next)
     }
@@ -144,14 +139,9 @@ pub fn permute<T: Plain, P: Permutation>(
     waiting[waiting_count] = swap
     waiting_count += 1
     prove waiting[..waiting_count][..waiting_count - 1] == so_far
-    prove identical(
-      after_swaps(items, waiting[..waiting_count], layout.size),
-      swapped(expected, swap, layout.size),
-    )
     if waiting_count == waiting.size {
       spec all = waiting[..waiting_count]
       proof in_batches(items, all, batch_size, layout.size)
-      prove all[..batch_size] == waiting[..batch_size]
       swap_batch(edit items, layout, waiting[..batch_size], waiting[batch_size..])
       waiting.copy_items(batch_size, 0, batch_size)
       waiting_count = batch_size

@@ -116,11 +116,7 @@ Moves is Permutation {
 
   fn next(self, at: Size) -> Size {
     Shape { rows, columns, height, .. } = @shape
-    proof {
-      places_invert(@shape, at)
-      unfold @shape.row_at(at)
-      grid.product_grows(at, rows, columns)
-    }
+    proof places_invert(@shape, at)
 
     match @direction {
       :apply => (1 + at / height - at * columns).floor_mod(rows)
@@ -149,8 +145,6 @@ fn shuffle_rows<T: Plain>(edit items: [T], shape: Shape, direction: Direction, e
     decreases walk.left
 
     spec earlier = items
-    spec walked = walk
-    spec was_saved = saved
     some(link) = walk.next(moves, edit marks) else {
       proof all_moved(items, old items, moves)
       return
@@ -169,11 +163,7 @@ fn shuffle_rows<T: Plain>(edit items: [T], shape: Shape, direction: Direction, e
       proof row_copied(shape, shuffle, shape.row(items, at), saved, r, direction)
     } else {
       following = moves.next(next)
-      proof {
-        row_fits(shape, following)
-        row_fits(shape, min(at, next))
-        rows_in_order(shape, min(at, next), max(at, next))
-      }
+      proof rows_in_order(shape, min(at, next), max(at, next))
 
       ahead = (following - next) * columns
       items.edit_split(max(at, next) * columns, (edit before, edit after) => {
@@ -189,10 +179,7 @@ fn shuffle_rows<T: Plain>(edit items: [T], shape: Shape, direction: Direction, e
       proof row_copied(shape, shuffle, shape.row(items, at), shape.row(earlier, next), r, direction)
     }
 
-    proof {
-      others_stay(shape, items, earlier, at)
-      row_moved(items, earlier, old items, saved, was_saved, moves, walk, walked, link)
-    }
+    proof others_stay(shape, items, earlier, at)
   }
 }
 
@@ -203,22 +190,21 @@ fn shift_groups<T: Plain>(edit items: [T], shape: Shape, direction: Direction, e
   claim never panics
   claim terminates
 
-  proof groups_fit(shape, 0)
   size = shape.height * shape.columns
   match direction {
     :apply => for k in 1..shape.groups {
+      // The groups before k are shifted, and the rest are as they were.
       invariant shape.has_shifted(items, old items, direction, 0, k)
 
       spec earlier = items
-      proof groups_fit(shape, k)
       stretches.rotate(edit items, k * size, k, size - k, :forward, edit saved)
       proof group_shifted(items, earlier, old items, shape, direction, k)
     }
     :undo => for k in reverse 1..shape.groups {
+      // Here it's those from k on.
       invariant shape.has_shifted(items, old items, direction, k, shape.groups)
 
       spec earlier = items
-      proof groups_fit(shape, k)
       stretches.rotate(edit items, k * size, size - k, k, :backward, edit saved)
       proof group_shifted(items, earlier, old items, shape, direction, k)
     }

@@ -128,8 +128,6 @@ simd fn slide<T: Plain>(edit items: [T], from: Size, to: Size, size: Size) {
   } else {
     items.copy_items(from + whole, to + whole, size - whole)
     for k in reverse 0..size / chunk {
-      invariant is_copied(items, old items, from + k * chunk, to + k * chunk, size - k * chunk)
-
       at = k * chunk
       fetch.sweep(items, from + at - fetch.window)
       copy_chunk(edit items, from + at, to + at)
@@ -193,8 +191,6 @@ pub simd fn copy_all<T: Plain>(from: [T], edit to: [T]) {
   simd512.enable()
   whole = from.size / chunk * chunk
   for at in 0..whole by chunk {
-    invariant every p in 0..at { identical(to[p], from[p]) }
-
     fetch.sweep(from, at + fetch.window)
     fetch.sweep(to, at + fetch.window)
     to[at..][..chunk].copy_from(from[at..][..chunk])

@@ -38,13 +38,6 @@ pub simd fn transpose<T: Plain>(edit items: [T], side: Size, stride: Size, ahead
 
   // The last few columns don't fill a block.
   for row in 0..side {
-    invariant has_traded(
-      items,
-      old items,
-      stride,
-      (near, far) => far < whole or (near < row and far < side),
-    )
-
     for column in max(whole, row + 1)..side {
       invariant has_traded(items, old items, stride, (near, far) => {
         far < whole or (near < row and far < side) or (near == row and far < min(column, side))
@@ -180,7 +173,6 @@ pub simd fn transpose_each<T: Plain>(
     invariant start % size == 0, grid.each_is_transposed(items, old items, rows, columns, start)
 
     spec earlier = items
-    proof grid.next_multiple(start, size, items.size)
     for at in start..start + size by fetch.chunk { fetch.run<T, fetch.chunk>(items, at + ahead) }
     transpose_through(edit items[start..][..size], rows, columns, edit saved)
     proof grid.one_more_transposed(items, earlier, old items, rows, columns, start)
@@ -214,16 +206,8 @@ inline fn interleave<T: Plain, rows>(from: [T], edit to: [T]) {
   claim is_transposed(to, from, rows, from.size / rows)
 
   columns = from.size / rows
-  proof rows_are_in(rows, columns)
   for c in 0..columns {
-    invariant is_filled(to, from, rows, columns, (_, x) => x < c)
-
-    for r in 0..rows {
-      invariant is_filled(to, from, rows, columns, (y, x) => x < c or (x == c and y < r))
-
-      proof in_both(r, c, rows, columns)
-      to[c * rows + r] = from[r * columns + c]
-    }
+    for r in 0..rows { to[c * rows + r] = from[r * columns + c] }
   }
 }
 
@@ -232,14 +216,10 @@ inline fn separate<T: Plain, columns>(from: [T], edit to: [T]) {
   claim is_transposed(to, from, from.size / columns, columns)
 
   rows = from.size / columns
-  proof rows_are_in(rows, columns)
   for r in 0..rows {
-    invariant is_filled(to, from, rows, columns, (y, _) => y < r)
-
     for c in 0..columns {
       invariant is_filled(to, from, rows, columns, (y, x) => y < r or (y == r and x < c))
 
-      proof in_both(r, c, rows, columns)
       to[c * rows + r] = from[r * columns + c]
     }
   }
@@ -253,8 +233,6 @@ inline fn copy_transposed<T: Plain>(from: [T], rows: Size, columns: Size, edit t
   whole_columns = columns / block * block
   copy_blocks(from, rows, columns, edit to)
   for r in whole_rows..rows {
-    invariant is_filled(to, from, rows, columns, (y, x) => y < r and x < whole_columns)
-
     for c in 0..whole_columns {
       invariant is_filled(
         to,
@@ -264,7 +242,6 @@ inline fn copy_transposed<T: Plain>(from: [T], rows: Size, columns: Size, edit t
         (y, x) => (y < r and x < whole_columns) or (y == r and x < c),
       )
 
-      proof in_both(r, c, rows, columns)
       to[c * rows + r] = from[r * columns + c]
     }
   }
@@ -279,8 +256,6 @@ inline fn copy_transposed<T: Plain>(from: [T], rows: Size, columns: Size, edit t
       to[c * rows + r] = from[r * columns + c]
     }
   }
-
-  proof rows_are_in(rows, columns)
 }
 
 inline fn copy_blocks<T: Plain>(from: [T], rows: Size, columns: Size, edit to: [T]) {

@@ -120,13 +120,7 @@ inline fn weave_strands<T: Plain, count>(
       :apply => {
         spec earlier = to
         join_chunks<T, count>(from, starts, i, edit to[at..][..chunk * count], edit strands)
-        prove if is_sound { agrees(to, wanted, at, chunk * count) } by {
-          prove every t in at..at + chunk * count { moved(to, t, wanted, t) } by {
-            (k, j) = ((t - at) % count, (t - at) / count)
-            item_wanted(wanted, from, starts, woven, length, direction, k, i + j)
-            prove moved(to[at..][..chunk * count], t - at, from, starts[k] + i + j)
-          }
-        }
+        prove if is_sound { agrees(to, wanted, at, chunk * count) }
       }
       :undo => {
         split_chunks<T, count>(from[at..][..chunk * count], edit strands)
@@ -138,32 +132,16 @@ inline fn weave_strands<T: Plain, count>(
           }
 
           to[starts[k] + i..][..chunk].copy_from(strands[k])
-          prove if is_sound { agrees(to, wanted, starts[k] + i, chunk) } by {
-            prove every t in starts[k] + i..starts[k] + i + chunk { moved(to, t, wanted, t) } by {
-              j = t - starts[k] - i
-              item_wanted(wanted, from, starts, woven, length, direction, k, i + j)
-              prove moved(strands[k], j, from[at..][..chunk * count], j * count + k)
-            }
-          }
         }
       }
     }
   }
 
   for k, start in starts {
-    invariant if is_sound {
-      improves(to, old to, wanted)
-        and is_partway<T, count>(to, wanted, starts, woven, length, direction, whole, k, whole)
-    }
-
     for i in whole..length {
       invariant if is_sound {
         improves(to, old to, wanted)
           and is_partway<T, count>(to, wanted, starts, woven, length, direction, whole, k, i)
-      }
-
-      proof if is_sound {
-        item_wanted(wanted, from, starts, woven, length, direction, k, i)
       }
 
       match direction {
@@ -196,11 +174,7 @@ inline fn join_chunks<T: Plain, count>(
   for j in 0..chunk {
     invariant every n in 0..j * count { identical(part[n], strands[n % count][n / count]) }
 
-    for k in 0..count {
-      invariant every n in 0..j * count + k { identical(part[n], strands[n % count][n / count]) }
-
-      part[j * count + k] = strands[k][j]
-    }
+    for k in 0..count { part[j * count + k] = strands[k][j] }
   }
 }
 
@@ -211,17 +185,7 @@ inline fn split_chunks<T: Plain, count>(part: [T], edit strands: [[T; chunk]; co
   }
 
   for j in 0..chunk {
-    invariant every n in 0..count {
-      every i in 0..j { moved(strands[n], i, part, i * count + n) }
-    }
-
-    for k in 0..count {
-      invariant every n in 0..count {
-        every i in 0..if n < k { j + 1 } else { j } { moved(strands[n], i, part, i * count + n) }
-      }
-
-      strands[k][j] = part[j * count + k]
-    }
+    for k in 0..count { strands[k][j] = part[j * count + k] }
   }
 }
 
@@ -249,23 +213,4 @@ spec fn is_partway<T: Exact, count>(
       agrees(to, wanted, starts[n], if n < k { length } else if n == k { i } else { whole })
     }
   }
-}
-
-proof fn item_wanted<T: Exact>(
-  wanted: [T],
-  from: [T],
-  starts: [Size],
-  woven: Int,
-  length: Int,
-  direction: Direction,
-  k: Int,
-  i: Int,
-) {
-  require is_wanted(wanted, from, starts, woven, length, direction),
-    0 <= k < starts.size,
-    0 <= i < length
-
-  claim is_linked(wanted, from, direction, starts[k] + i, woven + i * starts.size + k)
-
-  unfold is_wanted(wanted, from, starts, woven, length, direction)
 }

@@ -21,14 +21,8 @@ proof fn band_is_transposed<T: Exact>(
   prove every p in 0..later.size { moved(later, p, earlier, origin_of(p, run, short)) } by {
     (r, c) = (column_of(p, run), row_of(p, run))
     (piece, i) = (row_of(r, piece_rows), column_of(r, piece_rows))
-    grid.position_in(p, short, run)
-    grid.position_in(r, pieces, piece_rows)
     cycles.run_moved(later, middle, pieces, short, piece_rows, 0, piece, c, i)
     grid.origin_in_one(piece, i, c, piece_rows, short)
-    grid.cell_is(r, c, short)
-    between = piece * (piece_rows * short) + c * piece_rows + i
-    prove moved(later, p, middle, between)
-    prove moved(middle, between, earlier, origin_in_each(between, piece_rows, short))
   }
 }
 
@@ -70,10 +64,7 @@ proof fn same_stage<T: Exact>(items: [T], row: Row, run: Int, short: Int, k: Int
 
   claim are_stages(items, items, row, run, short, at, at)
 
-  margins.stays_inside(row, 0, at, at, items.size)
-  margins.margins_grow(row, 0, at)
   prove every q in 0..items.size { 0 <= staged(row, run, short, at, at, q) < items.size } by {
-    margins.counted(row, q)
     if row.is_in_body(q) { grid.origin_stays(row.bodies_before(q), run, short, k) }
   }
 }
@@ -97,7 +88,6 @@ proof fn next_stage<T: Exact>(
 
   claim are_stages(later, earlier, row, run, short, from, to)
 
-  margins.margins_grow(row, from, to)
   prove every q in 0..later.size {
     moved(
       later,
@@ -108,28 +98,12 @@ proof fn next_stage<T: Exact>(
   } by {
     bodies = row.bodies_before(q)
     margins.compared(row, q, to)
-    unfold staged(row, run, short, from, from, q)
-    unfold staged(row, run, short, to, to, q)
     if row.is_in_body(q) and bodies < from {
       grid.origin_stays(bodies, run, short, k)
       p = origin_in_each(bodies, run, short)
-      raw = p + row.margins_before(p)
       margins.in_body(row, p)
-      margins.margins_grow(row, p, to)
-      prove moved(later, row.place(0, from, raw), middle, row.place(0, to, raw))
     } else if row.is_in_body(q) and bodies < to {
-      modular.multiple(from, k, run * short)
       grid.origin_from(bodies, run, short, from)
-      prove moved(later, row.place(0, from, q), middle, bodies)
-      prove moved(
-        middle[from..to],
-        bodies - from,
-        earlier[from..to],
-        origin_of(bodies - from, run, short),
-      )
-    } else {
-      prove moved(later, row.place(0, from, q), middle, row.place(0, to, q))
-      prove row.place(0, to, q) >= to
     }
   }
 }
@@ -142,10 +116,6 @@ proof fn bands_fit(row: Row, run: Int, short: Int, bands: Int, k: Int) {
 
   claim 0 <= at <= at + row.margins_before(at) <= short * (row.body + row.margin)
   claim row.margins_before(at) == at / row.body * row.margin
-
-  grid.product_grows(k, bands, run * short)
-  margins.margins_grow(row, at, short * row.body)
-  margins.whole_rows(row, short)
 }
 
 proof fn matrix_is_transposed<T: Exact>(
@@ -170,11 +140,9 @@ proof fn matrix_is_transposed<T: Exact>(
 
   claim is_transposed(answer, original, long, short)
 
-  margins.margins_grow(row, 0, 0)
   prove every p in 0..answer.size { moved(answer, p, original, origin_of(p, long, short)) } by {
     (r, c) = (column_of(p, long), row_of(p, long))
     grid.position_in(p, short, long)
-    grid.cell_is(r, c, short)
     if r < row.body {
       (k, i) = (row_of(r, run), column_of(r, run))
       grid.position_in(r, bands, run)
@@ -192,15 +160,10 @@ proof fn matrix_is_transposed<T: Exact>(
       prove moved(spread, q, gathered, r * short + c)
     } else {
       i = r - row.body
-      cycles.gap_stays(answer, spread, bands, short, run, row.margin, c, i)
       margins.at_cell(row, c, r)
       grid.product_grows(c + 1, short, row.body)
-      grid.product_grows(0, c, row.body)
       grid.cell_moved(gathered[total..], original[total..], row.margin, short, i, c)
       prove staged(row, run, short, 0, 0, p) == p
-      prove staged(row, run, short, total, total, p) == total + c * row.margin + i
-      prove moved(spread, p, gathered, total + c * row.margin + i)
-      prove moved(gathered, total + c * row.margin + i, original, total + i * short + c)
     }
   }
 }
@@ -210,8 +173,4 @@ proof fn margins_of_run(row: Row, run: Int, bands: Int, number: Int, i: Int) {
   require row.body == bands * run, number >= 0, 0 <= i < run
 
   claim row.margins_before(number * run + i) == number / bands * row.margin
-
-  grid.cell_in(number % bands, i, bands, run)
-  prove number * run == (number / bands * bands + number % bands) * run
-  modular.remainder_is(number * run + i, number / bands, row.body, number % bands * run + i)
 }

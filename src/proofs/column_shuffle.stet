@@ -13,26 +13,18 @@ proof fn shifts_are_apart(a: Int, b: Int, rows: Int) {
   about is_shift(a, rows), is_shift(b, rows)
 
   claim a == b or a - b >= rows or b - a >= rows
-
-  modular.multiple(a - b, quotient_of(a + 1, rows) - quotient_of(b + 1, rows), rows)
-  modular.far_apart(a, b, rows)
 }
 
 proof fn first_shift(rows: Int) {
   require rows > 0
 
   claim is_shift(-1, rows), is_shift(-rows - 1, rows)
-
-  modular.multiple(0, 0, rows)
-  modular.multiple(-rows, -1, rows)
 }
 
 proof fn later_shift(shift: Int, laps: Int, rows: Int) {
   require is_shift(shift, rows)
 
   claim is_shift(shift + laps * rows, rows)
-
-  modular.multiple(shift + laps * rows + 1, quotient_of(shift + 1, rows) + laps, rows)
 }
 
 proof fn partner_is(r: Int, x: Int, rows: Int) {
@@ -41,9 +33,6 @@ proof fn partner_is(r: Int, x: Int, rows: Int) {
   about partner(r, x, rows)
 
   claim 0 <= partner(r, x, rows) < rows, is_shift(x - r - partner(r, x, rows), rows)
-
-  unfold partner(r, x, rows)
-  modular.multiple(x - r - partner(r, x, rows) + 1, (x + 1 - r).floor_div(rows), rows)
 }
 
 proof fn partners_agree(r: Int, x: Int, rows: Int) {
@@ -52,9 +41,6 @@ proof fn partners_agree(r: Int, x: Int, rows: Int) {
   about partner(r, x, rows)
 
   claim partner(partner(r, x, rows), x, rows) == r
-
-  partner_is(r, x, rows)
-  partner_is(partner(r, x, rows), x, rows)
 }
 
 spec fn Matrix.stored(self, r: Int) -> Int { @places.index_of(r + @rows - 1) }
@@ -67,16 +53,11 @@ proof fn in_matrix(matrix: Matrix, r: Int, x: Int) {
   require 0 <= r < matrix.rows, 0 <= x < matrix.columns
 
   claim p == matrix.stored(r) * matrix.columns + x, x <= p < matrix.rows * matrix.columns
-
-  orders.below_limit(matrix.places, r + matrix.rows - 1)
-  grid.cell_in(matrix.stored(r), x, matrix.rows, matrix.columns)
 }
 
 proof fn all_in_matrix(matrix: Matrix) {
   claim every r in 0..matrix.rows {
     every x in 0..matrix.columns { 0 <= matrix.position(r, x) < matrix.rows * matrix.columns }
-  } by {
-    in_matrix(matrix, r, x)
   }
 }
 
@@ -177,7 +158,6 @@ proof fn none_waited<T: Exact>(items: [T], matrix: Matrix, tiles: [Tile; 2]) {
   claim is_shift(-matrix.rows - 1, matrix.rows)
   claim is_waiting(items, items, matrix, tiles, 0, -matrix.rows - 1, 0, 0)
 
-  first_shift(matrix.rows)
   all_in_matrix(matrix)
 }
 
@@ -239,8 +219,6 @@ proof fn moves_on<T: Exact>(
   claim if min(left, top + tile_side) >= matrix.rows and shift + matrix.rows >= matrix.columns {
     is_finished(items, before, matrix, tiles[newest])
   }
-
-  unfold is_waiting(items, before, matrix, tiles, newest, shift, top, left)
 }
 
 proof fn last_tile<T: Exact>(items: [T], earlier: [T], before: [T], matrix: Matrix, tile: Tile) {
@@ -276,8 +254,6 @@ proof fn next_tile<T: Exact>(
   claim is_waiting(items, before, matrix, tiles, newest, shift, top, left + tile_side)
 
   tile = tiles[1 - newest]
-  unfold is_waiting(earlier, before, matrix, waited, 1 - newest, shift, top, left)
-  unfold is_waiting(items, before, matrix, tiles, newest, shift, top, left + tile_side)
   prove matrix.has_traded(earlier, before, (near, far, x) => {
     comes_before(x - near - far, near, far, shift, top, left) and not tile.has(near, far, x)
   })
@@ -298,24 +274,6 @@ proof fn block_fits(matrix: Matrix, rows: Rows, i: Int, offset: Int) {
     0 <= rows.starts[i + k] + offset <= matrix.rows * matrix.columns - block
   } by {
     in_matrix(matrix, rows.first + i + k, rows.first + i + k + offset)
-    in_matrix(matrix, rows.first + i + k, rows.first + i + k + offset + block - 1)
-  }
-}
-
-// Rows that are stored in different places don't overlap.
-proof fn rows_are_apart(matrix: Matrix, r: Int, s: Int) {
-  spec distance = matrix.stored(r) * matrix.columns - matrix.stored(s) * matrix.columns
-
-  require is_one_to_one(matrix.places, matrix.rows), 0 <= r < matrix.rows, 0 <= s < matrix.rows
-
-  claim r == s or distance >= matrix.columns or distance <= -matrix.columns
-
-  if matrix.stored(r) < matrix.stored(s) {
-    grid.product_grows(matrix.stored(r) + 1, matrix.stored(s), matrix.columns)
-  }
-
-  if matrix.stored(s) < matrix.stored(r) {
-    grid.product_grows(matrix.stored(s) + 1, matrix.stored(r), matrix.columns)
   }
 }
 
@@ -326,12 +284,6 @@ proof fn block_is_apart(matrix: Matrix, rows: Rows, i: Int, offset: Int) {
   require matrix.columns >= 2 * block - 1
 
   claim blocks.are_apart(k => rows.starts[i + k] + offset)
-
-  prove every k in 0..block {
-    every j in 0..k { (rows.starts[i + k] - rows.starts[i + j]).abs() >= block }
-  } by {
-    rows_are_apart(matrix, rows.first + i + k, rows.first + i + j)
-  }
 }
 
 // A position is in a slanted block only if its row and column say so.
@@ -346,15 +298,6 @@ proof fn in_block(matrix: Matrix, rows: Rows, i: Int, offset: Int, r: Int, x: In
 
   claim if blocks.holds(k => rows.starts[i + k] + offset, p) {
     i <= r - rows.first < i + block and 0 <= x - r - offset < block
-  }
-
-  in_matrix(matrix, r, x)
-  prove every k in 0..block {
-    if 0 <= p - rows.starts[i + k] - offset < block {
-      r == rows.first + i + k and 0 <= x - r - offset < block
-    }
-  } by {
-    rows_are_apart(matrix, r, rows.first + i + k)
   }
 }
 
@@ -387,8 +330,6 @@ proof fn block_copied<T: Exact>(
   }
 
   if i <= r - own.first < i + block and j <= s - other.first < j + block {
-    in_matrix(matrix, r, x)
-    in_matrix(matrix, s, x)
     (a, b) = (s - other.first - j, r - own.first - i)
     (target, source) = (other.first + j + shift, own.first + i + shift)
     blocks.crossed(
@@ -450,9 +391,6 @@ proof fn blocks_traded<T: Exact>(
     in_block(matrix, tile.lower, j, in_lower, r, x)
     block_copied(halfway, above, before, matrix, tile.lower, j, tile.upper, i, tile.shift, r, x)
     block_copied(after, below, before, matrix, tile.upper, i, tile.lower, j, tile.shift, r, x)
-    prove if 0 <= x - r - tile.shift < matrix.rows {
-      partner(r, x, matrix.rows) == x - r - tile.shift
-    }
   }
 }
 
@@ -467,8 +405,4 @@ proof fn items_traded<T: Exact>(after: [T], before: [T], matrix: Matrix, r: Int,
   claim matrix.has_traded(after, before, (near, far, y) => near == r and far == s and y == x)
 
   all_in_matrix(matrix)
-  prove partner(r, x, matrix.rows) == s, partner(s, x, matrix.rows) == r
-  prove every row in 0..matrix.rows { matrix.stored(row) >= 0 } by {
-    orders.below_limit(matrix.places, row + matrix.rows - 1)
-  }
 }

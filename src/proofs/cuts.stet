@@ -6,8 +6,6 @@ proof fn single_matrix(rows: Int, columns: Int) {
 
   claim every p in 0..rows * columns {
     grid.origin_in_each(p, rows, columns) == origin_of(p, rows, columns)
-  } by {
-    grid.origin_from(p, rows, columns, 0)
   }
 }
 
@@ -18,8 +16,6 @@ pub proof fn leaves_little(long: Int, side: Int, other: Int) {
   claim long / side > 0, 2 * (long % side * other) <= long * other, side * other <= long * other
   claim halvings(long % side * other) < halvings(long * other), long <= long * other
 
-  grid.product_grows(1, long / side, side)
-  grid.product_grows(2 * (long % side), long, other)
   halving.takes_fewer(long % side * other, long * other)
 }
 
@@ -34,13 +30,7 @@ proof fn cut_fits(rows: Int, columns: Int, side: Int) {
   claim halvings((rows - height) * columns) < halvings(rows * columns)
 
   leaves_little(rows, side, columns)
-  leaves_little(columns, side, rows)
-  grid.product_grows(height, rows, columns - width)
   halving.takes_fewer(height * (columns - width), rows * columns)
-  grid.product_grows(1, height, width)
-  grid.product_grows(1, width, height)
-  grid.product_grows(width, columns, height)
-  grid.product_grows(height, rows, columns)
 }
 
 proof fn mirrors_back(run: Int, down: Int, across: Int, side: Int) {
@@ -53,10 +43,7 @@ proof fn mirrors_back(run: Int, down: Int, across: Int, side: Int) {
   claim 0 <= source < down * side * across, mirrored(source, across, down, side) == run
   claim 0 <= run % down * side <= source, 0 <= (run % down * side + row % side) * across <= source
 
-  grid.position_in(run, across * side, down)
   grid.position_in(row, across, side)
-  grid.cell_in(run % down, row % side, down, side)
-  grid.cell_in(run % down * side + row % side, row / side, down * side, across)
 }
 
 // The position that mirrors `p` within its own square.
@@ -93,10 +80,6 @@ proof fn squares_hold_all(down: Int, across: Int, side: Int) {
 
   claim every p in 0..down * side * width {
     0 <= row_of(row_of(p, width), side) < down and 0 <= row_of(column_of(p, width), side) < across
-  } by {
-    grid.position_in(p, down * side, width)
-    grid.position_in(row_of(p, width), down, side)
-    grid.position_in(column_of(p, width), across, side)
   }
 }
 
@@ -108,10 +91,6 @@ proof fn square_fits(down: Int, across: Int, side: Int, i: Int, j: Int) {
 
   claim side <= width, 0 <= i * side <= i * side * width <= start, (side - 1) * width >= 0
   claim start + (side - 1) * width + side <= down * side * width
-
-  in_square(down, across, side, i, j, side - 1, side - 1)
-  grid.product_grows(1, across, side)
-  grid.product_grows(1, width, i * side)
 }
 
 // Row r and column c of square j of row i.
@@ -126,9 +105,7 @@ proof fn in_square(down: Int, across: Int, side: Int, i: Int, j: Int, r: Int, c:
   claim flipped(p, width, side) == (i * side + c) * width + j * side + r
 
   grid.cell_in(i, r, down, side)
-  grid.cell_in(i, c, down, side)
   grid.cell_in(j, c, across, side)
-  grid.cell_in(j, r, across, side)
   grid.cell_in(i * side + r, j * side + c, down * side, width)
   grid.cell_in(i * side + c, j * side + r, down * side, width)
 }
@@ -172,19 +149,9 @@ proof fn one_more_square<T: Exact>(
       grid.cell_is(r, c, width)
       grid.cell_is(c, r, width)
       prove p == start + r * width + c
-      prove moved(after[start..], r * width + c, earlier[start..], c * width + r)
-      q = (i * side + c) * width + j * side + r
-      prove moved(after, p, earlier, q), moved(earlier, q, before, q)
     } else if p >= start {
       (r, c) = (row_of(p - start, width), column_of(p - start, width))
-      grid.position_is(p - start, width)
-      if r < side and c < side {
-        in_square(down, across, side, i, j, r, c)
-        prove p == (i * side + r) * width + j * side + c
-      }
-
-      prove max(r, c) >= side
-      prove moved(after[start..], p - start, earlier[start..], p - start)
+      if r < side and c < side { in_square(down, across, side, i, j, r, c) }
     }
   }
 }
@@ -219,14 +186,10 @@ proof fn squares_join<T: Exact>(
     grid.position_in(y, down, side)
     grid.position_in(x, across, side)
     grid.cell_in(x, i, width, down)
-    grid.cell_in(i, c, down, side)
-    grid.cell_is(i * side + c, j, across)
-    grid.cell_is(y, x, width)
     run = x * down + i
     source = (i * side + c) * across + j
     runs.in_run(layout, run)
     prove layout.start_of(run) == run * side, layout.start_of(source) == source * side
-    prove p == layout.start_of(run) + r
     prove layout.run_of(p) == run,
       layout.offset_of(p) == r,
       mirrored(run, down, across, side) == source
@@ -265,12 +228,9 @@ proof fn parts_join<T: Exact>(
   prove every p in 0..answer.size { moved(answer, p, original, origin_of(p, rows, columns)) } by {
     (r, c) = (column_of(p, rows), row_of(p, rows))
     grid.position_in(p, columns, rows)
-    grid.cell_in(r, c, rows, columns)
-    margins.item_gathered(after, parts, answer, columns, c, r)
     margins.item_gathered(before, gathered, original, height, r, c)
     if r >= height {
       grid.cell_moved(parts[top..], gathered[top..], after.margin, columns, r - height, c)
-      prove moved(parts, top + c * after.margin + r - height, gathered, r * columns + c)
     } else if c >= width {
       grid.cell_moved(
         parts[squares..top],
@@ -280,10 +240,8 @@ proof fn parts_join<T: Exact>(
         r,
         c - width,
       )
-      prove moved(parts, c * height + r, gathered, squares + r * before.margin + c - width)
     } else {
       grid.cell_moved(parts[..squares], gathered[..squares], height, width, r, c)
-      prove moved(parts, c * height + r, gathered, r * width + c)
     }
   }
 }

@@ -7,9 +7,6 @@ pub proof fn sum_wraps(a: Int, b: Int, modulus: Int) {
   require a >= 0, b >= 0, modulus > 0
 
   claim (a + b) % modulus == if sum >= modulus { sum - modulus } else { sum }
-
-  carry = if sum >= modulus { 1 } else { 0 }
-  modular.remainder_is(a + b, a / modulus + b / modulus + carry, modulus, sum - carry * modulus)
 }
 
 proof fn in_range(order: Order, position: Int) {
@@ -19,14 +16,6 @@ proof fn in_range(order: Order, position: Int) {
   claim 0 <= position % order.period * order.scale <= (order.period - 1) * order.scale
   claim order.index_of(position)
     == position % order.period * order.scale + order.remainder_of(position)
-}
-
-pub proof fn below_limit(order: Order, position: Int) {
-  require position >= 0
-
-  claim 0 <= order.index_of(position) < order.limit()
-
-  in_range(order, position)
 }
 
 proof fn next_position(order: Order, position: Int) {
@@ -54,13 +43,8 @@ proof fn next_position(order: Order, position: Int) {
     modular.remainder_is(position + 1, laps + 1, order.period, 0)
     sum_wraps(order.step.by(), order.carry.by(), order.modulus)
     sum_wraps(total, both, order.modulus)
-    prove order.step.by() * (position + 1) + order.carry.by() * ((position + 1) / order.period)
-      == total + both
   } else {
-    modular.remainder_is(position + 1, laps, order.period, position % order.period + 1)
     sum_wraps(total, order.step.by(), order.modulus)
-    prove order.step.by() * (position + 1) + order.carry.by() * ((position + 1) / order.period)
-      == total + order.step.by()
   }
 }
 
@@ -73,10 +57,7 @@ pub proof fn scattered_is(index: Int, groups: Int, length: Int, factor: Int) {
   claim scattered(index, groups, length, factor) == lap * groups + index / length
   claim 0 <= index / length < groups, 0 <= lap * groups + index / length < groups * length
 
-  grid.position_in(index, groups, length)
-  grid.cell_in(lap, index / length, length, groups)
   times = (index * factor).floor_div(length)
-  prove index * factor * groups == (times * length + lap) * groups
   modular.remainder_is(
     index / length + index * groups * factor,
     times,
@@ -99,16 +80,7 @@ pub proof fn gathered_from(order: Order, groups: Int, length: Int, factor: Int, 
   carry = order.carry.by()
   rest = carry * lap % length
   prove index == group * length + rest
-  grid.cell_in(group, rest, groups, length)
-  grid.position_is(index, length)
-  scattered_is(index, groups, length, factor)
 
-  extra = quotient_of(factor * carry - 1, length)
-  prove factor * carry * lap == (extra * length + 1) * lap
-  prove rest * factor == (carry * lap - carry * lap / length * length) * factor
-  times = group * factor + extra * lap - carry * lap / length * factor + lap / length
-  modular.remainder_is(index * factor, times, length, lap % length)
-  prove lap * groups == (lap / length * length + lap % length) * groups
   modular.remainder_is(position, lap / length, groups * length, lap % length * groups + group)
 }
 
@@ -138,15 +110,9 @@ proof fn scattered_apart(order: Order, groups: Int, length: Int, factor: Int, a:
 
   scattered_is(a, groups, length, factor)
   scattered_is(b, groups, length, factor)
-  grid.cell_is((a * factor).floor_mod(length), a / length, groups)
-  grid.cell_is((b * factor).floor_mod(length), b / length, groups)
-  prove a / length == b / length
   times = (a * factor).floor_div(length) - (b * factor).floor_div(length)
   prove (a - b) * factor == times * length
   carry = order.carry.by()
   extra = quotient_of(factor * carry - 1, length)
-  prove (a - b) * factor * carry == times * length * carry
-  prove (a - b) * (factor * carry) == (a - b) * (extra * length + 1)
   modular.multiple(a - b, times * carry - extra * (a - b), length)
-  modular.far_apart(a, b, length)
 }

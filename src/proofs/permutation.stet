@@ -84,7 +84,4 @@ proof fn stepped<P: Permutation>(walk: Walk, earlier: Walk, order: P, link: Link
   claim walk.took(earlier, order, link)
 
   prove link.next == link.leader or (link.next != link.at and not earlier.has_visited(link.next))
-  prove every p in 0..order.count() {
-    walk.has_visited(p) == (p == link.at or earlier.has_visited(p))
-  }
 }

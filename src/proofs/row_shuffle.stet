@@ -47,10 +47,6 @@ proof fn fewer_down(
 
   claim is_basis(rows, columns, up, up_gap, down + times * up, down_gap - times * up_gap)
   claim 0 < times * up
-
-  laps =
-    quotient_of(down * rows + down_gap, columns) + times * quotient_of(up * rows - up_gap, columns)
-  modular.multiple((down + times * up) * rows + down_gap - times * up_gap, laps, columns)
 }
 
 proof fn fewer_up(
@@ -65,10 +61,6 @@ proof fn fewer_up(
   require is_basis(rows, columns, up, up_gap, down, down_gap), times > 0, times * down_gap < up_gap
 
   claim is_basis(rows, columns, up + times * down, up_gap - times * down_gap, down, down_gap)
-
-  laps =
-    quotient_of(up * rows - up_gap, columns) + times * quotient_of(down * rows + down_gap, columns)
-  modular.multiple((up + times * down) * rows - (up_gap - times * down_gap), laps, columns)
 }
 
 proof fn patch_fits(shuffle: Shuffle, n: Int) {
@@ -79,8 +71,6 @@ proof fn patch_fits(shuffle: Shuffle, n: Int) {
     <= (shuffle.patches[n].end - shuffle.patches[n].first) * shuffle.patches[n].lanes
     <= shuffle.columns
   claim shuffle.patches[n].first < shuffle.patches[n].end
-
-  grid.product_grows(shuffle.rows, shuffle.columns, shuffle.rows)
 }
 
 // No cell but the first lands on the row's first item. Nor does one that a lane has passed.
@@ -99,10 +89,6 @@ proof fn never_returns(shuffle: Shuffle, step: Int, lane: Int, laps: Int) {
   b = quotient_of(down * rows + down_gap, columns)
   determinant(rows, columns, up, up_gap, down, down_gap, a, b)
   (ups, downs) = (step * b - down * laps, up * laps - step * a)
-  prove step * (up * b - down * a) == step
-  prove step == ups * up + downs * down
-  prove downs * down_gap - ups * up_gap == (up * b - down * a) * (laps * columns - step * rows)
-  prove lane == downs * down_gap - ups * up_gap
   signs(step, lane, up, up_gap, down, down_gap, ups, downs)
 }
 
@@ -120,12 +106,6 @@ proof fn determinant(
   require up * rows - up_gap == a * columns, down * rows + down_gap == b * columns
 
   claim up * b - down * a == 1, rows == b * up_gap + a * down_gap
-
-  prove up * (down * rows + down_gap) - down * (up * rows - up_gap) == columns
-  prove (up * b - down * a) * columns == columns
-  prove up * b - down * a == 1
-  prove b * up_gap + a * down_gap == b * (up * rows - a * columns) + a * (b * columns - down * rows)
-  prove (up * b - down * a) * rows == rows
 }
 
 proof fn signs(
@@ -142,11 +122,6 @@ proof fn signs(
   require step == ups * up + downs * down, lane == downs * down_gap - ups * up_gap
 
   claim not (step < down and lane < up_gap), not (step < down + up and lane < down_gap)
-
-  if ups >= 1 { prove ups * up >= up, ups * up_gap >= up_gap }
-  if ups <= -1 { prove ups * up <= -up, ups * up_gap <= -up_gap }
-  if downs >= 1 { prove downs * down >= down, downs * down_gap >= down_gap }
-  if downs <= 0 { prove downs * down <= 0, downs * down_gap <= 0 }
 }
 
 // Where a step starts in the shuffled row, if step 0 starts at `origin`.
@@ -179,27 +154,12 @@ proof fn later_step(shuffle: Shuffle, first: Int, origin: Int, i: Int) {
   claim 0 <= shuffle.step_at(first + i, origin) < shuffle.columns
 
   orders.sum_wraps(first * shuffle.rows + origin, i * shuffle.rows, shuffle.columns)
-  prove (first + i) * shuffle.rows + origin == first * shuffle.rows + origin + i * shuffle.rows
 }
 
 proof fn later_lane(shuffle: Shuffle, step: Int, origin: Int, more: Int) {
   require step >= 0, origin >= 0, more >= 0, shuffle.step_at(step, origin) + more < shuffle.columns
 
   claim shuffle.step_at(step, origin + more) == shuffle.step_at(step, origin) + more
-
-  total = step * shuffle.rows + origin
-  modular.remainder_is(
-    total + more,
-    total / shuffle.columns,
-    shuffle.columns,
-    total % shuffle.columns + more,
-  )
-}
-
-pub proof fn column_is(shuffle: Shuffle, rows: Size, columns: Size, r: Int, c: Int) {
-  require shuffle.is_for(rows, columns)
-
-  claim shuffle.column_for(r, c) == (c * rows + r + c / (columns / rows.gcd(columns))) % columns
 }
 
 // Step i of a group's first lane.
@@ -216,10 +176,6 @@ proof fn in_group(shuffle: Shuffle, r: Int, group: Int, i: Int) {
 
   height = shuffle.rows / shuffle.groups
   grid.cell_in(group, i, shuffle.groups, width)
-  grid.position_is(group * width + i, width)
-  grid.product_grows(1, height, shuffle.groups)
-  prove width * shuffle.rows == height * columns
-  prove group * (width * shuffle.rows) == group * (height * columns)
   total = i * shuffle.rows + r + group
   orders.sum_wraps(i * shuffle.rows, r + group, columns)
   prove (r + group) % columns == if r + group >= columns { r + group - columns } else { r + group }
@@ -246,15 +202,10 @@ proof fn cell_is(shuffle: Shuffle, r: Int, step: Int, lane: Int) {
   orders.gathered_from(shuffle.lanes, groups, width, height, lane)
   unfold orders.scattered(start, groups, width, height)
   prove start * groups * height == start * rows, lane % columns == lane
-  prove (group + start * rows) % columns == lane
   laps = (group + start * rows) / columns
   rest = (group + 1) * width - start
-  prove width * rows == height * columns
-  prove (group + 1) * (width * rows) == (group + 1) * (height * columns)
   never_returns(shuffle, rest, lane - group, (group + 1) * height - laps)
-  prove step < rest <= width
   grid.cell_in(group, start + step - group * width, groups, width)
-  grid.position_is(start + step, width)
   total = step * rows + r + lane
   modular.remainder_is(
     (start + step) * rows + r + group,
@@ -335,13 +286,6 @@ proof fn came_from(shuffle: Shuffle, r: Int, c: Int) {
 
   Shuffle { rows, columns, groups, .. } = shuffle
   (height, width) = (rows / groups, columns / groups)
-  total = c * rows + c / width
-  unfold orders.scattered(c, groups, width, height)
-  unfold shuffle.column_for(r, c)
-  prove c * groups * height == c * rows
-  orders.sum_wraps(total, r, columns)
-  prove r % columns == r
-  prove (column - r + columns) % columns == total % columns
   orders.gathers(shuffle.lanes, groups, width, height, c, column - r + columns)
 }
 
@@ -431,18 +375,15 @@ proof fn cells_copied<T: Exact>(
     is_linked(to, from, direction, c, shuffle.column_for(r, c))
   } by {
     column = shuffle.column_for(r, c)
-    came_from(shuffle, r, c)
     y = column - r + shuffle.columns
     (step, lane) = shuffle.cell_at(y)
     covered(shuffle, y)
     laps = quotient_of(step * shuffle.rows + lane - y, shuffle.columns)
     modular.remainder_is(step * shuffle.rows + r + lane, laps + 1, shuffle.columns, column)
-    prove shuffle.step_at(step, r + lane) == column
     cell_is(shuffle, r, step, lane)
     came_from(shuffle, r, shuffle.lanes.index_of(lane) + step)
     t = shuffle.target(r, direction, step, lane)
     prove moved(to, t, wanted, t), t == if direction is :apply { column } else { c }
-    column_wanted(shuffle, r, direction, from, c)
   }
 }
 
@@ -567,7 +508,6 @@ proof fn rectangle_copied<T: Exact>(
     prove steps[i - in_lane] == shuffle.step_at(i, r + lane - in_step),
       lanes[k - lane] == shuffle.lanes.index_of(k)
     later_lane(shuffle, i, r + lane - in_step, in_step + k - lane)
-    unfold shuffle.target(r, direction, i, k)
   }
 }
 
@@ -580,7 +520,6 @@ proof fn unwrapped(shuffle: Shuffle, r: Int, step: Int, lane: Int) {
     shuffle.step_at(step, r + lane) == r + step * shuffle.rows + lane
   claim 0 <= step * shuffle.rows + lane < (shuffle.columns - r) / shuffle.rows * shuffle.rows
 
-  grid.cell_in(step, lane, (shuffle.columns - r) / shuffle.rows, shuffle.rows)
   if step >= shuffle.patches[0].end {
     grid.product_grows(
       shuffle.patches[0].end + 1,
@@ -618,8 +557,6 @@ proof fn few_lanes<T: Exact>(
     unwrapped(shuffle, r, i, k)
     cell_wanted(shuffle, r, direction, from, i, k)
   }
-
-  unfold weaves.is_wanted(wanted, from, lanes, r, length, direction)
 }
 
 proof fn lanes_woven<T: Exact>(
@@ -642,8 +579,6 @@ proof fn lanes_woven<T: Exact>(
     }
   } by {
     unwrapped(shuffle, r, i, k)
-    prove lanes[k] == shuffle.lanes.index_of(k)
-    unfold shuffle.target(r, direction, i, k)
   }
 }
 
@@ -664,10 +599,7 @@ proof fn whole_patch(shuffle: Shuffle, n: Int, count: Int) {
   prove n == 0, down_gap == 0, count == down
   a = quotient_of(up * rows - up_gap, columns)
   b = quotient_of(down * rows + down_gap, columns)
-  determinant(rows, columns, up, up_gap, down, down_gap, a, b)
   modular.multiple(rows, b, up_gap)
-  modular.multiple(columns, down, up_gap)
-  prove groups % up_gap == 0
   prove up * rows == up * (groups * (rows / groups)),
     a * columns == a * (groups * (columns / groups))
   modular.multiple(up_gap, up * (rows / groups) - a * (columns / groups), groups)
@@ -710,7 +642,6 @@ proof fn few_steps<T: Exact>(
   claim weaves.is_wanted(wanted, from, steps, at, right - left, direction.opposite())
 
   whole_patch(shuffle, n, steps.size)
-  grid.product_grows(right, shuffle.groups, steps.size)
   prove every i in 0..steps.size {
     every k in 0..right - left {
       is_linked(wanted, from, direction.opposite(), steps[i] + k, at + k * steps.size + i)
@@ -726,8 +657,6 @@ proof fn few_steps<T: Exact>(
     cell_wanted(shuffle, r, direction, from, i, left + k)
     later_lane(shuffle, i, r + left, k)
   }
-
-  unfold weaves.is_wanted(wanted, from, steps, at, right - left, direction.opposite())
 }
 
 proof fn steps_woven<T: Exact>(
@@ -755,9 +684,7 @@ proof fn steps_woven<T: Exact>(
       shuffle.rows / shuffle.groups,
       k,
     )
-    prove steps[i] == shuffle.step_at(i, r + left)
     later_lane(shuffle, i, r + left, k - left)
     grid.cell_in(k - left, i, right - left, steps.size)
-    unfold shuffle.target(r, direction, i, k)
   }
 }

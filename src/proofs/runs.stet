@@ -13,27 +13,15 @@ pub proof fn in_run(layout: Layout, run: Int) {
   } by {
     in_row = run % layout.per_row
     grid.cell_in(in_row, p - start, layout.per_row, layout.size)
-    prove p == run / layout.per_row * width + (in_row * layout.size + (p - start))
     grid.cell_is(run / layout.per_row, in_row * layout.size + (p - start), width)
   }
 }
 
 pub proof fn located(layout: Layout, p: Int) {
-  spec width = layout.per_row * layout.size + layout.gap
-
   require p >= 0
 
   claim 0 <= layout.offset_of(p) < layout.size
   claim if layout.run_of(p) >= 0 { p == layout.start_of(layout.run_of(p)) + layout.offset_of(p) }
-
-  grid.position_is(p, width)
-  x = column_of(p, width)
-  grid.position_is(x, layout.size)
-  if x < layout.per_row * layout.size {
-    grid.position_in(x, layout.per_row, layout.size)
-    grid.cell_is(row_of(p, width), row_of(x, layout.size), layout.per_row)
-    grid.position_is(layout.run_of(p), layout.per_row)
-  }
 }
 
 pub proof fn in_order(layout: Layout, run: Int, later: Int) {
@@ -41,9 +29,6 @@ pub proof fn in_order(layout: Layout, run: Int, later: Int) {
 
   claim layout.start_of(run) >= 0
   claim run == later or layout.start_of(run) + layout.size <= layout.start_of(later)
-
-  grid.product_grows(run / layout.per_row, later / layout.per_row, layout.gap)
-  if run < later { grid.product_grows(run + 1, later, layout.size) }
 }
 
 spec fn swapped<T: Exact>(items: [T], swap: Swap, size: Int) -> [T] {
@@ -81,8 +66,6 @@ proof fn in_batches<T: Exact>(items: [T], swaps: [Swap], count: Int, size: Int) 
   if count < swaps.size {
     fewer = swaps[..swaps.size - 1]
     in_batches(items, fewer, count, size)
-    prove fewer[..count] == swaps[..count],
-      fewer[count..] == swaps[count..][..swaps.size - count - 1]
   }
 }
 
@@ -142,30 +125,12 @@ proof fn one_more_swap<T: Exact>(
   }
 
   claim is_partway(items, before, layout, swaps, made + 1, from, to)
-
-  swap = swaps[made]
-  was = after_swaps(before, swaps[..made], layout.size)
-  now = swapped(was, swap, layout.size)
-  prove swaps[..made + 1][..made] == swaps[..made]
-  prove identical(after_swaps(before, swaps[..made + 1], layout.size), now)
-  prove every p in 0..items.size {
-    identical(items[p], if from <= layout.offset_of(p) < to { now[p] } else { earlier[p] })
-  } by {
-    unfold starts_run(layout, swap.holder)
-    unfold starts_run(layout, swap.other)
-    q = before_swap(p, swap.holder, swap.other, layout.size)
-    prove layout.offset_of(q) == layout.offset_of(p)
-    prove moved(now, p, was, q)
-    prove moved(items, p, earlier, if from <= layout.offset_of(p) < to { q } else { p })
-  }
 }
 
 proof fn all_located(layout: Layout, size: Int) {
   claim every p in 0..size {
     0 <= layout.offset_of(p) < layout.size
       and (layout.run_of(p) < 0 or p == layout.start_of(layout.run_of(p)) + layout.offset_of(p))
-  } by {
-    located(layout, p)
   }
 }
 
@@ -235,23 +200,15 @@ proof fn link_swapped<T: Exact, P: Permutation>(
       }
 
       prove moved(after, p, items, q)
-      prove moved(items, q, before, layout.lifted(q, count, run => earlier.origin(order, run)))
     }
   } else {
     prove every p in 0..items.size {
       moved(before, p, after, layout.lifted(p, count, run => walk.origin(order, run)))
     } by {
-      was = layout.lifted(p, count, run => earlier.origin(order, run))
       now = layout.lifted(p, count, run => walk.origin(order, run))
       located(layout, p)
       if 0 <= layout.run_of(p) < count { in_run(layout, walk.origin(order, layout.run_of(p))) }
-      prove moved(before, p, items, was)
       swap_moves(layout, holder, link.next, now)
-      prove before_swap(now, swap.holder, swap.other, layout.size) == was
-      prove 0 <= now < items.size
-      prove moved(after, now, items, was)
     }
   }
-
-  unfold has_reached(after, before, layout, order, walk, direction)
 }

@@ -5,10 +5,6 @@ proof fn negated(factor: Int, inverse: Int, modulus: Int) {
   require 0 <= inverse < modulus, modular.is_multiple(factor * inverse - 1, modulus)
 
   claim modular.is_multiple(-factor * ((modulus - inverse) % modulus) - 1, modulus)
-
-  laps = quotient_of(factor * inverse - 1, modulus)
-  negative = (modulus - inverse) % modulus
-  modular.multiple(-factor * negative - 1, if inverse == 0 { laps } else { laps - factor }, modulus)
 }
 
 proof fn places_invert(shape: Shape, at: Int) {
@@ -22,9 +18,7 @@ proof fn places_invert(shape: Shape, at: Int) {
   row_is(shape, shape.place_of(at))
   prove (at + rows - 1) % rows == if at == 0 { rows - 1 } else { at - 1 }
 
-  row_is(shape, at)
   position = shape.row_at(at) + rows - 1
-  prove position % rows == orders.scattered(at, groups, height, -width)
   orders.gathers(shape.places, groups, height, -width, at, position)
 }
 
@@ -35,12 +29,7 @@ proof fn row_is(shape: Shape, place: Int) {
   claim shape.row_at(place) == if before == shape.rows - 1 { 0 } else { before + 1 }
 
   number = place / shape.height - place * shape.columns
-  unfold orders.scattered(place, shape.groups, shape.height, -shape.width)
-  prove place * shape.groups * -shape.width == -place * shape.columns
-  prove before == number.floor_mod(shape.rows)
-  if before == shape.rows - 1 {
-    modular.remainder_is(1 + number, number.floor_div(shape.rows) + 1, shape.rows, 0)
-  } else {
+  if before == shape.rows - 1 {} else {
     modular.remainder_is(1 + number, number.floor_div(shape.rows), shape.rows, before + 1)
   }
 }
@@ -63,8 +52,6 @@ proof fn row_fits(shape: Shape, r: Int) {
   require 0 <= r < shape.rows
 
   claim 0 <= r * shape.columns <= shape.rows * shape.columns - shape.columns
-
-  rows_in_order(shape, r, shape.rows)
 }
 
 proof fn rows_in_order(shape: Shape, r: Int, later: Int) {
@@ -81,8 +68,6 @@ proof fn others_stay<T: Exact>(shape: Shape, after: [T], before: [T], at: Int) {
 
   claim every r in 0..shape.rows {
     r == at or identical(shape.row(after, r), shape.row(before, r))
-  } by {
-    if r != at { rows_in_order(shape, min(r, at), max(r, at)) }
   }
 }
 
@@ -107,11 +92,6 @@ proof fn row_copied<T: Exact>(
   claim shape.is_copied(to, from, r, direction)
 
   prove shape.columns / shape.groups == shape.width
-  prove every c in 0..shape.columns {
-    copies.is_linked(to, from, direction, c, shape.column_for(r, c))
-  } by {
-    row_shuffle.column_is(shuffle, shape.rows, shape.columns, r, c)
-  }
 }
 
 // Row `at` holds what it should after step 1.
@@ -135,39 +115,6 @@ spec fn Moves.has_reached<T: Exact>(self, items: [T], before: [T], saved: [T], w
     } else {
       true
     }
-}
-
-proof fn row_moved<T: Exact>(
-  items: [T],
-  earlier: [T],
-  before: [T],
-  saved: [T],
-  was_saved: [T],
-  moves: Moves,
-  walk: Walk,
-  walked: Walk,
-  link: Link,
-) {
-  spec shape = moves.shape
-  spec from = if link.next == link.leader { saved } else { shape.row(earlier, link.next) }
-  spec r = if moves.direction is :apply { link.next } else { link.at }
-
-  require moves.has_reached(earlier, before, was_saved, walked), walk.took(walked, moves, link)
-  require link.at < shape.rows, link.next < shape.rows
-  require identical(
-    saved,
-    if link.at == link.leader { shape.row(earlier, link.at) } else { was_saved },
-  )
-  require shape.is_copied(shape.row(items, link.at), from, r, moves.direction)
-  require every at in 0..shape.rows {
-    at == link.at or identical(shape.row(items, at), shape.row(earlier, at))
-  }
-
-  claim moves.has_reached(items, before, saved, walk)
-
-  prove identical(saved, shape.row(before, link.leader)),
-    identical(from, shape.row(before, link.next))
-  prove moves.has_written(items, before, link.at)
 }
 
 spec fn Shape.is_shuffled<T: Exact>(self, later: [T], earlier: [T]) -> Bool {
@@ -198,33 +145,9 @@ proof fn all_moved<T: Exact>(items: [T], before: [T], moves: Moves) {
   } by {
     (place, x) = (shape.place_of(r), shape.column_for(r, c))
     places_invert(shape, r)
-    row_fits(shape, r)
-    row_fits(shape, place)
     grid.cell_is(r, c, shape.columns)
-    grid.cell_is(place, x, shape.columns)
     prove moves.has_written(items, before, if moves.direction is :apply { place } else { r })
-    item_copied(shape, shape.row(later, place), shape.row(earlier, r), r, moves.direction, c)
   }
-}
-
-proof fn item_copied<T: Exact>(
-  shape: Shape,
-  shuffled: [T],
-  plain: [T],
-  r: Int,
-  direction: Direction,
-  c: Int,
-) {
-  require 0 <= c < shape.columns
-  require match direction {
-    :apply => shape.is_copied(shuffled, plain, r, direction)
-    :undo => shape.is_copied(plain, shuffled, r, direction)
-  }
-
-  claim moved(shuffled, shape.column_for(r, c), plain, c)
-
-  unfold shape.is_copied(shuffled, plain, r, direction)
-  unfold shape.is_copied(plain, shuffled, r, direction)
 }
 
 // Where the item at `p` was before its group was shifted.
@@ -248,18 +171,6 @@ spec fn Shape.has_shifted<T: Exact>(
     k = row_of(p, @height * @columns)
     moved(after, p, before, if max(first, 1) <= k < end { @before_shift(p, direction) } else { p })
   }
-}
-
-proof fn groups_fit(shape: Shape, k: Int) {
-  spec size = shape.height * shape.columns
-
-  require 0 <= k < shape.groups
-
-  claim k < size, 0 <= k * size, k * size + size <= shape.rows * shape.columns
-
-  grid.product_grows(k + 1, shape.groups, size)
-  grid.product_grows(1, shape.width, shape.groups)
-  grid.product_grows(1, shape.height, shape.columns)
 }
 
 proof fn group_shifted<T: Exact>(
@@ -287,13 +198,7 @@ proof fn group_shifted<T: Exact>(
 
   claim shape.has_shifted(after, before, direction, first, end)
 
-  groups_fit(shape, k)
-  prove every p in 0..after.size {
-    (row_of(p, size) == k) == (k * size <= p < k * size + size)
-  } by {
-    grid.position_is(p, size)
-    if k * size <= p < k * size + size { grid.cell_is(k, p - k * size, size) }
-  }
+  prove every p in 0..after.size { (row_of(p, size) == k) == (k * size <= p < k * size + size) }
 
   prove every p in 0..after.size {
     if row_of(p, size) == k {
@@ -304,7 +209,6 @@ proof fn group_shifted<T: Exact>(
   } by {
     q = before_rotation(p, k * size, left, size - left)
     prove moved(after, p, earlier, q)
-    if row_of(p, size) == k { prove row_of(q, size) == k, moved(earlier, q, before, q) }
   }
 }
 
@@ -328,11 +232,8 @@ proof fn item_shifted<T: Exact>(
 
   claim 0 <= j < size, moved(later, k * size + i, earlier, k * size + j)
 
-  groups_fit(shape, k)
   grid.cell_is(k, i, size)
   grid.cell_is(k, j, size)
-  prove shape.before_shift(k * size + i, :apply) == k * size + j
-  prove shape.before_shift(k * size + j, :undo) == k * size + i
 }
 
 // That position is in the column where step 1 put the item, and in the row that it's reflected to.
@@ -350,21 +251,12 @@ proof fn item_meets(shape: Shape, r: Int, c: Int, laps: Int, q: Int) {
   claim column_shuffle.partner(r, x, shape.rows) == shape.row_at(place)
 
   Shape { rows, columns, height, width, .. } = shape
-  groups_fit(shape, k)
-  grid.position_in(q, rows, columns)
   modular.remainder_is(c * rows + r + k, place + laps * height, columns, q % columns)
-  grid.position_in(q - k * size, height, columns)
-  modular.remainder_is(q, k * height + (q - k * size) / columns, columns, (q - k * size) % columns)
   modular.remainder_is(place, k, height, (q - k * size) / columns)
 
   s = shape.row_at(place)
-  unfold shape.row_at(place)
-  prove size == width * rows
-  prove laps * size == laps * (width * rows)
   times = c - laps * width + (1 + k - place * columns).floor_div(rows)
-  prove x + 1 - s - r == times * rows
   modular.remainder_is(x + 1 - s, times, rows, r)
-  modular.remainder_is(x + 1 - r, times, rows, s)
 }
 
 proof fn steps_join<T: Exact>(
@@ -391,14 +283,11 @@ proof fn steps_join<T: Exact>(
   claim is_transposed(answer, original, rows, columns)
 
   size = shape.height * columns
-  prove size == shape.width * rows
   prove every p in 0..answer.size { moved(answer, p, original, origin_of(p, rows, columns)) } by {
     (r, c) = (column_of(p, rows), row_of(p, rows))
     grid.position_in(p, columns, rows)
-    grid.position_in(c, shape.groups, shape.width)
     k = c / shape.width
     i = c % shape.width * rows + r
-    grid.cell_in(c % shape.width, r, shape.width, rows)
     prove c * rows == (k * shape.width + c % shape.width) * rows,
       k * size == k * (shape.width * rows)
     item_shifted(answer, reflected, shape, direction, k, i)
@@ -408,8 +297,5 @@ proof fn steps_join<T: Exact>(
     prove moved(answer, p, reflected, q)
     item_meets(shape, r, c, laps, q)
     places_invert(shape, q / columns)
-    x = shape.column_for(r, c)
-    prove moved(reflected, q, shuffled, cell(shape.place_of(r), x, columns))
-    prove moved(shuffled, cell(shape.place_of(r), x, columns), original, cell(r, c, columns))
   }
 }

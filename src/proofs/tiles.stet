@@ -6,9 +6,6 @@ proof fn in_square(r: Int, c: Int, size: Int, side: Int, stride: Int) {
 
   claim cell(r, c, stride) == r * stride + c, 0 <= r * stride + c < size
   claim row_of(r * stride + c, stride) == r, column_of(r * stride + c, stride) == c
-
-  grid.cell_is(r, c, stride)
-  grid.product_grows(r, side - 1, stride)
 }
 
 pub proof fn whole_square<T: Exact>(after: [T], before: [T], side: Int) {
@@ -17,8 +14,6 @@ pub proof fn whole_square<T: Exact>(after: [T], before: [T], side: Int) {
     has_traded(after, before, side, (_, far) => far < side)
 
   claim is_transposed(after, before, side, side)
-
-  rows_are_in(side, side)
 }
 
 // The rows of a block start at these positions, which are inside the square and far enough apart.
@@ -26,17 +21,13 @@ proof fn block_in_square(row: Int, column: Int, size: Int, side: Int, stride: In
   require 0 <= row <= side - block, 0 <= column <= side - block
   require side <= stride, size >= (side - 1) * stride + side
 
-  claim every k in 0..block { 0 <= (row + k) * stride + column <= size - block } by {
-    in_square(row + k, column + block - 1, size, side, stride)
-  }
+  claim every k in 0..block { 0 <= (row + k) * stride + column <= size - block }
 }
 
 proof fn block_in_matrix(row: Int, column: Int, rows: Int, columns: Int) {
   require 0 <= row <= rows - block, 0 <= column <= columns - block
 
-  claim every k in 0..block { 0 <= (row + k) * columns + column <= rows * columns - block } by {
-    grid.cell_in(row + k, column + block - 1, rows, columns)
-  }
+  claim every k in 0..block { 0 <= (row + k) * columns + column <= rows * columns - block }
 }
 
 // A position is in row k of a block only if its row and column say so.
@@ -48,17 +39,6 @@ proof fn in_block(p: Int, row: Int, column: Int, stride: Int) {
 
   claim blocks.holds(k => (row + k) * stride + column, p)
     == (row <= r < row + block and column <= c < column + block)
-
-  grid.position_is(p, stride)
-  prove every k in 0..block {
-    if 0 <= p - (row + k) * stride - column < block {
-      r == row + k and column <= c < column + block
-    }
-  } by {
-    grid.cell_is(row + k, p - (row + k) * stride, stride)
-  }
-
-  if row <= r < row + block { prove p == (row + (r - row)) * stride + c }
 }
 
 // The block at `row` and `column` of the answer is the mirror image of one in the original.
@@ -84,8 +64,6 @@ proof fn block_copied<T: Exact>(
   }
 
   if row <= r < row + block and column <= c < column + block {
-    grid.position_is(p, rows)
-    grid.cell_is(c, r, columns)
     blocks.crossed(
       after,
       k => (row + k) * rows + column,
@@ -116,15 +94,4 @@ proof fn in_both(r: Int, c: Int, rows: Int, columns: Int) {
 
   claim 0 <= r * columns + c < rows * columns, 0 <= c * rows + r < rows * columns
   claim cell(c, r, rows) == c * rows + r, origin_of(c * rows + r, rows, columns) == r * columns + c
-
-  grid.cell_in(r, c, rows, columns)
-  grid.cell_in(c, r, columns, rows)
-}
-
-proof fn rows_are_in(rows: Int, columns: Int) {
-  require rows >= 0
-
-  claim every p in 0..rows * columns { row_of(p, rows) < columns } by {
-    grid.position_in(p, columns, rows)
-  }
 }
