@@ -24,6 +24,7 @@
 4. Nothing is allocated behind my back.
 5. The method that's reported is the one that ran.
 6. If my call is refused, my matrix is as I left it.
+7. A call ends, and if it has the stack that README.md asks for, it doesn't panic.
 
 ## Other rules
 - A side may be 0. The slice then has to be empty, and the other side may be any size.

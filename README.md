@@ -23,7 +23,7 @@ demo/main.stet is a longer example. Build it with `stet build demo/main.stet -o 
 | `plan(rows, columns, spare)` | Returns that `Plan` without a matrix: its `method`, and how many items of `scratch` it may overwrite. |
 | `useful_scratch(rows, columns)` | The most scratch that a plan for this shape would use. |
 
-Items may be of any `Plain` type of up to 64 KB, such as a number or a record of numbers. Scratch is a slice of the same type. Besides it, a call uses one thread, and stack space for up to 16 KB and 700 items. The most that's been measured is 13 KB for bytes, 17 KB for F64, and 649 KB for items of 1 KB.
+Items may be of any `Plain` type of up to 64 KB, such as a number or a record of numbers. Scratch is a slice of the same type. Besides it, a call uses one thread, and stack space for up to 16 KB and 700 items. In all, that measures 13 KB for bytes, 17 to 19 KB for F64, and 649 KB for items of 1 KB.
 
 Wider items need more than a program's default stack of 64 MiB, so build with `--stack`, as in `stet build --stack 134217728` for `[F64; 16384]`. Otherwise the build fails with `frame-too-large`, or from about 100 KB, a call can panic partway through for want of stack. Transposing indexes to such items is cheaper anyway.
 
@@ -58,18 +58,25 @@ These are nanoseconds per item, on one core of a Xeon server, where one pass ove
 So scratch seldom buys speed, and if memory is short, pass none. Cycles are clearly faster if the sides share a large factor. Shuffles can be faster if no large square nearly divides both sides, as in 6,007 by 10,007 (2.0 against 2.8).
 
 ## What's proved
-- The planner never asks for more scratch than it was given, and picks shuffles only if the longer side fits in it. It never panics, and picks each method for exactly the cases under "Chosen for".
-- `in_place` returns the plan that `plan` gives, and leaves alone any scratch beyond that plan's.
+These hold of the tuned code itself, for every shape and any amount of scratch:
+- After `in_place`, the item that was at row r and column c is at row c and column r, bit for bit, whichever method ran.
+- Transposing twice restores the original, even with different scratch (proved.stet).
 - It fails exactly when the slice has the wrong size, and then changes nothing.
+- It ends, and never panics unless the stack runs out. The cuts recurse fewer than 120 calls deep, and the margins within them fewer than 60.
+- The method that it reports is the one that it called, and it called no other, except that cycles use tiles for their squares. Its plan is the one that `plan` gives, and it leaves alone any scratch beyond that plan's.
+- The runs that cycles move never overlap.
+- The planner never asks for more scratch than it was given, and picks shuffles only if the longer side fits in it. It never panics, and picks each method for exactly the cases under "Chosen for".
 - It never allocates. The compiler checks that for native code, and not for JavaScript.
-- If two calls each put every item in its place, they restore the original (proved.stet). That they do is only tested.
-- The multiplication that steps along a cycle is exact for any size (src/modular.stet).
 
-The claims on `in_place` are proved for items of Int and F64.
+The proofs stop at the item types that this package uses: Int, F64, F32, u16, u8 and a record of two F64s, and for the round trip, Int alone. The code never looks inside an item. To have them proved for another type, claim what you need of a function of your own that calls `in_place`.
+
+`stet add` still reports about 70 guards and one loop, since it searches only briefly, and doesn't use these proofs. Those guards stay in your build as run-time checks, but are proved never to fail for the types above.
+
+The lemmas are in src/proofs/, and src/grid.stet has the terms that they share. `stet doc src/cuts.stet --code` prints a module without its proofs.
 
 ## What's only tested
-That the item at row r and column c ends at row c and column r. Each method is compared with a plain copy on every small shape and on larger ones, including primes, with several amounts of scratch and several item types. test/large.sh checks each method on about 60 million items, and slow/huge.sh on over 2^32.
+- **Other item types.** Arrays and optionals are compared with a plain copy by every method, and test/wide.sh runs items of 64 KB and 128 KB.
+- **The stack.** test/stack.sh measures it on matrices of up to 60 million items. A shape that recurses further than those takes more.
+- **The compiled code.** The proofs are about the source. So each method is also compared with a plain copy on every small shape and on larger ones, including primes. test/large.sh checks an optimized build on about 60 million items, and slow/huge.sh on over 2^32.
 
-That the recursion in src/cuts.stet and src/margins.stet ends is also only tested. Its depth grows with the logarithm of the matrix's size.
-
-The indexes in the methods' loops are checked at run time wherever the compiler couldn't prove them, so an index that's out of range would panic.
+Speed is only measured, by the benchmark. Nothing checks that the prefetches fetch what's needed next.
