@@ -63,6 +63,24 @@ test "the plan that was followed is reported" {
   expect "{in_place(edit items, rows, columns, edit scratch)}" == report
 }
 
+// Transposes a matrix, and counts the items of scratch that were overwritten.
+fn scratch_used(rows: Size, columns: Size, spare: Size) -> Size {
+  var items = plain.numbered(rows, columns), scratch = List.filled(spare, -1)
+  _ = in_place(edit items, rows, columns, edit scratch)
+  scratch.count(item => item != -1)
+}
+
+test "shuffles don't ask for room for a second copy" {
+  expect scratch_used(63, 64, 9999) == 64
+  expect useful_scratch(63, 64) == 64
+}
+
+test "cycles don't ask for scratch that they would pass over for their own buffer" {
+  (spare, used) = each((18, 0), (512, 0), (544, 544))
+  expect scratch_used(4, 1001, spare) == used
+  expect plan(4, 1001, spare) == Plan { method: :cycles, scratch: used }
+}
+
 // These take tiles, shuffles both ways, and the `:cycles` method's ways to do without a cycle.
 const other_cases: List<(Size, Size, Size)> = [
   (19, 19, 0),
