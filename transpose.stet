@@ -69,6 +69,8 @@ pub fn in_place<T: Plain>(edit items: [T], rows: Size, columns: Size, edit scrat
 // Says what `in_place` would do with a matrix of this shape, and `spare` items of scratch.
 pub fn plan(rows: Size, columns: Size, spare: Size) -> Plan {
   claim result.scratch <= spare
+  claim result.scratch <= max(rows, columns)  // It's never more than one row or column.
+  claim if result.method is :nothing | :tiles { result.scratch == 0 }
   claim result == planner.plan(rows, columns, spare)
   claim never panics
 

@@ -81,6 +81,11 @@ test "cycles don't ask for scratch that they would pass over for their own buffe
   expect plan(4, 1001, spare) == Plan { method: :cycles, scratch: used }
 }
 
+test "a small matrix uses just the scratch that its plan names" (rows: u8, columns: u8, few: u8) {
+  spare = each(Int(few), 9999)
+  expect scratch_used(rows, columns, spare) == plan(rows, columns, spare).scratch
+}
+
 // These take tiles, shuffles both ways, and the `:cycles` method's ways to do without a cycle.
 const other_cases: List<(Size, Size, Size)> = [
   (19, 19, 0),
