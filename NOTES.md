@@ -30,5 +30,7 @@
 - A side may be 0. The slice then has to be empty, and the other side may be any size.
 - What the scratch holds on entry never matters. Afterward, the part that the plan names may hold
   copies of the matrix's items.
+- Shuffles use all the scratch that their plan names. Cycles may use less, and ask for none unless
+  it would be more than their own buffer of 512 items.
 - `:cycles` names a method, and not each of its steps. A matrix that fits in the buffer, or that's
   one square and a margin, may be transposed by it without following any cycle.

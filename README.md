@@ -11,7 +11,7 @@ fn main() {
   var scratch = List.filled(transpose.useful_scratch(2, 3), 0.0)
   plan = transpose.in_place(edit items, 2, 3, edit scratch)
   Console.print("{items}")  // [1, 4, 2, 5, 3, 6], which is 3 rows of 2
-  Console.print("{plan}")  // row and column shuffles, with 6 items of scratch
+  Console.print("{plan}")  // row and column shuffles, with 3 items of scratch
 }
 ```
 
@@ -21,7 +21,7 @@ demo/main.stet is a longer example. Build it with `stet build demo/main.stet -o 
 |-|-|
 | `in_place(edit items, rows, columns, edit scratch)` | Transposes the matrix, and returns the `Plan` that it followed. It fails with `WrongSize` unless there are `rows * columns` items. |
 | `plan(rows, columns, spare)` | Returns that `Plan` without a matrix: its `method`, and how many items of `scratch` it may overwrite. |
-| `useful_scratch(rows, columns)` | The most scratch that a plan for this shape would use. |
+| `useful_scratch(rows, columns)` | The most scratch that a plan for this shape would use, which is never more than its longer side. |
 
 Items may be of any `Plain` type of up to 64 KB, such as a number or a record of numbers. Scratch is a slice of the same type. Besides it, a call uses one thread, and stack space for up to 16 KB and 700 items. In all, that measures 13 KB for bytes, 17 to 19 KB for F64, and 649 KB for items of 1 KB.
 
@@ -65,7 +65,7 @@ These hold of the tuned code itself, for every shape and any amount of scratch:
 - It ends, and never panics unless the stack runs out. The cuts recurse fewer than 120 calls deep, and the margins within them fewer than 60.
 - The method that it reports is the one that it called, and it called no other, except that cycles use tiles for their squares. Its plan is the one that `plan` gives, and it leaves alone any scratch beyond that plan's.
 - The runs that cycles move never overlap.
-- The planner never asks for more scratch than it was given, and picks shuffles only if the longer side fits in it. It never panics, and picks each method for exactly the cases under "Chosen for".
+- The planner never asks for more scratch than it was given, or than the longer side, and asks for none for `:tiles` or `:nothing`. It picks shuffles only if the longer side fits in it. It never panics, and picks each method for exactly the cases under "Chosen for".
 - It never allocates. The compiler checks that for native code, and not for JavaScript.
 
 The proofs stop at the item types that this package uses: Int, F64, F32, u16, u8 and a record of two F64s, and for the round trip, Int alone. The code never looks inside an item. To have them proved for another type, claim what you need of a function of your own that calls `in_place`.

@@ -54,9 +54,10 @@ test "the plan that was followed is reported" {
     (9, 9, 9, "tiled swaps, with no scratch"),
     (5, 7, 0, "cycle following, with no scratch"),
     (5, 7, 6, "cycle following, with no scratch"),
-    (3, 20, 19, "cycle following, with 18 items of scratch"),
+    (3, 20, 19, "cycle following, with no scratch"),
+    (3, 2000, 700, "cycle following, with 699 items of scratch"),
     (5, 7, 7, "row and column shuffles, with 7 items of scratch"),
-    (7, 5, 99, "row and column shuffles, with 35 items of scratch"),
+    (7, 5, 99, "row and column shuffles, with 7 items of scratch"),
   )
 
   var items = plain.numbered(rows, columns), scratch = List.filled(spare, -1)

@@ -26,12 +26,13 @@ pub const stack_items = 512
 const min_side = 64
 
 // How much of the spare scratch to ask for: room for up to 256 rows of a tall matrix, unless the
-// sides have a common factor that's larger.
+// sides have a common factor that's larger, or the stack's buffer has as much room.
 pub fn useful_scratch(rows: Size, columns: Size, spare: Size) -> Size {
   require rows > 0, columns > 0
 
   short = min(rows, columns)
   piece_rows = min(spare / short, 256)
+  if piece_rows * short <= stack_items { return 0 }
   common = rows.gcd(columns)
   if piece_rows > (if common >= 4 { common } else { 1 }) { piece_rows * short } else { 0 }
 }

@@ -1,6 +1,5 @@
 // Chooses how to transpose a matrix.
 import ./cuts
-import ./shuffles
 
 pub table Method | description: Str {
   // A single row or column, or an empty matrix, is stored just as its transpose is.
@@ -32,9 +31,7 @@ pub fn plan(rows: Size, columns: Size, spare: Size) -> Plan {
 
   if min(rows, columns) <= 1 { return Plan { method: :nothing } }
   if rows == columns { return Plan { method: :tiles } }
-  if spare < max(rows, columns) {
-    return Plan { method: :cycles, scratch: cuts.useful_scratch(rows, columns, spare) }
-  }
-
-  Plan { method: :shuffles, scratch: min(spare, shuffles.useful_scratch(rows, columns)) }
+  longer = max(rows, columns)
+  if spare >= longer { return Plan { method: :shuffles, scratch: longer } }
+  Plan { method: :cycles, scratch: cuts.useful_scratch(rows, columns, spare) }
 }

@@ -20,16 +20,6 @@ import ./permutation { Direction, Link, Permutation, Walk }
 import ./row_shuffle { Shuffle }
 import ./stretches { before_rotation }
 
-// A plan takes up to this much scratch if it's offered, though only the longer side is needed.
-const small_scratch = 4096
-
-// More scratch than this makes the shuffles no faster.
-pub fn useful_scratch(rows: Size, columns: Size) -> Size {
-  longer = max(rows, columns)
-  if longer >= small_scratch { return longer }
-  max(longer, min(rows * columns, small_scratch))
-}
-
 pub fn transpose<T: Plain>(edit items: [T], rows: Size, columns: Size, edit scratch: [T]) {
   proved require scratch.size >= max(rows, columns)
   require items.size == rows * columns, rows > 0, columns > 0

@@ -1,11 +1,11 @@
 import ./plain
 
-// Tries both the wide matrix and the tall one, with the least scratch and with the most.
+// Tries both the wide matrix and the tall one, with just enough scratch and with plenty.
 fn expect_plain_answers(short: Size, long: Size) {
   for (rows, columns) in [(short, long), (long, short)] {
     original = plain.numbered(rows, columns)
     expected = plain.transposed(original, rows, columns)
-    for spare in [long, useful_scratch(rows, columns)] {
+    for spare in [long, rows * columns] {
       var items = copy original, scratch = List.filled(spare, -1)
       transpose(edit items, rows, columns, edit scratch)
       expect items == expected
