@@ -1,7 +1,8 @@
 #!/bin/sh
-# Measures the stack that a call uses, and fails if it's over the README's figure.
+# Checks the README's figures for the stack.
 #
 # A C host fills a thread's stack with a pattern, makes one call, and sees how much was overwritten.
+# Then it makes the call again, on a thread that has only as much stack as the README asks for.
 set -e
 if ! command -v cc >/dev/null; then
   echo "there's no C compiler" >"$SKIP_FILE"
@@ -29,6 +30,7 @@ cat >"$folder/host.c" <<'END'
 #include "probe.h"
 #include <pthread.h>
 #include <stdio.h>
+#include <stdlib.h>
 #include <string.h>
 
 enum { fixed_bytes = 16 * 1024, items = 700, pattern = 0xa5 };
@@ -43,6 +45,11 @@ static void *make_call(void *argument) {
   if (call.item_size == 1) probe_of_1(call.rows, call.columns, call.spare);
   if (call.item_size == 8) probe_of_8(call.rows, call.columns, call.spare);
   if (call.item_size == 1024) probe_of_1024(call.rows, call.columns, call.spare);
+  return NULL;
+}
+
+static void *measure_call(void *argument) {
+  make_call(argument);
   unsigned char *deepest = stack;
   while (*deepest == pattern) deepest++;
   used = (unsigned char *)__builtin_frame_address(0) - deepest;
@@ -55,9 +62,19 @@ static size_t measure(Call call) {
   memset(stack, pattern, sizeof stack);
   pthread_attr_init(&attributes);
   pthread_attr_setstack(&attributes, stack, sizeof stack);
-  if (pthread_create(&thread, &attributes, make_call, &call) != 0) return sizeof stack;
+  if (pthread_create(&thread, &attributes, measure_call, &call) != 0) return sizeof stack;
   pthread_join(thread, NULL);
   return used;
+}
+
+// If that's too little stack, the call ends the process.
+static void run_within(size_t bytes, Call call) {
+  pthread_t thread;
+  pthread_attr_t attributes;
+  pthread_attr_init(&attributes);
+  if (pthread_attr_setstacksize(&attributes, (bytes + 4095) / 4096 * 4096) != 0) abort();
+  if (pthread_create(&thread, &attributes, make_call, &call) != 0) abort();
+  pthread_join(thread, NULL);
 }
 
 int main(void) {
@@ -76,9 +93,11 @@ int main(void) {
       if (rows * columns * item_size > 256 << 20) continue;
       for (int way = 0; way < 4; way++) {
         int64_t spare = way & 1 ? columns : 0;
-        size_t bytes = measure(way & 2 ? (Call){item_size, rows, columns, spare}
-                                       : (Call){item_size, columns, rows, spare});
+        Call call = way & 2 ? (Call){item_size, rows, columns, spare}
+                            : (Call){item_size, columns, rows, spare};
+        size_t bytes = measure(call);
         if (bytes > most) most = bytes;
+        run_within(limit, call);
       }
     }
 
