@@ -25,6 +25,8 @@ demo/main.stet is a longer example. Build it with `stet build demo/main.stet -o 
 
 Items may be of any `Plain` type of up to 64 KB, such as a number or a record of numbers. Scratch is a slice of the same type. Besides it, a call uses one thread, and stack space for up to 16 KB and 700 items. In all, that measures 13 KB for bytes, 17 to 19 KB for F64, and 649 KB for items of 1 KB.
 
+If another language calls your code, give its thread 128 KB of stack, and room for 1,400 of the widest items that your library transposes. `:cycles` recurses, and a recursion panics, perhaps partway through, unless Stet's reserve is free too. That grows with your library's largest frames.
+
 Wider items need more than a program's default stack of 64 MiB, so build with `--stack`, as in `stet build --stack 134217728` for `[F64; 16384]`. Otherwise the build fails with `frame-too-large`, or from about 100 KB, a call can panic partway through for want of stack. Transposing indexes to such items is cheaper anyway.
 
 ## The methods
@@ -76,7 +78,7 @@ The lemmas are in src/proofs/, and src/grid.stet has the terms that they share. 
 
 ## What's only tested
 - **Other item types.** Arrays and optionals are compared with a plain copy by every method, and test/wide.sh runs items of 64 KB and 128 KB.
-- **The stack.** test/stack.sh measures it on matrices of up to 60 million items. A shape that recurses further than those takes more.
+- **The stack.** test/stack.sh measures it on matrices of up to 60 million items, and runs them on a thread with only as much as is asked for above. A shape that recurses further than those takes more.
 - **The compiled code.** The proofs are about the source. So each method is also compared with a plain copy on every small shape and on larger ones, including primes. test/large.sh checks an optimized build on about 60 million items, and slow/huge.sh on over 2^32.
 
 Speed is only measured, by the benchmark. Nothing checks that the prefetches fetch what's needed next.

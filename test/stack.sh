@@ -13,19 +13,6 @@ mkdir -p tmp
 folder=$(mktemp -d tmp/stack_XXXXXX)
 trap 'rm -r "$folder"' EXIT
 
-cat >"$folder/probe.stet" <<'END'
-import transpose
-
-fn run<T: Plain>(rows: Size, columns: Size, spare: Size, item: T) {
-  var items = List.filled(rows * columns, item), scratch = List.filled(spare, item)
-  _ = transpose.in_place(edit items, rows, columns, edit scratch) catch e { panic("{e}") }
-}
-
-export fn of_1(rows: Size, columns: Size, spare: Size) { run(rows, columns, spare, u8(0)) }
-export fn of_8(rows: Size, columns: Size, spare: Size) { run(rows, columns, spare, 0.0) }
-export fn of_1024(rows: Size, columns: Size, spare: Size) { run(rows, columns, spare, [0.0; 128]) }
-END
-
 cat >"$folder/host.c" <<'END'
 #include "probe.h"
 #include <pthread.h>
@@ -34,17 +21,16 @@ cat >"$folder/host.c" <<'END'
 #include <string.h>
 
 enum { fixed_bytes = 16 * 1024, items = 700, pattern = 0xa5 };
+enum { thread_bytes = 128 * 1024, thread_items = 1400 };
 
-typedef struct { int64_t item_size, rows, columns, spare; } Call;
+typedef struct { int64_t rows, columns, spare; } Call;
 
 static _Alignas(4096) unsigned char stack[4 << 20];
 static size_t used;
 
 static void *make_call(void *argument) {
   Call call = *(Call *)argument;
-  if (call.item_size == 1) probe_of_1(call.rows, call.columns, call.spare);
-  if (call.item_size == 8) probe_of_8(call.rows, call.columns, call.spare);
-  if (call.item_size == 1024) probe_of_1024(call.rows, call.columns, call.spare);
+  probe_run(call.rows, call.columns, call.spare);
   return NULL;
 }
 
@@ -83,34 +69,43 @@ int main(void) {
     {100, 100}, {13, 17}, {3, 4099}, {15, 2000}, {131, 307}, {128, 192}, {233, 377},
     {987, 1597}, {4181, 6765}, {6007, 10007}, {3, 4000037}, {1009, 20011},
   };
-  static const int64_t item_sizes[] = {1, 8, 1024};
-  int failed = 0;
-  for (int k = 0; k < 3; k++) {
-    int64_t item_size = item_sizes[k];
-    size_t most = 0, limit = fixed_bytes + items * item_size;
-    for (size_t s = 0; s < sizeof shapes / sizeof *shapes; s++) {
-      int64_t rows = shapes[s][0], columns = shapes[s][1];
-      if (rows * columns * item_size > 256 << 20) continue;
-      for (int way = 0; way < 4; way++) {
-        int64_t spare = way & 1 ? columns : 0;
-        Call call = way & 2 ? (Call){item_size, rows, columns, spare}
-                            : (Call){item_size, columns, rows, spare};
-        size_t bytes = measure(call);
-        if (bytes > most) most = bytes;
-        run_within(limit, call);
-      }
+  size_t most = 0, limit = fixed_bytes + items * ITEM_SIZE;
+  for (size_t s = 0; s < sizeof shapes / sizeof *shapes; s++) {
+    int64_t rows = shapes[s][0], columns = shapes[s][1];
+    if (rows * columns * ITEM_SIZE > 256 << 20) continue;
+    for (int way = 0; way < 4; way++) {
+      int64_t spare = way & 1 ? columns : 0;
+      Call call = way & 2 ? (Call){rows, columns, spare} : (Call){columns, rows, spare};
+      size_t bytes = measure(call);
+      if (bytes > most) most = bytes;
+      run_within(thread_bytes + thread_items * ITEM_SIZE, call);
     }
-
-    printf("items of %d bytes: %zu bytes of stack, of %zu allowed\n", (int)item_size, most, limit);
-
-    // The cycles' buffer alone has 512 items, so less than that means that the measure is broken.
-    if (most > limit || most < 512 * (size_t)item_size) failed = 1;
   }
 
-  return failed;
+  printf("items of %d bytes: %zu bytes of stack, of %zu allowed\n", ITEM_SIZE, most, limit);
+
+  // The cycles' buffer alone has 512 items, so less than that means that the measure is broken.
+  return most > limit || most < 512 * ITEM_SIZE;
 }
 END
 
-stet build --lib c "$folder/probe.stet" -o "$folder/out"
-cc -O2 -iquote "$folder/out" "$folder/host.c" "$folder/out/libprobe.a" -pthread -Wl,-z,now -o "$folder/host"
-"$folder/host"
+# Takes an item's size, and an item. The runtime's reserve depends on a library's widest item, so
+# each gets a library of its own.
+check() {
+  cat >"$folder/probe.stet" <<END
+import transpose
+
+export fn run(rows: Size, columns: Size, spare: Size) {
+  var items = List.filled(rows * columns, $2), scratch = List.filled(spare, $2)
+  _ = transpose.in_place(edit items, rows, columns, edit scratch) catch e { panic("{e}") }
+}
+END
+  out="$folder/out_$1"
+  stet build --lib c "$folder/probe.stet" -o "$out"
+  cc -O2 -DITEM_SIZE="$1" -iquote "$out" "$folder/host.c" "$out/libprobe.a" -pthread -Wl,-z,now -o "$out/host"
+  "$out/host"
+}
+
+check 1 'u8(0)'
+check 8 '0.0'
+check 1024 '[0.0; 128]'
