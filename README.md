@@ -61,7 +61,7 @@ So scratch seldom buys speed, and if memory is short, pass none. Cycles are clea
 
 ## What's proved
 These hold of the tuned code itself, for every shape and any amount of scratch:
-- After `in_place`, the item that was at row r and column c is at row c and column r, bit for bit, whichever method ran.
+- After `in_place`, the item that was at row r and column c is at row c and column r, unchanged, whichever method ran.
 - Transposing twice restores the original, even with different scratch (proved.stet).
 - It fails exactly when the slice has the wrong size, and then changes nothing.
 - It ends, and never panics unless the stack runs out. The cuts recurse fewer than 120 calls deep, and the margins within them fewer than 60.
@@ -78,6 +78,7 @@ The lemmas are in src/proofs/, and src/grid.stet has the terms that they share. 
 
 ## What's only tested
 - **Other item types.** Arrays and optionals are compared with a plain copy by every method, and test/wide.sh runs items of 64 KB and 128 KB.
+- **A NaN's bits.** The proofs tell 0 from -0, but count all NaNs as one. test/nans.sh checks that native code keeps each one's sign and payload. A JavaScript build can turn a signaling F32 NaN into a quiet one, so pass the bits as integers if that matters.
 - **The stack.** test/stack.sh measures it on matrices of up to 60 million items, and runs them on a thread with only as much as is asked for above. A shape that recurses further than those takes more.
 - **The compiled code.** The proofs are about the source. So each method is also compared with a plain copy on every small shape and on larger ones, including primes. test/large.sh checks an optimized build on about 60 million items, and slow/huge.sh on over 2^32.
 
