@@ -81,6 +81,7 @@ pub fn plan(rows: Size, columns: Size, spare: Size) -> Plan {
 pub fn useful_scratch(rows: Size, columns: Size) -> Size {
   claim every spare: Size { plan(rows, columns, spare).scratch <= result }
   claim plan(rows, columns, result).scratch == result
+  claim never panics
 
   plan(rows, columns, 1 << 56).scratch
 }

@@ -15,6 +15,12 @@ test "a slice of the wrong size is refused, and left alone" {
   expect items == [1, 2, 3, 4, 5, 6]
 }
 
+test "a refusal says what was asked for, and what was given" {
+  var items = [1, 2, 3, 4, 5], scratch = List<Int>()
+  report = ("{in_place(edit items, 2, 3, edit scratch)}") catch e { "{e}" }
+  expect report == "5 items don't make a matrix of 2 by 3"
+}
+
 test "transposing twice restores the original" {
   rows = each(0..8)
   columns = each(0..8)
