@@ -12,6 +12,10 @@
 - **How wide may an item be?** The spec doesn't say. A call keeps up to 700 items on the stack, and
   generic code can't ask how large one is, so items of over 64 KB need a build with `--stack`.
   Smaller buffers would raise that limit, but every caller's runs would be shorter.
+- **Should a caller be able to say `must not panic`?** The spec doesn't say. Here its release is
+  refused, since that line doesn't use `in_place`'s claim. To allow it, about 15 guards in the inner
+  loops would each need a proof of their own, and the recursions a measure that isn't a spec
+  function, such as `bit_width()`.
 - **May a call use several threads?** The spec doesn't say. Here it doesn't, since starting them
   allocates, which rule 4 forbids.
 

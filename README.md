@@ -70,9 +70,9 @@ These hold of the tuned code itself, for every shape and any amount of scratch:
 - The planner never asks for more scratch than it was given, or than the longer side, and asks for none for `:tiles` or `:nothing`. It picks shuffles only if the longer side fits in it. It never panics, and picks each method for exactly the cases under "Chosen for".
 - It never allocates. The compiler checks that for native code, and not for JavaScript.
 
-The proofs stop at the item types that this package uses: Int, F64, F32, u16, u8 and a record of two F64s, and for the round trip, Int alone. The code never looks inside an item. To have them proved for another type, claim what you need of a function of your own that calls `in_place`.
+The proofs stop at the item types that this package uses: Int, F64, F32, u16, u8 and a record of two F64s, and for the round trip and the method that was called, Int alone. The code never looks inside an item. To have them proved for another type, claim what you need of a function of your own that calls `in_place`.
 
-`stet add` still reports about 70 guards and one loop, since it searches only briefly, and doesn't use these proofs. Those guards stay in your build as run-time checks, but are proved never to fail for the types above.
+`stet add` still reports about 70 guards and one loop, since it searches only briefly, and doesn't use these proofs. Those guards stay in your build as run-time checks, but are proved never to fail for the types above. Even so, a release refuses a caller that says `must not panic`. A function of yours can say `claim never panics except ["deep recursion"]` instead.
 
 The lemmas are in src/proofs/, and src/grid.stet has the terms that they share. `stet doc src/cuts.stet --code` prints a module without its proofs.
 
