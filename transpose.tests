@@ -21,6 +21,13 @@ test "a refusal says what was asked for, and what was given" {
   expect report == "5 items don't make a matrix of 2 by 3"
 }
 
+test "a single item is refused in the singular, and left alone" {
+  var items = [7], scratch = List<Int>()
+  report = ("{in_place(edit items, 2, 3, edit scratch)}") catch e { "{e}" }
+  expect report == "1 item doesn't make a matrix of 2 by 3"
+  expect items == [7]
+}
+
 test "transposing twice restores the original" {
   rows = each(0..8)
   columns = each(0..8)
