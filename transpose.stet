@@ -15,7 +15,10 @@ pub type Plan = planner.Plan
 pub data WrongSize { rows: Size, columns: Size, size: Size }
 
 WrongSize is Shown {
-  fn text(self) -> Text { "{@size} items don't make a matrix of {@rows} by {@columns}" }
+  fn text(self) -> Text {
+    subject = if @size == 1 { "1 item doesn't" } else { "{@size} items don't" }
+    "{subject} make a matrix of {@rows} by {@columns}"
+  }
 }
 
 // Transposes a matrix that's stored row by row. Afterward the slice holds `columns` rows of `rows`

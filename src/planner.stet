@@ -14,7 +14,7 @@ pub data Plan { method: Method, scratch: Size = 0 }
 
 pub Plan is Shown {
   fn text(self) -> Text {
-    amount = if @scratch == 0 { "no scratch" } else { "{@scratch.with_commas()} items of scratch" }
+    amount = if @scratch == 0 { "no scratch" } else { "{@scratch.with_noun("item")} of scratch" }
     "{@method.description}, with {amount}"
   }
 }
