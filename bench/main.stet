@@ -3,12 +3,32 @@
 //
 // With no arguments, it tries each table below with all the useful scratch, with 4,096 items of it
 // and with none. To time one case, pass ROWS COLUMNS SCRATCH, and then ITEM and SECONDS if you
-// like.
+// like. If SCRATCH is the word `shuffles`, those are run even where the planner would pick cycles.
 import transpose
+import ../src/shuffles
 
 type Item = f64 | f32 | complex | u16 | u8
 data Complex { re: F64, im: F64 }
 data Table { item: Item, rows: Size, columns: Size }
+
+// Either the planner chooses, with this much scratch to spare, or the shuffles are called directly.
+type Route = planned(Size) | shuffles
+
+fn Route.plan(self, rows: Size, columns: Size) -> transpose.Plan {
+  match self {
+    :planned(spare) => transpose.plan(rows, columns, spare)
+    :shuffles => transpose.Plan { method: :shuffles, scratch: max(rows, columns) }
+  }
+}
+
+fn Route.run<T: Plain>(self, edit items: [T], rows: Size, columns: Size, edit scratch: [T]) {
+  if self is :shuffles {
+    if scratch.size < max(rows, columns) { panic("shuffles need scratch for the longer side") }
+    shuffles.transpose(edit items, rows, columns, edit scratch)
+  } else {
+    _ = transpose.in_place(edit items, rows, columns, edit scratch) catch e { panic("{e}") }
+  }
+}
 
 const tables: List<Table> = [
   Table { item: :f64, rows: 10_007, columns: 10_007 },
@@ -33,44 +53,45 @@ fn scrambled(position: Int, bits: u8) -> u64 {
   (u64(position) *% 0x9e37_79b9_7f4a_7c15) >> (64 - bits)
 }
 
-fn time_table(shape: Table, spare: Size, duration: Duration) {
+fn time_table(shape: Table, route: Route, duration: Duration) {
   match shape.item {
-    :f64 => time_items(shape, spare, duration, at => F64(at))
-    :f32 => time_items(shape, spare, duration, at => F32(scrambled(at, 24)))
-    :complex => time_items(shape, spare, duration, at => Complex { re: F64(at), im: -F64(at) })
-    :u16 => time_items(shape, spare, duration, at => u16(scrambled(at, 16)))
-    :u8 => time_items(shape, spare, duration, at => u8(scrambled(at, 8)))
+    :f64 => time_items(shape, route, duration, at => F64(at))
+    :f32 => time_items(shape, route, duration, at => F32(scrambled(at, 24)))
+    :complex => time_items(shape, route, duration, at => Complex { re: F64(at), im: -F64(at) })
+    :u16 => time_items(shape, route, duration, at => u16(scrambled(at, 16)))
+    :u8 => time_items(shape, route, duration, at => u8(scrambled(at, 8)))
   }
 }
 
 // Prints the time of one transpose, from the fastest round, since other programs slow some down.
 fn time_items<T: Plain + Equal>(
   shape: Table,
-  spare: Size,
+  route: Route,
   duration: Duration,
   item_at: pure fn(Int) -> T,
 ) {
   Table { rows, columns, .. } = shape
+  spare = if route is :planned(offered) { offered } else { max(rows, columns) }
   var items = List.filled_by(rows * columns, at => item_at(at))
   var scratch = List.filled(spare, item_at(0))
 
   // The first round is checked halfway too. Doing nothing would pass the last check.
-  _ = transpose.in_place(edit items, rows, columns, edit scratch) catch e { panic("{e}") }
+  route.run(edit items, rows, columns, edit scratch)
   check(items, columns, rows, (c, r) => item_at(r * columns + c))
-  _ = transpose.in_place(edit items, columns, rows, edit scratch) catch e { panic("{e}") }
+  route.run(edit items, columns, rows, edit scratch)
 
   // A small table takes many trips in a round, so that reading the clock doesn't count.
   trips = 100_000 / (items.size + 100) + 1
   seconds = fastest_round(duration, () => {
     for _ in 0..trips {
-      _ = transpose.in_place(edit items, rows, columns, edit scratch) catch e { panic("{e}") }
-      _ = transpose.in_place(edit items, columns, rows, edit scratch) catch e { panic("{e}") }
+      route.run(edit items, rows, columns, edit scratch)
+      route.run(edit items, columns, rows, edit scratch)
     }
   })
 
   check(items, rows, columns, (r, c) => item_at(r * columns + c))
   nanoseconds = seconds * 1e9 / F64(2 * trips * max(items.size, 1))
-  plan = transpose.plan(rows, columns, spare)
+  plan = route.plan(rows, columns)
   Console.print("{nanoseconds.to_fixed(2).pad_start(6)} ns an item  {plan}")
 }
 
@@ -100,13 +121,13 @@ fn time_every_table() {
     var plans = List<transpose.Plan>()
     for spare in [transpose.useful_scratch(rows, columns), 4096, 0] {
       plan = transpose.plan(rows, columns, spare)
-      if not plans.has(plan) { time_table(shape, spare, 2s) }
+      if not plans.has(plan) { time_table(shape, :planned(spare), 2s) }
       plans.push(plan)
     }
   }
 }
 
-data Case { shape: Table, spare: Size, duration: Duration }
+data Case { shape: Table, route: Route, duration: Duration }
 
 fn parse_case(args: [Text]) -> Case? {
   [rows, columns, spare, ..] = args else return none
@@ -114,7 +135,7 @@ fn parse_case(args: [Text]) -> Case? {
   seconds = try (args.get(4) else "0").to_int()
   Case {
     shape: Table { item, rows: try parse_size(rows), columns: try parse_size(columns) },
-    spare: try parse_size(spare),
+    route: if spare == "shuffles" { :shuffles } else { :planned(try parse_size(spare)) },
     duration: Duration.from_seconds(seconds),
   }
 }
@@ -126,9 +147,9 @@ fn main() -> u8 {
   if args.is_empty() {
     time_every_table()
   } else if parse_case(args) is some(chosen) {
-    time_table(chosen.shape, chosen.spare, chosen.duration)
+    time_table(chosen.shape, chosen.route, chosen.duration)
   } else {
-    Log.line("usage: bench [ROWS COLUMNS SCRATCH [f64|f32|complex|u16|u8 [SECONDS]]]")
+    Log.line("usage: bench [ROWS COLUMNS SCRATCH|shuffles [f64|f32|complex|u16|u8 [SECONDS]]]")
     return 2
   }
 

@@ -1,15 +1,16 @@
 // Runs each method on over 2^32 bytes, where positions outgrow 32 bits and rows outnumber the
 // marks. It needs 4.4 GB of memory, and a few minutes.
 import transpose
+import ../src/shuffles
 
 // Bytes have to repeat, so they're scrambled. A misplaced one is noticed 255 times in 256.
 fn byte_at(position: Int) -> u8 { u8((u64(position) *% 0x9e37_79b9_7f4a_7c15) >> 56) }
 
-fn check(rows: Size, columns: Size, spare: Size) {
-  var items = List.filled_by(rows * columns, at => byte_at(at)), scratch = List.filled(spare, u8(0))
+fn check(rows: Size, columns: Size, how: Str, run: fn(edit [u8])) {
+  var items = List.filled_by(rows * columns, at => byte_at(at))
   start = Clock.monotonic()
-  plan = transpose.in_place(edit items, rows, columns, edit scratch)
-  Console.print("{rows} by {columns}: {plan}, in {Clock.monotonic() - start}")
+  run(edit items)
+  Console.print("{rows} by {columns}: {how}, in {Clock.monotonic() - start}")
   for c in 0..columns {
     for r, item in items.chunk(c, rows) {
       if item != byte_at(r * columns + c) { panic("row {r}, column {c} was misplaced") }
@@ -17,11 +18,27 @@ fn check(rows: Size, columns: Size, spare: Size) {
   }
 }
 
+fn check_planned(method: transpose.Method, rows: Size, columns: Size, spare: Size) {
+  check(rows, columns, "{transpose.plan(rows, columns, spare)}", (edit items) => {
+    var scratch = List.filled(spare, u8(0))
+    plan = transpose.in_place(edit items, rows, columns, edit scratch) catch e { panic("{e}") }
+    if plan.method != method { panic("this case is for {method.name}, but it took {plan}") }
+  })
+}
+
+// Runs the shuffles, whatever the planner would pick.
+fn check_shuffles(rows: Size, columns: Size) {
+  check(rows, columns, "shuffles, called directly", (edit items) => {
+    var scratch = List.filled(max(rows, columns), u8(0))
+    shuffles.transpose(edit items, rows, columns, edit scratch)
+  })
+}
+
 fn main() {
-  check(65_537, 65_537, 0)
-  check(65_537, 65_539, 65_539)
-  check(66_000, 65_700, 66_000)
-  check(66_000, 65_700, 0)
-  check(1_431_655_777, 3, 4096)
-  check(65_537, 65_539, 0)
+  check_planned(:tiles, 65_537, 65_537, 0)
+  check_planned(:shuffles, 65_537, 65_539, 65_539)
+  check_shuffles(66_000, 65_700)
+  check_planned(:cycles, 66_000, 65_700, 0)
+  check_planned(:cycles, 1_431_655_777, 3, 4096)
+  check_planned(:cycles, 65_537, 65_539, 0)
 }

@@ -67,7 +67,7 @@ int main(void) {
   // Each method's paths, and then shapes whose cuts and margins recurse many times.
   static const int64_t shapes[][2] = {
     {100, 100}, {13, 17}, {3, 4099}, {15, 2000}, {131, 307}, {128, 192}, {233, 377},
-    {987, 1597}, {4181, 6765}, {6007, 10007}, {3, 4000037}, {1009, 20011},
+    {987, 1597}, {4181, 6765}, {6007, 10007}, {3, 999983}, {3, 4000037}, {1009, 20011},
   };
   size_t most = 0, limit = fixed_bytes + items * ITEM_SIZE;
   for (size_t s = 0; s < sizeof shapes / sizeof *shapes; s++) {
