@@ -112,6 +112,67 @@ test "a small matrix uses just the scratch that its plan names" (rows: u8, colum
   expect scratch_used(rows, columns, spare) == plan(rows, columns, spare).scratch
 }
 
+test "a large common factor or a thin shape takes cycles, and their neighbors don't" {
+  (rows, columns, spare, report) = each(
+    (4096, 16_384, 16_384, "cycle following, with no scratch"),
+    (128, 384, 384, "cycle following, with no scratch"),
+    (127, 381, 381, "row and column shuffles, with 381 items of scratch"),
+    (254, 381, 381, "row and column shuffles, with 381 items of scratch"),
+    (128, 65_536, 20_000, "cycle following, with no scratch"),
+    (256, 256, 0, "tiled swaps, with no scratch"),
+    (256, 256, 65_536, "tiled swaps, with no scratch"),
+    (0, 128, 128, "nothing to move, with no scratch"),
+    (1, 1_000_000, 1_000_000, "nothing to move, with no scratch"),
+    (20_000_003, 3, 20_000_003, "cycle following, with 768 items of scratch"),
+    (20_000_003, 3, 600, "cycle following, with 600 items of scratch"),
+    (2, 28_800_000, 28_800_000, "cycle following, with no scratch"),
+    (8, 1_000_000, 1_000_000, "cycle following, with 2,048 items of scratch"),
+    (8, 999_999, 1_000_000, "row and column shuffles, with 999,999 items of scratch"),
+    (9, 1_000_000, 1_000_000, "row and column shuffles, with 1,000,000 items of scratch"),
+    (6007, 10_007, 10_007, "row and column shuffles, with 10,007 items of scratch"),
+    (6007, 10_007, 10_006, "cycle following, with no scratch"),
+  )
+
+  expect "{plan(rows, columns, spare)}" == report
+  expect "{plan(columns, rows, spare)}" == report
+}
+
+test "a shape that always takes cycles has little useful scratch, or none" {
+  (rows, columns, useful) = each((4096, 16_384, 0), (20_000_003, 3, 768), (2, 28_800_000, 0))
+  expect useful_scratch(rows, columns) == useful
+  expect useful_scratch(columns, rows) == useful
+}
+
+test "a thin shape's plan is the same with room for its longer side as without" (more: u32) {
+  (shorter, longer) = (each(2..=8), 1_000_000 + Int(more))
+  expect plan(shorter, longer, each(longer, 1 << 56)) == plan(shorter, longer, longer - 1)
+}
+
+test "a plan is the same with the sides swapped" (rows: u32, columns: u32, spare: Size) {
+  factor = each(1, 127, 128)
+  expect plan(factor * rows, factor * columns, spare)
+    == plan(factor * columns, factor * rows, spare)
+}
+
+test "a matrix with a large common factor leaves all of the scratch alone" {
+  var items = plain.numbered(128, 384), scratch = List.filled(384, -1)
+  expect "{in_place(edit items, 128, 384, edit scratch)}" == "cycle following, with no scratch"
+  expect items[..3] == [0, 384, 768] and items[128] == 1
+  expect items == plain.transposed(plain.numbered(128, 384), 128, 384)
+  expect "{in_place(edit items, 384, 128, edit scratch)}" == "cycle following, with no scratch"
+  expect items == plain.numbered(128, 384)
+  expect scratch.all(item => item == -1)
+}
+
+test "a thin matrix leaves alone the scratch beyond its plan's" {
+  (rows, columns) = each((3, 1_000_000), (1_000_000, 3))
+  var items = plain.numbered(rows, columns), scratch = List.filled(1_000_000, -1)
+  expected = plain.transposed(items, rows, columns)
+  expect in_place(edit items, rows, columns, edit scratch) == Plan { method: :cycles, scratch: 768 }
+  expect items == expected
+  expect scratch[768..].all(item => item == -1)
+}
+
 // These take tiles, shuffles both ways, and the `:cycles` method's ways to do without a cycle.
 const other_cases: List<(Size, Size, Size)> = [
   (19, 19, 0),
@@ -170,7 +231,9 @@ test "the planner handles the largest sides, without a matrix" {
   expect plan(largest, largest, 0) == Plan { method: :tiles }
   expect plan(largest, largest - 1, largest) == Plan { method: :shuffles, scratch: largest }
   expect plan(largest, largest - 1, largest - 1) == Plan { method: :cycles }
-  expect useful_scratch(largest, 2) == largest
+  expect useful_scratch(largest, 9) == largest
+  expect useful_scratch(largest, 2) == 0
+  expect useful_scratch(largest, largest / 2) == 0
 }
 
 test "an empty matrix takes no time, however long its other side" {

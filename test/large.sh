@@ -29,7 +29,12 @@ check "row and column shuffles, with 8,192 items of scratch" 4032 8192 8192 comp
 check "cycle following, with no scratch" 2 28800000 0 f32
 check "cycle following, with no scratch" 10007 6007 0 u8
 
-# These call the shuffles directly, so they're checked whatever the planner picks for such shapes.
+# A large common factor or a thin shape takes cycles, though there's room for shuffles.
+check "cycle following, with no scratch" 10000 6000 1000000
+check "cycle following, with 768 items of scratch" 20000003 3 20000003
+check "cycle following, with no scratch" 4096 8192 8192 complex
+
+# So the shuffles are called directly, to check them on such shapes too.
 check "row and column shuffles, with 10,000 items of scratch" 10000 6000 shuffles
 check "row and column shuffles, with 20,000,003 items of scratch" 20000003 3 shuffles
 check "row and column shuffles, with 8,192 items of scratch" 4096 8192 shuffles complex
