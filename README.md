@@ -34,30 +34,38 @@ Wider items need more than a program's default stack of 64 MiB, so build with `-
 |-|-|-|
 | `:nothing` | One row, one column or no items | These are stored just as their transposes are. |
 | `:tiles` | A square | Swaps tiles across the diagonal, 8 by 8 items at a time. It needs no scratch. |
-| `:shuffles` | A rectangle, with scratch for its longer side | Shuffles items within single rows, and then within columns, 8 by 8 items at a time. If the sides have a common factor, it then shifts the rows. |
-| `:cycles` | A rectangle, with less scratch than that | Transposes squares or small pieces of the matrix where they lie, which lines up runs of neighboring items, and moves those along cycles of positions. It needs no scratch. A matrix that fits in its buffer of 512 items is a single piece. |
+| `:shuffles` | A rectangle with scratch for its longer side, unless it has a large factor or is thin | Shuffles items within single rows, and then within columns, 8 by 8 items at a time. If the sides have a common factor, it then shifts the rows. |
+| `:cycles` | Any other rectangle | Transposes squares or small pieces of the matrix where they lie, which lines up runs of neighboring items, and moves those along cycles of positions. It needs no scratch. A matrix that fits in its buffer of 512 items is a single piece. |
 
-These are nanoseconds per item, on one core of a Xeon server, where one pass over a large table of F64 takes about 0.6. To measure your own machine, run `stet build bench/main.stet -o tmp/bench && tmp/bench`.
+A rectangle's sides differ, and are both over 1. Two kinds take cycles whatever scratch is offered, either way round:
+- One has a **large factor** if its sides' greatest common factor is 128 or more. It takes no scratch.
+- One is **thin** if its shorter side is at most 8 and its longer is at least 1,000,000. It takes at most 2,048 items of scratch, and offering its longer side or more gets the same plan as one item less than that side.
+
+The planner can't see how wide an item is, so this rule sometimes picks the slower method, as for some tables of 16-byte items.
+
+These are nanoseconds per item, on one core of a Xeon server. To measure your own machine, run `stet build bench/main.stet -o tmp/bench && tmp/bench`.
 
 | Shape | Items | All the useful scratch | 4,096 items of scratch | No scratch |
 |-|-|-:|-:|-:|
-| 10,007 by 10,007 | F64 | 0.6 | 0.6 | 0.6 |
-| 8,192 by 8,192 | F64 | 1.3 | 1.3 | 1.3 |
-| 12,000 by 8,000 | F64 | 2.2 | 1.2 | 1.2 |
-| 4,096 by 16,384 | F64 | 4.4 | 1.7 | 1.7 |
-| 9,973 by 10,007 | F64 | 2.3 | 2.2 | 2.2 |
-| 1,009 by 100,003 | F64 | 2.4 | 2.2 | 2.3 |
-| 1,000,000 by 64 | F64 | 2.6 | 2.2 | 2.2 |
-| 500,009 by 101 | F64 | 2.1 | 2.4 | 2.0 |
-| 20,000,003 by 3 | F64 | 1.8 | 1.6 | 1.7 |
-| 8,192 by 8,192 | F32 | 0.8 | 0.8 | 0.8 |
-| 50,257 by 768 | F32 | 1.2 | 1.3 | 1.2 |
-| 2 by 28,800,000 | F32 | 1.1 | 0.7 | 0.7 |
-| 4,096 by 8,192 | Two F64s | 6.1 | 4.1 | 4.1 |
-| 30,000 by 2,001 | u16 | 1.1 | 0.7 | 0.8 |
-| 16,384 by 16,384 | u8 | 0.7 | 0.7 | 0.7 |
+| 10,007 by 10,007 | F64 | 0.9 | 0.9 | 0.9 |
+| 8,192 by 8,192 | F64 | 1.6 | 1.6 | 1.6 |
+| 12,000 by 8,000 | F64 | 2.2 | 2.2 | 2.2 |
+| 4,096 by 16,384 | F64 | 2.6 | 2.6 | 2.6 |
+| 9,973 by 10,007 | F64 | 3.0 | 3.1 | 3.1 |
+| 1,009 by 100,003 | F64 | 3.1 | 3.0 | 3.3 |
+| 1,000,000 by 64 | F64 | 3.9 | 3.2 | 3.2 |
+| 500,009 by 101 | F64 | 2.6 | 2.9 | 3.0 |
+| 20,000,003 by 3 | F64 | 2.3 | 2.3 | 2.2 |
+| 8,192 by 8,192 | F32 | 1.0 | 1.0 | 1.0 |
+| 50,257 by 768 | F32 | 1.5 | 1.7 | 1.8 |
+| 2 by 28,800,000 | F32 | 1.1 | 1.1 | 1.1 |
+| 4,096 by 8,192 | Two F64s | 6.6 | 6.6 | 6.6 |
+| 30,000 by 2,001 | u16 | 1.5 | 1.0 | 1.0 |
+| 16,384 by 16,384 | u8 | 0.8 | 0.8 | 0.8 |
 
-So scratch seldom buys speed, and if memory is short, pass none. Cycles are clearly faster if the sides share a large factor. Shuffles can be faster if no large square nearly divides both sides, as in 6,007 by 10,007 (2.0 against 2.8).
+So scratch seldom buys speed, and if memory is short, pass none. Shuffles can be faster if no large square nearly divides both sides, as in 6,007 by 10,007 (2.4 against 3.9).
+
+To time the shuffles on a shape that takes cycles, run `tmp/bench 4096 16384 shuffles f64 2`. They take 6.2 there, and 1.8 on the 2 by 28,800,000 above. But on 8 by 4,000,037, of two F64s, they take 5.9 where cycles take 7.0.
 
 ## What's proved
 These hold of the tuned code itself, for every shape and any amount of scratch:
@@ -67,7 +75,7 @@ These hold of the tuned code itself, for every shape and any amount of scratch:
 - It ends, and never panics unless the stack runs out. The cuts recurse fewer than 120 calls deep, and the margins within them fewer than 60.
 - The method that it reports is the one that it called, and it called no other, except that cycles use tiles for their squares. Its plan is the one that `plan` gives, and it leaves alone any scratch beyond that plan's.
 - The runs that cycles move never overlap.
-- The planner never asks for more scratch than it was given, or than the longer side, and asks for none for `:tiles` or `:nothing`. It picks shuffles only if the longer side fits in it. It never panics, and picks each method for exactly the cases under "Chosen for".
+- The planner never asks for more scratch than it was given, or than the longer side, and asks for none for `:tiles`, `:nothing` or a rectangle with a large factor, and at most 2,048 items for a thin one. It picks shuffles only if the longer side fits in it. It never panics, and picks each method for exactly the cases under "Chosen for".
 - It never allocates. The compiler checks that for native code, and not for JavaScript.
 
 The proofs stop at the item types that this package uses: Int, F64, F32, u16, u8 and a record of two F64s, and for the round trip and the method that was called, Int alone. The code never looks inside an item. To have them proved for another type, claim what you need of a function of your own that calls `in_place`.
@@ -80,6 +88,7 @@ The lemmas are in src/proofs/, and src/grid.stet has the terms that they share. 
 - **Other item types.** Arrays and optionals are compared with a plain copy by every method, and test/wide.sh runs items of 64 KB and 128 KB.
 - **A NaN's bits.** The proofs tell 0 from -0, but count all NaNs as one. test/nans.sh checks that native code keeps each one's sign and payload. A JavaScript build can turn a signaling F32 NaN into a quiet one, so pass the bits as integers if that matters.
 - **The stack.** test/stack.sh measures it on matrices of up to 60 million items, and runs them on a thread with only as much as is asked for above. A shape that recurses further than those takes more.
-- **The compiled code.** The proofs are about the source. So each method is also compared with a plain copy on every small shape and on larger ones, including primes. test/large.sh checks an optimized build on about 60 million items, and slow/huge.sh on over 2^32.
+- **The compiled code.** The proofs are about the source. So each method is also compared with a plain copy on every small shape and on larger ones, including primes. test/large.sh checks an optimized build on about 60 million items, and slow/huge.sh on over 2^32. Both also call the shuffles directly, on shapes that the planner gives to cycles.
+- **Just how much scratch cycles ask for,** within the limits above. That includes a thin rectangle's plan being the same with room for its longer side as with one item less.
 
 Speed is only measured, by the benchmark. Nothing checks that the prefetches fetch what's needed next.
