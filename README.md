@@ -43,7 +43,7 @@ A rectangle's sides differ, and are both over 1. Two kinds take cycles whatever 
 
 The planner can't see how wide an item is, so this rule sometimes picks the slower method, as for some tables of 16-byte items.
 
-These are nanoseconds per item, on one core of a Xeon server. To measure your own machine, run `stet build bench/main.stet -o tmp/bench && tmp/bench`.
+These are nanoseconds per item, on one core of a Xeon server, where a time can vary by 40% between runs. To measure your own machine, run `stet build bench/main.stet -o tmp/bench && tmp/bench`.
 
 | Shape | Items | All the useful scratch | 4,096 items of scratch | No scratch |
 |-|-|-:|-:|-:|
@@ -65,7 +65,7 @@ These are nanoseconds per item, on one core of a Xeon server. To measure your ow
 
 So scratch seldom buys speed, and if memory is short, pass none. Shuffles can be faster if no large square nearly divides both sides, as in 6,007 by 10,007 (2.4 against 3.9).
 
-To time the shuffles on a shape that takes cycles, run `tmp/bench 4096 16384 shuffles f64 2`. They take 6.2 there, and 1.8 on the 2 by 28,800,000 above. But on 8 by 4,000,037, of two F64s, they take 5.9 where cycles take 7.0.
+To time the shuffles on a shape that takes cycles, run `tmp/bench 4096 16384 shuffles f64 2`. They take 6.2 there, and 1.8 on the 2 by 28,800,000 above. But on 8 by 4,000,037, of two F64s, their best of four runs took 5.3, and that of cycles 6.6.
 
 ## What's proved
 These hold of the tuned code itself, for every shape and any amount of scratch:
