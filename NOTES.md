@@ -20,8 +20,12 @@ None are open. The owner has decided these:
    plan's is left alone. The planner always has a method, even if I gave it none.
 4. Nothing is allocated behind my back.
 5. The method that's reported is the one that ran.
-6. If my call is refused, my matrix is as I left it.
+6. If my call is refused, my matrix or array, and my scratch, are as I left them.
 7. A call ends, and if it has the stack that README.md asks for, it doesn't panic.
+8. When I reorder an array's axes, every item ends, unchanged, where the order puts it, and the
+   inverse order gives me back what I started with.
+9. A reordering's steps are the ones that ran. They stay within the scratch that I gave, and
+   scratch beyond the plan's is left alone.
 
 ## Other rules
 - A side may be 0. The slice then has to be empty, and the other side may be any size.
@@ -33,3 +37,11 @@ None are open. The owner has decided these:
 - A message words a count of 1 in the singular: "1 item doesn't make a matrix of 2 by 3".
 - `:cycles` names a method, and not each of its steps. A matrix that fits in the buffer, or that's
   one square and a margin, may be transposed by it without following any cycle.
+- A step whose runs are longer than 1 has runs of at least 64, and its method is `:cycles`. So a
+  last axis that stays last, but is shorter than that, moves away and back.
+- Where a reordering needs several steps, they're picked by a rough estimate of their time, from the
+  sides and the order alone. They aren't always the fewest.
+- An order is bad if it's too short or too long, repeats an axis, or has a number that isn't an
+  axis, such as a negative one. It's checked even if a side is 0.
+- A refusal gives the sides as I did, with any of 1, and writes its numbers without commas. A
+  printed plan has commas, and lists its steps, but not the new sides.
