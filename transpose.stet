@@ -4,6 +4,7 @@ pub module
 
 import ./src/cuts
 import ./src/grid
+import ./src/methods
 import ./src/planner
 import ./src/shuffles
 import ./src/tiles
@@ -52,14 +53,7 @@ pub fn in_place<T: Plain>(edit items: [T], rows: Size, columns: Size, edit scrat
 
   if rows.checked_mul(columns) != items.size { fail WrongSize { rows, columns, size: items.size } }
   chosen = plan(rows, columns, scratch.size)
-  edit lent = scratch[..chosen.scratch]
-  match chosen.method {
-    :nothing => {}
-    :tiles => tiles.transpose(edit items, rows, columns)
-    :shuffles => shuffles.transpose(edit items, rows, columns, edit lent)
-    :cycles => cuts.transpose(edit items, rows, columns, edit lent)
-  }
-
+  methods.follow(chosen, edit items, rows, columns, edit scratch)
   prove every r in 0..rows {
     every c in 0..columns { grid.moved(items, c * rows + r, old items, r * columns + c) }
   } by {

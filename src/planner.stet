@@ -19,6 +19,16 @@ pub Plan is Shown {
   }
 }
 
+// The method can transpose a matrix of this shape, with the scratch that's named.
+pub spec fn Plan.suits(self, rows: Int, columns: Int) -> Bool {
+  match @method {
+    :nothing => min(rows, columns) <= 1
+    :tiles => rows == columns and rows > 0
+    :shuffles => min(rows, columns) > 0 and @scratch >= max(rows, columns)
+    :cycles => min(rows, columns) > 0
+  }
+}
+
 // Cycles usually beat shuffles if the sides have a common factor this large.
 const large_factor = 128
 
