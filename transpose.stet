@@ -6,6 +6,7 @@ import ./src/cuts
 import ./src/grid
 import ./src/methods
 import ./src/planner
+import ./src/requests
 import ./src/shuffles
 import ./src/tiles
 
@@ -17,8 +18,7 @@ pub data WrongSize { rows: Size, columns: Size, size: Size }
 
 WrongSize is Shown {
   fn text(self) -> Text {
-    subject = if @size == 1 { "1 item doesn't" } else { "{@size} items don't" }
-    "{subject} make a matrix of {@rows} by {@columns}"
+    "{requests.items_dont(@size)} make a matrix of {@rows} by {@columns}"
   }
 }
 

@@ -1,0 +1,19 @@
+// A list with room for an item for each axis. It's stored in place, so it never allocates.
+
+pub const max_axes = 8
+
+pub type Few<T: Plain> { slots: [T; max_axes], pub readonly size: Size } where size <= max_axes
+
+pub Few is Equal
+
+// `blank` fills the unused slots, which `==` compares too.
+internal fn Few.new(blank: T) -> Few<T> { Few { slots: [blank; max_axes], size: 0 } }
+
+pub fn Few.items(self) -> [T] { @slots[..@size] }
+
+internal fn Few.push(edit self, item: T) {
+  require @size < max_axes
+
+  @slots[@size] = item
+  @size += 1
+}
