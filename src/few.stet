@@ -17,3 +17,10 @@ internal fn Few.push(edit self, item: T) {
   @slots[@size] = item
   @size += 1
 }
+
+// Makes the items in `start..middle` trade places with those in `middle..end`.
+internal fn Few.trade(edit self, start: Size, middle: Size, end: Size) {
+  require start <= middle <= end <= @size
+
+  @slots[start..end].rotate_left(middle - start)
+}
