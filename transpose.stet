@@ -1,4 +1,4 @@
-// Swaps a matrix's rows and columns inside the slice that holds it.
+// Swaps a matrix's rows and columns inside the slice that holds it, or reorders an array's axes.
 
 pub module
 
@@ -6,12 +6,18 @@ import ./src/cuts
 import ./src/grid
 import ./src/methods
 import ./src/planner
+import ./src/reorderings
 import ./src/requests
 import ./src/shuffles
+import ./src/steps
 import ./src/tiles
 
 pub type Method = planner.Method
 pub type Plan = planner.Plan
+pub type Refusal = requests.Refusal
+pub type Reordering = reorderings.Reordering
+pub type Sides = requests.Sides
+pub type Step = steps.Step
 
 // The slice doesn't have `rows * columns` items.
 pub data WrongSize { rows: Size, columns: Size, size: Size }
@@ -88,4 +94,32 @@ pub spec fn is_transpose<T: Exact>(after: [T], before: [T], rows: Int, columns: 
   before.size == rows * columns and after.size == before.size and every r in 0..rows {
     every c in 0..columns { identical(after[c * rows + r], before[r * columns + c]) }
   }
+}
+
+// Reorders the axes of an array whose last axis varies fastest. Axis k of the result is the
+// original's axis `order[k]`, so 2 by 3 by 4, in the order 2, 0, 1, becomes 4 by 2 by 3. There may
+// be 0 to 8 axes. Returns the plan that it followed.
+//
+// `scratch` may have any size, even 0. What it holds doesn't matter, and may be overwritten.
+pub fn reorder<T: Plain>(
+  edit items: [T],
+  sides: [Size],
+  order: [Int],
+  edit scratch: [T],
+) -> Reordering fails Refusal {
+  requests.check_slice(items.size, sides, order)
+  chosen = reorderings.plan(sides, order, scratch.size)
+  reorderings.follow(chosen, edit items, edit scratch)
+  chosen
+}
+
+// Says what `reorder` would do with such an array, and `spare` items of scratch.
+pub fn reorder_plan(sides: [Size], order: [Int], spare: Size) -> Reordering fails Refusal {
+  _ = requests.check(sides, order)
+  reorderings.plan(sides, order, spare)
+}
+
+// The most scratch that a plan for this reordering would use. Any more would go untouched.
+pub fn useful_reorder_scratch(sides: [Size], order: [Int]) -> Size fails Refusal {
+  reorder_plan(sides, order, 1 << 56).scratch
 }
