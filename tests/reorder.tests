@@ -1,4 +1,5 @@
 // Reorders arrays as a user would, by the package's public names alone.
+import random
 import transpose { Step, reorder, reorder_plan, useful_reorder_scratch }
 import ../src/plain
 
@@ -127,4 +128,85 @@ test "the largest array can be planned" {
 test "a plan prints its steps in order" {
   plan = reorder_plan([2, 3, 2], [2, 1, 0], 5)
   expect "{plan}" == "{plan.steps()[0]}; then {plan.steps()[1]}"
+}
+
+fn inverse(order: [Int]) -> List<Int> {
+  var places = List.filled(order.size, 0)
+  for place, axis in order { places[axis] = place }
+  places
+}
+
+fn expect_plain_answer(sides: [Size], order: [Int], spare: Size) {
+  var items = numbered(sides), scratch = List.filled(spare, -1)
+  plan = reorder(edit items, sides, order, edit scratch)
+  expect items == plain.reordered(numbered(sides), sides, order)
+  expect plan == reorder_plan(sides, order, spare)
+  expect plan.sides() == order.map(axis => sides[axis])
+  expect plan.scratch == (plan.steps().map(step => step.scratch).max() else 0)
+  expect plan.scratch <= spare and scratch[plan.scratch..].all(item => item == -1)
+
+  _ = reorder(edit items, plan.sides(), inverse(order), edit scratch[..spare / 2])
+  expect items == numbered(sides)
+}
+
+test "every order gives the plain answer, and its inverse restores the original" {
+  sides = each<List<Size>>(
+    [7],
+    [13, 171],
+    [5, 0, 3],
+    [67, 9, 3],
+    [3, 9, 67],
+    [65, 3, 2, 64],
+    [2, 3, 4, 5, 3],
+    [8, 9, 1, 7, 10],
+    [2, 3, 2, 1, 2, 3],
+  )
+
+  spare = each(0, 9, 700)
+  for order in plain.every_order(sides.size) { expect_plain_answer(sides, order, spare) }
+}
+
+type Side = Int where 1 <= it <= 4
+
+test "any order of up to eight axes gives the plain answer" (
+  drawn: [Side; 8],
+  seed: u32,
+  spare: u8,
+) {
+  sides: List<Size> = drawn[..each(0..=8)].map(side => Size(side))
+  var order = List.filled_by(sides.size, axis => axis), rng = random.new(seed)
+  rng.shuffle(edit order)
+  expect_plain_answer(sides, order, spare)
+}
+
+test "scratch changes only each step's method and scratch" (drawn: [u16; 3], spare: u32) {
+  sides: List<Size> = drawn.map(side => Size(side))
+  order = each(plain.every_order(3))
+  expected = reorder_plan(sides, order, 0).steps().map(step => {
+    if step.run > 1 { return step }
+    today = transpose.plan(step.rows, step.columns, spare)
+    Step { ..step, method: today.method, scratch: today.scratch }
+  })
+
+  expect reorder_plan(sides, order, spare).steps() == expected
+}
+
+fn expect_items_work<T: Plain + Equal>(item: pure fn(Int) -> T) {
+  sides: List<Size> = [5, 9, 67]
+  for order in plain.every_order(3) {
+    for spare in [0, 700] {
+      var items = numbered(sides).map(at => item(at)), scratch = List.filled(spare, item(0))
+      expected = plain.reordered(items, sides, order)
+      _ = reorder(edit items, sides, order, edit scratch)
+      expect items == expected
+    }
+  }
+}
+
+test "items may be of any plain type" {
+  expect_items_work(at => u8(at % 251))
+  expect_items_work(at => F32(at))
+  expect_items_work(at => (F64(at), -F64(at)))
+  expect_items_work(at => [u8(at % 256), u8(at / 256), 7])
+  expect_items_work(at => if at % 3 == 0 { none } else { some(at) })
 }
