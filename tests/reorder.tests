@@ -89,6 +89,21 @@ test "a last axis of at least 64 stays last in one step, with no scratch" {
   expect items == plain.reordered(numbered([3, 5, 8, 8]), [3, 5, 8, 8], [1, 0, 2, 3])
 }
 
+test "a whole batch of images has its channels moved first" {
+  set_time_limit(120s)
+  var items = List.filled_by(256 * 224 * 224 * 3, at => u32(at))
+  var scratch = List.filled(each(50_176, 4096), u32(0))
+  _ = reorder(edit items, [256, 224, 224, 3], [0, 3, 1, 2], edit scratch)
+  expect items[1] == 3 and items[50_176] == 1
+}
+
+test "a whole array of runs has its middle axes swapped" {
+  set_time_limit(120s)
+  var items = List.filled_by(8 * 2048 * 32 * 128, at => u32(at)), scratch = List<u32>()
+  _ = reorder(edit items, [8, 2048, 32, 128], [0, 2, 1, 3], edit scratch)
+  expect items[127] == 127 and items[128] == 4096 and items[262_144] == 128
+}
+
 test "a refusal leaves the slice and the scratch alone" {
   bad_order = "the order doesn't name each axis exactly once"
   (size, sides, order, message) = each<(Size, List<Size>, List<Int>, Text)>(
