@@ -26,14 +26,34 @@ pub fn choose(sides: [Size], order: [Int]) -> Route {
     if sides[axis] > 1 { to.push(axis) }
   }
 
-  front_first(sides, from, to.items())
+  there = one_way(sides, from, to.items())
+  if there.size <= 1 { return there }
+
+  // The matrices shrink as a route goes on, and tiny ones are slow. The way back, taken in reverse,
+  // may avoid them.
+  quicker(there, undone(one_way(sides, to, from.items())))
 }
 
-// Each batch brings the first axis that's out of place to where it belongs.
-fn front_first(sides: [Size], from: Axes, to: [Int]) -> Route {
-  var route = Route(Batch { matrices: 0, rows: 0, columns: 0, run: 0 }), now = copy from
+// Batches with long runs are the fastest, so it may pay to begin with the axes that end up last.
+fn one_way(sides: [Size], from: Axes, to: [Int]) -> Route {
+  direct = front_first(sides, no_batches(), from, to)
+  if direct.size <= 1 { return direct }
+
+  start = from.items().common_prefix(to).size
+  middle = place_of(to[to.size - 1], from) + 1
+  tail = from.items()[..middle].common_suffix(to)
+  if middle == from.size or volume(sides, tail) < min_run { return direct }
+
+  var opening = no_batches(), now = copy from
+  opening.push(trade(sides, edit now, start, middle, now.size))
+  quicker(direct, front_first(sides, opening, now, to))
+}
+
+// Adds to a route. Each batch brings the first axis that's out of place to where it belongs.
+fn front_first(sides: [Size], opening: Route, from: Axes, to: [Int]) -> Route {
+  var route = opening, now = copy from
   for start, axis in to {
-    middle = now.items().find(axis) else panic("both orders have the same axes")
+    middle = place_of(axis, now)
     if middle == start { continue }
     end = middle + now.items()[middle..].common_prefix(to[start..]).size
     leaves_runs = volume(sides, now.items()[end..]) >= min_run
@@ -41,6 +61,32 @@ fn front_first(sides: [Size], from: Axes, to: [Int]) -> Route {
   }
 
   route
+}
+
+fn no_batches() -> Route { Route(Batch { matrices: 0, rows: 0, columns: 0, run: 0 }) }
+
+fn undone(route: Route) -> Route {
+  var back = no_batches()
+  for _, batch in reverse route.items() {
+    back.push(Batch { ..batch, rows: batch.columns, columns: batch.rows })
+  }
+
+  back
+}
+
+fn quicker(first: Route, second: Route) -> Route {
+  if second.items().sum(passes) < first.items().sum(passes) { second } else { first }
+}
+
+// Estimates the time that a batch would take, in passes over the array. With runs of 1, each matrix
+// also costs as much to set up as some hundreds of items do to move.
+fn passes(batch: Batch) -> F64 {
+  if batch.run > 1 { return 1.0 + 64.0 / F64(batch.run) }
+  3.0 + 600.0 / (F64(batch.rows) * F64(batch.columns))
+}
+
+fn place_of(axis: Int, axes: Axes) -> Size {
+  axes.items().find(axis) else panic("both orders have the same axes")
 }
 
 // Makes the axes in `start..middle` trade places with those in `middle..end`, and returns the batch

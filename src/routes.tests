@@ -64,3 +64,13 @@ test "any sides keep the rules for steps" (drawn: [u8; 6]) {
   sides: List<Size> = drawn[..axes].map(side => Size(side) + 1)
   for order in plain.every_order(axes) { expect_rules_kept(sides, order) }
 }
+
+test "a volume is reversed with long runs, if it has a long side at either end" {
+  sides = each<List<Size>>([300, 400, 500], [2, 3, 8_000_000], [8_000_000, 2, 3])
+  expect choose(sides, [2, 1, 0]).items().count(batch => batch.run > 1) == 1
+}
+
+test "tiny matrices are avoided where there's another way" {
+  sides = each<List<Size>>([4, 4_000_000, 3], [4_000_000, 4, 3])
+  expect choose(sides, [1, 0, 2]).items().all(batch => batch.rows * batch.columns >= 4_000_000)
+}
