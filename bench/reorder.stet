@@ -48,7 +48,7 @@ fn time_array(array: Array, spare: Size, rounds: Size) {
 }
 
 // Prints the fastest time of `reorder`, and of any chain. They take turns, so that other programs
-// slow them alike.
+// slow them alike. Only the first round is checked, since that takes longer than the rest.
 fn time_items<T: Plain + Equal>(
   array: Array,
   spare: Size,
@@ -58,13 +58,14 @@ fn time_items<T: Plain + Equal>(
   var items = List.filled(product(array.sides), item_at(0))
   var scratch = List.filled(spare, item_at(0))
   var own = F64.infinity(), chained = F64.infinity()
-  for _ in 0..rounds {
-    own = min(own, time_once(edit items, array, item_at, (edit all) => {
+  for round in 0..rounds {
+    is_checked = round == 0
+    own = min(own, time_once(edit items, array, is_checked, item_at, (edit all) => {
       _ = transpose.reorder(edit all, array.sides, array.order, edit scratch)
     }))
 
     for chain in array.chains {
-      chained = min(chained, time_once(edit items, array, item_at, (edit all) => {
+      chained = min(chained, time_once(edit items, array, is_checked, item_at, (edit all) => {
         follow(chain, edit all, edit scratch)
       }))
     }
@@ -87,14 +88,18 @@ fn follow<T: Plain>(chain: Chain, edit items: [T], edit scratch: [T]) {
 fn time_once<T: Plain + Equal, E>(
   edit items: [T],
   array: Array,
+  is_checked: Bool,
   item_at: pure fn(Int) -> T,
   run: fn(edit [T]) fails E,
 ) -> F64 {
-  for at, edit item in items { item = item_at(at) }
+  if is_checked {
+    for at, edit item in items { item = item_at(at) }
+  }
+
   start = Clock.monotonic()
   run(edit items)
   seconds = (Clock.monotonic() - start).float_seconds()
-  check(items, array, item_at)
+  if is_checked { check(items, array, item_at) }
   seconds * 1e9 / F64(max(items.size, 1))
 }
 
@@ -131,7 +136,7 @@ fn time_every_array() {
       useful = max(useful, transpose.useful_scratch(rows, columns))
     }
 
-    for spare in [useful, 0] { time_array(array, spare, 8) }
+    for spare in [useful, 0] { time_array(array, spare, 40) }
   }
 }
 
