@@ -16,6 +16,8 @@ pub inline fn follow<T: Plain>(
   require items.size == rows * columns
   claim is_transposed(items, old items, rows, columns)
   claim identical(scratch[plan.scratch..], (old scratch)[plan.scratch..])
+  claim never panics except ["deep recursion"]
+  claim terminates
 
   edit lent = scratch[..plan.scratch]
   match plan.method {

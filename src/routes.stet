@@ -67,10 +67,7 @@ fn no_batches() -> Route { Route(Batch { matrices: 0, rows: 0, columns: 0, run: 
 
 fn undone(route: Route) -> Route {
   var back = no_batches()
-  for _, batch in reverse route.items() {
-    back.push(Batch { ..batch, rows: batch.columns, columns: batch.rows })
-  }
-
+  for _, batch in reverse route.items() { back.push(batch.inverse()) }
   back
 }
 
