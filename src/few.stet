@@ -13,6 +13,7 @@ pub fn Few.items(self) -> [T] { @slots[..@size] }
 
 internal fn Few.push(edit self, item: T) {
   require @size < max_axes
+  claim identical(@items(), (old self).items() + [item])
 
   @slots[@size] = item
   @size += 1
@@ -20,7 +21,10 @@ internal fn Few.push(edit self, item: T) {
 
 // Makes the items in `start..middle` trade places with those in `middle..end`.
 internal fn Few.trade(edit self, start: Size, middle: Size, end: Size) {
+  spec was = (old self).items()
+
   require start <= middle <= end <= @size
+  claim identical(@items(), was[..start] + was[middle..end] + was[start..middle] + was[end..])
 
   @slots[start..end].rotate_left(middle - start)
 }

@@ -1,0 +1,165 @@
+// Facts about volumes and positions.
+part of axes
+
+pub proof fn volumes_join(sides: [Size], outer: [Int], inner: [Int]) {
+  decreases inner.size
+
+  claim volume_of(sides, outer + inner) == volume_of(sides, outer) * volume_of(sides, inner)
+
+  if inner.size > 0 {
+    volumes_join(sides, outer, inner[..inner.size - 1])
+    prove (outer + inner)[..outer.size + inner.size - 1] == outer + inner[..inner.size - 1]
+  }
+}
+
+pub proof fn positions_join(p: Int, sides: [Size], outer: [Int], inner: [Int]) {
+  decreases inner.size
+
+  claim position(p, sides, outer + inner)
+    == position(p, sides, outer) * volume_of(sides, inner) + position(p, sides, inner)
+
+  if inner.size > 0 {
+    positions_join(p, sides, outer, inner[..inner.size - 1])
+    prove (outer + inner)[..outer.size + inner.size - 1] == outer + inner[..inner.size - 1]
+  }
+}
+
+pub proof fn volume_is_positive(sides: [Size], axes: [Int]) {
+  require not sides.has(0)
+  decreases axes.size
+
+  claim volume_of(sides, axes) > 0
+
+  if axes.size > 0 { volume_is_positive(sides, axes[..axes.size - 1]) }
+}
+
+pub proof fn position_fits(p: Int, sides: [Size], axes: [Int]) {
+  require not sides.has(0), p >= 0
+  decreases axes.size
+
+  claim 0 <= position(p, sides, axes) < volume_of(sides, axes)
+
+  if axes.last() is some(last) {
+    rest = axes[..axes.size - 1]
+    position_fits(p, sides, rest)
+    coordinate_fits(p, sides, last)
+    grid.cell_in(
+      position(p, sides, rest),
+      coordinate(p, sides, last),
+      volume_of(sides, rest),
+      side_of(sides, last),
+    )
+  }
+}
+
+proof fn coordinate_fits(p: Int, sides: [Size], axis: Int) {
+  require not sides.has(0), p >= 0
+
+  claim 0 <= coordinate(p, sides, axis) < side_of(sides, axis)
+
+  later = range_list(axis + 1, sides.size)
+  volume_is_positive(sides, later)
+  grid.position_is(p, volume_of(sides, later))
+}
+
+// The axes before `end` and those from it on share out the items.
+pub proof fn count_splits(sides: [Size], end: Int) {
+  require 0 <= end <= sides.size
+
+  claim size_of(sides)
+    == volume_of(sides, range_list(0, end)) * volume_of(sides, range_list(end, sides.size))
+
+  prove range_list(0, sides.size) == range_list(0, end) + range_list(end, sides.size)
+
+  volumes_join(sides, range_list(0, end), range_list(end, sides.size))
+}
+
+pub proof fn is_empty_if_a_side_is(sides: [Size]) {
+  claim (size_of(sides) == 0) == sides.has(0)
+
+  if sides.find(0) is some(axis) {
+    count_splits(sides, axis + 1)
+    prove volume_of(sides, range_list(0, axis + 1)) == 0
+  } else {
+    volume_is_positive(sides, range_list(0, sides.size))
+  }
+}
+
+// In the original order, each item is where it began. That's the case of `end == sides.size`.
+pub proof fn starts_in_place(p: Int, sides: [Size], end: Int) {
+  spec stride = volume_of(sides, range_list(end, sides.size))
+
+  require not sides.has(0), 0 <= p < size_of(sides), 0 <= end <= sides.size
+  decreases end
+
+  claim stride > 0 and position(p, sides, range_list(0, end)) == p / stride
+
+  volume_is_positive(sides, range_list(end, sides.size))
+  if end > 0 {
+    side = side_of(sides, end - 1)
+    starts_in_place(p, sides, end - 1)
+    prove range_list(end - 1, sides.size) == [end - 1] + range_list(end, sides.size)
+    volumes_join(sides, [end - 1], range_list(end, sides.size))
+    prove volume_of(sides, [end - 1]) == side
+    grid.position_is(p, stride)
+    grid.position_is(p / stride, side)
+    prove p / (side * stride) == p / stride / side
+    prove coordinate(p, sides, end - 1) == p / stride % side
+    prove range_list(0, end)[..end - 1] == range_list(0, end - 1)
+  }
+}
+
+pub proof fn volume_ignores_order(sides: [Size], a: [Int], b: [Int]) {
+  require is_permutation(a, b)
+  decreases a.size
+
+  claim volume_of(sides, a) == volume_of(sides, b)
+
+  permutation_size(a, b)
+  if a.last() is some(last) {
+    prove b.has(last)
+    at = b.find(last) else 0
+    (head, tail) = (b[..at], b[at + 1..])
+    prove b == head + [last] + tail, a == a[..a.size - 1] + [last]
+    prove is_permutation(a[..a.size - 1], head + tail)
+    volume_ignores_order(sides, a[..a.size - 1], head + tail)
+    volumes_join(sides, head, tail)
+    volumes_join(sides, head + [last], tail)
+    volumes_join(sides, head, [last])
+    prove volume_of(sides, [last]) == side_of(sides, last)
+  }
+}
+
+// An order of the right length that has every axis can have nothing else.
+pub proof fn has_no_room_for_more(order: [Int], count: Int) {
+  require order.size == count, every axis in 0..count { order.has(axis) }
+  decreases count
+
+  claim names_each_once(order, count)
+
+  if count > 0 {
+    prove order.has(count - 1)
+    at = order.find(count - 1) else 0
+    rest = order[..at] + order[at + 1..]
+    prove order == order[..at] + [count - 1] + order[at + 1..]
+    prove every axis in 0..count - 1 { rest.has(axis) } by { prove order.has(axis) }
+    has_no_room_for_more(rest, count - 1)
+    prove range_list(0, count) == range_list(0, count - 1) + [count - 1]
+  }
+}
+
+pub proof fn is_an_order(order: [Int], count: Int) {
+  require names_each_once(order, count), count >= 0
+
+  claim order.size == count, order.all_distinct(axis => axis)
+  claim every axis in order { 0 <= axis < count }
+  claim every axis in 0..count { order.has(axis) }
+
+  permutation_size(order, range_list(0, count))
+  permutation_distinct(order, range_list(0, count), axis => axis)
+  permutation_all(order, range_list(0, count), axis => 0 <= axis < count)
+  prove every axis in 0..count { order.has(axis) } by {
+    prove range_list(0, count)[axis] == axis
+    permutation_count_of(order, range_list(0, count), axis)
+  }
+}
