@@ -19,6 +19,14 @@ internal fn Few.push(edit self, item: T) {
   @size += 1
 }
 
+internal fn Few.push_front(edit self, item: T) {
+  require @size < max_axes
+  claim identical(@items(), [item] + (old self).items())
+
+  @push(item)
+  @trade(0, @size - 1, @size)
+}
+
 // Makes the items in `start..middle` trade places with those in `middle..end`.
 internal fn Few.trade(edit self, start: Size, middle: Size, end: Size) {
   spec was = (old self).items()

@@ -23,8 +23,9 @@ pub Reordering is Shown {
   }
 }
 
-// The request has to have been checked.
 pub fn plan(sides: [Size], order: [Int], spare: Size) -> Reordering {
+  proved require requests.is_valid(sides, order)
+
   var new_sides = Sides(0)
   for axis in order { new_sides.push(sides[axis]) }
 

@@ -52,7 +52,7 @@ pub proof fn position_fits(p: Int, sides: [Size], axes: [Int]) {
   }
 }
 
-proof fn coordinate_fits(p: Int, sides: [Size], axis: Int) {
+pub proof fn coordinate_fits(p: Int, sides: [Size], axis: Int) {
   require not sides.has(0), p >= 0
 
   claim 0 <= coordinate(p, sides, axis) < side_of(sides, axis)
