@@ -2,6 +2,7 @@
 
 pub module
 
+import ./src/axes
 import ./src/cuts
 import ./src/grid
 import ./src/methods
@@ -107,19 +108,75 @@ pub fn reorder<T: Plain>(
   order: [Int],
   edit scratch: [T],
 ) -> Reordering fails Refusal {
+  claim if succeeds { is_reordered(items, old items, sides, order) }
+  claim succeeds == (requests.is_valid(sides, order) and axes.size_of(sides) == items.size)
+  claim if fails Refusal(refusal) { requests.is_first(refusal, sides, order) }
+  claim if fails {
+    identical(items, old items) and identical(scratch, old scratch)
+  }
+
+  claim if succeeds { result == reorder_plan(sides, order, scratch.size) }
+  claim if succeeds {
+    identical(scratch[result.scratch..], (old scratch)[result.scratch..])
+  }
+
+  // The steps that are reported are the ones that ran, in that order.
+  claim if succeeds { steps.follow.calls.size == result.steps().size }
+  claim before steps.follow(step) {
+    reorder_plan(sides, order, (old scratch).size).steps().get(steps.follow.calls.size) == step
+  }
+
+  claim never allocates
+  claim never panics except ["deep recursion"]
+  claim terminates
+
   requests.check_slice(items.size, sides, order)
   chosen = reorderings.plan(sides, order, scratch.size)
+  proof reorderings.plan_reorders(sides, order, scratch.size)
   reorderings.follow(chosen, edit items, edit scratch)
   chosen
 }
 
 // Says what `reorder` would do with such an array, and `spare` items of scratch.
 pub fn reorder_plan(sides: [Size], order: [Int], spare: Size) -> Reordering fails Refusal {
+  claim succeeds == requests.is_valid(sides, order)
+  claim if fails Refusal(refusal) { requests.is_first(refusal, sides, order) }
+  claim if succeeds { result.sides() == order.map(axis => sides[axis]) }
+  claim if succeeds {
+    reorderings.are_planned(result.steps(), spare, result.scratch)
+  }
+
+  claim if succeeds and sides.has(0) { result.steps().is_empty() }
+  claim never allocates
+  claim never panics
+
   _ = requests.check(sides, order)
   reorderings.plan(sides, order, spare)
 }
 
 // The most scratch that a plan for this reordering would use. Any more would go untouched.
 pub fn useful_reorder_scratch(sides: [Size], order: [Int]) -> Size fails Refusal {
-  reorder_plan(sides, order, 1 << 56).scratch
+  claim succeeds == requests.is_valid(sides, order)
+  claim if fails Refusal(refusal) { requests.is_first(refusal, sides, order) }
+  claim if succeeds {
+    every spare: Size { reorder_plan(sides, order, spare).scratch <= result }
+  }
+
+  claim if succeeds { reorder_plan(sides, order, result).scratch == result }
+  claim never allocates
+  claim never panics
+
+  most = reorder_plan(sides, order, 1 << 56).scratch
+  proof reorderings.most_is_taken(sides, order, most)
+  prove every spare: Size { reorderings.plan(sides, order, spare).scratch <= most } by {
+    reorderings.most_is_taken(sides, order, spare)
+  }
+
+  most
+}
+
+// Each item of `before` is in `after` where its coordinates put it, once they're taken in this
+// order.
+pub spec fn is_reordered<T: Exact>(after: [T], before: [T], sides: [Size], order: [Int]) -> Bool {
+  axes.is_reordered(after, before, sides, order)
 }

@@ -1,9 +1,11 @@
 // Plans the reordering of an array's axes, and follows that plan.
+import ./axes { position, size_of }
 import ./few { Few }
+import ./grid { moved }
 import ./planner { Plan }
 import ./requests { Sides }
 import ./routes
-import ./steps { Step }
+import ./steps { Batch, Step }
 
 // `scratch` is the most that any step takes, at the start of the caller's scratch.
 pub type Reordering { new_sides: Sides, planned: Few<Step>, pub readonly scratch: Size }
@@ -23,19 +25,48 @@ pub Reordering is Shown {
   }
 }
 
+// What the steps transpose, leaving out how.
+pub spec fn batches_of(planned: [Step]) -> [Batch] { planned.map(step => steps.batch_of(step)) }
+
+// Each step is planned for `spare` items of scratch, and `most` is the most that any takes.
+pub spec fn are_planned(planned: [Step], spare: Size, most: Int) -> Bool {
+  (every step in planned { steps.is_planned(step, spare) and step.scratch <= most })
+    and (most == 0 or any step in planned { step.scratch == most })
+    and most <= spare
+}
+
 pub fn plan(sides: [Size], order: [Int], spare: Size) -> Reordering {
   proved require requests.is_valid(sides, order)
+  claim result.sides() == order.map(axis => axes.side_of(sides, axis))
+  claim are_planned(result.steps(), spare, result.scratch)
+  claim if sides.has(0) {
+    result.steps().is_empty()
+  } else {
+    batches_of(result.steps()) == routes.choose(sides, order).items()
+  }
 
+  claim never panics
+
+  proof axes.is_an_order(order, sides.size)
   var new_sides = Sides(0)
-  for axis in order { new_sides.push(sides[axis]) }
+  for k, axis in order {
+    invariant new_sides.items() == order[..k].map(earlier => axes.side_of(sides, earlier))
+
+    new_sides.push(sides[axis])
+  }
 
   var planned = Few(Step { matrices: 0, rows: 0, columns: 0, run: 0, method: :nothing })
   var scratch: Size = 0
   if not sides.has(0) {
-    for batch in routes.choose(sides, order).items() {
+    route = routes.choose(sides, order)
+    for k, batch in route.items() {
+      invariant planned.size == k, batches_of(planned.items()) == route.items()[..k]
+      invariant are_planned(planned.items(), spare, scratch)
+
       step = steps.plan(batch, spare)
       planned.push(step)
       scratch = max(scratch, step.scratch)
+      prove planned.items()[k] == step
     }
   }
 
@@ -43,5 +74,75 @@ pub fn plan(sides: [Size], order: [Int], spare: Size) -> Reordering {
 }
 
 pub fn follow<T: Plain>(reordering: Reordering, edit items: [T], edit scratch: [T]) {
-  for step in reordering.steps() { steps.follow(step, edit items, edit scratch) }
+  spec route = batches_of(reordering.steps())
+
+  proved require every batch in route { batch.fills(items.size) }
+  proved require are_planned(reordering.steps(), scratch.size, reordering.scratch)
+  claim every p in 0..items.size { moved(items, p, old items, routes.origin(route, p)) }
+  claim identical(scratch[reordering.scratch..], (old scratch)[reordering.scratch..])
+  claim before steps.follow(step) { reordering.steps().get(steps.follow.calls.size) == step }
+  claim steps.follow.calls.size == reordering.steps().size
+  claim never panics except ["deep recursion"]
+  claim terminates
+
+  for k, step in reordering.steps() {
+    invariant every p in 0..items.size { moved(items, p, old items, routes.origin(route[..k], p)) }
+    invariant identical(scratch[reordering.scratch..], (old scratch)[reordering.scratch..])
+    invariant steps.follow.calls.size == k
+
+    spec earlier = items
+    prove route[k] == steps.batch_of(step), route[..k + 1][..k] == route[..k]
+    steps.follow(step, edit items, edit scratch)
+    prove every p in 0..items.size {
+      moved(items, p, old items, routes.origin(route[..k + 1], p))
+    } by {
+      prove moved(items, p, earlier, route[k].origin(p))
+      unfold routes.origin(route[..k + 1], p)
+    }
+  }
+}
+
+// A plan's steps fill the array, and take each item to where the order puts it.
+pub proof fn plan_reorders(sides: [Size], order: [Int], spare: Size) {
+  spec route = batches_of(plan(sides, order, spare).steps())
+
+  require requests.is_valid(sides, order)
+
+  claim every batch in route { routes.is_allowed(batch, size_of(sides)) }
+  claim every p in 0..size_of(sides) {
+    0 <= position(p, sides, order) < size_of(sides)
+      and routes.origin(route, position(p, sides, order)) == p
+  } by {
+    axes.is_empty_if_a_side_is(sides)
+    axes.position_fits(p, sides, order)
+    axes.volume_ignores_order(sides, order, range_list(0, sides.size))
+  }
+}
+
+// No plan takes more scratch than one that's offered all it could want, and that much is enough.
+pub proof fn most_is_taken(sides: [Size], order: [Int], spare: Size) {
+  spec ample = plan(sides, order, 1 << 56)
+  spec other = plan(sides, order, spare)
+
+  require requests.is_valid(sides, order)
+
+  claim other.scratch <= ample.scratch
+  claim if spare == ample.scratch { other.scratch == spare }
+
+  prove batches_of(other.steps()) == batches_of(ample.steps())
+  prove every k in 0..ample.steps().size {
+    other.steps()[k].scratch <= ample.steps()[k].scratch
+      and (ample.steps()[k].scratch != spare or other.steps()[k].scratch == spare)
+  } by {
+    prove batches_of(other.steps())[k] == batches_of(ample.steps())[k]
+    step = ample.steps()[k]
+    most_for_a_matrix(step.rows, step.columns, spare)
+  }
+}
+
+proof fn most_for_a_matrix(rows: Size, columns: Size, spare: Size) {
+  spec most = planner.plan(rows, columns, 1 << 56).scratch
+
+  claim planner.plan(rows, columns, spare).scratch <= most
+  claim if spare == most { planner.plan(rows, columns, spare).scratch == most }
 }

@@ -3,11 +3,14 @@
 part proofs/steps
 
 import hint
+import ./cuts
 import ./cycles
 import ./grid { cell, column_of, moved, origin_in_each, origin_of, row_of }
 import ./methods
 import ./permutation
 import ./planner { Method, Plan }
+import ./shuffles
+import ./tiles
 
 // Matrices that lie end to end. Each cell is a `run` of neighboring items, which stay together.
 pub data Batch { matrices: Size, rows: Size, columns: Size, run: Size }
@@ -76,9 +79,11 @@ pub fn follow<T: Plain>(step: Step, edit items: [T], edit scratch: [T]) {
   claim step.scratch <= scratch.size
   claim identical(scratch[step.scratch..], (old scratch)[step.scratch..])
 
-  // The method that's reported is the one that runs.
-  claim before methods.follow(chosen) { chosen == each_plan(step) and step.run == 1 }
-  claim before move_runs() { step.method == :cycles }
+  // No method runs but the one that's reported. Cycles may use tiles for their squares.
+  claim before shuffles.transpose() { step.method == :shuffles }
+  claim before cuts.transpose() { step.method == :cycles }
+  claim before cycles.transpose() { step.method == :cycles }
+  claim before tiles.transpose() { step.method is :tiles | :cycles }
 
   claim never panics except ["deep recursion"]
   claim terminates
