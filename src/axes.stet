@@ -38,3 +38,9 @@ pub spec fn is_reordered<T: Exact>(after: [T], before: [T], sides: [Size], order
     and after.size == before.size
     and every p in 0..before.size { moved(after, position(p, sides, order), before, p) }
 }
+
+// `back` gives each axis's place in `order`.
+pub spec fn is_inverse(back: [Int], order: [Int]) -> Bool {
+  back.size == order.size
+    and every axis, place in back { 0 <= place < order.size and order[place] == axis }
+}

@@ -163,3 +163,64 @@ pub proof fn is_an_order(order: [Int], count: Int) {
     permutation_count_of(order, range_list(0, count), axis)
   }
 }
+
+// Axis k of the result is the original's axis `order[k]`.
+pub spec fn are_new_sides(new_sides: [Size], sides: [Size], order: [Int]) -> Bool {
+  new_sides.size == order.size
+    and every k in 0..order.size { new_sides[k] == side_of(sides, order[k]) }
+}
+
+pub proof fn volume_carries(new_sides: [Size], sides: [Size], order: [Int], start: Int, end: Int) {
+  require are_new_sides(new_sides, sides, order), 0 <= start <= end <= order.size
+  decreases end
+
+  claim volume_of(new_sides, range_list(start, end)) == volume_of(sides, order[start..end])
+
+  if start < end {
+    volume_carries(new_sides, sides, order, start, end - 1)
+    prove range_list(start, end)[..end - start - 1] == range_list(start, end - 1)
+    prove order[start..end][..end - start - 1] == order[start..end - 1]
+  }
+}
+
+// An item is as far along the result's axis k as it was along the original's axis `order[k]`.
+pub proof fn coordinate_carries(p: Int, new_sides: [Size], sides: [Size], order: [Int], k: Int) {
+  require are_new_sides(new_sides, sides, order), not sides.has(0), p >= 0, 0 <= k < order.size
+
+  claim coordinate(position(p, sides, order), new_sides, k) == coordinate(p, sides, order[k])
+
+  (outer, inner) = (order[..k + 1], order[k + 1..])
+  prove order == outer + inner, outer[..k] == order[..k]
+  volume_carries(new_sides, sides, order, k + 1, order.size)
+  positions_join(p, sides, outer, inner)
+  position_fits(p, sides, order[..k])
+  position_fits(p, sides, outer)
+  position_fits(p, sides, inner)
+  coordinate_fits(p, sides, order[k])
+  grid.cell_is(position(p, sides, outer), position(p, sides, inner), volume_of(sides, inner))
+  grid.cell_is(position(p, sides, order[..k]), coordinate(p, sides, order[k]), new_sides[k])
+  unfold coordinate(position(p, sides, order), new_sides, k)
+}
+
+pub proof fn position_returns(
+  p: Int,
+  new_sides: [Size],
+  sides: [Size],
+  order: [Int],
+  back: [Int],
+  end: Int,
+) {
+  require are_new_sides(new_sides, sides, order), not sides.has(0), p >= 0
+  require is_inverse(back, order), 0 <= end <= back.size
+  decreases end
+
+  claim position(position(p, sides, order), new_sides, back[..end])
+    == position(p, sides, range_list(0, end))
+
+  if end > 0 {
+    position_returns(p, new_sides, sides, order, back, end - 1)
+    coordinate_carries(p, new_sides, sides, order, back[end - 1])
+    prove back[..end][..end - 1] == back[..end - 1]
+    prove range_list(0, end)[..end - 1] == range_list(0, end - 1)
+  }
+}
