@@ -34,6 +34,26 @@ fn check_shuffles(rows: Size, columns: Size) {
   })
 }
 
+// Swaps the first two of three axes.
+fn check_reorder(rows: Size, columns: Size, run: Size) {
+  var items = List.filled_by(rows * columns * run, at => byte_at(at)), scratch = List<u8>()
+  start = Clock.monotonic()
+  plan = transpose.reorder(edit items, [rows, columns, run], [1, 0, 2], edit scratch) catch e {
+    panic("{e}")
+  }
+
+  Console.print("{rows} by {columns} by {run}: {plan}, in {Clock.monotonic() - start}")
+  for c in 0..columns {
+    for r in 0..rows {
+      for i, item in items.chunk(c * rows + r, run) {
+        if item != byte_at((r * columns + c) * run + i) {
+          panic("row {r}, column {c} was misplaced")
+        }
+      }
+    }
+  }
+}
+
 fn main() {
   check_planned(:tiles, 65_537, 65_537, 0)
   check_planned(:shuffles, 65_537, 65_539, 65_539)
@@ -41,4 +61,6 @@ fn main() {
   check_planned(:cycles, 66_000, 65_700, 0)
   check_planned(:cycles, 1_431_655_777, 3, 4096)
   check_planned(:cycles, 65_537, 65_539, 0)
+  check_reorder(8191, 8209, 64)
+  check_reorder(40_000, 36_001, 3)
 }

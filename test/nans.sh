@@ -15,12 +15,22 @@ trap 'rm -r "$folder"' EXIT
 cat >"$folder/probe.stet" <<'END'
 import transpose
 
-export fn f64(edit items: [F64], rows: Size, columns: Size, edit scratch: [F64]) {
-  _ = transpose.in_place(edit items, rows, columns, edit scratch) catch e { panic("{e}") }
+// Transposes a matrix, whose cells may be runs of several items.
+fn turn<T: Plain>(edit items: [T], rows: Size, columns: Size, run: Size, edit scratch: [T]) {
+  if run == 1 {
+    _ = transpose.in_place(edit items, rows, columns, edit scratch) catch e { panic("{e}") }
+  } else {
+    sides = [rows, columns, run]
+    _ = transpose.reorder(edit items, sides, [1, 0, 2], edit scratch) catch e { panic("{e}") }
+  }
 }
 
-export fn f32(edit items: [F32], rows: Size, columns: Size, edit scratch: [F32]) {
-  _ = transpose.in_place(edit items, rows, columns, edit scratch) catch e { panic("{e}") }
+export fn f64(edit items: [F64], rows: Size, columns: Size, run: Size, edit scratch: [F64]) {
+  turn(edit items, rows, columns, run, edit scratch)
+}
+
+export fn f32(edit items: [F32], rows: Size, columns: Size, run: Size, edit scratch: [F32]) {
+  turn(edit items, rows, columns, run, edit scratch)
 }
 END
 
@@ -38,24 +48,26 @@ static uint64_t wide_nan(uint64_t at) { return at << 63 | (0x7ff0000000000001 + 
 static uint32_t narrow_nan(uint32_t at) { return at << 31 | (0x7f800001 + at); }
 
 int main(void) {
-  // Rows, columns and scratch, for tiles, then shuffles, and then cycles.
-  static const int64_t cases[][3] = {
-    {100, 100, 0}, {13, 17, 17}, {131, 307, 307}, {4099, 3, 4099}, {150, 225, 225},
-    {13, 171, 0}, {4099, 3, 0}, {5, 4001, 700}, {128, 192, 0},
+  // Rows, columns, scratch and run, for tiles, then shuffles, then cycles, and then reorderings.
+  static const int64_t cases[][4] = {
+    {100, 100, 0, 1}, {13, 17, 17, 1}, {131, 307, 307, 1}, {4099, 3, 4099, 1}, {150, 225, 225, 1},
+    {13, 171, 0, 1}, {4099, 3, 0, 1}, {5, 4001, 700, 1}, {128, 192, 0, 1},
+    {13, 171, 200, 3}, {13, 17, 0, 107},
   };
   for (size_t k = 0; k < sizeof cases / sizeof *cases; k++) {
-    int64_t rows = cases[k][0], columns = cases[k][1], spare = cases[k][2], size = rows * columns;
+    int64_t rows = cases[k][0], columns = cases[k][1], spare = cases[k][2], run = cases[k][3];
+    int64_t size = rows * columns * run;
     for (int64_t at = 0; at < size; at++) {
       wide.bits[at] = wide_nan(at);
       narrow.bits[at] = narrow_nan(at);
     }
 
-    probe_f64((probe_MutableF64Slice){wide.items, size}, rows, columns,
+    probe_f64((probe_MutableF64Slice){wide.items, size}, rows, columns, run,
               (probe_MutableF64Slice){wide_scratch.items, spare});
-    probe_f32((probe_MutableF32Slice){narrow.items, size}, rows, columns,
+    probe_f32((probe_MutableF32Slice){narrow.items, size}, rows, columns, run,
               (probe_MutableF32Slice){narrow_scratch.items, spare});
     for (int64_t at = 0; at < size; at++) {
-      int64_t from = at % rows * columns + at / rows;
+      int64_t from = (at / run % rows * columns + at / run / rows) * run + at % run;
       if (wide.bits[at] != wide_nan(from) || narrow.bits[at] != narrow_nan(from)) {
         printf("item %d of %d by %d has the wrong bits\n", (int)at, (int)rows, (int)columns);
         return 1;

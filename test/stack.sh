@@ -20,17 +20,18 @@ cat >"$folder/host.c" <<'END'
 #include <stdlib.h>
 #include <string.h>
 
-enum { fixed_bytes = 16 * 1024, items = 700, pattern = 0xa5 };
+enum { fixed_bytes = FIXED_KB * 1024, items = 700, pattern = 0xa5 };
 enum { thread_bytes = 128 * 1024, thread_items = 1400 };
 
-typedef struct { int64_t rows, columns, spare; } Call;
+// Each cell of the matrix is a run of items.
+typedef struct { int64_t rows, columns, run, spare; } Call;
 
 static _Alignas(4096) unsigned char stack[4 << 20];
 static size_t used;
 
 static void *make_call(void *argument) {
   Call call = *(Call *)argument;
-  probe_run(call.rows, call.columns, call.spare);
+  probe_run(call.rows, call.columns, call.run, call.spare);
   return NULL;
 }
 
@@ -69,13 +70,14 @@ int main(void) {
     {100, 100}, {13, 17}, {3, 4099}, {15, 2000}, {131, 307}, {128, 192}, {233, 377},
     {987, 1597}, {4181, 6765}, {6007, 10007}, {3, 999983}, {3, 4000037}, {1009, 20011},
   };
+  static const int64_t runs[] = {RUNS};
   size_t most = 0, limit = fixed_bytes + items * ITEM_SIZE;
   for (size_t s = 0; s < sizeof shapes / sizeof *shapes; s++) {
-    int64_t rows = shapes[s][0], columns = shapes[s][1];
-    if (rows * columns * ITEM_SIZE > 256 << 20) continue;
-    for (int way = 0; way < 4; way++) {
-      int64_t spare = way & 1 ? columns : 0;
-      Call call = way & 2 ? (Call){rows, columns, spare} : (Call){columns, rows, spare};
+    for (int way = 0; way < 4 * (int)(sizeof runs / sizeof *runs); way++) {
+      int64_t rows = shapes[s][0], columns = shapes[s][1], run = runs[way / 4];
+      if (rows * columns * run * ITEM_SIZE > 256 << 20) continue;
+      int64_t spare = way & 1 ? columns * run : 0;
+      Call call = way & 2 ? (Call){rows, columns, run, spare} : (Call){columns, rows, run, spare};
       size_t bytes = measure(call);
       if (bytes > most) most = bytes;
       run_within(thread_bytes + thread_items * ITEM_SIZE, call);
@@ -89,23 +91,34 @@ int main(void) {
 }
 END
 
-# Takes an item's size, and an item. The runtime's reserve depends on a library's widest item, so
-# each gets a library of its own.
+# Takes an item's size, and an item, and checks $call with each of $runs. The runtime's reserve
+# depends on a library's widest item, so each gets a library of its own.
 check() {
   cat >"$folder/probe.stet" <<END
 import transpose
 
-export fn run(rows: Size, columns: Size, spare: Size) {
-  var items = List.filled(rows * columns, $2), scratch = List.filled(spare, $2)
-  _ = transpose.in_place(edit items, rows, columns, edit scratch) catch e { panic("{e}") }
+export fn run(rows: Size, columns: Size, run: Size, spare: Size) {
+  var items = List.filled(rows * columns * run, $2), scratch = List.filled(spare, $2)
+  _ = transpose.$call catch e { panic("{e}") }
 }
 END
-  out="$folder/out_$1"
+  out=$(mktemp -d "$folder/out_XXXXXX")
   stet build --lib c "$folder/probe.stet" -o "$out"
-  cc -O2 -DITEM_SIZE="$1" -iquote "$out" "$folder/host.c" "$out/libprobe.a" -pthread -Wl,-z,now -o "$out/host"
+  cc -O2 -DITEM_SIZE="$1" -DRUNS="$runs" -DFIXED_KB="$fixed_kb" -iquote "$out" "$folder/host.c" \
+    "$out/libprobe.a" -pthread -Wl,-z,now -o "$out/host"
   "$out/host"
 }
 
-check 1 'u8(0)'
-check 8 '0.0'
-check 1024 '[0.0; 128]'
+check_each_item() {
+  echo "$call"
+  check 1 'u8(0)'
+  check 8 '0.0'
+  check 1024 '[0.0; 128]'
+}
+
+call='in_place(edit items, rows, columns, edit scratch)' runs=1 fixed_kb=16
+check_each_item
+
+# These take one step with runs of 1, two such steps, and one with long runs.
+call='reorder(edit items, [rows, columns, run], [1, 0, 2], edit scratch)' runs=1,3,64 fixed_kb=18
+check_each_item

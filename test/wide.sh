@@ -23,6 +23,19 @@ fn main() {
 
     Console.print("{rows} by {columns}, of [F64; {width}]: {plan}")
   }
+
+  // These take two steps with runs of 1, and one with long runs.
+  for (rows, columns, run) in [(13, 57, 3), (3, 5, 75)] {
+    var items = List.filled_by(rows * columns * run, at => [F64(at); width])
+    var scratch = List<[F64; width]>()
+    plan = transpose.reorder(edit items, [rows, columns, run], [1, 0, 2], edit scratch)
+    for at, item in items {
+      from = (at / run % rows * columns + at / run / rows) * run + at % run
+      if item != [F64(from); width] { panic("item {at} is wrong") }
+    }
+
+    Console.print("{rows} by {columns} by {run}, of [F64; {width}]: {plan}")
+  }
 }
 END
   shift
