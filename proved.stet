@@ -74,8 +74,8 @@ proof fn inverse_is_valid(new_sides: [Size], sides: [Size], order: [Int], back: 
 
   claim requests.is_valid(new_sides, back), axes.size_of(new_sides) == axes.size_of(sides)
 
-  axes.is_an_order(order, sides.size)
   prove every k in 0..back.size { back.has(k) } by { prove back[order[k]] == k }
+
   axes.has_no_room_for_more(back, back.size)
   axes.volume_carries(new_sides, sides, order, 0, order.size)
   axes.volume_ignores_order(sides, order, range_list(0, sides.size))
@@ -100,7 +100,6 @@ proof fn inverse_restores<T: Exact>(
   prove every p in 0..original.size { identical(twice[p], original[p]) } by {
     axes.position_returns(p, new_sides, sides, order, back, back.size)
     axes.starts_in_place(p, sides, sides.size)
-    prove position(position(p, sides, order), new_sides, back) == p
   }
 }
 
@@ -125,21 +124,11 @@ pub proof fn last_axis_comes_first<T: Exact>(
 
   (a, b, c) = (sides[0], sides[1], sides[2])
   p = (i * b + j) * c + k
-  prove range_list(0, 3) == [0, 1, 2], range_list(1, 3) == [1, 2], range_list(2, 3) == [2]
-  prove axes.volume_of(sides, [2]) == c, axes.volume_of(sides, [1, 2]) == b * c by {
-    unfold axes.volume_of(sides, [1, 2]) 3
-  }
 
-  prove axes.size_of(sides) == a * b * c by { unfold axes.volume_of(sides, [0, 1, 2]) 4 }
   grid.cell_in(i, j, a, b)
-  grid.cell_in(j, k, b, c)
   grid.cell_in(i * b + j, k, a * b, c)
   grid.cell_in(i, j * c + k, a, b * c)
   grid.cell_is(0, i, a)
-  grid.cell_is(p, 0, 1)
-  prove axes.coordinate(p, sides, 0) == i, axes.coordinate(p, sides, 1) == j
   prove axes.coordinate(p, sides, 2) == k
-  prove position(p, sides, [2, 0, 1]) == (k * a + i) * b + j by {
-    unfold position(p, sides, [2, 0, 1]) 4
-  }
+  prove position(p, sides, [2, 0, 1]) == (k * a + i) * b + j
 }

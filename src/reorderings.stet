@@ -47,13 +47,8 @@ pub fn plan(sides: [Size], order: [Int], spare: Size) -> Reordering {
 
   claim never panics
 
-  proof axes.is_an_order(order, sides.size)
   var new_sides = Sides(0)
-  for k, axis in order {
-    invariant new_sides.items() == order[..k].map(earlier => axes.side_of(sides, earlier))
-
-    new_sides.push(sides[axis])
-  }
+  for axis in order { new_sides.push(sides[axis]) }
 
   var planned = Few(Step { matrices: 0, rows: 0, columns: 0, run: 0, method: :nothing })
   var scratch: Size = 0
@@ -61,12 +56,10 @@ pub fn plan(sides: [Size], order: [Int], spare: Size) -> Reordering {
     route = routes.choose(sides, order)
     for k, batch in route.items() {
       invariant planned.size == k, batches_of(planned.items()) == route.items()[..k]
-      invariant are_planned(planned.items(), spare, scratch)
 
       step = steps.plan(batch, spare)
       planned.push(step)
       scratch = max(scratch, step.scratch)
-      prove planned.items()[k] == step
     }
   }
 
@@ -129,12 +122,10 @@ pub proof fn most_is_taken(sides: [Size], order: [Int], spare: Size) {
   claim other.scratch <= ample.scratch
   claim if spare == ample.scratch { other.scratch == spare }
 
-  prove batches_of(other.steps()) == batches_of(ample.steps())
   prove every k in 0..ample.steps().size {
     other.steps()[k].scratch <= ample.steps()[k].scratch
       and (ample.steps()[k].scratch != spare or other.steps()[k].scratch == spare)
   } by {
-    prove batches_of(other.steps())[k] == batches_of(ample.steps())[k]
     step = ample.steps()[k]
     most_for_a_matrix(step.rows, step.columns, spare)
   }

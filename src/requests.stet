@@ -73,8 +73,6 @@ fn is_order(order: [Int], count: Size) -> Bool {
   proof if names_each_once(order, count) { axes.is_an_order(order, count) }
   if order.size != count { return false }
   for axis in 0..count {
-    invariant every earlier in 0..axis { order.has(earlier) }
-
     if not order.has(axis) { return false }
   }
 
@@ -92,13 +90,8 @@ fn item_count(sides: [Size]) -> Size? {
   for axis, side in sides {
     invariant count == volume_of(sides, range_list(0, axis))
 
-    proof {
-      axes.count_splits(sides, axis + 1)
-      axes.volume_is_positive(sides, range_list(axis + 1, sides.size))
-    }
+    proof axes.count_splits(sides, axis + 1)
 
-    prove range_list(0, axis + 1)[..axis] == range_list(0, axis)
-    prove volume_of(sides, range_list(0, axis + 1)) == count * side, count * side <= size_of(sides)
     count = try Size.of(try count.checked_mul(side))
   }
 
@@ -110,11 +103,7 @@ fn kept(sides: [Size]) -> Sides {
   claim result.items() == sides
 
   var copied = Sides(0)
-  for axis, side in sides {
-    invariant copied.items() == sides[..axis]
-
-    copied.push(side)
-  }
+  for side in sides { copied.push(side) }
 
   copied
 }

@@ -42,7 +42,6 @@ pub fn choose(sides: [Size], order: [Int]) -> Route {
   for axis, side in sides {
     invariant from.items() == without_ones(sides, range_list(0, axis)), from.size <= axis
 
-    prove range_list(0, axis + 1) == range_list(0, axis) + [axis]
     if side > 1 { from.push(axis) }
   }
 
@@ -81,7 +80,6 @@ fn one_way(sides: [Size], from: Axes, to: [Int]) -> Route {
   direct = front_first(sides, from, to)
   if direct.size <= 1 { return direct }
 
-  proof has_each(sides, from.items(), to, to.size - 1)
   start = from.items().common_prefix(to).size
   middle = place_of(to[to.size - 1], from) + 1
   tail = from.items()[..middle].common_suffix(to)
@@ -90,7 +88,6 @@ fn one_way(sides: [Size], from: Axes, to: [Int]) -> Route {
 
   var now = copy from
   opening = trade(sides, edit now, start, middle, now.size)
-  proof permutation_transitive(now.items(), from.items(), to)
   var route = front_first(sides, now, to)
   proof leads_on([opening], route.items(), sides, from.items(), now.items(), to)
   route.push_front(opening)
@@ -104,21 +101,20 @@ fn front_first(sides: [Size], from: Axes, to: [Int]) -> Route {
   claim never panics
 
   var route = no_batches(), now = copy from
-  proof stays(sides, from.items())
   for start, axis in to {
     invariant are_alike(sides, now.items(), to), now.items()[..start] == to[..start]
-    invariant leads(route.items(), sides, from.items(), now.items())
     invariant route.size <= start, route.size < max(to.size, 1)
 
+    // The batches so far leave the axes in the order `now`.
+    invariant leads(route.items(), sides, from.items(), now.items())
+
     spec earlier = now.items()
-    proof has_each(sides, earlier, to, start)
     middle = place_of(axis, now)
     if middle == start { continue }
     end = middle + now.items()[middle..].common_prefix(to[start..]).size
     proof part_fits(sides, earlier, end, now.size)
     leaves_runs = volume(sides, now.items()[end..]) >= min_run
     batch = trade(sides, edit now, start, middle, if leaves_runs { end } else { now.size })
-    proof permutation_transitive(now.items(), earlier, to)
     proof leads_on(route.items(), [batch], sides, from.items(), earlier, now.items())
     route.push(batch)
   }
@@ -132,11 +128,7 @@ fn undone(route: Route) -> Route {
   claim result.items() == inverse_of(route.items())
 
   var back = no_batches()
-  for k, batch in route.items() {
-    invariant back.items() == inverse_of(route.items()[..k]), back.size == k
-
-    back.push_front(batch.inverse())
-  }
+  for batch in route.items() { back.push_front(batch.inverse()) }
 
   back
 }
@@ -181,7 +173,6 @@ fn trade(sides: [Size], edit now: Axes, start: Size, middle: Size, end: Size) ->
     run: volume(sides, now.items()[end..]),
   }
 
-  prove was == was[..start] + was[start..middle] + was[middle..end] + was[end..]
   proof trade_leads(batch, sides, was[..start], was[start..middle], was[middle..end], was[end..])
   now.trade(start, middle, end)
   batch

@@ -6,10 +6,7 @@ pub proof fn volumes_join(sides: [Size], outer: [Int], inner: [Int]) {
 
   claim volume_of(sides, outer + inner) == volume_of(sides, outer) * volume_of(sides, inner)
 
-  if inner.size > 0 {
-    volumes_join(sides, outer, inner[..inner.size - 1])
-    prove (outer + inner)[..outer.size + inner.size - 1] == outer + inner[..inner.size - 1]
-  }
+  if inner.size > 0 { volumes_join(sides, outer, inner[..inner.size - 1]) }
 }
 
 pub proof fn positions_join(p: Int, sides: [Size], outer: [Int], inner: [Int]) {
@@ -18,10 +15,7 @@ pub proof fn positions_join(p: Int, sides: [Size], outer: [Int], inner: [Int]) {
   claim position(p, sides, outer + inner)
     == position(p, sides, outer) * volume_of(sides, inner) + position(p, sides, inner)
 
-  if inner.size > 0 {
-    positions_join(p, sides, outer, inner[..inner.size - 1])
-    prove (outer + inner)[..outer.size + inner.size - 1] == outer + inner[..inner.size - 1]
-  }
+  if inner.size > 0 { positions_join(p, sides, outer, inner[..inner.size - 1]) }
 }
 
 pub proof fn volume_is_positive(sides: [Size], axes: [Int]) {
@@ -42,13 +36,6 @@ pub proof fn position_fits(p: Int, sides: [Size], axes: [Int]) {
   if axes.last() is some(last) {
     rest = axes[..axes.size - 1]
     position_fits(p, sides, rest)
-    coordinate_fits(p, sides, last)
-    grid.cell_in(
-      position(p, sides, rest),
-      coordinate(p, sides, last),
-      volume_of(sides, rest),
-      side_of(sides, last),
-    )
   }
 }
 
@@ -56,10 +43,6 @@ pub proof fn coordinate_fits(p: Int, sides: [Size], axis: Int) {
   require not sides.has(0), p >= 0
 
   claim 0 <= coordinate(p, sides, axis) < side_of(sides, axis)
-
-  later = range_list(axis + 1, sides.size)
-  volume_is_positive(sides, later)
-  grid.position_is(p, volume_of(sides, later))
 }
 
 // The axes before `end` and those from it on share out the items.
@@ -69,8 +52,6 @@ pub proof fn count_splits(sides: [Size], end: Int) {
   claim size_of(sides)
     == volume_of(sides, range_list(0, end)) * volume_of(sides, range_list(end, sides.size))
 
-  prove range_list(0, sides.size) == range_list(0, end) + range_list(end, sides.size)
-
   volumes_join(sides, range_list(0, end), range_list(end, sides.size))
 }
 
@@ -79,7 +60,6 @@ pub proof fn is_empty_if_a_side_is(sides: [Size]) {
 
   if sides.find(0) is some(axis) {
     count_splits(sides, axis + 1)
-    prove volume_of(sides, range_list(0, axis + 1)) == 0
   } else {
     volume_is_positive(sides, range_list(0, sides.size))
   }
@@ -94,18 +74,13 @@ pub proof fn starts_in_place(p: Int, sides: [Size], end: Int) {
 
   claim stride > 0 and position(p, sides, range_list(0, end)) == p / stride
 
-  volume_is_positive(sides, range_list(end, sides.size))
   if end > 0 {
     side = side_of(sides, end - 1)
     starts_in_place(p, sides, end - 1)
-    prove range_list(end - 1, sides.size) == [end - 1] + range_list(end, sides.size)
     volumes_join(sides, [end - 1], range_list(end, sides.size))
     prove volume_of(sides, [end - 1]) == side
-    grid.position_is(p, stride)
-    grid.position_is(p / stride, side)
     prove p / (side * stride) == p / stride / side
     prove coordinate(p, sides, end - 1) == p / stride % side
-    prove range_list(0, end)[..end - 1] == range_list(0, end - 1)
   }
 }
 
@@ -115,18 +90,12 @@ pub proof fn volume_ignores_order(sides: [Size], a: [Int], b: [Int]) {
 
   claim volume_of(sides, a) == volume_of(sides, b)
 
-  permutation_size(a, b)
   if a.last() is some(last) {
-    prove b.has(last)
     at = b.find(last) else 0
     (head, tail) = (b[..at], b[at + 1..])
-    prove b == head + [last] + tail, a == a[..a.size - 1] + [last]
-    prove is_permutation(a[..a.size - 1], head + tail)
     volume_ignores_order(sides, a[..a.size - 1], head + tail)
     volumes_join(sides, head, tail)
     volumes_join(sides, head + [last], tail)
-    volumes_join(sides, head, [last])
-    prove volume_of(sides, [last]) == side_of(sides, last)
   }
 }
 
@@ -138,13 +107,9 @@ pub proof fn has_no_room_for_more(order: [Int], count: Int) {
   claim names_each_once(order, count)
 
   if count > 0 {
-    prove order.has(count - 1)
     at = order.find(count - 1) else 0
     rest = order[..at] + order[at + 1..]
-    prove order == order[..at] + [count - 1] + order[at + 1..]
-    prove every axis in 0..count - 1 { rest.has(axis) } by { prove order.has(axis) }
     has_no_room_for_more(rest, count - 1)
-    prove range_list(0, count) == range_list(0, count - 1) + [count - 1]
   }
 }
 
@@ -154,14 +119,6 @@ pub proof fn is_an_order(order: [Int], count: Int) {
   claim order.size == count, order.all_distinct(axis => axis)
   claim every axis in order { 0 <= axis < count }
   claim every axis in 0..count { order.has(axis) }
-
-  permutation_size(order, range_list(0, count))
-  permutation_distinct(order, range_list(0, count), axis => axis)
-  permutation_all(order, range_list(0, count), axis => 0 <= axis < count)
-  prove every axis in 0..count { order.has(axis) } by {
-    prove range_list(0, count)[axis] == axis
-    permutation_count_of(order, range_list(0, count), axis)
-  }
 }
 
 // Axis k of the result is the original's axis `order[k]`.
@@ -176,11 +133,7 @@ pub proof fn volume_carries(new_sides: [Size], sides: [Size], order: [Int], star
 
   claim volume_of(new_sides, range_list(start, end)) == volume_of(sides, order[start..end])
 
-  if start < end {
-    volume_carries(new_sides, sides, order, start, end - 1)
-    prove range_list(start, end)[..end - start - 1] == range_list(start, end - 1)
-    prove order[start..end][..end - start - 1] == order[start..end - 1]
-  }
+  if start < end { volume_carries(new_sides, sides, order, start, end - 1) }
 }
 
 // An item is as far along the result's axis k as it was along the original's axis `order[k]`.
@@ -190,16 +143,11 @@ pub proof fn coordinate_carries(p: Int, new_sides: [Size], sides: [Size], order:
   claim coordinate(position(p, sides, order), new_sides, k) == coordinate(p, sides, order[k])
 
   (outer, inner) = (order[..k + 1], order[k + 1..])
-  prove order == outer + inner, outer[..k] == order[..k]
   volume_carries(new_sides, sides, order, k + 1, order.size)
   positions_join(p, sides, outer, inner)
   position_fits(p, sides, order[..k])
-  position_fits(p, sides, outer)
-  position_fits(p, sides, inner)
-  coordinate_fits(p, sides, order[k])
   grid.cell_is(position(p, sides, outer), position(p, sides, inner), volume_of(sides, inner))
   grid.cell_is(position(p, sides, order[..k]), coordinate(p, sides, order[k]), new_sides[k])
-  unfold coordinate(position(p, sides, order), new_sides, k)
 }
 
 pub proof fn position_returns(
@@ -220,7 +168,5 @@ pub proof fn position_returns(
   if end > 0 {
     position_returns(p, new_sides, sides, order, back, end - 1)
     coordinate_carries(p, new_sides, sides, order, back[end - 1])
-    prove back[..end][..end - 1] == back[..end - 1]
-    prove range_list(0, end)[..end - 1] == range_list(0, end - 1)
   }
 }

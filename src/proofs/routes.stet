@@ -34,13 +34,6 @@ proof fn part_is_smaller(sides: [Size], group: [Int], start: Int, end: Int) {
   require not sides.has(0), 0 <= start <= end <= group.size
 
   claim volume_of(sides, group[start..end]) <= volume_of(sides, group)
-
-  prove group == group[..start] + group[start..end] + group[end..]
-
-  axes.volumes_join(sides, group[..start], group[start..end])
-  axes.volumes_join(sides, group[..start] + group[start..end], group[end..])
-  axes.volume_is_positive(sides, group[..start])
-  axes.volume_is_positive(sides, group[end..])
 }
 
 proof fn part_fits(sides: [Size], group: [Int], start: Int, end: Int) {
@@ -51,16 +44,6 @@ proof fn part_fits(sides: [Size], group: [Int], start: Int, end: Int) {
   part_is_smaller(sides, group, start, end)
 }
 
-proof fn has_each(sides: [Size], from: [Int], to: [Int], k: Int) {
-  require are_alike(sides, from, to), 0 <= k < to.size
-
-  claim from.has(to[k])
-
-  permutation_count_of(from, to, to[k])
-}
-
-proof fn stays(sides: [Size], order: [Int]) { claim leads([], sides, order, order) }
-
 proof fn origins_join(first: [Batch], second: [Batch], p: Int) {
   decreases second.size
 
@@ -68,7 +51,6 @@ proof fn origins_join(first: [Batch], second: [Batch], p: Int) {
 
   if second.last() is some(last) {
     origins_join(first, second[..second.size - 1], last.origin(p))
-    prove (first + second)[..first.size + second.size - 1] == first + second[..second.size - 1]
   }
 }
 
@@ -84,8 +66,6 @@ proof fn leads_on(
 
   claim leads(first + second, sides, from, to)
 
-  unfold leads(first, sides, from, through)
-  unfold leads(second, sides, through, to)
   prove every p in 0..size_of(sides) {
     origin(first + second, position(p, sides, to)) == position(p, sides, from)
   } by {
@@ -111,10 +91,8 @@ proof fn four_join(p: Int, sides: [Size], a: [Int], b: [Int], c: [Int], d: [Int]
 
   axes.volumes_join(sides, a, b)
   axes.volumes_join(sides, a + b, c)
-  axes.volumes_join(sides, a + b + c, d)
   axes.positions_join(p, sides, a, b)
   axes.positions_join(p, sides, a + b, c)
-  axes.positions_join(p, sides, a + b + c, d)
 }
 
 spec fn is_batch_of(batch: Batch, sides: [Size], a: [Int], b: [Int], c: [Int], d: [Int]) -> Bool {
@@ -132,9 +110,6 @@ proof fn item_traded(p: Int, batch: Batch, sides: [Size], a: [Int], b: [Int], c:
   four_join(p, sides, a, b, c, d)
   four_join(p, sides, a, c, b, d)
   axes.position_fits(p, sides, a)
-  axes.position_fits(p, sides, b)
-  axes.position_fits(p, sides, c)
-  axes.position_fits(p, sides, d)
   steps.run_moves(
     batch,
     position(p, sides, a),
@@ -153,9 +128,6 @@ proof fn trade_leads(batch: Batch, sides: [Size], a: [Int], b: [Int], c: [Int], 
 
   claim is_permutation(to, from), is_arrangement(sides, to), leads([batch], sides, from, to)
 
-  prove is_permutation(to, from)
-  permutation_distinct(to, from, axis => axis)
-  permutation_all(to, from, axis => 0 <= axis < sides.size)
   axes.volume_ignores_order(sides, to, from)
   axes.volume_is_positive(sides, from)
   four_join(0, sides, a, b, c, d)
@@ -164,7 +136,6 @@ proof fn trade_leads(batch: Batch, sides: [Size], a: [Int], b: [Int], c: [Int], 
     origin([batch], position(p, sides, to)) == position(p, sides, from)
   } by {
     item_traded(p, batch, sides, a, b, c, d)
-    unfold origin([batch], position(p, sides, to)) 2
   }
 }
 
@@ -186,7 +157,6 @@ proof fn inverse_undoes(route: [Batch], size: Int, p: Int) {
     steps.inverse_undoes(last, p)
     inverse_undoes(rest, size, last.origin(p))
     origins_join([last.inverse()], inverse_of(rest), origin(route, p))
-    unfold origin([last.inverse()], last.origin(p)) 2
   }
 }
 
@@ -204,7 +174,6 @@ proof fn leads_back(route: [Batch], sides: [Size], from: [Int], to: [Int]) {
 
   claim leads(inverse_of(route), sides, to, from)
 
-  unfold leads(route, sides, from, to)
   inverse_is_allowed(route, size_of(sides))
   prove every p in 0..size_of(sides) {
     origin(inverse_of(route), position(p, sides, from)) == position(p, sides, to)
@@ -228,13 +197,6 @@ proof fn ones_are_ignored(p: Int, sides: [Size], order: [Int]) {
   if order.last() is some(last) {
     rest = order[..order.size - 1]
     ones_are_ignored(p, sides, rest)
-    axes.coordinate_fits(p, sides, last)
-    prove order == rest + [last]
-    if axes.side_of(sides, last) > 1 {
-      prove without_ones(sides, order) == without_ones(sides, rest) + [last]
-    } else {
-      prove without_ones(sides, order) == without_ones(sides, rest)
-    }
   }
 }
 
@@ -267,6 +229,5 @@ proof fn arrives(route: [Batch], sides: [Size], order: [Int]) {
     ones_are_ignored(p, sides, stored)
     ones_are_ignored(p, sides, order)
     axes.starts_in_place(p, sides, sides.size)
-    unfold leads(route, sides, without_ones(sides, stored), without_ones(sides, order))
   }
 }

@@ -13,7 +13,6 @@ pub proof fn run_moves(batch: Batch, k: Int, r: Int, c: Int, i: Int) {
 
   grid.origin_in_one(k, r, c, rows, columns)
   grid.cell_is((k * columns + c) * rows + r, i, batch.run)
-  grid.cell_is((k * rows + r) * columns + c, i, batch.run)
 }
 
 pub proof fn inverse_undoes(batch: Batch, p: Int) {
@@ -21,7 +20,6 @@ pub proof fn inverse_undoes(batch: Batch, p: Int) {
 
   claim batch.origin(p) >= 0, batch.inverse().origin(batch.origin(p)) == p
 
-  grid.position_is(p, batch.run)
   grid.origin_stays(row_of(p, batch.run), batch.rows, batch.columns, 0)
 }
 
@@ -47,10 +45,7 @@ proof fn runs_moved<T: Exact>(after: [T], before: [T], rows: Size, columns: Size
   prove every p in 0..after.size {
     moved(after, p, before, origin_of(p / run, rows, columns) * run + p % run)
   } by {
-    grid.position_in(p, rows * columns, run)
-    grid.position_in(p / run, columns, rows)
     (r, c) = (p / run % rows, p / run / rows)
-    grid.cell_in(r, c, rows, columns)
     cycles.run_moved(after, before, rows, columns, run, 0, r, c, p % run)
   }
 }
@@ -71,10 +66,7 @@ proof fn origin_in_matrix(batch: Batch, k: Int, p: Int) {
     == k * size + origin_of(p / batch.run, batch.rows, batch.columns) * batch.run + p % batch.run
 
   Batch { rows, columns, run, .. } = batch
-  grid.position_in(p, rows * columns, run)
-  grid.position_in(p / run, columns, rows)
   (r, c) = (p / run % rows, p / run / rows)
-  grid.cell_in(r, c, rows, columns)
   run_moves(batch, k, r, c, p % run)
 }
 
@@ -98,6 +90,5 @@ proof fn one_more_matrix<T: Exact>(after: [T], earlier: [T], before: [T], batch:
 
   prove every p in start..end { moved(after, p, before, batch.origin(p)) } by {
     origin_in_matrix(batch, k, p - start)
-    prove identical(after[p], after[start..end][p - start])
   }
 }
