@@ -1,5 +1,5 @@
 # transpose
-Swaps a matrix's rows and columns inside the slice that holds it, with whatever scratch space you can spare, even none. Use it when a table arrived by rows, you need it by columns, and there's no room for a second copy.
+Swaps a matrix's rows and columns inside the slice that holds it, with whatever scratch space you can spare, even none. Use it when a table arrived by rows, you need it by columns, and there's no room for a second copy. It can also [reorder the axes](#reordering-axes) of an array that has up to 8.
 
 Add it to your project with `stet add PATH/TO/THIS/FOLDER local/transpose`, and then:
 
@@ -67,6 +67,60 @@ So scratch seldom buys speed, and if memory is short, pass none. Shuffles can be
 
 To time the shuffles on a shape that takes cycles, run `tmp/bench 4096 16384 shuffles f64 2`. They take 6.2 there, and 1.8 on the 2 by 28,800,000 above. But on 8 by 4,000,037, of two F64s, their best of four runs took 5.3, and that of cycles 6.6.
 
+## Reordering axes
+The last axis varies fastest. Axes are numbered from 0, and axis k of the result is the original's axis `order[k]`. There may be 0 to 8 of them, and an array with none has one item.
+
+```stet
+import local/transpose
+
+fn main() {
+  var image = List.filled_by(12, at => at)  // 2 rows of 2 pixels, with 3 channels each
+  sides: List<Size> = [2, 2, 3]
+  order = [2, 0, 1]  // The channels come first.
+  var scratch = List.filled(transpose.useful_reorder_scratch(sides, order), 0)
+  plan = transpose.reorder(edit image, sides, order, edit scratch)
+  Console.print("{image}")  // [0, 3, 6, 9, 1, 4, 7, 10, 2, 5, 8, 11]
+  Console.print("{plan.sides()}")  // [3, 2, 2]
+
+  // 1 matrix of 4 by 3, with runs of 1: row and column shuffles, with 4 items of scratch
+  Console.print("{plan}")
+}
+```
+
+| Call | What it does |
+|-|-|
+| `reorder(edit items, sides, order, edit scratch)` | Reorders the axes, with any scratch, even none, and returns the `Reordering` that it followed. |
+| `reorder_plan(sides, order, spare)` | Returns that `Reordering` without an array: its new `sides()`, its `steps()`, and its `scratch`, which is the most that any step takes. |
+| `useful_reorder_scratch(sides, order)` | The most scratch that a plan for this request would use. |
+
+A `Step` transposes `matrices` equal matrices of `rows` by `columns`, which lie end to end and fill the slice. Each cell is a `run` of neighboring items that stay together. With runs of 1, its `method` and `scratch` are what `plan` gives for one matrix. Longer runs take `:cycles` and no scratch.
+- Sides of 1 are ignored. Axes that are then neighbors, in the same order before and after, count as one. Requests that are the same when counted so get the same steps.
+- If one axis or none remains, or a side is 0, there are no steps.
+- If one step can do the job, with runs of 1 or of at least 64, the plan is that step. Otherwise there are fewer steps than remaining axes.
+- The scratch that you offer affects only each step's method and scratch.
+
+A call fails with the first `Refusal` that applies. The two questions can fail with the first three. Where a case holds `sides`, `sides.items()` reads them.
+
+| Case | When | For example |
+|-|-|-|
+| `:too_many_axes(count)` | There are over 8 sides | 9 axes are more than the limit of 8 |
+| `:bad_order` | The order misses an axis, or has anything more | the order doesn't name each axis exactly once |
+| `:too_large(sides)` | The sides multiply to over 2^56 | an array of 4294967296 by 4294967296 is too large |
+| `:wrong_size(size, sides)` | The slice has another number of items | 23 items don't make an array of 2 by 3 by 4 |
+
+Items are as for `in_place`. A call uses stack space for up to 18 KB and 700 items, which is 2 KB more. In all, that measures 15 KB for bytes, 19 KB for F64, and 651 KB for items of 1 KB. The advice above on another language's thread, and on wider items, applies unchanged.
+
+These are nanoseconds per item, on the same machine, for `reorder` and then for the fastest chain of `in_place` calls that was tried. To measure yours, run `stet build bench/reorder.stet -o tmp/reorder && tmp/reorder`.
+
+| Sides | Order | Items | Steps | Ample scratch | Its chain | No scratch | Its chain |
+|-|-|-|-:|-:|-:|-:|-:|
+| 256 by 224 by 224 by 3 | 0, 3, 1, 2 | F32 | 1 | 0.7 | 0.7 | 0.9 | 0.9 |
+| 8 by 2,048 by 32 by 128 | 0, 2, 1, 3 | F32 | 1 | 0.4 | 1.6 | 0.4 | 1.6 |
+| 4,000 by 6,000 by 3 | 1, 0, 2 | u8 | 2 | 1.0 | 1.0 | 0.7 | 0.7 |
+| 300 by 400 by 500 | 2, 1, 0 | F32 | 2 | 1.0 | 1.8 | 1.0 | 1.3 |
+
+The gain comes from long runs. The images and the photo have none, so their steps are the very transposes that a chain makes, and take as long. Tiny matrices are slow, as they are one by one: 8,000,000 of 2 by 3 take 16 with no scratch, and 52 with it.
+
 ## What's proved
 These hold of the tuned code itself, for every shape and any amount of scratch:
 - After `in_place`, the item that was at row r and column c is at row c and column r, unchanged, whichever method ran.
@@ -78,17 +132,27 @@ These hold of the tuned code itself, for every shape and any amount of scratch:
 - The planner never asks for more scratch than it was given, or than the longer side, and asks for none for `:tiles`, `:nothing` or a rectangle with a large factor, and at most 2,048 items for a thin one. It picks shuffles only if the longer side fits in it. It never panics, and picks each method for exactly the cases under "Chosen for".
 - It never allocates. The compiler checks that for native code, and not for JavaScript.
 
-The proofs stop at the item types that this package uses: Int, F64, F32, u16, u8 and a record of two F64s, and for the round trip and the method that was called, Int alone. The code never looks inside an item. To have them proved for another type, claim what you need of a function of your own that calls `in_place`.
+And these hold for every array, order and amount of scratch:
+- After `reorder`, every item is where the order puts it, unchanged. The inverse order then succeeds, and restores the original (proved.stet).
+- Each call fails exactly when a refusal applies, with the first that does, and changes nothing.
+- The steps that `reorder` reports are the ones that ran, in that order. Each ran no method but its own, except that cycles use tiles for their squares. Its plan is the one that `reorder_plan` gives.
+- A plan has the new sides. Its steps fill the slice, have runs of 1 or at least 64, and get the method and scratch described above. What's offered changes nothing else about them. A side of 0 gives no steps.
+- A plan's scratch is the most that a step takes, and no more than was given. Any beyond it is left alone. `useful_reorder_scratch` is the most that any offer leads to, and offering that much takes it all.
+- `reorder` ends, never allocates in native code, and never panics unless the stack runs out.
 
-`stet add` still reports about 70 guards and one loop, since it searches only briefly, and doesn't use these proofs. Those guards stay in your build as run-time checks, but are proved never to fail for the types above. Even so, a release refuses a caller that says `must not panic`. A function of yours can say `claim never panics except ["deep recursion"]` instead.
+The proofs stop at the item types that this package uses. For `in_place` those are Int, F64, F32, u16, u8 and a record of two F64s, and for the round trip and the method that was called, Int alone. For `reorder` they're Int, F64, F32 and u8, and for its round trip, Int alone. The code never looks inside an item. To have them proved for another type, claim what you need of a function of your own that calls `in_place` or `reorder`.
 
-The lemmas are in src/proofs/, and src/grid.stet has the terms that they share. `stet doc src/cuts.stet --code` prints a module without its proofs.
+`stet add` still reports about 90 guards, one `panic` and one loop, since it searches only briefly, and doesn't use these proofs. Those guards stay in your build as run-time checks, but are proved never to fail for the types above. Even so, a release refuses a caller that says `must not panic`. A function of yours can say `claim never panics except ["deep recursion"]` instead.
+
+The lemmas are in src/proofs/, and src/grid.stet and src/axes.stet have the terms that they share. `stet doc src/cuts.stet --code` prints a module without its proofs.
 
 ## What's only tested
 - **Other item types.** Arrays and optionals are compared with a plain copy by every method, and test/wide.sh runs items of 64 KB and 128 KB.
 - **A NaN's bits.** The proofs tell 0 from -0, but count all NaNs as one. test/nans.sh checks that native code keeps each one's sign and payload. A JavaScript build can turn a signaling F32 NaN into a quiet one, so pass the bits as integers if that matters.
-- **The stack.** test/stack.sh measures it on matrices of up to 60 million items, and runs them on a thread with only as much as is asked for above. A shape that recurses further than those takes more.
-- **The compiled code.** The proofs are about the source. So each method is also compared with a plain copy on every small shape and on larger ones, including primes. test/large.sh checks an optimized build on about 60 million items, and slow/huge.sh on over 2^32. Both also call the shuffles directly, on shapes that the planner gives to cycles.
+- **The stack.** test/stack.sh measures it on matrices of up to 60 million items, and on arrays that take one step or two, and runs them on a thread with only as much as is asked for above. A shape that recurses further than those takes more.
+- **The compiled code.** The proofs are about the source. So each method is also compared with a plain copy on every small shape and on larger ones, including primes. test/large.sh checks an optimized build on about 60 million items, and slow/huge.sh on over 2^32. Both also call the shuffles directly, on shapes that the planner gives to cycles. `reorder` is compared with a plain copy too, and run on large arrays by test/large_arrays.sh and slow/huge.sh.
+- **How many steps a reordering takes.** That's one where one will do, none where one axis or none remains, and otherwise fewer than the remaining axes. It includes like requests getting the same steps. All 40,320 orders of eight axes are tried, with two sets of sides, and every order of up to six axes with many more.
+- **The words** of refusals and plans, and the size that `:wrong_size` holds.
 - **Just how much scratch cycles ask for,** within the limits above. That includes a thin rectangle's plan being the same with room for its longer side as with one item less.
 
-Speed is only measured, by the benchmark. Nothing checks that the prefetches fetch what's needed next.
+Speed is only measured, by the benchmarks. Nothing checks that the prefetches fetch what's needed next.
