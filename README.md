@@ -108,7 +108,7 @@ A call fails with the first `Refusal` that applies. The two questions can fail w
 | `:too_large(sides)` | The sides multiply to over 2^56 | an array of 4294967296 by 4294967296 is too large |
 | `:wrong_size(size, sides)` | The slice has another number of items | 23 items don't make an array of 2 by 3 by 4 |
 
-Items are as for `in_place`. A call uses stack space for up to 18 KB and 700 items, which is 2 KB more. In all, that measures 15 KB for bytes, 19 KB for F64, and 651 KB for items of 1 KB. The advice above on another language's thread, and on wider items, applies unchanged.
+Items are as for `in_place`. A call uses stack space for up to 18 KB and 700 items, which is 2 KB more. In all, that measures 15 KB for bytes, 19 KB for F64, and 655 KB for items of 1 KB. The advice above on another language's thread, and on wider items, applies unchanged.
 
 These are nanoseconds per item, on the same machine, for `reorder` and then for the fastest chain of `in_place` calls that was tried. To measure yours, run `stet build bench/reorder.stet -o tmp/reorder && tmp/reorder`.
 

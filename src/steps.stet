@@ -2,7 +2,6 @@
 
 part proofs/steps
 
-import hint
 import ./cuts
 import ./cycles
 import ./grid { cell, column_of, moved, origin_in_each, origin_of, row_of }
@@ -112,8 +111,6 @@ fn move_runs<T: Plain>(edit matrix: [T], rows: Size, columns: Size, run: Size) {
   claim never panics
   claim terminates
 
-  // The other methods have marks of their own, so these stay out of their caller's frame.
-  hint.no_inline()
   var marks = [u64(0); permutation.mark_words]
   cycles.transpose(edit matrix, rows, columns, run, 0, :apply, edit marks)
   proof runs_moved(matrix, old matrix, rows, columns, run)
