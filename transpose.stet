@@ -7,8 +7,9 @@ import ./src/cuts
 import ./src/grid
 import ./src/methods
 import ./src/planner
-import ./src/reorderings
+import ./src/reorderings { batches_of }
 import ./src/requests
+import ./src/routes
 import ./src/shuffles
 import ./src/steps
 import ./src/tiles
@@ -144,6 +145,15 @@ pub fn reorder_plan(sides: [Size], order: [Int], spare: Size) -> Reordering fail
   claim if succeeds { result.sides() == order.map(axis => sides[axis]) }
   claim if succeeds {
     reorderings.are_planned(result.steps(), spare, result.scratch)
+  }
+
+  // The scratch that's offered doesn't change what the steps transpose.
+  claim if succeeds {
+    batches_of(result.steps()) == batches_of(reorderings.plan(sides, order, 0).steps())
+  }
+
+  claim if succeeds {
+    every batch in batches_of(result.steps()) { routes.is_allowed(batch, axes.size_of(sides)) }
   }
 
   claim if succeeds and sides.has(0) { result.steps().is_empty() }
