@@ -3,10 +3,11 @@
 ## Open questions about the spec
 None are open. The owner has decided these:
 - **Cycles aren't only for when scratch is tiny.** Two kinds of rectangle take them whatever is
-  offered: one whose sides' greatest common factor is 128 or more, and one whose shorter side is at
-  most 8 and whose longer is at least 1,000,000. The owner chose this over the spec's "when scratch
-  is tiny", and accepts that it sometimes picks the slower method, so don't sharpen it. For any
-  other rectangle, "tiny" is less than the longer side, which is what a shuffle needs.
+  offered, unless the caller prefers shuffles: one whose sides' greatest common factor is 128 or
+  more, and one whose shorter side is at most 8 and whose longer is at least 1,000,000. The owner
+  chose this over the spec's "when scratch is tiny", and accepts that it sometimes picks the slower
+  method, so don't sharpen it. For any other rectangle, "tiny" is less than the longer side, which
+  is what a shuffle needs.
 - **Scratch is counted in items of the matrix's own type.** A call's stack space isn't counted.
 - **Items of up to 64 KB are enough.** Wider ones stay as README.md describes.
 - **A caller needn't be able to say `must not panic`.** The claim that README.md offers will do.
@@ -26,6 +27,9 @@ None are open. The owner has decided these:
    inverse order gives me back what I started with.
 9. A reordering's steps are the ones that ran. They stay within the scratch that I gave, and
    scratch beyond the plan's is left alone.
+10. A preference for a method never changes where an item ends.
+11. The plan that I ask for beforehand, with the same preference and scratch, is the one that the
+    call returns.
 
 ## Other rules
 - A side may be 0. The slice then has to be empty, and the other side may be any size.
@@ -34,6 +38,12 @@ None are open. The owner has decided these:
 - Shuffles use all the scratch that their plan names. Cycles may use less, and ask for none unless
   it would be more than their own buffer of 512 items. They ask for at most 256 times the shorter
   side, and for none if the sides' greatest common factor is 128 or more.
+- A preference for shuffles gives way to rule 3. With less scratch than the longer side, the call
+  isn't refused, and gets the cycles that it would with no preference.
+- So does a preference for cycles. They take what they would if no more than the longer side were
+  offered: 600 items for 3 by 600, and none for 300 by 500.
+- A preference changes only the method and scratch of a rectangle, or of a step whose matrices are
+  rectangles with runs of 1.
 - A message words a count of 1 in the singular: "1 item doesn't make a matrix of 2 by 3".
 - `:cycles` names a method, and not each of its steps. A matrix that fits in the buffer, or that's
   one square and a margin, may be transposed by it without following any cycle.
