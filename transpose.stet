@@ -16,6 +16,7 @@ import ./src/tiles
 
 pub type Method = planner.Method
 pub type Plan = planner.Plan
+pub type Preference = planner.Preference
 pub type Refusal = requests.Refusal
 pub type Reordering = reorderings.Reordering
 pub type Sides = requests.Sides
@@ -35,15 +36,23 @@ WrongSize is Shown {
 // followed.
 //
 // `scratch` may have any size, even 0. What it holds doesn't matter, and may be overwritten.
-pub fn in_place<T: Plain>(edit items: [T], rows: Size, columns: Size, edit scratch: [T]) -> Plan
-    fails WrongSize {
+//
+// `prefer` may name a method for a rectangle, `:shuffles` or `:cycles`. Shuffles still need scratch
+// for the longer side, and without it cycles run instead.
+pub fn in_place<T: Plain>(
+  edit items: [T],
+  rows: Size,
+  columns: Size,
+  edit scratch: [T],
+  prefer: Preference? = none,
+) -> Plan fails WrongSize {
   claim if succeeds { is_transpose(items, old items, rows, columns) }
   claim fails == (rows * columns != items.size)
   claim if fails {
     identical(items, old items) and identical(scratch, old scratch)
   }
 
-  claim if succeeds { result == plan(rows, columns, scratch.size) }
+  claim if succeeds { result == plan(rows, columns, scratch.size, prefer) }
   claim if succeeds {
     identical(scratch[result.scratch..], (old scratch)[result.scratch..])
   }
@@ -60,7 +69,7 @@ pub fn in_place<T: Plain>(edit items: [T], rows: Size, columns: Size, edit scrat
   claim terminates
 
   if rows.checked_mul(columns) != items.size { fail WrongSize { rows, columns, size: items.size } }
-  chosen = plan(rows, columns, scratch.size)
+  chosen = plan(rows, columns, scratch.size, prefer)
   methods.follow(chosen, edit items, rows, columns, edit scratch)
   prove every r in 0..rows {
     every c in 0..columns { grid.moved(items, c * rows + r, old items, r * columns + c) }
@@ -71,24 +80,26 @@ pub fn in_place<T: Plain>(edit items: [T], rows: Size, columns: Size, edit scrat
   chosen
 }
 
-// Says what `in_place` would do with a matrix of this shape, and `spare` items of scratch.
-pub fn plan(rows: Size, columns: Size, spare: Size) -> Plan {
+// Says what `in_place` would do with a matrix of this shape, `spare` items of scratch and this
+// preference.
+pub fn plan(rows: Size, columns: Size, spare: Size, prefer: Preference? = none) -> Plan {
   claim result.scratch <= spare
   claim result.scratch <= max(rows, columns)  // It's never more than one row or column.
   claim if result.method is :nothing | :tiles { result.scratch == 0 }
-  claim result == planner.plan(rows, columns, spare)
+  claim result == planner.plan(rows, columns, spare, prefer)
   claim never panics
 
-  planner.plan(rows, columns, spare)
+  planner.plan(rows, columns, spare, prefer)
 }
 
-// The most scratch that a plan for this shape would use. Any more would go untouched.
-pub fn useful_scratch(rows: Size, columns: Size) -> Size {
-  claim every spare: Size { plan(rows, columns, spare).scratch <= result }
-  claim plan(rows, columns, result).scratch == result
+// The most scratch that a plan for this shape and preference would use. Any more would go
+// untouched.
+pub fn useful_scratch(rows: Size, columns: Size, prefer: Preference? = none) -> Size {
+  claim every spare: Size { plan(rows, columns, spare, prefer).scratch <= result }
+  claim plan(rows, columns, result, prefer).scratch == result
   claim never panics
 
-  plan(rows, columns, 1 << 56).scratch
+  plan(rows, columns, 1 << 56, prefer).scratch
 }
 
 // The item at row r and column c of `before` is at row c and column r of `after`.
