@@ -114,11 +114,14 @@ pub spec fn is_transpose<T: Exact>(after: [T], before: [T], rows: Int, columns: 
 // be 0 to 8 axes. Returns the plan that it followed.
 //
 // `scratch` may have any size, even 0. What it holds doesn't matter, and may be overwritten.
+//
+// `prefer` is as for `in_place`, and applies to each step with runs of 1.
 pub fn reorder<T: Plain>(
   edit items: [T],
   sides: [Size],
   order: [Int],
   edit scratch: [T],
+  prefer: Preference? = none,
 ) -> Reordering fails Refusal {
   claim if succeeds { is_reordered(items, old items, sides, order) }
   claim succeeds == (requests.is_valid(sides, order) and axes.size_of(sides) == items.size)
@@ -127,7 +130,7 @@ pub fn reorder<T: Plain>(
     identical(items, old items) and identical(scratch, old scratch)
   }
 
-  claim if succeeds { result == reorder_plan(sides, order, scratch.size) }
+  claim if succeeds { result == reorder_plan(sides, order, scratch.size, prefer) }
   claim if succeeds {
     identical(scratch[result.scratch..], (old scratch)[result.scratch..])
   }
@@ -135,7 +138,8 @@ pub fn reorder<T: Plain>(
   // The steps that are reported are the ones that ran, in that order.
   claim if succeeds { steps.follow.calls.size == result.steps().size }
   claim before steps.follow(step) {
-    reorder_plan(sides, order, (old scratch).size).steps().get(steps.follow.calls.size) == step
+    reorder_plan(sides, order, (old scratch).size, prefer).steps().get(steps.follow.calls.size)
+      == step
   }
 
   claim never allocates
@@ -143,24 +147,29 @@ pub fn reorder<T: Plain>(
   claim terminates
 
   requests.check_slice(items.size, sides, order)
-  chosen = reorderings.plan(sides, order, scratch.size)
-  proof reorderings.plan_reorders(sides, order, scratch.size)
+  chosen = reorderings.plan(sides, order, scratch.size, prefer)
+  proof reorderings.plan_reorders(sides, order, scratch.size, prefer)
   reorderings.follow(chosen, edit items, edit scratch)
   chosen
 }
 
-// Says what `reorder` would do with such an array, and `spare` items of scratch.
-pub fn reorder_plan(sides: [Size], order: [Int], spare: Size) -> Reordering fails Refusal {
+// Says what `reorder` would do with such an array, `spare` items of scratch and this preference.
+pub fn reorder_plan(
+  sides: [Size],
+  order: [Int],
+  spare: Size,
+  prefer: Preference? = none,
+) -> Reordering fails Refusal {
   claim succeeds == requests.is_valid(sides, order)
   claim if fails Refusal(refusal) { requests.is_first(refusal, sides, order) }
   claim if succeeds { result.sides() == order.map(axis => sides[axis]) }
   claim if succeeds {
-    reorderings.are_planned(result.steps(), spare, result.scratch)
+    reorderings.are_planned(result.steps(), spare, prefer, result.scratch)
   }
 
-  // The scratch that's offered doesn't change what the steps transpose.
+  // Neither the scratch that's offered nor the preference changes what the steps transpose.
   claim if succeeds {
-    batches_of(result.steps()) == batches_of(reorderings.plan(sides, order, 0).steps())
+    batches_of(result.steps()) == batches_of(reorderings.plan(sides, order, 0, none).steps())
   }
 
   claim if succeeds {
@@ -172,25 +181,29 @@ pub fn reorder_plan(sides: [Size], order: [Int], spare: Size) -> Reordering fail
   claim never panics
 
   _ = requests.check(sides, order)
-  reorderings.plan(sides, order, spare)
+  reorderings.plan(sides, order, spare, prefer)
 }
 
-// The most scratch that a plan for this reordering would use. Any more would go untouched.
-pub fn useful_reorder_scratch(sides: [Size], order: [Int]) -> Size fails Refusal {
+// The most scratch that a plan for this reordering and preference would use. Any more would go
+// untouched.
+pub fn useful_reorder_scratch(sides: [Size], order: [Int], prefer: Preference? = none) -> Size
+    fails Refusal {
   claim succeeds == requests.is_valid(sides, order)
   claim if fails Refusal(refusal) { requests.is_first(refusal, sides, order) }
   claim if succeeds {
-    every spare: Size { reorder_plan(sides, order, spare).scratch <= result }
+    every spare: Size { reorder_plan(sides, order, spare, prefer).scratch <= result }
   }
 
-  claim if succeeds { reorder_plan(sides, order, result).scratch == result }
+  claim if succeeds { reorder_plan(sides, order, result, prefer).scratch == result }
   claim never allocates
   claim never panics
 
-  most = reorder_plan(sides, order, 1 << 56).scratch
-  proof reorderings.most_is_taken(sides, order, most)
-  prove every spare: Size { reorderings.plan(sides, order, spare).scratch <= most } by {
-    reorderings.most_is_taken(sides, order, spare)
+  most = reorder_plan(sides, order, 1 << 56, prefer).scratch
+  proof reorderings.most_is_taken(sides, order, most, prefer)
+  prove every spare: Size {
+    reorderings.plan(sides, order, spare, prefer).scratch <= most
+  } by {
+    reorderings.most_is_taken(sides, order, spare, prefer)
   }
 
   most

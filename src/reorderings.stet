@@ -2,7 +2,7 @@
 import ./axes { position, size_of }
 import ./few { Few }
 import ./grid { moved }
-import ./planner { Plan }
+import ./planner { Plan, Preference }
 import ./requests { Sides }
 import ./routes
 import ./steps { Batch, Step }
@@ -28,17 +28,20 @@ pub Reordering is Shown {
 // What the steps transpose, leaving out how.
 pub spec fn batches_of(planned: [Step]) -> [Batch] { planned.map(step => steps.batch_of(step)) }
 
-// Each step is planned for `spare` items of scratch, and `most` is the most that any takes.
-pub spec fn are_planned(planned: [Step], spare: Size, most: Int) -> Bool {
-  (every step in planned { steps.is_planned(step, spare) and step.scratch <= most })
+// Each step is planned for `spare` items of scratch and this preference, and `most` is the most
+// that any takes.
+pub spec fn are_planned(planned: [Step], spare: Size, prefer: Preference?, most: Int) -> Bool {
+  (every step in planned {
+    steps.is_planned(step, spare, prefer) and step.scratch <= most
+  })
     and (most == 0 or any step in planned { step.scratch == most })
     and most <= spare
 }
 
-pub fn plan(sides: [Size], order: [Int], spare: Size) -> Reordering {
+pub fn plan(sides: [Size], order: [Int], spare: Size, prefer: Preference?) -> Reordering {
   proved require requests.is_valid(sides, order)
   claim result.sides() == order.map(axis => axes.side_of(sides, axis))
-  claim are_planned(result.steps(), spare, result.scratch)
+  claim are_planned(result.steps(), spare, prefer, result.scratch)
   claim if sides.has(0) {
     result.steps().is_empty()
   } else {
@@ -57,7 +60,7 @@ pub fn plan(sides: [Size], order: [Int], spare: Size) -> Reordering {
     for k, batch in route.items() {
       invariant planned.size == k, batches_of(planned.items()) == route.items()[..k]
 
-      step = steps.plan(batch, spare)
+      step = steps.plan(batch, spare, prefer)
       planned.push(step)
       scratch = max(scratch, step.scratch)
     }
@@ -70,7 +73,11 @@ pub fn follow<T: Plain>(reordering: Reordering, edit items: [T], edit scratch: [
   spec route = batches_of(reordering.steps())
 
   proved require every batch in route { batch.fills(items.size) }
-  proved require are_planned(reordering.steps(), scratch.size, reordering.scratch)
+  proved require every step in reordering.steps() {
+    steps.can_run(step) and step.scratch <= reordering.scratch
+  }
+
+  proved require reordering.scratch <= scratch.size
   claim every p in 0..items.size { moved(items, p, old items, routes.origin(route, p)) }
   claim identical(scratch[reordering.scratch..], (old scratch)[reordering.scratch..])
   claim before steps.follow(step) { reordering.steps().get(steps.follow.calls.size) == step }
@@ -96,8 +103,8 @@ pub fn follow<T: Plain>(reordering: Reordering, edit items: [T], edit scratch: [
 }
 
 // A plan's steps fill the array, and take each item to where the order puts it.
-pub proof fn plan_reorders(sides: [Size], order: [Int], spare: Size) {
-  spec route = batches_of(plan(sides, order, spare).steps())
+pub proof fn plan_reorders(sides: [Size], order: [Int], spare: Size, prefer: Preference?) {
+  spec route = batches_of(plan(sides, order, spare, prefer).steps())
 
   require requests.is_valid(sides, order)
 
@@ -113,9 +120,9 @@ pub proof fn plan_reorders(sides: [Size], order: [Int], spare: Size) {
 }
 
 // No plan takes more scratch than one that's offered all it could want, and that much is enough.
-pub proof fn most_is_taken(sides: [Size], order: [Int], spare: Size) {
-  spec ample = plan(sides, order, 1 << 56)
-  spec other = plan(sides, order, spare)
+pub proof fn most_is_taken(sides: [Size], order: [Int], spare: Size, prefer: Preference?) {
+  spec ample = plan(sides, order, 1 << 56, prefer)
+  spec other = plan(sides, order, spare, prefer)
 
   require requests.is_valid(sides, order)
 
@@ -127,13 +134,13 @@ pub proof fn most_is_taken(sides: [Size], order: [Int], spare: Size) {
       and (ample.steps()[k].scratch != spare or other.steps()[k].scratch == spare)
   } by {
     step = ample.steps()[k]
-    most_for_a_matrix(step.rows, step.columns, spare)
+    most_for_a_matrix(step.rows, step.columns, spare, prefer)
   }
 }
 
-proof fn most_for_a_matrix(rows: Size, columns: Size, spare: Size) {
-  spec most = planner.plan(rows, columns, 1 << 56).scratch
+proof fn most_for_a_matrix(rows: Size, columns: Size, spare: Size, prefer: Preference?) {
+  spec most = planner.plan(rows, columns, 1 << 56, prefer).scratch
 
-  claim planner.plan(rows, columns, spare).scratch <= most
-  claim if spare == most { planner.plan(rows, columns, spare).scratch == most }
+  claim planner.plan(rows, columns, spare, prefer).scratch <= most
+  claim if spare == most { planner.plan(rows, columns, spare, prefer).scratch == most }
 }

@@ -7,7 +7,7 @@ import ./cycles
 import ./grid { cell, column_of, moved, origin_in_each, origin_of, row_of }
 import ./methods
 import ./permutation
-import ./planner { Method, Plan }
+import ./planner { Method, Plan, Preference }
 import ./shuffles
 import ./tiles
 
@@ -52,30 +52,43 @@ pub spec fn batch_of(step: Step) -> Batch {
 }
 
 // Runs of 1 get their matrix's plan. Longer ones take cycles, with no scratch.
-pub spec fn is_planned(step: Step, spare: Size) -> Bool {
+pub spec fn is_planned(step: Step, spare: Size, prefer: Preference?) -> Bool {
   if step.run == 1 {
-    each_plan(step) == planner.plan(step.rows, step.columns, spare)
+    each_plan(step) == planner.plan(step.rows, step.columns, spare, prefer)
   } else {
     step.method == :cycles and step.scratch == 0
   }
 }
 
+// The step's method can transpose its matrices, with the scratch that's named.
+pub spec fn can_run(step: Step) -> Bool {
+  if step.run == 1 {
+    each_plan(step).suits(step.rows, step.columns)
+  } else {
+    step.method == :cycles
+  }
+}
+
 // Cycles are the only method that can move runs.
-pub fn plan(batch: Batch, spare: Size) -> Step {
-  claim batch_of(result) == batch, is_planned(result, spare), result.scratch <= spare
+pub fn plan(batch: Batch, spare: Size, prefer: Preference? = none) -> Step {
+  claim batch_of(result) == batch, is_planned(result, spare, prefer), result.scratch <= spare
   claim never panics
 
   Batch { matrices, rows, columns, run } = batch
-  chosen = if run == 1 { planner.plan(rows, columns, spare) } else { Plan { method: :cycles } }
+  chosen = if run == 1 {
+    planner.plan(rows, columns, spare, prefer)
+  } else {
+    Plan { method: :cycles }
+  }
+
   Step { matrices, rows, columns, run, method: chosen.method, scratch: chosen.scratch }
 }
 
 pub fn follow<T: Plain>(step: Step, edit items: [T], edit scratch: [T]) {
   spec batch = batch_of(step)
 
-  proved require batch.fills(items.size), is_planned(step, scratch.size)
+  proved require batch.fills(items.size), can_run(step), step.scratch <= scratch.size
   claim every p in 0..items.size { moved(items, p, old items, batch.origin(p)) }
-  claim step.scratch <= scratch.size
   claim identical(scratch[step.scratch..], (old scratch)[step.scratch..])
 
   // No method runs but the one that's reported. Cycles may use tiles for their squares.
