@@ -3,31 +3,19 @@
 //
 // With no arguments, it tries each table below with all the useful scratch, with 4,096 items of it
 // and with none. To time one case, pass ROWS COLUMNS SCRATCH, and then ITEM and SECONDS if you
-// like. If SCRATCH is the word `shuffles`, those are run even where the planner would pick cycles.
-import transpose
-import ../src/shuffles
+// like. If SCRATCH is `shuffles` or `cycles`, that method is preferred, and offered the longer
+// side.
+import transpose { Preference }
 
 type Item = f64 | f32 | complex | u16 | u8
 data Complex { re: F64, im: F64 }
 data Table { item: Item, rows: Size, columns: Size }
 
-// Either the planner chooses, with this much scratch to spare, or the shuffles are called directly.
-type Route = planned(Size) | shuffles
-
-fn Route.plan(self, rows: Size, columns: Size) -> transpose.Plan {
-  match self {
-    :planned(spare) => transpose.plan(rows, columns, spare)
-    :shuffles => transpose.Plan { method: :shuffles, scratch: max(rows, columns) }
-  }
-}
+// What the planner is told.
+data Route { spare: Size, prefer: Preference? = none }
 
 fn Route.run<T: Plain>(self, edit items: [T], rows: Size, columns: Size, edit scratch: [T]) {
-  if self is :shuffles {
-    if scratch.size < max(rows, columns) { panic("shuffles need scratch for the longer side") }
-    shuffles.transpose(edit items, rows, columns, edit scratch)
-  } else {
-    _ = transpose.in_place(edit items, rows, columns, edit scratch) catch e { panic("{e}") }
-  }
+  _ = transpose.in_place(edit items, rows, columns, edit scratch, @prefer) catch e { panic("{e}") }
 }
 
 const tables: List<Table> = [
@@ -71,9 +59,8 @@ fn time_items<T: Plain + Equal>(
   item_at: pure fn(Int) -> T,
 ) {
   Table { rows, columns, .. } = shape
-  spare = if route is :planned(offered) { offered } else { max(rows, columns) }
   var items = List.filled_by(rows * columns, at => item_at(at))
-  var scratch = List.filled(spare, item_at(0))
+  var scratch = List.filled(route.spare, item_at(0))
 
   // The first round is checked halfway too. Doing nothing would pass the last check.
   route.run(edit items, rows, columns, edit scratch)
@@ -91,7 +78,7 @@ fn time_items<T: Plain + Equal>(
 
   check(items, rows, columns, (r, c) => item_at(r * columns + c))
   nanoseconds = seconds * 1e9 / F64(2 * trips * max(items.size, 1))
-  plan = route.plan(rows, columns)
+  plan = transpose.plan(rows, columns, route.spare, route.prefer)
   Console.print("{nanoseconds.to_fixed(2).pad_start(6)} ns an item  {plan}")
 }
 
@@ -121,7 +108,7 @@ fn time_every_table() {
     var plans = List<transpose.Plan>()
     for spare in [transpose.useful_scratch(rows, columns), 4096, 0] {
       plan = transpose.plan(rows, columns, spare)
-      if not plans.has(plan) { time_table(shape, :planned(spare), 2s) }
+      if not plans.has(plan) { time_table(shape, Route { spare }, 2s) }
       plans.push(plan)
     }
   }
@@ -133,11 +120,10 @@ fn parse_case(args: [Text]) -> Case? {
   [rows, columns, spare, ..] = args else return none
   item = try Item.from_name(args.get(3) else "f64")
   seconds = try (args.get(4) else "0").to_int()
-  Case {
-    shape: Table { item, rows: try parse_size(rows), columns: try parse_size(columns) },
-    route: if spare == "shuffles" { :shuffles } else { :planned(try parse_size(spare)) },
-    duration: Duration.from_seconds(seconds),
-  }
+  shape = Table { item, rows: try parse_size(rows), columns: try parse_size(columns) }
+  prefer = Preference.from_name(spare)
+  offered = if prefer is none { try parse_size(spare) } else { max(shape.rows, shape.columns) }
+  Case { shape, route: Route { spare: offered, prefer }, duration: Duration.from_seconds(seconds) }
 }
 
 fn parse_size(text: Str) -> Size? { Size.of(try text.to_int()) }
@@ -149,7 +135,9 @@ fn main() -> u8 {
   } else if parse_case(args) is some(chosen) {
     time_table(chosen.shape, chosen.route, chosen.duration)
   } else {
-    Log.line("usage: bench [ROWS COLUMNS SCRATCH|shuffles [f64|f32|complex|u16|u8 [SECONDS]]]")
+    Log.line(
+      "usage: bench [ROWS COLUMNS SCRATCH|shuffles|cycles [f64|f32|complex|u16|u8 [SECONDS]]]"
+    )
     return 2
   }
 

@@ -2,15 +2,22 @@
 // every item of the answers.
 //
 // With no arguments, it tries each array below with all the scratch that helps, and with none. To
-// run one case once, pass SIDES ORDER SCRATCH ITEM, as in `300,400,500 2,1,0 4096 f32`.
-import transpose
+// run one case once, pass SIDES ORDER SCRATCH ITEM, as in `300,400,500 2,1,0 4096 f32`, and then
+// `shuffles` or `cycles` if you prefer one.
+import transpose { Preference }
 
 type Item = f64 | f32 | u8
 
 // Each link has the rows and columns of the matrices that fill the slice.
 type Chain = List<(Size, Size)>
 
-data Array { item: Item, sides: List<Size>, order: List<Int>, chains: List<Chain> = [] }
+data Array {
+  item: Item,
+  sides: List<Size>,
+  order: List<Int>,
+  chains: List<Chain> = [],
+  prefer: Preference? = none,
+}
 
 const arrays: List<Array> = [
   Array { item: :f32, sides: [256, 224, 224, 3], order: [0, 3, 1, 2], chains: [[(50_176, 3)]] },
@@ -61,7 +68,7 @@ fn time_items<T: Plain + Equal>(
   for round in 0..rounds {
     is_checked = round == 0
     own = min(own, time_once(edit items, array, is_checked, item_at, (edit all) => {
-      _ = transpose.reorder(edit all, array.sides, array.order, edit scratch)
+      _ = transpose.reorder(edit all, array.sides, array.order, edit scratch, array.prefer)
     }))
 
     for chain in array.chains {
@@ -72,7 +79,7 @@ fn time_items<T: Plain + Equal>(
   }
 
   against = if array.chains.is_empty() { "" } else { ", against {chained.to_fixed(2)}" }
-  plan = transpose.reorder_plan(array.sides, array.order, spare)
+  plan = transpose.reorder_plan(array.sides, array.order, spare, array.prefer)
   Console.print("{own.to_fixed(2).pad_start(6)} ns an item{against}  {plan}")
 }
 
@@ -147,11 +154,13 @@ fn parse_sizes(text: Str) -> List<Size>? {
 }
 
 fn parse_case(args: [Text]) -> (Array, Size)? {
-  [sides, order, spare, item] = args else return none
+  [sides, order, spare, item, ..] = args else return none
+  if args.size > 5 { return none }
   array = Array {
     item: try Item.from_name(item),
     sides: try parse_sizes(sides),
     order: (try parse_sizes(order)).map(axis => Int(axis)),
+    prefer: if args.get(4) is some(name) { some(try Preference.from_name(name)) } else { none },
   }
 
   (array, try Size.of(try spare.to_int()))
@@ -164,7 +173,7 @@ fn main() -> u8 {
   } else if parse_case(args) is some((array, spare)) {
     time_array(array, spare, 1)
   } else {
-    Log.line("usage: reorder [SIDES ORDER SCRATCH f64|f32|u8]")
+    Log.line("usage: reorder [SIDES ORDER SCRATCH f64|f32|u8 [shuffles|cycles]]")
     return 2
   }
 

@@ -1,7 +1,6 @@
 // Runs each method on over 2^32 bytes, where positions outgrow 32 bits and rows outnumber the
 // marks. It needs 4.4 GB of memory, and a few minutes.
-import transpose
-import ../src/shuffles
+import transpose { Method, Preference }
 
 // Bytes have to repeat, so they're scrambled. A misplaced one is noticed 255 times in 256.
 fn byte_at(position: Int) -> u8 { u8((u64(position) *% 0x9e37_79b9_7f4a_7c15) >> 56) }
@@ -18,19 +17,20 @@ fn check(rows: Size, columns: Size, how: Str, run: fn(edit [u8])) {
   }
 }
 
-fn check_planned(method: transpose.Method, rows: Size, columns: Size, spare: Size) {
-  check(rows, columns, "{transpose.plan(rows, columns, spare)}", (edit items) => {
+fn check_planned(
+  method: Method,
+  rows: Size,
+  columns: Size,
+  spare: Size,
+  prefer: Preference? = none,
+) {
+  check(rows, columns, "{transpose.plan(rows, columns, spare, prefer)}", (edit items) => {
     var scratch = List.filled(spare, u8(0))
-    plan = transpose.in_place(edit items, rows, columns, edit scratch) catch e { panic("{e}") }
-    if plan.method != method { panic("this case is for {method.name}, but it took {plan}") }
-  })
-}
+    plan = transpose.in_place(edit items, rows, columns, edit scratch, prefer) catch e {
+      panic("{e}")
+    }
 
-// Runs the shuffles, whatever the planner would pick.
-fn check_shuffles(rows: Size, columns: Size) {
-  check(rows, columns, "shuffles, called directly", (edit items) => {
-    var scratch = List.filled(max(rows, columns), u8(0))
-    shuffles.transpose(edit items, rows, columns, edit scratch)
+    if plan.method != method { panic("this case is for {method.name}, but it took {plan}") }
   })
 }
 
@@ -57,10 +57,11 @@ fn check_reorder(rows: Size, columns: Size, run: Size) {
 fn main() {
   check_planned(:tiles, 65_537, 65_537, 0)
   check_planned(:shuffles, 65_537, 65_539, 65_539)
-  check_shuffles(66_000, 65_700)
+  check_planned(:shuffles, 66_000, 65_700, 66_000, prefer: :shuffles)
   check_planned(:cycles, 66_000, 65_700, 0)
   check_planned(:cycles, 1_431_655_777, 3, 4096)
   check_planned(:cycles, 65_537, 65_539, 0)
+  check_planned(:cycles, 4_000_037, 1091, 4_000_037, prefer: :cycles)
   check_reorder(8191, 8209, 64)
   check_reorder(40_000, 36_001, 3)
 }

@@ -34,7 +34,13 @@ check "cycle following, with no scratch" 10000 6000 1000000
 check "cycle following, with 768 items of scratch" 20000003 3 20000003
 check "cycle following, with no scratch" 4096 8192 8192 complex
 
-# So the shuffles are called directly, to check them on such shapes too.
+# They take shuffles if those are preferred.
 check "row and column shuffles, with 10,000 items of scratch" 10000 6000 shuffles
 check "row and column shuffles, with 20,000,003 items of scratch" 20000003 3 shuffles
 check "row and column shuffles, with 8,192 items of scratch" 4096 8192 shuffles complex
+check "row and column shuffles, with 4,000,037 items of scratch" 8 4000037 shuffles complex
+
+# Preferred cycles run where shuffles otherwise would.
+check "cycle following, with no scratch" 7907 7919 cycles
+check "cycle following, with 25,856 items of scratch" 101 500009 cycles
+check "cycle following, with 49,920 items of scratch" 50257 768 cycles f32

@@ -5,7 +5,8 @@ folder=$(mktemp -d)
 trap 'rm -r "$folder"' EXIT
 stet build bench/reorder.stet -o "$folder/bench"
 
-# Takes words that the plan should have, and then the sides, the order, the scratch and the item.
+# Takes words that the plan should have, and then the sides, the order, the scratch, the item and
+# any preference.
 check() {
   words=$1
   shift
@@ -24,3 +25,7 @@ check "with runs of 503" 301,401,503 2,1,0 0 f32
 check "1 matrix of 1,009 by 1,013, with runs of 67" 1009,1013,67 1,0,2 0 u8
 
 check "; then " 7,9,8,11,5,9,10,13 3,6,0,4,7,2,1,5 9999 f64
+
+check "shuffles, with 12,000 items of scratch" 4000,6000,3 1,0,2 12000 u8 shuffles
+check "cycle following, with 768 items of scratch" 4000,6000,3 1,0,2 12000 u8 cycles
+check "200 matrices of 300 by 500, with runs of 1: cycle following" 200,300,500 0,2,1 500 f32 cycles
