@@ -1,23 +1,26 @@
 // This file is only here for its proofs. It has no "pub module" line, so users can't import it.
 import ./src/axes { is_inverse, position }
 import ./src/requests
-import ./transpose { Refusal, WrongSize, is_reordered, is_transpose }
+import ./transpose { Preference, Refusal, WrongSize, is_reordered, is_transpose }
 import ./src/grid
 
-// Transposing twice succeeds and restores the original, whatever scratch each call is given.
+// Transposing twice succeeds and restores the original, whatever scratch and preference each call
+// is given.
 pub fn there_and_back<T: Plain>(
   edit items: [T],
   rows: Size,
   columns: Size,
   edit first: [T],
   edit second: [T],
+  first_prefer: Preference?,
+  second_prefer: Preference?,
 ) fails WrongSize {
   claim fails == (rows * columns != items.size)
   claim identical(items, old items)
 
-  _ = transpose.in_place(edit items, rows, columns, edit first)
+  _ = transpose.in_place(edit items, rows, columns, edit first, first_prefer)
   spec once = items
-  _ = transpose.in_place(edit items, columns, rows, edit second)
+  _ = transpose.in_place(edit items, columns, rows, edit second, second_prefer)
   proof twice_restores(old items, once, items, rows, columns)
 }
 
@@ -48,7 +51,15 @@ proof fn item_moved<T: Exact>(after: [T], before: [T], rows: Int, columns: Int, 
   claim identical(after[c * rows + r], before[r * columns + c])
 }
 
-// After a reordering, the inverse order succeeds and restores the original, with any scratch.
+// Without scratch for the longer side, a preference leaves the plan as it is.
+pub proof fn preference_needs_room(rows: Size, columns: Size, spare: Size, prefer: Preference) {
+  require spare < max(rows, columns)
+
+  claim transpose.plan(rows, columns, spare, prefer) == transpose.plan(rows, columns, spare)
+}
+
+// After a reordering, the inverse order succeeds and restores the original, with any scratch and
+// preferences.
 pub fn reordered_and_back<T: Plain>(
   edit items: [T],
   sides: [Size],
@@ -56,15 +67,17 @@ pub fn reordered_and_back<T: Plain>(
   back: [Int],
   edit first: [T],
   edit second: [T],
+  first_prefer: Preference?,
+  second_prefer: Preference?,
 ) fails Refusal {
   proved require is_inverse(back, order)
   claim succeeds == (requests.is_valid(sides, order) and axes.size_of(sides) == items.size)
   claim identical(items, old items)
 
-  plan = transpose.reorder(edit items, sides, order, edit first)
+  plan = transpose.reorder(edit items, sides, order, edit first, first_prefer)
   spec once = items
   proof inverse_is_valid(plan.sides(), sides, order, back)
-  _ = transpose.reorder(edit items, plan.sides(), back, edit second)
+  _ = transpose.reorder(edit items, plan.sides(), back, edit second, second_prefer)
   proof inverse_restores(old items, once, items, plan.sides(), sides, order, back)
 }
 
