@@ -23,6 +23,8 @@ demo/main.stet is a longer example. Build it with `stet build demo/main.stet -o 
 | `plan(rows, columns, spare)` | Returns that `Plan` without a matrix: its `method`, and how many items of `scratch` it may overwrite. |
 | `useful_scratch(rows, columns)` | The most scratch that a plan for this shape would use, which is never more than its longer side. |
 
+Each can also take [a method that you prefer](#preferring-a-method).
+
 Items may be of any `Plain` type of up to 64 KB, such as a number or a record of numbers. Scratch is a slice of the same type. Besides it, a call uses one thread, and stack space for up to 16 KB and 700 items. In all, that measures 13 KB for bytes, 17 to 19 KB for F64, and 649 KB for items of 1 KB.
 
 If another language calls your code, give its thread 128 KB of stack, and room for 1,400 of the widest items that your library transposes. `:cycles` recurses, and a recursion panics, perhaps partway through, unless Stet's reserve is free too. That grows with your library's largest frames.
@@ -37,9 +39,9 @@ Wider items need more than a program's default stack of 64 MiB, so build with `-
 | `:shuffles` | A rectangle with scratch for its longer side, unless it has a large factor or is thin | Shuffles items within single rows, and then within columns, 8 by 8 items at a time. If the sides have a common factor, it then shifts the rows. |
 | `:cycles` | Any other rectangle | Transposes squares or small pieces of the matrix where they lie, which lines up runs of neighboring items, and moves those along cycles of positions. It needs no scratch. A matrix that fits in its buffer of 512 items is a single piece. |
 
-A rectangle's sides differ, and are both over 1. Two kinds take cycles whatever scratch is offered, either way round:
-- One has a **large factor** if its sides' greatest common factor is 128 or more. It takes no scratch.
-- One is **thin** if its shorter side is at most 8 and its longer is at least 1,000,000. It takes at most 2,048 items of scratch, and offering its longer side or more gets the same plan as one item less than that side.
+A rectangle's sides differ, and are both over 1. Unless you prefer shuffles, two kinds take cycles whatever scratch is offered, either way round:
+- One has a **large factor** if its sides' greatest common factor is 128 or more. Its cycles take no scratch.
+- One is **thin** if its shorter side is at most 8 and its longer is at least 1,000,000. Its cycles take at most 2,048 items of scratch, and offering its longer side or more gets the same plan as one item less than that side.
 
 The planner can't see how wide an item is, so this rule sometimes picks the slower method, as for some tables of 16-byte items.
 
@@ -65,7 +67,31 @@ These are nanoseconds per item, on one core of a Xeon server, where a time can v
 
 So scratch seldom buys speed, and if memory is short, pass none. Shuffles can be faster if no large square nearly divides both sides, as in 6,007 by 10,007 (2.4 against 3.9).
 
-To time the shuffles on a shape that takes cycles, run `tmp/bench 4096 16384 shuffles f64 2`. They take 6.2 there, and 1.8 on the 2 by 28,800,000 above. But on 8 by 4,000,037, of two F64s, their best of four runs took 5.3, and that of cycles 6.6.
+To time a method that the planner wouldn't pick, name `shuffles` or `cycles`, as in `tmp/bench 4096 16384 shuffles f64 2`. Shuffles take 6.2 there, and 1.8 on the 2 by 28,800,000 above. But on 8 by 4,000,037, of two F64s, their best of four runs took 5.3, and that of cycles 6.6.
+
+## Preferring a method
+If you've timed your own data, pass `prefer: :shuffles` or `prefer: :cycles` as the last argument of any call, including those that [reorder axes](#reordering-axes). Its type is `Preference?`, and `none`, the default, leaves the choice to the planner. Name the same one when you ask for the useful scratch, or for a plan.
+
+```stet
+import local/transpose
+
+fn main() {
+  var items = List.filled_by(128 * 256, at => at)  // Its large factor would get it cycles.
+  var scratch = List.filled(transpose.useful_scratch(128, 256, prefer: :shuffles), 0)
+  plan = transpose.in_place(edit items, 128, 256, edit scratch, prefer: :shuffles)
+  Console.print("{plan}")  // row and column shuffles, with 256 items of scratch
+
+  // 200 matrices of 300 by 500, with runs of 1: cycle following, with no scratch
+  Console.print("{transpose.reorder_plan([200, 300, 500], [0, 2, 1], 500, prefer: :cycles)}")
+}
+```
+
+| Preference | What a rectangle takes |
+|-|-|
+| `:shuffles` | Shuffles, even if it's thin or has a large factor. They still need scratch for its longer side. With less, it takes cycles, as it would with no preference, and the plan says so. |
+| `:cycles` | Cycles, however much scratch is offered. They use some where it helps, but never more than the longer side. |
+
+A square keeps its tiled swaps, and one row, one column or no items still has nothing to move. A reordering keeps its steps, and the preference applies to each one with runs of 1.
 
 ## Reordering axes
 The last axis varies fastest. Axes are numbered from 0, and axis k of the result is the original's axis `order[k]`. There may be 0 to 8 of them, and an array with none has one item.
@@ -93,11 +119,13 @@ fn main() {
 | `reorder_plan(sides, order, spare)` | Returns that `Reordering` without an array: its new `sides()`, its `steps()`, and its `scratch`, which is the most that any step takes. |
 | `useful_reorder_scratch(sides, order)` | The most scratch that a plan for this request would use. |
 
+Each can also take [a method that you prefer](#preferring-a-method).
+
 A `Step` transposes `matrices` equal matrices of `rows` by `columns`, which lie end to end and fill the slice. Each cell is a `run` of neighboring items that stay together. With runs of 1, its `method` and `scratch` are what `plan` gives for one matrix. Longer runs take `:cycles` and no scratch.
 - Sides of 1 are ignored. Axes that are then neighbors, in the same order before and after, count as one. Requests that are the same when counted so get the same steps.
 - If one axis or none remains, or a side is 0, there are no steps.
 - If one step can do the job, with runs of 1 or of at least 64, the plan is that step. Otherwise there are fewer steps than remaining axes.
-- The scratch that you offer affects only each step's method and scratch.
+- The scratch that you offer, and your preference, affect only each step's method and scratch.
 
 A call fails with the first `Refusal` that applies. The two questions can fail with the first three. Where a case holds `sides`, `sides.items()` reads them.
 
@@ -122,21 +150,21 @@ These are nanoseconds per item, on the same machine, for `reorder` and then for 
 The gain comes from long runs. The images and the photo have none, so their steps are the very transposes that a chain makes, and take as long. Tiny matrices are slow, as they are one by one: 8,000,000 of 2 by 3 take 16 with no scratch, and 52 with it.
 
 ## What's proved
-These hold of the tuned code itself, for every shape and any amount of scratch:
+These hold of the tuned code itself, for every shape, any amount of scratch, and either preference or none:
 - After `in_place`, the item that was at row r and column c is at row c and column r, unchanged, whichever method ran.
-- Transposing twice restores the original, even with different scratch (proved.stet).
+- Transposing twice restores the original, even with different scratch or preferences (proved.stet).
 - It fails exactly when the slice has the wrong size, and then changes nothing.
 - It ends, and never panics unless the stack runs out. The cuts recurse fewer than 120 calls deep, and the margins within them fewer than 60.
-- The method that it reports is the one that it called, and it called no other, except that cycles use tiles for their squares. Its plan is the one that `plan` gives, and it leaves alone any scratch beyond that plan's.
+- The method that it reports is the one that it called, and it called no other, except that cycles use tiles for their squares. Its plan is the one that `plan` gives for the same scratch and preference, and it leaves alone any scratch beyond that plan's.
 - The runs that cycles move never overlap.
-- The planner never asks for more scratch than it was given, or than the longer side, and asks for none for `:tiles`, `:nothing` or a rectangle with a large factor, and at most 2,048 items for a thin one. It picks shuffles only if the longer side fits in it. It never panics, and picks each method for exactly the cases under "Chosen for".
+- The planner never asks for more scratch than it was given, or than the longer side, and asks for none for `:tiles`, `:nothing` or cycles on a rectangle with a large factor, and at most 2,048 items for cycles on a thin one. It picks shuffles only if the longer side fits in it. It never panics, and picks each method for exactly the cases under "Chosen for", or with a preference, under "Preferring a method". Without scratch for the longer side, a preference leaves the plan as it is (proved.stet).
 - It never allocates. The compiler checks that for native code, and not for JavaScript.
 
-And these hold for every array, order and amount of scratch:
+And these hold for every array, order, amount of scratch and preference:
 - After `reorder`, every item is where the order puts it, unchanged. The inverse order then succeeds, and restores the original (proved.stet).
 - Each call fails exactly when a refusal applies, with the first that does, and changes nothing.
-- The steps that `reorder` reports are the ones that ran, in that order. Each ran no method but its own, except that cycles use tiles for their squares. Its plan is the one that `reorder_plan` gives.
-- A plan has the new sides. Its steps fill the slice, have runs of 1 or at least 64, and get the method and scratch described above. What's offered changes nothing else about them. A side of 0 gives no steps.
+- The steps that `reorder` reports are the ones that ran, in that order. Each ran no method but its own, except that cycles use tiles for their squares. Its plan is the one that `reorder_plan` gives for the same scratch and preference.
+- A plan has the new sides. Its steps fill the slice, have runs of 1 or at least 64, and get the method and scratch described above. What's offered or preferred changes nothing else about them. A side of 0 gives no steps.
 - A plan's scratch is the most that a step takes, and no more than was given. Any beyond it is left alone. `useful_reorder_scratch` is the most that any offer leads to, and offering that much takes it all.
 - `reorder` ends, never allocates in native code, and never panics unless the stack runs out.
 
@@ -150,7 +178,7 @@ The lemmas are in src/proofs/, and src/grid.stet and src/axes.stet have the term
 - **Other item types.** Arrays and optionals are compared with a plain copy by every method, and test/wide.sh runs items of 64 KB and 128 KB.
 - **A NaN's bits.** The proofs tell 0 from -0, but count all NaNs as one. test/nans.sh checks that native code keeps each one's sign and payload. A JavaScript build can turn a signaling F32 NaN into a quiet one, so pass the bits as integers if that matters.
 - **The stack.** test/stack.sh measures it on matrices of up to 60 million items, and on arrays that take one step or two, and runs them on a thread with only as much as is asked for above. A shape that recurses further than those takes more.
-- **The compiled code.** The proofs are about the source. So each method is also compared with a plain copy on every small shape and on larger ones, including primes. test/large.sh checks an optimized build on about 60 million items, and slow/huge.sh on over 2^32. Both also call the shuffles directly, on shapes that the planner gives to cycles. `reorder` is compared with a plain copy too, and run on large arrays by test/large_arrays.sh and slow/huge.sh.
+- **The compiled code.** The proofs are about the source. So each method is also compared with a plain copy on every small shape and on larger ones, including primes. test/large.sh checks an optimized build on about 60 million items, and slow/huge.sh on over 2^32. Both also prefer shuffles on shapes that the planner gives to cycles, and cycles on ones that it gives to shuffles. `reorder` is compared with a plain copy too, and run on large arrays by test/large_arrays.sh and slow/huge.sh.
 - **How many steps a reordering takes.** That's one where one will do, none where one axis or none remains, and otherwise fewer than the remaining axes. It includes like requests getting the same steps. All 40,320 orders of eight axes are tried, with two sets of sides, and every order of up to six axes with many more.
 - **The words** of refusals and plans, and the size that `:wrong_size` holds.
 - **Just how much scratch cycles ask for,** within the limits above. That includes a thin rectangle's plan being the same with room for its longer side as with one item less.
