@@ -150,34 +150,46 @@ These are nanoseconds per item, on the same machine, for `reorder` and then for 
 The gain comes from long runs. The images and the photo have none, so their steps are the very transposes that a chain makes, and take as long. Tiny matrices are slow, as they are one by one: 8,000,000 of 2 by 3 take 16 with no scratch, and 52 with it.
 
 ## What's proved
-These hold of the tuned code itself, for every shape, any amount of scratch, and either preference or none:
-- After `in_place`, the item that was at row r and column c is at row c and column r, unchanged, whichever method ran.
-- Transposing twice restores the original, even with different scratch or preferences (proved.stet).
+These hold of the tuned code itself, for every shape and order, any amount of scratch, and either preference or none.
+
+**Transposing**
+- After `in_place`, the item that was at row r and column c is at row c and column r, unchanged.
+- Transposing twice restores the original, even with different scratch or preferences.
 - It fails exactly when the slice has the wrong size, and then changes nothing.
-- It ends, and never panics unless the stack runs out. The cuts recurse fewer than 120 calls deep, and the margins within them fewer than 60.
-- The method that it reports is the one that it called, and it called no other, except that cycles use tiles for their squares. Its plan is the one that `plan` gives for the same scratch and preference, and it leaves alone any scratch beyond that plan's.
+- It ran the method that it reports, and no other, except that cycles use tiles for their squares.
 - The runs that cycles move never overlap.
-- The planner never asks for more scratch than it was given, or than the longer side, and asks for none for `:tiles`, `:nothing` or cycles on a rectangle with a large factor, and at most 2,048 items for cycles on a thin one. It picks shuffles only if the longer side fits in it. It never panics, and picks each method for exactly the cases under "Chosen for", or with a preference, under "Preferring a method". Without scratch for the longer side, a preference leaves the plan as it is (proved.stet).
-- It never allocates. The compiler checks that for native code, and not for JavaScript.
 
-And these hold for every array, order, amount of scratch and preference:
-- After `reorder`, every item is where the order puts it, unchanged. The inverse order then succeeds, and restores the original (proved.stet).
+**Planning**
+- The planner picks each method for exactly the cases under [The methods](#the-methods) and [Preferring a method](#preferring-a-method).
+- A plan never takes more scratch than you gave, or than the longer side. Shuffles are picked only if the longer side fits.
+- `:tiles` and `:nothing` take no scratch. Cycles take none if the rectangle has a large factor, and at most 2,048 items if it's thin.
+- Without scratch for the longer side, a preference changes nothing.
+
+**Reordering**
+- After `reorder`, every item is where the order puts it, unchanged. The inverse order then succeeds, and restores the original.
 - Each call fails exactly when a refusal applies, with the first that does, and changes nothing.
-- The steps that `reorder` reports are the ones that ran, in that order. Each ran no method but its own, except that cycles use tiles for their squares. Its plan is the one that `reorder_plan` gives for the same scratch and preference.
-- A plan has the new sides. Its steps fill the slice, have runs of 1 or at least 64, and get the method and scratch described above. What's offered or preferred changes nothing else about them. A side of 0 gives no steps.
-- A plan's scratch is the most that a step takes, and no more than was given. Any beyond it is left alone. `useful_reorder_scratch` is the most that any offer leads to, and offering that much takes it all.
-- `reorder` ends, never allocates in native code, and never panics unless the stack runs out.
+- The steps that it reports are the ones that ran, in that order, each by the method that it names.
+- A plan has the new sides, and its steps fill the slice. A side of 0 gives no steps.
+- A step has runs of 1, and gets what `plan` gives for one matrix, or runs of at least 64, and gets cycles with no scratch. Your scratch and preference change only its method and scratch.
+- A plan's scratch is the most that a step takes, and no more than you gave.
 
-The proofs stop at the item types that this package uses. For `in_place` those are Int, F64, F32, u16, u8 and a record of two F64s, and for the round trip and the method that was called, Int alone. For `reorder` they're Int, F64, F32 and u8, and for its round trip, Int alone. The code never looks inside an item. To have them proved for another type, claim what you need of a function of your own that calls `in_place` or `reorder`.
+**Both `in_place` and `reorder`**
+- The plan that you ask for beforehand, with the same scratch and preference, is the one that the call returns.
+- Scratch beyond the plan's is left alone.
+- `useful_scratch` and `useful_reorder_scratch` give the most that any plan would take, and offering that much takes it all.
+- A call ends, and panics only if the stack runs out, which may leave the items partly moved. Cycles recurse fewer than 180 calls deep, but how much stack is enough is only tested. Asking for a plan never panics.
+- A call never allocates. The compiler checks that in this package's own native builds. To have it checked in yours, write `claim never allocates` in the function that makes the call. It isn't checked for JavaScript.
+
+**The proofs cover only some item types,** though the code never looks inside an item. Those are Int, F64, F32 and u8, and for `in_place` also u16 and a record of two F64s. The round trips, and that what's reported is what ran, are proved for Int alone. To have a rule proved for another type, claim it of a function of your own that calls `in_place` or `reorder`.
 
 `stet add` still reports about 90 guards, one `panic` and one loop, since it searches only briefly, and doesn't use these proofs. Those guards stay in your build as run-time checks, but are proved never to fail for the types above. Even so, a release refuses a caller that says `must not panic`. A function of yours can say `claim never panics except ["deep recursion"]` instead.
 
-The lemmas are in src/proofs/, and src/grid.stet and src/axes.stet have the terms that they share. `stet doc src/cuts.stet --code` prints a module without its proofs.
+The round trips are in proved.stet, and the lemmas in src/proofs/. src/grid.stet and src/axes.stet have the terms that they share. `stet doc src/cuts.stet --code` prints a module without its proofs.
 
 ## What's only tested
 - **Other item types.** Arrays and optionals are compared with a plain copy by every method, and test/wide.sh runs items of 64 KB and 128 KB.
 - **A NaN's bits.** The proofs tell 0 from -0, but count all NaNs as one. test/nans.sh checks that native code keeps each one's sign and payload. A JavaScript build can turn a signaling F32 NaN into a quiet one, so pass the bits as integers if that matters.
-- **The stack.** test/stack.sh measures it on matrices of up to 60 million items, and on arrays that take one step or two, and runs them on a thread with only as much as is asked for above. A shape that recurses further than those takes more.
+- **The stack.** test/stack.sh measures it on matrices of up to 60 million items, and on arrays that take one step or two, and runs them on a thread with only as much as is asked for above. A shape that recurses further than those takes more. It doesn't try a library's parallel loop, whose threads get only 1 MiB unless you build with `--stack`. That's too little for items of 2 KB.
 - **The compiled code.** The proofs are about the source. So each method is also compared with a plain copy on every small shape and on larger ones, including primes. test/large.sh checks an optimized build on about 60 million items, and slow/huge.sh on over 2^32. Both also prefer shuffles on shapes that the planner gives to cycles, and cycles on ones that it gives to shuffles. `reorder` is compared with a plain copy too, and run on large arrays by test/large_arrays.sh and slow/huge.sh.
 - **How many steps a reordering takes.** That's one where one will do, none where one axis or none remains, and otherwise fewer than the remaining axes. It includes like requests getting the same steps. All 40,320 orders of eight axes are tried, with two sets of sides, and every order of up to six axes with many more.
 - **The words** of refusals and plans, and the size that `:wrong_size` holds.
