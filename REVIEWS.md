@@ -61,3 +61,86 @@ are image tiles of 64 KB, and 13 GB in all.
 - The other gaps that README.md names. The stack for bytes stayed under 14 KB on 2,900 random shapes
   of up to 400 million items. Items of 128 KB are refused by the build, as it says. The planner's
   slower pick for 8 by 4,000,037 complex numbers costs 5.5 ns an item against 3.8.
+
+## 2027-01-07, at c730437
+I looked where the review above didn't, and found two more bugs, both outside native builds. The
+code hasn't changed since that review, so its bugs and its question still stand.
+
+### Bugs
+**1. A JavaScript build silently changes F64 NaNs, even quiet ones.** Build this with
+`stet build --lib js`:
+
+```stet
+import local/transpose
+
+export fn turn(edit items: [F64], rows: Size, columns: Size, edit scratch: [F64]) {
+  _ = transpose.in_place(edit items, rows, columns, edit scratch) catch e { panic("{e}") }
+}
+```
+
+Then run this on Node 22. Each item has the bits by which R marks a missing value.
+
+```js
+import { turn } from "./index.js";
+const missing = 0x7ff00000000007a2n;
+const bits = new BigUint64Array(131 * 307).fill(missing);
+turn(new Float64Array(bits.buffer), 131, 307, new Float64Array(0));
+console.log(bits.filter(x => x !== missing).length, bits[39050].toString(16));
+```
+
+- **Right answer:** `0 7ff00000000007a2`. Rule 1 in NOTES.md says that no item is changed. The only
+  exception that README.md gives is a signaling F32 NaN that turns quiet, so a user would think that
+  F64s and payloads are safe.
+- **What it did:** it printed `1265 7ff8000000000000`. It made 1,264 items quiet, and one lost its
+  payload, so it's no longer marked as missing.
+- With the quiet NaN `0xfff80000000007a2`, item 39,050 loses both its payload and its sign.
+- It happens among ordinary numbers too, and in a release. With the mark in every hundredth item of
+  131 by 307, 6 of the 403 marks changed.
+- With 307 items of scratch, which gets shuffles, nothing changes. So the answer depends on the
+  scratch. A Wasm build keeps the bits.
+
+**2. A Wasm build refuses items of 13 KB or more.** Build this with `stet build --lib wasm`:
+
+```stet
+import local/transpose
+
+export fn run() {
+  var items = List.filled(6, [0.0; 2048]), scratch = List<[F64; 2048]>()
+  _ = transpose.in_place(edit items, 2, 3, edit scratch) catch e { panic("{e}") }
+}
+```
+
+- **Right answer:** it builds. These items have 16 KB, as a tile of 64 by 64 F32s does. README.md
+  allows items of up to 64 KB, and makes no exception for Wasm.
+- **What it did:** the build failed, with "Calls between two checks of the depth may need 10.0 MiB,
+  and the stack can have 8 MiB in Wasm". A program for `wasm32-wasip1` fails in the same way. Both
+  refuse `--stack`, which is README.md's remedy for wider items. No data is at risk.
+- `[F64; 1600]` builds and runs, and `[F64; 1664]` doesn't build. JavaScript takes 64 KB.
+
+### For the owner to decide
+- **Should README.md's advice to pass no scratch be for native code alone?** It says that scratch
+  seldom buys speed. In a JavaScript release, its own 1,009 by 100,003 F64s took 29 s with none, and
+  3 s with the useful scratch. A thin 20,000,003 by 3 took 17 s in a plain build with ample scratch,
+  since the planner gives it cycles. Wasm took 1.5 s or less for each.
+- **Is it all right that the useful scratch makes arrays with small axes five times slower?**
+  README.md says that tiny matrices are slow, but a reordering can pay that at every step. Bytes
+  with the sides `[40_000_000, 3, 3, 3, 2]`, which are 2.2 GB, in the order `[0, 3, 2, 1, 4]`, took
+  102 s with the 9 items that `useful_reorder_scratch` gives, and 22 s with none. README.md's example
+  passes that scratch.
+
+### What I tried, and found right
+- Seventeen more item types against plain indexing, by every method and by `reorder`. They included
+  items of no size, padded records, variants, types with a `where`, Decimals, Chars and integers
+  over 2^53. Each ran in a plain build, in JavaScript, and with `--dev`, `--min` and `--no-avx512`.
+  In JavaScript, editing one record afterward changed no other, and -0 kept its sign.
+- test/stack.sh's figures, with those three flags. Items of 64 KB also ran with them, with
+  `--debug`, under `stet run` and `stet test`, and in four tasks at once.
+- Python threads with just the stack that README.md asks for, including a library of five item
+  types, and four threads at once. Passing the matrix as its own scratch is refused, from Python,
+  JavaScript and Wasm.
+- A caller's release, with the two claims that README.md offers, for a new item type. It also
+  transposed a constant at build time.
+- The times of 14,000 awkward shapes, in native code: sides at or next to powers of two, Fibonacci
+  numbers, and near multiples of each other. None took over about five times its item type's median.
+- Matrices of 1.6 to 4 billion bytes, with every item checked. They included shuffles with over
+  32,768 rows, where the marks for visited rows run out. None took over 8 s.
