@@ -38,7 +38,7 @@ cat >"$folder/host.c" <<'END'
 #include "probe.h"
 #include <stdio.h>
 
-enum { most = 1 << 16 };
+enum { most = 1 << 21 };
 
 static union { uint64_t bits[most]; double items[most]; } wide, wide_scratch;
 static union { uint32_t bits[most]; float items[most]; } narrow, narrow_scratch;
@@ -47,7 +47,27 @@ static union { uint32_t bits[most]; float items[most]; } narrow, narrow_scratch;
 static uint64_t wide_nan(uint64_t at) { return at << 63 | (0x7ff0000000000001 + at); }
 static uint32_t narrow_nan(uint32_t at) { return at << 31 | (0x7f800001 + at); }
 
+// Whether a matrix that has the same NaN everywhere still does afterward.
+static int keeps(uint64_t mark, int64_t rows, int64_t columns, int64_t spare) {
+  for (int64_t at = 0; at < rows * columns; at++) wide.bits[at] = mark;
+  probe_f64((probe_MutableF64Slice){wide.items, rows * columns}, rows, columns, 1,
+            (probe_MutableF64Slice){wide_scratch.items, spare});
+  for (int64_t at = 0; at < rows * columns; at++) {
+    if (wide.bits[at] != mark) return 0;
+  }
+
+  return 1;
+}
+
 int main(void) {
+  // R marks a missing value by the first of these NaNs. The second is quiet and negative.
+  uint64_t missing = 0x7ff00000000007a2, quiet = 0xfff80000000007a2;
+  if (!keeps(missing, 131, 307, 0) || !keeps(quiet, 131, 307, 0)
+      || !keeps(missing, 1000, 2000, 2000)) {
+    printf("a missing value has the wrong bits\n");
+    return 1;
+  }
+
   // Rows, columns, scratch and run, for tiles, then shuffles, then cycles, and then reorderings.
   static const int64_t cases[][4] = {
     {100, 100, 0, 1}, {13, 17, 17, 1}, {131, 307, 307, 1}, {4099, 3, 4099, 1}, {150, 225, 225, 1},
