@@ -12,10 +12,13 @@ None are open. The owner has decided these:
 - **Items of up to 64 KB are enough.** Wider ones stay as README.md describes.
 - **A caller needn't be able to say `must not panic`.** The claim that README.md offers will do.
 - **A call uses one thread.**
+- **A JavaScript build may change a NaN's bits,** which includes turning a signaling F32 quiet.
+  JavaScript can't be relied on to keep them, so README.md warns of it, and gives ways that do.
 
 ## Rules that must always hold
 1. The item at row r and column c ends at row c and column r, whatever the shape, the scratch and
-   the method. No item is lost, doubled or changed.
+   the method. No item is lost, doubled or changed, except that a JavaScript build may change a
+   NaN's bits. That's the only exception, and it goes for rules 2 and 8 too.
 2. Transposing twice gives me back what I started with.
 3. A plan never takes more scratch than I gave, or than the longer side, and scratch beyond the
    plan's is left alone. The planner always has a method, even if I gave it none.

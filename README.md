@@ -25,7 +25,9 @@ demo/main.stet is a longer example. Build it with `stet build demo/main.stet -o 
 
 Each can also take [a method that you prefer](#preferring-a-method).
 
-Items may be of any `Plain` type of up to 64 KB, such as a number or a record of numbers. Scratch is a slice of the same type. Besides it, a call uses one thread, and stack space for up to 16 KB and 700 items. In all, that measures 13 KB for bytes, 17 to 19 KB for F64, and 649 KB for items of 1 KB.
+Items may be of any `Plain` type of up to 64 KB, such as a number or a record of numbers. **In a JavaScript build, any NaN's bits can change,** so if you mark missing values by them, see [JavaScript and Wasm](#javascript-and-wasm).
+
+Scratch is a slice of the same type. Besides it, a call uses one thread, and stack space for up to 16 KB and 700 items. In all, that measures 13 KB for bytes, 17 to 19 KB for F64, and 649 KB for items of 1 KB.
 
 If another language calls your code, give its thread 128 KB of stack, and room for 1,400 of the widest items that your library transposes. `:cycles` recurses, and a recursion panics, perhaps partway through, unless Stet's reserve is free too. That grows with your library's largest frames.
 
@@ -149,6 +151,30 @@ These are nanoseconds per item, on the same machine, for `reorder` and then for 
 
 The gain comes from long runs. The images and the photo have none, so their steps are the very transposes that a chain makes, and take as long. Tiny matrices are slow, as they are one by one: 8,000,000 of 2 by 3 take 16 with no scratch, and 52 with it.
 
+## JavaScript and Wasm
+A JavaScript build (`--lib js`) may silently change any NaN's sign or payload, or turn a signaling one quiet, whether it's an F64, an F32 or a part of a record. It does stay a NaN. No code here can prevent that: each float that's moved passes through a JavaScript number, JavaScript lets an engine store any NaN in place of another, and generic code can't read an item as integers.
+
+There are two ways to keep the bits:
+- **Build with `--lib wasm`,** which gives the same API, and pass a Float64Array or a Float32Array.
+- **Pass the bits as integers,** by a Uint32Array over the same buffer. An F32 is one u32. An F64 is two, so add a last axis of 2, which stays last:
+
+```stet
+import local/transpose
+
+export fn turn(edit words: [u32], rows: Size, columns: Size, edit scratch: [u32]) {
+  sides = [rows, columns, 2]
+  _ = transpose.reorder(edit words, sides, [1, 0, 2], edit scratch) catch e { panic("{e}") }
+}
+```
+
+```js
+// `table` and `scratch` are Float64Arrays.
+const words = floats => new Uint32Array(floats.buffer, floats.byteOffset, 2 * floats.length);
+turn(words(table), rows, columns, words(scratch));
+```
+
+Don't convert with Stet's `bits()` or `from_bits`, which make all NaNs the same.
+
 ## What's proved
 These hold of the tuned code itself, for every shape and order, any amount of scratch, and either preference or none.
 
@@ -188,7 +214,7 @@ The round trips are in proved.stet, and the lemmas in src/proofs/. src/grid.stet
 
 ## What's only tested
 - **Other item types.** Arrays and optionals are compared with a plain copy by every method, and test/wide.sh runs items of 64 KB and 128 KB.
-- **A NaN's bits.** The proofs tell 0 from -0, but count all NaNs as one. test/nans.sh checks that native code keeps each one's sign and payload. A JavaScript build can turn a signaling F32 NaN into a quiet one, so pass the bits as integers if that matters.
+- **A NaN's bits.** The proofs tell 0 from -0, but count all NaNs as one. test/nans.sh checks that native code keeps each one's sign and payload, and test/nans_js.sh checks both [ways to keep them from JavaScript](#javascript-and-wasm).
 - **The stack.** test/stack.sh measures it on matrices of up to 60 million items, and on arrays that take one step or two, and runs them on a thread with only as much as is asked for above. A shape that recurses further than those takes more. It doesn't try a library's parallel loop, whose threads get only 1 MiB unless you build with `--stack`. That's too little for items of 2 KB.
 - **The compiled code.** The proofs are about the source. So each method is also compared with a plain copy on every small shape and on larger ones, including primes. test/large.sh checks an optimized build on about 60 million items, and slow/huge.sh on over 2^32. Both also prefer shuffles on shapes that the planner gives to cycles, and cycles on ones that it gives to shuffles. `reorder` is compared with a plain copy too, and run on large arrays by test/large_arrays.sh and slow/huge.sh.
 - **How many steps a reordering takes.** That's one where one will do, none where one axis or none remains, and otherwise fewer than the remaining axes. It includes like requests getting the same steps. All 40,320 orders of eight axes are tried, with two sets of sides, and every order of up to six axes with many more.

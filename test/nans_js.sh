@@ -1,5 +1,6 @@
 #!/bin/sh
-# Checks that a caller in JavaScript can keep a NaN's bits. test/nans.sh checks native code.
+# Checks the README's two ways for a caller in JavaScript to keep a NaN's bits: a Wasm build, and a
+# JavaScript build that's given the bits as integers. test/nans.sh checks native code.
 set -e
 if ! command -v node >/dev/null; then
   echo "there's no node" >"$SKIP_FILE"
@@ -30,6 +31,10 @@ export fn f64(edit items: [F64], rows: Size, columns: Size, run: Size, edit scra
 export fn f32(edit items: [F32], rows: Size, columns: Size, run: Size, edit scratch: [F32]) {
   turn(edit items, rows, columns, run, edit scratch)
 }
+
+export fn words(edit items: [u32], rows: Size, columns: Size, run: Size, edit scratch: [u32]) {
+  turn(edit items, rows, columns, run, edit scratch)
+}
 END
 
 cat >"$folder/host.mjs" <<'END'
@@ -46,9 +51,10 @@ const narrowNan = at => at << 31 | isQuiet(at) << 22 | 0xff << 23 | at + 1;
 function check(Bits, nanAt, rows, columns, spare, run) {
   const before = Bits.from({ length: rows * columns * run }, (_, at) => nanAt(at));
   const bits = before.slice(), scratch = new Bits(spare);
-  const [Floats, turn] =
-    Bits == Uint32Array ? [Float32Array, probe.f32] : [Float64Array, probe.f64];
-  turn(new Floats(bits.buffer), rows, columns, run, new Floats(scratch.buffer));
+  const [View, turn] = build == "js" ? [Uint32Array, probe.words]
+    : Bits == Uint32Array ? [Float32Array, probe.f32] : [Float64Array, probe.f64];
+  const parts = Bits.BYTES_PER_ELEMENT / View.BYTES_PER_ELEMENT;
+  turn(new View(bits.buffer), rows, columns, run * parts, new View(scratch.buffer));
 
   const wrong = bits.filter((item, at) => {
     const cell = Math.floor(at / run);
