@@ -1,0 +1,69 @@
+#!/bin/sh
+# Checks that a library's own threads can make calls, if it has the stack that the README asks for.
+set -e
+if ! command -v python3 >/dev/null; then
+  echo "there's no Python" >"$SKIP_FILE"
+  exit 0
+fi
+
+mkdir -p tmp
+folder=$(mktemp -d tmp/threads_XXXXXX)
+trap 'rm -r "$folder"' EXIT
+
+cat >"$folder/host.py" <<'END'
+import sys, threading
+from concurrent.futures import ThreadPoolExecutor
+
+folder, stack, rows, columns = sys.argv[1], *map(int, sys.argv[2:])
+sys.path.insert(0, folder)
+import stet_probe as probe
+
+def check():
+    assert probe.in_loop(2, 3) == (3, 1)
+    assert probe.in_loop(rows, columns) == (columns, 1)
+
+threading.stack_size(stack)
+ThreadPoolExecutor().submit(check).result()
+END
+
+# Takes the number of F64s in an item, and then the rows and the columns of a matrix.
+check() {
+  cat >"$folder/probe.stet" <<END
+import parallel
+import transpose
+
+const width = $1
+
+type Item = [F64; width]
+
+fn expect_transposed(matrix: [Item], first: Int, rows: Size, columns: Size) {
+  for at, item in matrix {
+    from = first + at % rows * columns + at / rows
+    if item != [F64(from); width] { panic("item {at} is wrong") }
+  }
+}
+
+// Transposes eight matrices at once, and returns what positions 1 and \`rows\` then hold.
+export fn in_loop(rows: Size, columns: Size) -> (F64, F64) {
+  size = rows * columns
+  var items = List.filled_by(8 * size, at => [F64(at); width])
+  parallel.parts(edit items, List.filled_by(9, k => Int(k * size)), (k, edit matrix) => {
+    var scratch = List<Item>()
+    _ = transpose.in_place(edit matrix, rows, columns, edit scratch) catch e { panic("{e}") }
+    expect_transposed(matrix, k * size, rows, columns)
+  })
+
+  (items[1][0], items[rows][0])
+}
+END
+  stack=$((128 * 1024 + 1400 * 8 * $1))
+  out=$(mktemp -d "$folder/out_XXXXXX")
+  stet build --lib python "$folder/probe.stet" -o "$out"
+  python3 -m zipfile -e "$out"/*.whl "$out"
+  python3 -B "$folder/host.py" "$out" $stack "$2" "$3" || status=1
+}
+
+status=0
+check 256 131 200
+check 8192 13 171
+exit $status
