@@ -11,7 +11,7 @@ folder=$(mktemp -d tmp/threads_XXXXXX)
 trap 'rm -r "$folder"' EXIT
 
 cat >"$folder/host.py" <<'END'
-import sys, threading
+import asyncio, sys, threading
 from concurrent.futures import ThreadPoolExecutor
 
 folder, stack, rows, columns = sys.argv[1], *map(int, sys.argv[2:])
@@ -22,6 +22,12 @@ def check():
     assert probe.in_loop(2, 3) == (3, 1)
     assert probe.in_loop(rows, columns) == (columns, 1)
 
+    # Tiles, shuffles, and then cycles whose cuts and margins recurse many times.
+    for shape in [(19, 19, 0), (17, 33, 33), (55, 89, 0), (rows, columns, 0)]:
+        probe.both_in_loop(*shape)
+        probe.both_in_tasks(*shape)
+        asyncio.run(probe.both_in_tasks_async(*shape))
+
 threading.stack_size(stack)
 ThreadPoolExecutor().submit(check).result()
 END
@@ -30,6 +36,7 @@ END
 check() {
   cat >"$folder/probe.stet" <<END
 import parallel
+import tasks
 import transpose
 
 const width = $1
@@ -55,6 +62,24 @@ export fn in_loop(rows: Size, columns: Size) -> (F64, F64) {
 
   (items[1][0], items[rows][0])
 }
+
+// Transposes a matrix, and then reorders it back.
+fn both(rows: Size, columns: Size, spare: Size) {
+  var items = List.filled_by(rows * columns, at => [F64(at); width])
+  var scratch = List.filled(spare, [0.0; width])
+  _ = transpose.in_place(edit items, rows, columns, edit scratch) catch e { panic("{e}") }
+  expect_transposed(items, 0, rows, columns)
+  _ = transpose.reorder(edit items, [columns, rows], [1, 0], edit scratch) catch e { panic("{e}") }
+  expect_transposed(items, 0, 1, items.size)
+}
+
+export fn both_in_loop(rows: Size, columns: Size, spare: Size) {
+  parallel.each_index(4, _ => both(rows, columns, spare))
+}
+
+export fn both_in_tasks(rows: Size, columns: Size, spare: Size) waits {
+  _ = tasks.map([1, 2], _ => both(rows, columns, spare))
+}
 END
   stack=$((128 * 1024 + 1400 * 8 * $1))
   out=$(mktemp -d "$folder/out_XXXXXX")
@@ -64,6 +89,8 @@ END
 }
 
 status=0
+check 1 987 1597
+check 32 233 377
 check 256 131 200
 check 8192 13 171
 exit $status
