@@ -25,7 +25,8 @@ None are open. The owner has decided these:
 4. Nothing is allocated behind my back.
 5. The method that's reported is the one that ran.
 6. If my call is refused, my matrix or array, and my scratch, are as I left them.
-7. A call ends, and if it has the stack that README.md asks for, it doesn't panic.
+7. A call ends. If I keep to README.md's limits and give the stack that it asks for, my code builds
+   and the call doesn't panic, on any thread.
 8. When I reorder an array's axes, every item ends, unchanged, where the order puts it, and the
    inverse order gives me back what I started with.
 9. A reordering's steps are the ones that ran. They stay within the scratch that I gave, and

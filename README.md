@@ -31,6 +31,8 @@ Scratch is a slice of the same type. Besides it, a call uses one thread, and sta
 
 If another language calls your code, give its thread 128 KB of stack, and room for 1,400 of the widest items that your library transposes. `:cycles` recurses, and a recursion panics, perhaps partway through, unless Stet's reserve is free too. That grows with your library's largest frames.
 
+**If that library has parallel loops, tasks or async calls, its stack is 256 KB and 1,400 of its widest items.** Build it with `--stack` of at least that many bytes, since its own threads otherwise get only 1 MiB, and give the calling thread as much. For items of 2 KB that's `--stack 3129344`, and for items of 64 KB, `--stack 92012544`. A Stet program needs no flag for such items, as each of its threads gets 64 MiB.
+
 Wider items need more than a program's default stack of 64 MiB, so build with `--stack`, as in `stet build --stack 134217728` for `[F64; 16384]`. Otherwise the build fails with `frame-too-large`, or from about 100 KB, a call can panic partway through for want of stack. Transposing indexes to such items is cheaper anyway.
 
 ## The methods
@@ -215,7 +217,7 @@ The round trips are in proved.stet, and the lemmas in src/proofs/. src/grid.stet
 ## What's only tested
 - **Other item types.** Arrays and optionals are compared with a plain copy by every method, and test/wide.sh runs items of 64 KB and 128 KB.
 - **A NaN's bits.** The proofs tell 0 from -0, but count all NaNs as one. test/nans.sh checks that native code keeps each one's sign and payload, and test/nans_js.sh checks both [ways to keep them from JavaScript](#javascript-and-wasm).
-- **The stack.** test/stack.sh measures it on matrices of up to 60 million items, and on arrays that take one step or two, and runs them on a thread with only as much as is asked for above. A shape that recurses further than those takes more. It doesn't try a library's parallel loop, whose threads get only 1 MiB unless you build with `--stack`. That's too little for items of 2 KB.
+- **The stack.** test/stack.sh measures it on matrices of up to 60 million items, and on arrays that take one step or two, and runs them on a thread with only as much as is asked for above. A shape that recurses further than those takes more. test/threads.sh runs a Python library's parallel loops, tasks and async calls, with just the stack that's asked for, on items of 8 bytes to 64 KB.
 - **The compiled code.** The proofs are about the source. So each method is also compared with a plain copy on every small shape and on larger ones, including primes. test/large.sh checks an optimized build on about 60 million items, and slow/huge.sh on over 2^32. Both also prefer shuffles on shapes that the planner gives to cycles, and cycles on ones that it gives to shuffles. `reorder` is compared with a plain copy too, and run on large arrays by test/large_arrays.sh and slow/huge.sh.
 - **How many steps a reordering takes.** That's one where one will do, none where one axis or none remains, and otherwise fewer than the remaining axes. It includes like requests getting the same steps. All 40,320 orders of eight axes are tried, with two sets of sides, and every order of up to six axes with many more.
 - **The words** of refusals and plans, and the size that `:wrong_size` holds.

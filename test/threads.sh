@@ -81,16 +81,14 @@ export fn both_in_tasks(rows: Size, columns: Size, spare: Size) waits {
   _ = tasks.map([1, 2], _ => both(rows, columns, spare))
 }
 END
-  stack=$((128 * 1024 + 1400 * 8 * $1))
+  stack=$((256 * 1024 + 1400 * 8 * $1))
   out=$(mktemp -d "$folder/out_XXXXXX")
-  stet build --lib python "$folder/probe.stet" -o "$out"
+  stet build --lib python "$folder/probe.stet" --stack $stack -o "$out"
   python3 -m zipfile -e "$out"/*.whl "$out"
-  python3 -B "$folder/host.py" "$out" $stack "$2" "$3" || status=1
+  python3 -B "$folder/host.py" "$out" $stack "$2" "$3"
 }
 
-status=0
 check 1 987 1597
 check 32 233 377
 check 256 131 200
 check 8192 13 171
-exit $status

@@ -8,6 +8,7 @@ trap 'rm -r "$folder"' EXIT
 # Takes the number of F64s in an item, and then any flags for the build.
 check() {
   cat >"$folder/main.stet" <<END
+import parallel
 import transpose
 
 const width = $1
@@ -36,6 +37,13 @@ fn main() {
 
     Console.print("{rows} by {columns} by {run}, of [F64; {width}]: {plan}")
   }
+
+  // A program's other threads have as much stack as its first.
+  parallel.each_index(4, _ => {
+    var items = List.filled_by(13 * 171, at => [F64(at); width]), scratch = List<[F64; width]>()
+    _ = transpose.in_place(edit items, 13, 171, edit scratch) catch e { panic("{e}") }
+    if items[1] != [171.0; width] { panic("item 1 is wrong") }
+  })
 }
 END
   shift
