@@ -225,3 +225,15 @@ test "items may be of any plain type" {
   expect_items_work(at => [u8(at % 256), u8(at / 256), 7])
   expect_items_work(at => if at % 3 == 0 { none } else { some(at) })
 }
+
+// bench/wide.stet times these, with wide items.
+test "many small matrices take cycles if there's no scratch" {
+  var items = plain.numbered(2048, 6), scratch = List<Int>()
+  expect "{reorder(edit items, [2048, 2, 3], [0, 2, 1], edit scratch)}"
+    == "2,048 matrices of 2 by 3, with runs of 1: cycle following, with no scratch"
+  expect items[..8] == [0, 3, 1, 4, 2, 5, 6, 9]
+
+  items = plain.numbered(400, 35)
+  _ = reorder(edit items, [400, 5, 7], [0, 2, 1], edit scratch)
+  expect items[..6] == [0, 7, 14, 21, 28, 1]
+}
