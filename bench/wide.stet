@@ -74,8 +74,25 @@ fn compare_every_way<width>(batch: Batch) {
   for way in Way.all { compare(edit items, batch, way, 3.0) }
 }
 
+// Tries shapes of up to 512 items, each in a batch that's too large for the cache. The aim is about
+// three times, and the limit leaves room for a machine whose cache is smaller.
+fn compare_small_shapes<width>() {
+  var items = List.filled(40_000_000 / width, [F32(0); width])
+  for short in [Size(2), 3, 5, 8, 9, 13, 16] {
+    var long: Size = short + 1
+    while short * long <= 512 {
+      (rows, columns) = if long % 2 == 0 { (short, long) } else { (long, short) }
+      batch = Batch { matrices: items.size / (rows * columns), rows, columns }
+      compare(edit items[..batch.matrices * rows * columns], batch, :one_by_one, 4.0)
+      long += long / 3
+    }
+  }
+}
+
 fn main() {
   compare_every_way<16_384>(Batch { matrices: 2048, rows: 2, columns: 3 })
   compare_every_way<16_384>(Batch { matrices: 400, rows: 5, columns: 7 })
   compare_every_way<256>(Batch { matrices: 131_072, rows: 2, columns: 3 })
+  compare_small_shapes<256>()
+  compare_small_shapes<16_384>()
 }
