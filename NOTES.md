@@ -51,6 +51,8 @@ None are open. The owner has decided these:
 - A message words a count of 1 in the singular: "1 item doesn't make a matrix of 2 by 3".
 - `:cycles` names a method, and not each of its steps. A matrix that fits in the buffer, or that's
   one square and a margin, may be transposed by it without following any cycle.
+- On small matrices of wide items, cycles take no more than about three times as long as shuffles.
+  "Small" is taken to mean up to 512 items, which is what fits in their buffer.
 - A step whose runs are longer than 1 has runs of at least 64, and its method is `:cycles`. So a
   last axis that stays last, but is shorter than that, moves away and back.
 - Where a reordering needs several steps, they're picked by a rough estimate of their time, from the

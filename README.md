@@ -27,7 +27,7 @@ Each can also take [a method that you prefer](#preferring-a-method).
 
 Items may be of any `Plain` type of up to 64 KB, such as a number or a record of numbers. **In a JavaScript build, any NaN's bits can change,** so if you mark missing values by them, see [JavaScript and Wasm](#javascript-and-wasm).
 
-Scratch is a slice of the same type. Besides it, a call uses one thread, and stack space for up to 16 KB and 700 items. In all, that measures 13 KB for bytes, 17 to 19 KB for F64, and 649 KB for items of 1 KB.
+Scratch is a slice of the same type. Besides it, a call uses one thread, and stack space for up to 16 KB and 700 items. In all, that measures 9 KB for bytes, 13 KB for F64, and 649 KB for items of 1 KB.
 
 If another language calls your code, give its thread 128 KB of stack, and room for 1,400 of the widest items that your library transposes. `:cycles` recurses, and a recursion panics, perhaps partway through, unless Stet's reserve is free too. That grows with your library's largest frames.
 
@@ -70,6 +70,8 @@ These are nanoseconds per item, on one core of a Xeon server, where a time can v
 | 16,384 by 16,384 | u8 | 0.8 | 0.8 | 0.8 |
 
 So scratch seldom buys speed, and if memory is short, pass none. Shuffles can be faster if no large square nearly divides both sides, as in 6,007 by 10,007 (2.4 against 3.9).
+
+Wide items cost more in cycles' buffer. On matrices of up to 512 items of 64 KB, cycles take from as long as shuffles to about three times as long: 1.2 times for 2 by 3, and 2.1 for 5 by 7. Somewhat larger ones, such as 13 by 57, can take nearly five times as long. bench/wide.stet measures the small ones.
 
 To time a method that the planner wouldn't pick, name `shuffles` or `cycles`, as in `tmp/bench 4096 16384 shuffles f64 2`. Shuffles take 6.2 there, and 1.8 on the 2 by 28,800,000 above. But on 8 by 4,000,037, of two F64s, their best of four runs took 5.3, and that of cycles 6.6.
 
@@ -140,7 +142,7 @@ A call fails with the first `Refusal` that applies. The two questions can fail w
 | `:too_large(sides)` | The sides multiply to over 2^56 | an array of 4294967296 by 4294967296 is too large |
 | `:wrong_size(size, sides)` | The slice has another number of items | 23 items don't make an array of 2 by 3 by 4 |
 
-Items are as for `in_place`. A call uses stack space for up to 18 KB and 700 items, which is 2 KB more. In all, that measures 15 KB for bytes, 19 KB for F64, and 655 KB for items of 1 KB. The advice above on another language's thread, and on wider items, applies unchanged.
+Items are as for `in_place`. A call uses stack space for up to 18 KB and 700 items, which is 2 KB more. In all, that measures 15 KB for bytes, 18 KB for F64, and 655 KB for items of 1 KB. The advice above on another language's thread, and on wider items, applies unchanged.
 
 These are nanoseconds per item, on the same machine, for `reorder` and then for the fastest chain of `in_place` calls that was tried. To measure yours, run `stet build bench/reorder.stet -o tmp/reorder && tmp/reorder`.
 
@@ -151,7 +153,7 @@ These are nanoseconds per item, on the same machine, for `reorder` and then for 
 | 4,000 by 6,000 by 3 | 1, 0, 2 | u8 | 2 | 1.0 | 1.0 | 0.7 | 0.7 |
 | 300 by 400 by 500 | 2, 1, 0 | F32 | 2 | 1.0 | 1.8 | 1.0 | 1.3 |
 
-The gain comes from long runs. The images and the photo have none, so their steps are the very transposes that a chain makes, and take as long. Tiny matrices are slow, as they are one by one: 8,000,000 of 2 by 3 take 16 with no scratch, and 52 with it.
+The gain comes from long runs. The images and the photo have none, so their steps are the very transposes that a chain makes, and take as long. Tiny matrices are slow, as they are one by one: 8,000,000 of 2 by 3 take 3 with no scratch, and 36 with it.
 
 ## JavaScript and Wasm
 A JavaScript build (`--lib js`) may silently change any NaN's sign or payload, or turn a signaling one quiet, whether it's an F64, an F32 or a part of a record. It does stay a NaN. No code here can prevent that: each float that's moved passes through a JavaScript number, JavaScript lets an engine store any NaN in place of another, and generic code can't read an item as integers.
@@ -223,4 +225,4 @@ The round trips are in proved.stet, and the lemmas in src/proofs/. src/grid.stet
 - **The words** of refusals and plans, and the size that `:wrong_size` holds.
 - **Just how much scratch cycles ask for,** within the limits above. That includes a thin rectangle's plan being the same with room for its longer side as with one item less.
 
-Speed is only measured, by the benchmarks. Nothing checks that the prefetches fetch what's needed next.
+Speed is only measured, by the benchmarks, except that test/wide_speed.sh fails if cycles fall far behind shuffles on small matrices of wide items. Nothing checks that the prefetches fetch what's needed next.

@@ -43,9 +43,49 @@ pub fn transpose<T: Plain>(edit items: [T], rows: Size, columns: Size, edit scra
   claim never panics except ["deep recursion"]
   claim terminates
 
-  var stack = [items[0]; stack_items], marks = [u64(0); permutation.mark_words]
-  edit buffer = if scratch.size > stack_items { scratch } else { stack[..] }
-  transpose_with(edit items, rows, columns, edit buffer, edit marks)
+  // An array has to be filled before it's used, and for wide items that costs as much as moving
+  // them. So a small matrix gets a buffer that's little larger than itself.
+  match items.size {
+    0..=8 => transpose_small<T, 8>(edit items, rows, columns)
+    9..=16 => transpose_small<T, 16>(edit items, rows, columns)
+    17..=32 => transpose_small<T, 32>(edit items, rows, columns)
+    33..=48 => transpose_small<T, 48>(edit items, rows, columns)
+    49..=64 => transpose_small<T, 64>(edit items, rows, columns)
+    65..=96 => transpose_small<T, 96>(edit items, rows, columns)
+    97..=128 => transpose_small<T, 128>(edit items, rows, columns)
+    129..=192 => transpose_small<T, 192>(edit items, rows, columns)
+    193..=256 => transpose_small<T, 256>(edit items, rows, columns)
+    257..=320 => transpose_small<T, 320>(edit items, rows, columns)
+    321..=384 => transpose_small<T, 384>(edit items, rows, columns)
+    else => transpose_large(edit items, rows, columns, edit scratch)
+  }
+}
+
+// Being `simd` also keeps this from being inlined, which would add its buffer to the stack of every
+// other call.
+simd fn transpose_small<T: Plain, room>(edit items: [T], rows: Size, columns: Size) {
+  require items.size == rows * columns, rows > 0, columns > 0, items.size <= room
+  claim is_transposed(items, old items, rows, columns)
+  claim never panics
+
+  var stack = [items[0]; room]
+  tiles.transpose_each(edit items, rows, columns, 0, edit stack)
+  proof single_matrix(rows, columns)
+}
+
+fn transpose_large<T: Plain>(edit items: [T], rows: Size, columns: Size, edit scratch: [T]) {
+  require items.size == rows * columns, rows > 0, columns > 0
+  claim is_transposed(items, old items, rows, columns)
+  claim never panics except ["deep recursion"]
+  claim terminates
+
+  var marks = [u64(0); permutation.mark_words]
+  if scratch.size > stack_items {
+    transpose_with(edit items, rows, columns, edit scratch, edit marks)
+  } else {
+    var stack = [items[0]; stack_items]
+    transpose_with(edit items, rows, columns, edit stack, edit marks)
+  }
 }
 
 pub fn transpose_with<T: Plain>(

@@ -40,3 +40,14 @@ test "sides with a common factor need no scratch to move in runs" {
     expect items == expected
   }
 }
+
+test "a small matrix of any shape gets a buffer that holds it, and leaves the scratch alone" {
+  for rows in 1..=stack_items {
+    for columns in 1..=stack_items / rows {
+      var items = plain.numbered(rows, columns), scratch = [-1; 3]
+      expected = plain.transposed(items, rows, columns)
+      transpose(edit items, rows, columns, edit scratch)
+      expect items == expected and scratch == [-1; 3]
+    }
+  }
+}

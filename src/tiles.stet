@@ -11,6 +11,10 @@ import ./grid { cell, column_of, is_transposed, moved, origin_of, row_of }
 const tile_rows = 512
 const tile_columns = 32
 
+// A smaller matrix is copied item by item. Blocks would gain little for narrow items, and wide ones
+// would pay to fill a block, and to pass through it.
+const min_blocked_items = 256
+
 // The item at row r and column c has traded places with the one at row c and column r, wherever
 // `done` says so of the lesser number and the greater. No other item has moved.
 pub spec fn has_traded<T: Exact>(
@@ -229,9 +233,9 @@ inline fn copy_transposed<T: Plain>(from: [T], rows: Size, columns: Size, edit t
   require from.size == rows * columns, to.size == from.size, rows > 0, columns > 0
   claim is_transposed(to, from, rows, columns)
 
-  whole_rows = rows / block * block
+  whole_rows = if from.size < min_blocked_items { 0 } else { rows / block * block }
   whole_columns = columns / block * block
-  copy_blocks(from, rows, columns, edit to)
+  if min(whole_rows, whole_columns) > 0 { copy_blocks(from, rows, columns, edit to) }
   for r in whole_rows..rows {
     for c in 0..whole_columns {
       invariant is_filled(

@@ -67,8 +67,8 @@ static void run_within(size_t bytes, Call call) {
 int main(void) {
   // Each method's paths, and then shapes whose cuts and margins recurse many times.
   static const int64_t shapes[][2] = {
-    {100, 100}, {13, 17}, {3, 4099}, {15, 2000}, {131, 307}, {128, 192}, {233, 377},
-    {987, 1597}, {4181, 6765}, {6007, 10007}, {3, 999983}, {3, 4000037}, {1009, 20011},
+    {100, 100}, {2, 3}, {13, 17}, {16, 24}, {3, 4099}, {15, 2000}, {131, 307}, {128, 192},
+    {233, 377}, {987, 1597}, {4181, 6765}, {6007, 10007}, {3, 999983}, {3, 4000037}, {1009, 20011},
   };
   static const int64_t runs[] = {RUNS};
   size_t most = 0, limit = fixed_bytes + items * ITEM_SIZE;
