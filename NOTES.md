@@ -9,7 +9,8 @@ None are open. The owner has decided these:
   method, so don't sharpen it. For any other rectangle, "tiny" is less than the longer side, which
   is what a shuffle needs.
 - **Scratch is counted in items of the matrix's own type.** A call's stack space isn't counted.
-- **Items of up to 64 KB are enough.** Wider ones stay as README.md describes.
+- **Items of up to 64 KB are enough, and of up to 12 KB in Wasm.** Wider ones stay as README.md
+  describes.
 - **A caller needn't be able to say `must not panic`.** The claim that README.md offers will do.
 - **A call uses one thread.**
 - **A JavaScript build may change a NaN's bits,** which includes turning a signaling F32 quiet.

@@ -25,7 +25,7 @@ demo/main.stet is a longer example. Build it with `stet build demo/main.stet -o 
 
 Each can also take [a method that you prefer](#preferring-a-method).
 
-Items may be of any `Plain` type of up to 64 KB, such as a number or a record of numbers. **In a JavaScript build, any NaN's bits can change,** so if you mark missing values by them, see [JavaScript and Wasm](#javascript-and-wasm).
+Items may be of any `Plain` type, such as a number or a record of numbers, of up to 64 KB, or **12 KB in Wasm.** **In a JavaScript build, any NaN's bits can change,** so if you mark missing values by them, see [JavaScript and Wasm](#javascript-and-wasm).
 
 Scratch is a slice of the same type. Besides it, a call uses one thread, and stack space for up to 16 KB and 700 items. In all, that measures 9 KB for bytes, 13 KB for F64, and 649 KB for items of 1 KB.
 
@@ -33,7 +33,7 @@ If another language calls your code, give its thread 128 KB of stack, and room f
 
 **If that library has parallel loops, tasks or async calls, its stack is 256 KB and 1,400 of its widest items.** Build it with `--stack` of at least that many bytes, since its own threads otherwise get only 1 MiB, and give the calling thread as much. For items of 2 KB that's `--stack 3129344`, and for items of 64 KB, `--stack 92012544`. A Stet program needs no flag for such items, as each of its threads gets 64 MiB.
 
-Wider items need more than a program's default stack of 64 MiB, so build with `--stack`, as in `stet build --stack 134217728` for `[F64; 16384]`. Otherwise the build fails with `frame-too-large`, or from about 100 KB, a call can panic partway through for want of stack. Transposing indexes to such items is cheaper anyway.
+In native code, wider items need more than a program's default stack of 64 MiB, so build with `--stack`, as in `stet build --stack 134217728` for `[F64; 16384]`. Otherwise the build fails with `frame-too-large`, or from about 100 KB, a call can panic partway through for want of stack. Transposing indexes to such items is cheaper anyway.
 
 ## The methods
 | Method | Chosen for | How it works |
@@ -142,7 +142,7 @@ A call fails with the first `Refusal` that applies. The two questions can fail w
 | `:too_large(sides)` | The sides multiply to over 2^56 | an array of 4294967296 by 4294967296 is too large |
 | `:wrong_size(size, sides)` | The slice has another number of items | 23 items don't make an array of 2 by 3 by 4 |
 
-Items are as for `in_place`. A call uses stack space for up to 18 KB and 700 items, which is 2 KB more. In all, that measures 15 KB for bytes, 18 KB for F64, and 655 KB for items of 1 KB. The advice above on another language's thread, and on wider items, applies unchanged.
+Items are as for `in_place`. A call uses stack space for up to 18 KB and 700 items, which is 2 KB more. In all, that measures 15 KB for bytes, 18 KB for F64, and 655 KB for items of 1 KB. The advice above on a library's threads, and on wider items, applies unchanged.
 
 These are nanoseconds per item, on the same machine, for `reorder` and then for the fastest chain of `in_place` calls that was tried. To measure yours, run `stet build bench/reorder.stet -o tmp/reorder && tmp/reorder`.
 
@@ -156,6 +156,8 @@ These are nanoseconds per item, on the same machine, for `reorder` and then for 
 The gain comes from long runs. The images and the photo have none, so their steps are the very transposes that a chain makes, and take as long. Tiny matrices are slow, as they are one by one: 8,000,000 of 2 by 3 take 3 with no scratch, and 36 with it.
 
 ## JavaScript and Wasm
+In Wasm, an item may have up to 12 KB (12,288 bytes), as `[F64; 1536]` does. Wasm's stack is at most 8 MiB, and it doesn't take `--stack`, so from about 13 KB the build fails. With items of 12 KB, a call leaves room for about 32 of them in your own variables. Keep any more in a List.
+
 A JavaScript build (`--lib js`) may silently change any NaN's sign or payload, or turn a signaling one quiet, whether it's an F64, an F32 or a part of a record. It does stay a NaN. No code here can prevent that: each float that's moved passes through a JavaScript number, JavaScript lets an engine store any NaN in place of another, and generic code can't read an item as integers.
 
 There are two ways to keep the bits:
@@ -217,7 +219,7 @@ These hold of the tuned code itself, for every shape and order, any amount of sc
 The round trips are in proved.stet, and the lemmas in src/proofs/. src/grid.stet and src/axes.stet have the terms that they share. `stet doc src/cuts.stet --code` prints a module without its proofs.
 
 ## What's only tested
-- **Other item types.** Arrays and optionals are compared with a plain copy by every method, and test/wide.sh runs items of 64 KB and 128 KB.
+- **Other item types.** Arrays and optionals are compared with a plain copy by every method. test/wide.sh runs items of 64 KB and 128 KB, and test/wasm.sh runs items of 12 KB in Wasm.
 - **A NaN's bits.** The proofs tell 0 from -0, but count all NaNs as one. test/nans.sh checks that native code keeps each one's sign and payload, and test/nans_js.sh checks both [ways to keep them from JavaScript](#javascript-and-wasm).
 - **The stack.** test/stack.sh measures it on matrices of up to 60 million items, and on arrays that take one step or two, and runs them on a thread with only as much as is asked for above. A shape that recurses further than those takes more. test/threads.sh runs a Python library's parallel loops, tasks and async calls, with just the stack that's asked for, on items of 8 bytes to 64 KB.
 - **The compiled code.** The proofs are about the source. So each method is also compared with a plain copy on every small shape and on larger ones, including primes. test/large.sh checks an optimized build on about 60 million items, and slow/huge.sh on over 2^32. Both also prefer shuffles on shapes that the planner gives to cycles, and cycles on ones that it gives to shuffles. `reorder` is compared with a plain copy too, and run on large arrays by test/large_arrays.sh and slow/huge.sh.

@@ -14,7 +14,7 @@ cat >"$folder/probe.stet" <<'END'
 import parallel
 import transpose
 
-const width = 8192
+const width = 1536
 
 // Returns the number that fills each item.
 fn numbers(items: [[F64; width]]) -> List<F64> {
@@ -28,7 +28,12 @@ fn numbers(items: [[F64; width]]) -> List<F64> {
 export fn as_matrix(rows: Size, columns: Size, spare: Size) -> List<F64> {
   var items = List.filled_by(rows * columns, at => [F64(at); width])
   var scratch = List.filled(spare, [0.0; width])
+
+  // The README leaves the caller room for this many items of its own.
+  var own = [items[0]; 32]
+  own[rows % 32] = items[1]
   _ = transpose.in_place(edit items, rows, columns, edit scratch) catch e { panic("{e}") }
+  if numbers(own).sum() != 1.0 { panic("the caller's own items changed") }
   numbers(items)
 }
 
