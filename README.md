@@ -99,6 +99,17 @@ fn main() {
 
 A square keeps its tiled swaps, and one row, one column or no items still has nothing to move. A reordering keeps its steps, and the preference applies to each one with runs of 1.
 
+To keep a call in a variable, write `_` for each argument that you'll pass later. A bare `planner = transpose.plan` would need all four, including the preference. The other calls work in the same way.
+
+```stet
+import local/transpose
+
+fn main() {
+  planner = transpose.plan(_, _, _)
+  Console.print("{planner(2, 3, 10)}")  // row and column shuffles, with 3 items of scratch
+}
+```
+
 ## Reordering axes
 The last axis varies fastest. Axes are numbered from 0, and axis k of the result is the original's axis `order[k]`. There may be 0 to 8 of them, and an array with none has one item.
 

@@ -168,3 +168,20 @@ test "a preference changes only each step's method and scratch" (drawn: [u16; 3]
 
   expect reorder_plan(sides, order, spare, prefer).steps() == expected
 }
+
+test "a call that's kept in a variable can leave out the preference" {
+  planner = plan(_, _, _)
+  expect "{planner(2, 3, 10)}" == "row and column shuffles, with 3 items of scratch"
+
+  (useful, useful_for_array) = (useful_scratch(_, _), useful_reorder_scratch(_, _))
+  array_planner = reorder_plan(_, _, _)
+  expect useful(2, 3) == 3 and useful_for_array([2, 3], [1, 0]) == 3
+  expect array_planner([2, 3], [1, 0], 10).scratch == 3
+
+  var items = plain.numbered(2, 3), scratch = [-1; 10]
+  (transposer, reorderer) = (in_place<Int>(_, _, _, _), reorder<Int>(_, _, _, _))
+  expect transposer(edit items, 2, 3, edit scratch) == planner(2, 3, 10)
+  expect items == [0, 3, 1, 4, 2, 5]
+  _ = reorderer(edit items, [3, 2], [1, 0], edit scratch)
+  expect items == plain.numbered(2, 3)
+}
