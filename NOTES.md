@@ -15,6 +15,12 @@ None are open. The owner has decided these:
 - **A call uses one thread.**
 - **A JavaScript build may change a NaN's bits,** which includes turning a signaling F32 quiet.
   JavaScript can't be relied on to keep them, so README.md warns of it, and gives ways that do.
+- **README.md's times, and its advice to pass no scratch, are for native code.** It points callers
+  in JavaScript to Wasm.
+- **An array with small axes may be slower with scratch than without.** The planner's rule stays,
+  and README.md tells such callers to prefer cycles.
+- **A call that's kept in a variable by its bare name takes the preference too.** README.md shows
+  how to leave that out, and the calls won't change again for it.
 
 ## Rules that must always hold
 1. The item at row r and column c ends at row c and column r, whatever the shape, the scratch and

@@ -49,7 +49,7 @@ A rectangle's sides differ, and are both over 1. Unless you prefer shuffles, two
 
 The planner can't see how wide an item is, so this rule sometimes picks the slower method, as for some tables of 16-byte items.
 
-These are nanoseconds per item, on one core of a Xeon server, where a time can vary by 40% between runs. To measure your own machine, run `stet build bench/main.stet -o tmp/bench && tmp/bench`.
+Every time on this page is for native code, unless it says otherwise. These are nanoseconds per item, on one core of a Xeon server, where a time can vary by 40% between runs. To measure your own machine, run `stet build bench/main.stet -o tmp/bench && tmp/bench`.
 
 | Shape | Items | All the useful scratch | 4,096 items of scratch | No scratch |
 |-|-|-:|-:|-:|
@@ -69,7 +69,7 @@ These are nanoseconds per item, on one core of a Xeon server, where a time can v
 | 30,000 by 2,001 | u16 | 1.5 | 1.0 | 1.0 |
 | 16,384 by 16,384 | u8 | 0.8 | 0.8 | 0.8 |
 
-So scratch seldom buys speed, and if memory is short, pass none. Shuffles can be faster if no large square nearly divides both sides, as in 6,007 by 10,007 (2.4 against 3.9).
+So in native code scratch seldom buys speed, and if memory is short, pass none. That isn't so in a JavaScript build, so [call Wasm from JavaScript](#javascript-and-wasm). Shuffles can be faster if no large square nearly divides both sides, as in 6,007 by 10,007 (2.4 against 3.9).
 
 Wide items cost more in cycles' buffer. On matrices of up to 512 items of 64 KB, cycles take from as long as shuffles to about three times as long: 1.2 times for 2 by 3, and 2.1 for 5 by 7. Somewhat larger ones, such as 13 by 57, can take nearly five times as long. bench/wide.stet measures the small ones.
 
@@ -164,12 +164,16 @@ These are nanoseconds per item, on the same machine, for `reorder` and then for 
 | 4,000 by 6,000 by 3 | 1, 0, 2 | u8 | 2 | 1.0 | 1.0 | 0.7 | 0.7 |
 | 300 by 400 by 500 | 2, 1, 0 | F32 | 2 | 1.0 | 1.8 | 1.0 | 1.3 |
 
-The gain comes from long runs. The images and the photo have none, so their steps are the very transposes that a chain makes, and take as long. Tiny matrices are slow, as they are one by one: 8,000,000 of 2 by 3 take 3 with no scratch, and 36 with it.
+The gain comes from long runs. The images and the photo have none, so their steps are the very transposes that a chain makes, and take as long.
+
+**If your array has small axes, pass `prefer: :cycles`.** Otherwise scratch gets its tiny matrices shuffles, which are slow on them, perhaps at every step. 8,000,000 matrices of 2 by 3 take 36 ns an item by shuffles, and 3 by cycles. Items of many kilobytes are the exception, as [above](#the-methods).
 
 ## JavaScript and Wasm
+**To call this from JavaScript, build with `--lib wasm`.** A JavaScript build (`--lib js`) is far slower, above all by cycles: 1,009 by 100,003 F64s took 3.4 s there with scratch, and 38 s without.
+
 In Wasm, an item may have up to 12 KB (12,288 bytes), as `[F64; 1536]` does. Wasm's stack is at most 8 MiB, and it doesn't take `--stack`, so from about 13 KB the build fails. With items of 12 KB, a call leaves room for about 32 of them in your own variables. Keep any more in a List.
 
-A JavaScript build (`--lib js`) may silently change any NaN's sign or payload, or turn a signaling one quiet, whether it's an F64, an F32 or a part of a record. It does stay a NaN. No code here can prevent that: each float that's moved passes through a JavaScript number, JavaScript lets an engine store any NaN in place of another, and generic code can't read an item as integers.
+A JavaScript build may silently change any NaN's sign or payload, or turn a signaling one quiet, whether it's an F64, an F32 or a part of a record. It does stay a NaN. No code here can prevent that: each float that's moved passes through a JavaScript number, JavaScript lets an engine store any NaN in place of another, and generic code can't read an item as integers.
 
 There are two ways to keep the bits:
 - **Build with `--lib wasm`,** which gives the same API, and pass a Float64Array or a Float32Array.
