@@ -25,13 +25,13 @@ demo/main.stet is a longer example. Build it with `stet build demo/main.stet -o 
 
 Each can also take [a method that you prefer](#preferring-a-method).
 
-Items may be of any `Plain` type, such as a number or a record of numbers, of up to 64 KB, or **12 KB in Wasm.** **In a JavaScript build, any NaN's bits can change,** so if you mark missing values by them, see [JavaScript and Wasm](#javascript-and-wasm).
+Items may be of any `Plain` type, such as a number or a record of numbers, of up to 64 KB, or 12 KB in Wasm. **In a JavaScript build, any NaN's bits can change,** so if you mark missing values by them, see [JavaScript and Wasm](#javascript-and-wasm).
 
 Scratch is a slice of the same type. Besides it, a call uses one thread, and stack space for up to 16 KB and 700 items. In all, that measures 9 KB for bytes, 13 KB for F64, and 649 KB for items of 1 KB.
 
 If another language calls your code, give its thread 128 KB of stack, and room for 1,400 of the widest items that your library transposes. `:cycles` recurses, and a recursion panics, perhaps partway through, unless Stet's reserve is free too. That grows with your library's largest frames.
 
-**If that library has parallel loops, tasks or async calls, its stack is 256 KB and 1,400 of its widest items.** Build it with `--stack` of at least that many bytes, since its own threads otherwise get only 1 MiB, and give the calling thread as much. For items of 2 KB that's `--stack 3129344`, and for items of 64 KB, `--stack 92012544`. A Stet program needs no flag for such items, as each of its threads gets 64 MiB.
+**If that library has parallel loops, tasks or async calls, it needs a stack of 256 KB plus 1,400 of its widest items.** Build it with `--stack` of at least that many bytes, since its own threads otherwise get only 1 MiB, and give the calling thread as much. For items of 2 KB that's `--stack 3129344`, and for items of 64 KB, `--stack 92012544`. A Stet program needs no flag for such items, as each of its threads gets 64 MiB.
 
 In native code, wider items need more than a program's default stack of 64 MiB, so build with `--stack`, as in `stet build --stack 134217728` for `[F64; 16384]`. Otherwise the build fails with `frame-too-large`, or from about 100 KB, a call can panic partway through for want of stack. Transposing indexes to such items is cheaper anyway.
 
@@ -69,7 +69,7 @@ Every time on this page is for native code, unless it says otherwise. These are 
 | 30,000 by 2,001 | u16 | 1.5 | 1.0 | 1.0 |
 | 16,384 by 16,384 | u8 | 0.8 | 0.8 | 0.8 |
 
-So in native code scratch seldom buys speed, and if memory is short, pass none. That isn't so in a JavaScript build, so [call Wasm from JavaScript](#javascript-and-wasm). Shuffles can be faster if no large square nearly divides both sides, as in 6,007 by 10,007 (2.4 against 3.9).
+So in native code scratch seldom buys speed, and if memory is short, pass none. Shuffles can be faster if no large square nearly divides both sides, as in 6,007 by 10,007 (2.4 against 3.9). A JavaScript build is much slower with no scratch, so [call Wasm from JavaScript](#javascript-and-wasm).
 
 Wide items cost more in cycles' buffer. On matrices of up to 512 items of 64 KB, cycles take from as long as shuffles to about three times as long: 1.2 times for 2 by 3, and 2.1 for 5 by 7. Somewhat larger ones, such as 13 by 57, can take nearly five times as long. bench/wide.stet measures the small ones.
 
@@ -200,7 +200,7 @@ Don't convert with Stet's `bits()` or `from_bits`, which make all NaNs the same.
 These hold of the tuned code itself, for every shape and order, any amount of scratch, and either preference or none.
 
 **Transposing**
-- After `in_place`, the item that was at row r and column c is at row c and column r, unchanged.
+- After `in_place`, the item that was at row r and column c is at row c and column r, unchanged. Here and below, a NaN's bits are [only tested](#whats-only-tested).
 - Transposing twice restores the original, even with different scratch or preferences.
 - It fails exactly when the slice has the wrong size, and then changes nothing.
 - It ran the method that it reports, and no other, except that cycles use tiles for their squares.
