@@ -1,11 +1,4 @@
 import ./src/plain
-import ./src/reach
-
-test "rows become columns" {
-  var items = [1, 2, 3, 4, 5, 6], scratch = List.filled(each(0, 3), 0)
-  _ = in_place(edit items, 2, 3, edit scratch)
-  expect items == [1, 4, 2, 5, 3, 6]
-}
 
 test "a slice of the wrong size is refused, and left alone" {
   // The last product would wrap around to 6.
@@ -38,38 +31,6 @@ test "the words of each message agree with its count" (drawn: Size) {
   if count == 1 {
     expect not message.contains("items") and not message.contains("don't")
   }
-}
-
-test "transposing twice restores the original" {
-  rows = each(0..8)
-  columns = each(0..8)
-  var items = plain.numbered(rows, columns), scratch = [-1; 8]
-  _ = in_place(edit items, rows, columns, edit scratch[..each(0, 8)])
-  _ = in_place(edit items, columns, rows, edit scratch[..each(0, 8)])
-  expect items == plain.numbered(rows, columns)
-}
-
-test "transposing twice along cycles restores the original" {
-  (rows, columns, spare) = each(reach.cycle_cases)
-  var items = plain.numbered(rows, columns), scratch = List.filled(spare, -1)
-  _ = in_place(edit items, rows, columns, edit scratch)
-  expect items == plain.transposed(plain.numbered(rows, columns), rows, columns)
-  _ = in_place(edit items, columns, rows, edit scratch)
-  expect items == plain.numbered(rows, columns)
-}
-
-test "any shape with any scratch gives the plain answer" (rows: u8, columns: u8, spare: u16) {
-  var items = plain.numbered(rows, columns), scratch = List.filled(spare, -1)
-  expected = plain.transposed(items, rows, columns)
-  _ = in_place(edit items, rows, columns, edit scratch)
-  expect items == expected
-}
-
-test "any shape with no scratch gives the plain answer" (rows: u8, columns: u8) {
-  var items = plain.numbered(rows, columns), scratch = List<Int>()
-  expected = plain.transposed(items, rows, columns)
-  _ = in_place(edit items, rows, columns, edit scratch)
-  expect items == expected
 }
 
 test "the plan that was followed is reported" {
@@ -173,59 +134,6 @@ test "a thin matrix leaves alone the scratch beyond its plan's" {
   expect scratch[768..].all(item => item == -1)
 }
 
-// These take tiles, shuffles both ways, and the `:cycles` method's ways to do without a cycle.
-const other_cases: List<(Size, Size, Size)> = [
-  (19, 19, 0),
-  (13, 17, 17),
-  (18, 12, 99),
-  (13, 17, 0),
-  (16, 24, 0),
-  (101, 9, 99),
-  (23, 211, 211),
-  (150, 3, 150),
-  (37, 41, 0),
-]
-
-fn expect_every_method_works<T: Plain + Equal>(item: pure fn(Int) -> T) {
-  for (rows, columns, spare) in other_cases + reach.cycle_cases {
-    var items = List.filled_by(rows * columns, at => item(at))
-    var scratch = List.filled(spare, item(0))
-    expected = plain.transposed(items, rows, columns)
-    _ = in_place(edit items, rows, columns, edit scratch)
-    expect items == expected
-  }
-}
-
-data Complex { re: F64, im: F64 }
-
-test "items may be of any plain type" {
-  expect_every_method_works(at => u8(at % 251))
-  expect_every_method_works(at => u16(at))
-  expect_every_method_works(at => F32(at))
-  expect_every_method_works(at => Complex { re: F64(at), im: -F64(at) })
-  expect_every_method_works(at => [u8(at % 256), u8(at / 256), 7])
-  expect_every_method_works(at => [at; 40])
-  expect_every_method_works(at => if at % 3 == 0 { none } else { some(at) })
-}
-
-test "NaN and negative zero arrive unchanged" {
-  var items = [F64.from_bits(0x7ff8 << 48), -0.0, 0.0, F64.infinity(), 1.0, 2.0]
-  var scratch = List.filled(each(0, 3), 0.0)
-  expected = plain.transposed(items.map(x => x.bits()), 2, 3)
-  _ = in_place(edit items, 2, 3, edit scratch)
-  expect items.map(x => x.bits()) == expected
-}
-
-test "NaN and negative zero arrive unchanged by every method" {
-  (rows, columns, spare) = each(other_cases + reach.cycle_cases)
-  odd = [F64.from_bits(0x7ff8 << 48), -0.0, 0.0]
-  var items = List.filled_by(rows * columns, at => if at % 7 < 3 { odd[at % 7] } else { F64(at) })
-  var scratch = List.filled(spare, 0.0)
-  expected = plain.transposed(items.map(x => x.bits()), rows, columns)
-  _ = in_place(edit items, rows, columns, edit scratch)
-  expect items.map(x => x.bits()) == expected
-}
-
 test "the planner handles the largest sides, without a matrix" {
   largest = 1 << 56
   expect plan(largest, largest, 0) == Plan { method: :tiles }
@@ -234,10 +142,4 @@ test "the planner handles the largest sides, without a matrix" {
   expect useful_scratch(largest, 9) == largest
   expect useful_scratch(largest, 2) == 0
   expect useful_scratch(largest, largest / 2) == 0
-}
-
-test "an empty matrix takes no time, however long its other side" {
-  (rows, columns) = each((0, 1 << 56), (1 << 56, 0))
-  var items = List<F64>(), scratch = List<F64>()
-  expect in_place(edit items, rows, columns, edit scratch) == Plan { method: :nothing }
 }

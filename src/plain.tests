@@ -3,6 +3,13 @@
 // A matrix whose items all differ, so that none can stand in for another.
 pub fn numbered(rows: Size, columns: Size) -> List<Int> { List.filled_by(rows * columns, at => at) }
 
+// How many items an array has.
+pub fn size_of(sides: [Size]) -> Size {
+  var size: Size = 1
+  for side in sides { size *= side }
+  size
+}
+
 // Reads a matrix out column by column, into a new list.
 pub fn transposed<T: Plain>(items: [T], rows: Size, columns: Size) -> List<T> {
   var out = List<T>()

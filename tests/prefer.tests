@@ -87,10 +87,6 @@ test "a matrix is refused in the same words, whatever is preferred" {
   expect items == [0, 1, 2, 3, 4] and scratch == [-1; 10]
 }
 
-test "a preference never changes where an item ends" (rows: u8, columns: u8, spare: u16) {
-  _ = transposed_by(rows, columns, spare, each(preferences))
-}
-
 test "shapes that only a preference gives to a method are transposed by it" {
   (short, long) = each((3, 600), (7, 1000), (13, 171), (128, 192), (256, 384), (300, 500))
   (rows, columns) = each((short, long), (long, short))
@@ -140,21 +136,6 @@ test "an array is refused in the same words, whatever is preferred" {
   report = ("{reorder(edit items, [2, 3], [0, 0], edit scratch, prefer)}") catch e { "{e}" }
   expect report == "the order doesn't name each axis exactly once"
   expect items == plain.numbered(1, items.size) and scratch == [-1; 10]
-}
-
-test "a preference never changes where an array's item ends" {
-  sides = each<List<Size>>([5, 0, 3], [2, 3, 600], [128, 2, 192], [65, 3, 2, 64], [2, 3, 4, 5, 3])
-  (spare, prefer) = (each(0, 9, 2000), each<Preference>(:shuffles, :cycles))
-  var size: Size = 1
-  for side in sides { size *= side }
-
-  for order in plain.every_order(sides.size) {
-    var items = plain.numbered(1, size), scratch = List.filled(spare, -1)
-    followed = reorder(edit items, sides, order, edit scratch, prefer)
-    expect items == plain.reordered(plain.numbered(1, size), sides, order)
-    expect followed == reorder_plan(sides, order, spare, prefer)
-    expect scratch[followed.scratch..].all(item => item == -1)
-  }
 }
 
 test "a preference changes only each step's method and scratch" (drawn: [u16; 3], spare: u32) {

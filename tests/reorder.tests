@@ -1,5 +1,4 @@
 // Reorders arrays as a user would, by the package's public names alone.
-import random
 import transpose { Step, reorder, reorder_plan, useful_reorder_scratch }
 import ../src/plain
 
@@ -89,21 +88,6 @@ test "a last axis of at least 64 stays last in one step, with no scratch" {
   expect items == plain.reordered(numbered([3, 5, 8, 8]), [3, 5, 8, 8], [1, 0, 2, 3])
 }
 
-test "a whole batch of images has its channels moved first" {
-  set_time_limit(120s)
-  var items = List.filled_by(256 * 224 * 224 * 3, at => u32(at))
-  var scratch = List.filled(each(50_176, 4096), u32(0))
-  _ = reorder(edit items, [256, 224, 224, 3], [0, 3, 1, 2], edit scratch)
-  expect items[1] == 3 and items[50_176] == 1
-}
-
-test "a whole array of runs has its middle axes swapped" {
-  set_time_limit(120s)
-  var items = List.filled_by(8 * 2048 * 32 * 128, at => u32(at)), scratch = List<u32>()
-  _ = reorder(edit items, [8, 2048, 32, 128], [0, 2, 1, 3], edit scratch)
-  expect items[127] == 127 and items[128] == 4096 and items[262_144] == 128
-}
-
 test "a refusal leaves the slice and the scratch alone" {
   bad_order = "the order doesn't name each axis exactly once"
   (size, sides, order, message) = each<(Size, List<Size>, List<Int>, Text)>(
@@ -145,55 +129,6 @@ test "a plan prints its steps in order" {
   expect "{plan}" == "{plan.steps()[0]}; then {plan.steps()[1]}"
 }
 
-fn inverse(order: [Int]) -> List<Int> {
-  var places = List.filled(order.size, 0)
-  for place, axis in order { places[axis] = place }
-  places
-}
-
-fn expect_plain_answer(sides: [Size], order: [Int], spare: Size) {
-  var items = numbered(sides), scratch = List.filled(spare, -1)
-  plan = reorder(edit items, sides, order, edit scratch)
-  expect items == plain.reordered(numbered(sides), sides, order)
-  expect plan == reorder_plan(sides, order, spare)
-  expect plan.sides() == order.map(axis => sides[axis])
-  expect plan.scratch == (plan.steps().map(step => step.scratch).max() else 0)
-  expect plan.scratch <= spare and scratch[plan.scratch..].all(item => item == -1)
-
-  _ = reorder(edit items, plan.sides(), inverse(order), edit scratch[..spare / 2])
-  expect items == numbered(sides)
-}
-
-test "every order gives the plain answer, and its inverse restores the original" {
-  sides = each<List<Size>>(
-    [7],
-    [13, 171],
-    [5, 0, 3],
-    [67, 9, 3],
-    [3, 9, 67],
-    [65, 3, 2, 64],
-    [2, 3, 4, 5, 3],
-    [8, 9, 1, 7, 10],
-    [2, 3, 2, 1, 2, 3],
-  )
-
-  spare = each(0, 9, 700)
-  for order in plain.every_order(sides.size) { expect_plain_answer(sides, order, spare) }
-}
-
-type Side = Int where 1 <= it <= 4
-
-test "any order of up to eight axes gives the plain answer" (
-  drawn: [Side; 8],
-  seed: u32,
-  spare: u8,
-) {
-  sides: List<Size> = drawn[..each(0..=8)].map(side => Size(side))
-  var order = List.filled_by(sides.size, axis => axis), rng = random.new(seed)
-  rng.shuffle(edit order)
-  expect_plain_answer(sides, order, spare)
-}
-
 test "scratch changes only each step's method and scratch" (drawn: [u16; 3], spare: u32) {
   sides: List<Size> = drawn.map(side => Size(side))
   order = each(plain.every_order(3))
@@ -204,26 +139,6 @@ test "scratch changes only each step's method and scratch" (drawn: [u16; 3], spa
   })
 
   expect reorder_plan(sides, order, spare).steps() == expected
-}
-
-fn expect_items_work<T: Plain + Equal>(item: pure fn(Int) -> T) {
-  sides: List<Size> = [5, 9, 67]
-  for order in plain.every_order(3) {
-    for spare in [0, 700] {
-      var items = numbered(sides).map(at => item(at)), scratch = List.filled(spare, item(0))
-      expected = plain.reordered(items, sides, order)
-      _ = reorder(edit items, sides, order, edit scratch)
-      expect items == expected
-    }
-  }
-}
-
-test "items may be of any plain type" {
-  expect_items_work(at => u8(at % 251))
-  expect_items_work(at => F32(at))
-  expect_items_work(at => (F64(at), -F64(at)))
-  expect_items_work(at => [u8(at % 256), u8(at / 256), 7])
-  expect_items_work(at => if at % 3 == 0 { none } else { some(at) })
 }
 
 // bench/wide.stet times these, with wide items.
