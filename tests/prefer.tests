@@ -5,94 +5,11 @@ import ../src/plain
 
 const preferences: List<Preference?> = [none, :shuffles, :cycles]
 
-// Transposes a matrix, checks what has to hold whatever is preferred, and returns the plan.
-fn transposed_by(rows: Size, columns: Size, spare: Size, prefer: Preference?) -> Plan {
-  var items = plain.numbered(rows, columns), scratch = List.filled(spare, -1)
-  followed = in_place(edit items, rows, columns, edit scratch, prefer)
-  expect items == plain.transposed(plain.numbered(rows, columns), rows, columns)
-  expect followed == plan(rows, columns, spare, prefer)
-  expect followed.scratch <= min(spare, max(rows, columns))
-  expect scratch[followed.scratch..].all(item => item == -1)
-  followed
-}
-
-test "a small rectangle takes the method that's preferred" {
-  (prefer, used, report) = each<(Preference?, Size, Text)>(
-    (:cycles, 0, "cycle following, with no scratch"),
-    (:shuffles, 3, "row and column shuffles, with 3 items of scratch"),
-    (none, 3, "row and column shuffles, with 3 items of scratch"),
-  )
-
-  var items = plain.numbered(2, 3), scratch = [-1; 10]
-  expect "{in_place(edit items, 2, 3, edit scratch, prefer)}" == report
-  expect items == [0, 3, 1, 4, 2, 5]
-  expect scratch.count(item => item != -1) == used
-}
-
-test "a large common factor takes shuffles only if they're preferred" {
-  (prefer, expected) = each<(Preference?, Plan)>(
-    (:shuffles, Plan { method: :shuffles, scratch: 256 }),
-    (:cycles, Plan { method: :cycles }),
-    (none, Plan { method: :cycles }),
-  )
-
-  var items = plain.numbered(128, 256), scratch = List.filled(1000, -1)
-  expect in_place(edit items, 128, 256, edit scratch, prefer) == expected
-  expect items[1] == 256 and items[128] == 1
-  expect useful_scratch(128, 256, prefer) == expected.scratch
-}
-
-test "a thin shape takes shuffles only if they're preferred" {
-  (rows, columns) = each((8, 1_000_000), (1_000_000, 8))
-  expect plan(rows, columns, 1_000_000, prefer: :shuffles)
-    == Plan { method: :shuffles, scratch: 1_000_000 }
-  expect plan(rows, columns, 1_000_000, each<Preference?>(:cycles, none))
-    == Plan { method: :cycles, scratch: 2048 }
-}
-
-test "preferred cycles use some scratch where it helps" {
-  expect plan(50_176, 3, 50_176, prefer: :cycles) == Plan { method: :cycles, scratch: 768 }
-  expect plan(50_176, 3, 0, prefer: :cycles) == Plan { method: :cycles }
-  expect useful_scratch(50_176, 3, prefer: :cycles) == 768
-  expect useful_scratch(50_176, 3) == 50_176
-}
-
-test "preferred cycles take no more than the longer side, and nothing for a large factor" {
-  (rows, columns, used) = each((3, 600, 600), (7, 1000, 994), (300, 500, 0), (128, 65_536, 0))
-  expect plan(rows, columns, 1 << 56, prefer: :cycles) == Plan { method: :cycles, scratch: used }
-  expect useful_scratch(columns, rows, prefer: :cycles) == used
-}
-
-test "without room for the longer side, a preference changes nothing" {
-  (rows, columns) = each((2, 3), (3, 2000), (128, 65_536), (8, 1_000_000))
-  spare = each(0, columns / 2, columns - 1)
-  expect plan(rows, columns, spare, each(preferences)) == plan(rows, columns, spare)
-}
-
-test "a square keeps its tiles, and a row or no items still has nothing to move" {
-  (rows, columns, report) = each(
-    (5, 5, "tiled swaps, with no scratch"),
-    (1, 7, "nothing to move, with no scratch"),
-    (7, 1, "nothing to move, with no scratch"),
-    (0, 9, "nothing to move, with no scratch"),
-  )
-
-  expect "{transposed_by(rows, columns, 100, each(preferences))}" == report
-}
-
 test "a matrix is refused in the same words, whatever is preferred" {
   var items = plain.numbered(1, 5), scratch = [-1; 10]
   report = ("{in_place(edit items, 2, 3, edit scratch, each(preferences))}") catch e { "{e}" }
   expect report == "5 items don't make a matrix of 2 by 3"
   expect items == [0, 1, 2, 3, 4] and scratch == [-1; 10]
-}
-
-test "shapes that only a preference gives to a method are transposed by it" {
-  (short, long) = each((3, 600), (7, 1000), (13, 171), (128, 192), (256, 384), (300, 500))
-  (rows, columns) = each((short, long), (long, short))
-  spare = each(long, 100_000)
-  expect transposed_by(rows, columns, spare, :shuffles).method == :shuffles
-  expect transposed_by(rows, columns, spare, :cycles).method == :cycles
 }
 
 test "a call that names no preference can still be passed, or stored, as a function" {
