@@ -71,7 +71,7 @@ Every time on this page is for native code, unless it says otherwise. These are 
 
 So in native code scratch seldom buys speed, and if memory is short, pass none. Shuffles can be faster if no large square nearly divides both sides, as in 6,007 by 10,007 (2.4 against 3.9). A JavaScript build is much slower with no scratch, so [call Wasm from JavaScript](#javascript-and-wasm).
 
-Wide items cost more in cycles' buffer. On matrices of up to 512 items of 64 KB, cycles take from as long as shuffles to about three times as long: 1.2 times for 2 by 3, and 2.1 for 5 by 7. Somewhat larger ones, such as 13 by 57, can take nearly five times as long. bench/wide.stet measures the small ones.
+Wide items cost more in cycles' buffer. On matrices of up to 512 items of 64 KB, cycles take from as long as shuffles to about three times as long: 1.2 times for 2 by 3, and 2.1 for 5 by 7. Somewhat larger ones, such as 13 by 57, can take nearly five times as long. test/wide_speed.sh measures the small ones.
 
 To time a method that the planner wouldn't pick, name `shuffles` or `cycles`, as in `tmp/bench 4096 16384 shuffles f64 2`. Shuffles take 6.2 there, and 1.8 on the 2 by 28,800,000 above. But on 8 by 4,000,037, of two F64s, their best of four runs took 5.3, and that of cycles 6.6.
 

@@ -6,6 +6,7 @@
 // like. If SCRATCH is `shuffles` or `cycles`, that method is preferred, and offered the longer
 // side.
 import transpose { Preference }
+import ./scrambling { scrambled }
 
 type Item = f64 | f32 | complex | u16 | u8
 data Complex { re: F64, im: F64 }
@@ -35,11 +36,6 @@ const tables: List<Table> = [
   Table { item: :u16, rows: 30_000, columns: 2001 },
   Table { item: :u8, rows: 16_384, columns: 16_384 },
 ]
-
-// Narrow items have to repeat, so they're scrambled.
-fn scrambled(position: Int, bits: u8) -> u64 {
-  (u64(position) *% 0x9e37_79b9_7f4a_7c15) >> (64 - bits)
-}
 
 fn time_table(shape: Table, route: Route, duration: Duration) {
   match shape.item {

@@ -5,6 +5,7 @@
 // run one case once, pass SIDES ORDER SCRATCH ITEM, as in `300,400,500 2,1,0 4096 f32`, and then
 // `shuffles` or `cycles` if you prefer one.
 import transpose { Preference }
+import ./scrambling { scrambled }
 
 type Item = f64 | f32 | u8
 
@@ -40,11 +41,6 @@ const arrays: List<Array> = [
     chains: [[(120_000, 500), (300, 400)], [(400, 500), (300, 200_000)]],
   },
 ]
-
-// Narrow items have to repeat, so they're scrambled.
-fn scrambled(position: Int, bits: u8) -> u64 {
-  (u64(position) *% 0x9e37_79b9_7f4a_7c15) >> (64 - bits)
-}
 
 fn time_array(array: Array, spare: Size, rounds: Size) {
   match array.item {

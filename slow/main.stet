@@ -1,18 +1,16 @@
 // Runs each method on over 2^32 bytes, where positions outgrow 32 bits and rows outnumber the
 // marks. It needs 4.4 GB of memory, and a few minutes.
 import transpose { Method, Preference }
-
-// Bytes have to repeat, so they're scrambled. A misplaced one is noticed 255 times in 256.
-fn byte_at(position: Int) -> u8 { u8((u64(position) *% 0x9e37_79b9_7f4a_7c15) >> 56) }
+import ../bench/scrambling { scrambled }
 
 fn check(rows: Size, columns: Size, how: Str, run: fn(edit [u8])) {
-  var items = List.filled_by(rows * columns, at => byte_at(at))
+  var items = List.filled_by(rows * columns, at => u8(scrambled(at, 8)))
   start = Clock.monotonic()
   run(edit items)
   Console.print("{rows} by {columns}: {how}, in {Clock.monotonic() - start}")
   for c in 0..columns {
     for r, item in items.chunk(c, rows) {
-      if item != byte_at(r * columns + c) { panic("row {r}, column {c} was misplaced") }
+      if item != u8(scrambled(r * columns + c, 8)) { panic("row {r}, column {c} was misplaced") }
     }
   }
 }
@@ -36,7 +34,7 @@ fn check_planned(
 
 // Swaps the first two of three axes.
 fn check_reorder(rows: Size, columns: Size, run: Size) {
-  var items = List.filled_by(rows * columns * run, at => byte_at(at)), scratch = List<u8>()
+  var items = List.filled_by(rows * columns * run, at => u8(scrambled(at, 8))), scratch = List<u8>()
   start = Clock.monotonic()
   plan = transpose.reorder(edit items, [rows, columns, run], [1, 0, 2], edit scratch) catch e {
     panic("{e}")
@@ -46,7 +44,7 @@ fn check_reorder(rows: Size, columns: Size, run: Size) {
   for c in 0..columns {
     for r in 0..rows {
       for i, item in items.chunk(c * rows + r, run) {
-        if item != byte_at((r * columns + c) * run + i) {
+        if item != u8(scrambled((r * columns + c) * run + i, 8)) {
           panic("row {r}, column {c} was misplaced")
         }
       }

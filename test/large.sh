@@ -1,8 +1,6 @@
 #!/bin/sh
 # Runs each method, optimized, on about 60 million items. The benchmark checks every one of them.
-set -e
-folder=$(mktemp -d)
-trap 'rm -r "$folder"' EXIT
+. test/support/setup.sh
 stet build bench/main.stet -o "$folder/bench"
 
 # Takes the plan that's expected, and then the rows, the columns and the scratch.

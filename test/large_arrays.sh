@@ -1,8 +1,6 @@
 #!/bin/sh
 # Reorders arrays of up to 72 million items, optimized. The benchmark checks every one of them.
-set -e
-folder=$(mktemp -d)
-trap 'rm -r "$folder"' EXIT
+. test/support/setup.sh
 stet build bench/reorder.stet -o "$folder/bench"
 
 # Takes words that the plan should have, and then the sides, the order, the scratch, the item and

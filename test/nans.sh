@@ -2,15 +2,8 @@
 # Checks that a NaN keeps its bits, which a caller may use to mark a missing value.
 #
 # Stet's tests and claims see every NaN as the same one, so a C host has to make them.
-set -e
-if ! command -v cc >/dev/null; then
-  echo "there's no C compiler" >"$SKIP_FILE"
-  exit 0
-fi
-
-mkdir -p tmp
-folder=$(mktemp -d tmp/nans_XXXXXX)
-trap 'rm -r "$folder"' EXIT
+. test/support/setup.sh
+needs cc
 
 cat >"$folder/probe.stet" <<'END'
 import transpose

@@ -1,15 +1,8 @@
 #!/bin/sh
 # Checks the README's two ways for a caller in JavaScript to keep a NaN's bits: a Wasm build, and a
 # JavaScript build that's given the bits as integers. test/nans.sh checks native code.
-set -e
-if ! command -v node >/dev/null; then
-  echo "there's no node" >"$SKIP_FILE"
-  exit 0
-fi
-
-mkdir -p tmp
-folder=$(mktemp -d tmp/nans_js_XXXXXX)
-trap 'rm -r "$folder"' EXIT
+. test/support/setup.sh
+needs node
 
 cat >"$folder/probe.stet" <<'END'
 import transpose

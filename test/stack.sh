@@ -3,15 +3,8 @@
 #
 # A C host fills a thread's stack with a pattern, makes one call, and sees how much was overwritten.
 # Then it makes the call again, on a thread that has only as much stack as the README asks for.
-set -e
-if ! command -v cc >/dev/null; then
-  echo "there's no C compiler" >"$SKIP_FILE"
-  exit 0
-fi
-
-mkdir -p tmp
-folder=$(mktemp -d tmp/stack_XXXXXX)
-trap 'rm -r "$folder"' EXIT
+. test/support/setup.sh
+needs cc
 
 cat >"$folder/host.c" <<'END'
 #include "probe.h"

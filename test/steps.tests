@@ -98,7 +98,7 @@ test "a square of runs takes cycles, and runs that are one item too short take t
   expect short.items[63] == 126 and short.items[126] == 63
 }
 
-// bench/wide.stet times these, with wide items.
+// test/wide_speed.sh times these, with wide items.
 test "many small matrices take cycles if there's no scratch" {
   Outcome { items, plan, .. } = checked.reorder([2048, 2, 3], [0, 2, 1], 0)
   expect "{plan}" == "2,048 matrices of 2 by 3, with runs of 1: cycle following, with no scratch"

@@ -1,14 +1,7 @@
 #!/bin/sh
 # Checks that a library's own threads can make calls, if it has the stack that the README asks for.
-set -e
-if ! command -v python3 >/dev/null; then
-  echo "there's no Python" >"$SKIP_FILE"
-  exit 0
-fi
-
-mkdir -p tmp
-folder=$(mktemp -d tmp/threads_XXXXXX)
-trap 'rm -r "$folder"' EXIT
+. test/support/setup.sh
+needs python3
 
 cat >"$folder/host.py" <<'END'
 import asyncio, sys, threading

@@ -1,14 +1,7 @@
 #!/bin/sh
 # Builds a Wasm library whose items are as wide as the README allows there, and runs it.
-set -e
-if ! command -v node >/dev/null; then
-  echo "there's no node" >"$SKIP_FILE"
-  exit 0
-fi
-
-mkdir -p tmp
-folder=$(mktemp -d tmp/wasm_XXXXXX)
-trap 'rm -r "$folder"' EXIT
+. test/support/setup.sh
+needs node
 
 cat >"$folder/probe.stet" <<'END'
 import parallel

@@ -1,9 +1,6 @@
 #!/bin/sh
 # Builds a caller whose items are as wide as the README allows, and runs every method on them.
-set -e
-mkdir -p tmp
-folder=$(mktemp -d tmp/wide_XXXXXX)
-trap 'rm -r "$folder"' EXIT
+. test/support/setup.sh
 
 # Takes the number of F64s in an item, and then any flags for the build.
 check() {

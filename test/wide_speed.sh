@@ -1,7 +1,5 @@
 #!/bin/sh
 # Checks that cycles don't take much longer than shuffles, on small matrices of wide items.
-set -e
-folder=$(mktemp -d)
-trap 'rm -r "$folder"' EXIT
-stet build bench/wide.stet -o "$folder/bench"
-"$folder/bench"
+. test/support/setup.sh
+stet build bench/wide_speed_test.stet -o "$folder/test"
+"$folder/test"

@@ -1,5 +1,5 @@
 // Times cycles against shuffles, on many small matrices of wide items, and checks every item of the
-// answers. It panics if cycles take much longer.
+// answers. test/wide_speed.sh runs it, and fails if cycles take much longer.
 import transpose { Preference }
 
 // Matrices that lie end to end.
