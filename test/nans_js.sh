@@ -2,36 +2,11 @@
 # Checks the README's two ways for a caller in JavaScript to keep a NaN's bits: a Wasm build, and a
 # JavaScript build that's given the bits as integers. test/nans.sh checks native code.
 . test/support/setup.sh
+. test/support/nan_cases.sh
 needs node
 
-cat >"$folder/probe.stet" <<'END'
-import transpose
-
-// Transposes a matrix, whose cells may be runs of several items.
-fn turn<T: Plain>(edit items: [T], rows: Size, columns: Size, run: Size, edit scratch: [T]) {
-  if run == 1 {
-    _ = transpose.in_place(edit items, rows, columns, edit scratch) catch e { panic("{e}") }
-  } else {
-    sides = [rows, columns, run]
-    _ = transpose.reorder(edit items, sides, [1, 0, 2], edit scratch) catch e { panic("{e}") }
-  }
-}
-
-export fn f64(edit items: [F64], rows: Size, columns: Size, run: Size, edit scratch: [F64]) {
-  turn(edit items, rows, columns, run, edit scratch)
-}
-
-export fn f32(edit items: [F32], rows: Size, columns: Size, run: Size, edit scratch: [F32]) {
-  turn(edit items, rows, columns, run, edit scratch)
-}
-
-export fn words(edit items: [u32], rows: Size, columns: Size, run: Size, edit scratch: [u32]) {
-  turn(edit items, rows, columns, run, edit scratch)
-}
-END
-
 cat >"$folder/host.mjs" <<'END'
-const [build, ...numbers] = process.argv.slice(2);
+const [build, ...cases] = process.argv.slice(2);
 const probe = await import(`./${build}/index.js`);
 
 // Each position has a NaN of its own. Every other one is negative, and every third is quiet.
@@ -61,32 +36,22 @@ function check(Bits, nanAt, rows, columns, spare, run) {
   }
 }
 
-if (numbers.length > 0) {
-  const [rows, columns, spare] = numbers.map(Number);
-  check(BigUint64Array, () => BigInt(numbers[3]), rows, columns, spare, 1);
-} else {
-  // Rows, columns, scratch and run, for tiles, then shuffles, then cycles, and then reorderings.
-  for (const shape of [
-    [100, 100, 0, 1], [13, 17, 17, 1], [131, 307, 307, 1], [4099, 3, 4099, 1], [150, 225, 225, 1],
-    [5, 7, 0, 1], [13, 171, 0, 1], [4099, 3, 0, 1], [5, 4001, 700, 1], [128, 192, 0, 1],
-    [13, 171, 200, 3], [13, 17, 0, 107],
-  ]) {
-    check(BigUint64Array, wideNan, ...shape);
-    check(Uint32Array, narrowNan, ...shape);
-  }
+for (const fields of cases.map(text => text.split(","))) {
+  const shape = fields.slice(0, 4).map(Number), mark = fields[4];
+  check(BigUint64Array, mark ? () => BigInt(mark) : wideNan, ...shape);
+  if (!mark) check(Uint32Array, narrowNan, ...shape);
 }
 END
 
 status=0
 for build in wasm js; do
-  stet build --lib $build "$folder/probe.stet" -o "$folder/$build"
-  node "$folder/host.mjs" $build || status=1
+  stet build --lib $build test/support/nan_probe.stet -o "$folder/$build"
+  node "$folder/host.mjs" $build $shapes || status=1
 
-  # R marks a missing value by the first of these NaNs. The second is quiet and negative. Each gets
-  # a process of its own, since what an engine does to a NaN depends on what it has run before.
-  node "$folder/host.mjs" $build 131 307 0 0x7ff00000000007a2 || status=1
-  node "$folder/host.mjs" $build 131 307 0 0xfff80000000007a2 || status=1
-  node "$folder/host.mjs" $build 1000 2000 2000 0x7ff00000000007a2 || status=1
+  # Each gets a process of its own, since what an engine does to a NaN depends on what it has run.
+  for case in $marked; do
+    node "$folder/host.mjs" $build $case || status=1
+  done
 done
 
 exit $status
