@@ -31,26 +31,18 @@ check() {
 import parallel
 import tasks
 import transpose
+import /test/support/wide
 
 const width = $1
-
-type Item = [F64; width]
-
-fn expect_transposed(matrix: [Item], first: Int, rows: Size, columns: Size) {
-  for at, item in matrix {
-    from = first + at % rows * columns + at / rows
-    if item != [F64(from); width] { panic("item {at} is wrong") }
-  }
-}
 
 // Transposes eight matrices at once, and returns what positions 1 and \`rows\` then hold.
 export fn in_loop(rows: Size, columns: Size) -> (F64, F64) {
   size = rows * columns
-  var items = List.filled_by(8 * size, at => [F64(at); width])
+  var items = wide.numbered<width>(8 * size)
   parallel.parts(edit items, List.filled_by(9, k => Int(k * size)), (k, edit matrix) => {
-    var scratch = List<Item>()
+    var scratch = wide.scratch<width>(0)
     _ = transpose.in_place(edit matrix, rows, columns, edit scratch) catch e { panic("{e}") }
-    expect_transposed(matrix, k * size, rows, columns)
+    wide.expect_transposed(matrix, rows, columns, first: k * size)
   })
 
   (items[1][0], items[rows][0])
@@ -58,12 +50,11 @@ export fn in_loop(rows: Size, columns: Size) -> (F64, F64) {
 
 // Transposes a matrix, and then reorders it back.
 fn both(rows: Size, columns: Size, spare: Size) {
-  var items = List.filled_by(rows * columns, at => [F64(at); width])
-  var scratch = List.filled(spare, [0.0; width])
+  var items = wide.numbered<width>(rows * columns), scratch = wide.scratch<width>(spare)
   _ = transpose.in_place(edit items, rows, columns, edit scratch) catch e { panic("{e}") }
-  expect_transposed(items, 0, rows, columns)
+  wide.expect_transposed(items, rows, columns)
   _ = transpose.reorder(edit items, [columns, rows], [1, 0], edit scratch) catch e { panic("{e}") }
-  expect_transposed(items, 0, 1, items.size)
+  wide.expect_transposed(items, 1, items.size)
 }
 
 export fn both_in_loop(rows: Size, columns: Size, spare: Size) {

@@ -7,39 +7,31 @@ check() {
   cat >"$folder/main.stet" <<END
 import parallel
 import transpose
+import /test/support/wide
 
 const width = $1
 
 fn main() {
   for (rows, columns, spare) in [(19, 19, 0), (17, 33, 33), (3, 200, 200), (13, 171, 0), (171, 13, 0)] {
-    var items = List.filled_by(rows * columns, at => [F64(at); width])
-    var scratch = List.filled(spare, [0.0; width])
+    var items = wide.numbered<width>(rows * columns), scratch = wide.scratch<width>(spare)
     plan = transpose.in_place(edit items, rows, columns, edit scratch)
-    for at, item in items {
-      if item != [F64(at % rows * columns + at / rows); width] { panic("item {at} is wrong") }
-    }
-
+    wide.expect_transposed(items, rows, columns)
     Console.print("{rows} by {columns}, of [F64; {width}]: {plan}")
   }
 
   // These take two steps with runs of 1, and one with long runs.
   for (rows, columns, run) in [(13, 57, 3), (3, 5, 75)] {
-    var items = List.filled_by(rows * columns * run, at => [F64(at); width])
-    var scratch = List<[F64; width]>()
+    var items = wide.numbered<width>(rows * columns * run), scratch = wide.scratch<width>(0)
     plan = transpose.reorder(edit items, [rows, columns, run], [1, 0, 2], edit scratch)
-    for at, item in items {
-      from = (at / run % rows * columns + at / run / rows) * run + at % run
-      if item != [F64(from); width] { panic("item {at} is wrong") }
-    }
-
+    wide.expect_transposed(items, rows, columns, run)
     Console.print("{rows} by {columns} by {run}, of [F64; {width}]: {plan}")
   }
 
   // A program's other threads have as much stack as its first.
   parallel.each_index(4, _ => {
-    var items = List.filled_by(13 * 171, at => [F64(at); width]), scratch = List<[F64; width]>()
+    var items = wide.numbered<width>(13 * 171), scratch = wide.scratch<width>(0)
     _ = transpose.in_place(edit items, 13, 171, edit scratch) catch e { panic("{e}") }
-    if items[1] != [171.0; width] { panic("item 1 is wrong") }
+    wide.expect_transposed(items, 13, 171)
   })
 }
 END
