@@ -14,7 +14,7 @@ part proofs/bands
 
 import ./blocks { block }
 import ./cuts
-import ./cycles
+import ./run_matrices
 import ./fetch { Offset }
 import ./grid { column_of, is_transposed, moved, origin_in_each, origin_of, row_of }
 import ./halving { halvings }
@@ -101,10 +101,10 @@ pub fn transpose<T: Plain>(
     spec gathered = items
     spread_bands(edit items, band, bands, row, edit buffer, edit marks)
     spec spread = items
-    cycles.transpose(edit items, bands, short, run, row.margin, :apply, edit marks)
+    run_matrices.transpose(edit items, bands, short, run, row.margin, :apply, edit marks)
     proof matrix_is_transposed(items, spread, gathered, old items, row, run, short, bands)
   } else {
-    cycles.transpose(edit items, bands, short, run, row.margin, :undo, edit marks)
+    run_matrices.transpose(edit items, bands, short, run, row.margin, :undo, edit marks)
     spec spread = items
     gather_bands(edit items, band, bands, row, edit buffer, edit marks)
     spec gathered = items
@@ -204,11 +204,11 @@ fn transpose_band<T: Plain>(
     :apply => {
       transpose_pieces(edit own, piece_rows, short, -size, edit buffer)
       spec middle = own
-      cycles.transpose(edit own, pieces, short, piece_rows, 0, :apply, edit marks)
+      run_matrices.transpose(edit own, pieces, short, piece_rows, 0, :apply, edit marks)
       proof band_is_transposed(own, middle, before, short, piece_rows, pieces)
     }
     :undo => {
-      cycles.transpose(edit own, pieces, short, piece_rows, 0, :undo, edit marks)
+      run_matrices.transpose(edit own, pieces, short, piece_rows, 0, :undo, edit marks)
       spec middle = own
       transpose_pieces(edit own, short, piece_rows, size, edit buffer)
       proof {

@@ -3,7 +3,7 @@
 part proofs/steps
 
 import ./cuts
-import ./cycles
+import ./run_matrices
 import ./grid { cell, column_of, moved, origin_in_each, origin_of, row_of }
 import ./methods
 import ./permutation
@@ -94,7 +94,7 @@ pub fn follow<T: Plain>(step: Step, edit items: [T], edit scratch: [T]) {
   // No method runs but the one that's reported. Cycles may use tiles for their squares.
   claim before shuffles.transpose() { step.method == :shuffles }
   claim before cuts.transpose() { step.method == :cycles }
-  claim before cycles.transpose() { step.method == :cycles }
+  claim before run_matrices.transpose() { step.method == :cycles }
   claim before tiles.transpose() { step.method is :tiles | :cycles }
 
   claim never panics except ["deep recursion"]
@@ -125,6 +125,6 @@ fn move_runs<T: Plain>(edit matrix: [T], rows: Size, columns: Size, run: Size) {
   claim terminates
 
   var marks = [u64(0); permutation.mark_words]
-  cycles.transpose(edit matrix, rows, columns, run, 0, :apply, edit marks)
+  run_matrices.transpose(edit matrix, rows, columns, run, 0, :apply, edit marks)
   proof runs_moved(matrix, old matrix, rows, columns, run)
 }

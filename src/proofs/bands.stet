@@ -14,14 +14,14 @@ proof fn band_is_transposed<T: Exact>(
 
   require short > 0, piece_rows > 0, pieces > 0, later.size == run * short
   require grid.each_is_transposed(middle, earlier, piece_rows, short, later.size)
-  require cycles.is_transposed(later, middle, pieces, short, piece_rows, 0)
+  require run_matrices.is_transposed(later, middle, pieces, short, piece_rows, 0)
 
   claim is_transposed(later, earlier, run, short)
 
   prove every p in 0..later.size { moved(later, p, earlier, origin_of(p, run, short)) } by {
     (r, c) = (column_of(p, run), row_of(p, run))
     (piece, i) = (row_of(r, piece_rows), column_of(r, piece_rows))
-    cycles.run_moved(later, middle, pieces, short, piece_rows, 0, piece, c, i)
+    run_matrices.run_moved(later, middle, pieces, short, piece_rows, 0, piece, c, i)
     grid.origin_in_one(piece, i, c, piece_rows, short)
   }
 }
@@ -133,7 +133,7 @@ proof fn matrix_is_transposed<T: Exact>(
 
   require run > 0, short > 0, row.body == bands * run, answer.size == long * short
   require original.size == answer.size, gathered.size == answer.size, 0 <= total <= answer.size
-  require cycles.is_transposed(answer, spread, bands, short, run, row.margin)
+  require run_matrices.is_transposed(answer, spread, bands, short, run, row.margin)
   require are_stages(spread, gathered, row, run, short, 0, total)
   require every p in 0..total { identical(gathered[p], original[p]) }
   require is_transposed(gathered[total..], original[total..], row.margin, short)
@@ -146,7 +146,7 @@ proof fn matrix_is_transposed<T: Exact>(
     if r < row.body {
       (k, i) = (row_of(r, run), column_of(r, run))
       grid.position_in(r, bands, run)
-      cycles.run_moved(answer, spread, bands, short, run, row.margin, k, c, i)
+      run_matrices.run_moved(answer, spread, bands, short, run, row.margin, k, c, i)
       bodies = k * (run * short) + c * run + i
       q = bodies + row.margins_before(bodies)
       margins_of_run(row, run, bands, k * short + c, i)

@@ -37,7 +37,7 @@ spec fn has_moved_runs<T: Exact>(
 }
 
 proof fn runs_moved<T: Exact>(after: [T], before: [T], rows: Size, columns: Size, run: Size) {
-  require cycles.is_transposed(after, before, rows, columns, run, 0)
+  require run_matrices.is_transposed(after, before, rows, columns, run, 0)
   require after.size == rows * columns * run
 
   claim has_moved_runs(after, before, rows, columns, run)
@@ -46,7 +46,7 @@ proof fn runs_moved<T: Exact>(after: [T], before: [T], rows: Size, columns: Size
     moved(after, p, before, origin_of(p / run, rows, columns) * run + p % run)
   } by {
     (r, c) = (p / run % rows, p / run / rows)
-    cycles.run_moved(after, before, rows, columns, run, 0, r, c, p % run)
+    run_matrices.run_moved(after, before, rows, columns, run, 0, r, c, p % run)
   }
 }
 

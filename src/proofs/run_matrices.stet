@@ -1,5 +1,5 @@
 // Why multiplying positions transposes a matrix of runs.
-part of cycles
+part of run_matrices
 
 proof fn is_product(p: Int, rows: Int, columns: Int) {
   spec last = rows * columns - 1

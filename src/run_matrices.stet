@@ -3,7 +3,7 @@
 // The first and last runs stay put, and any other position p gets the run from
 // `p * columns % last`.
 
-part proofs/cycles
+part proofs/run_matrices
 
 import ./grid { moved, origin_of }
 import ./modular { Multiplier }
