@@ -13,6 +13,7 @@
 part proofs/bands
 
 import ./blocks { block }
+import ./buffered
 import ./cuts
 import ./run_matrices
 import ./fetch { Offset }
@@ -232,7 +233,7 @@ fn transpose_pieces<T: Plain>(
   claim never panics
 
   if rows != columns {
-    return tiles.transpose_each(edit band, rows, columns, ahead, edit buffer)
+    return buffered.transpose_each(edit band, rows, columns, ahead, edit buffer)
   }
 
   // A square that's too large to share the cache with the next one fetches its own tiles.

@@ -2,7 +2,7 @@
 //
 // A block is read whole before it's written. So each cache line is visited once, even where the
 // rows are a power of two apart and compete for the same few places in the cache.
-import ./grid { moved }
+import ./grid { cell, column_of, moved, row_of }
 
 pub const block = 8
 
@@ -89,4 +89,50 @@ pub proof fn crossed<T: Exact>(
   claim moved(after, target(c) + r, before, source(r) + c)
 
   prove moved(after, target(c) + r, held, r * block + c)
+}
+
+// A position is in row k of a block only if its row and column say so.
+pub proof fn in_block(p: Int, row: Int, column: Int, stride: Int) {
+  spec r = row_of(p, stride)
+  spec c = column_of(p, stride)
+
+  require p >= 0, row >= 0, 0 <= column <= stride - block
+
+  claim holds(k => (row + k) * stride + column, p)
+    == (row <= r < row + block and column <= c < column + block)
+}
+
+// The block at `row` and `column` of the answer is the mirror image of one in the original.
+pub proof fn block_copied<T: Exact>(
+  after: [T],
+  held: [T],
+  before: [T],
+  rows: Int,
+  columns: Int,
+  row: Int,
+  column: Int,
+  p: Int,
+) {
+  spec r = row_of(p, rows)
+  spec c = column_of(p, rows)
+
+  require 0 <= row <= columns - block, 0 <= column <= rows - block, p >= 0
+  require is_read(held, before, k => (column + k) * columns + row)
+  require is_written(after, k => (row + k) * rows + column, held)
+
+  claim if row <= r < row + block and column <= c < column + block {
+    moved(after, p, before, cell(c, r, columns))
+  }
+
+  if row <= r < row + block and column <= c < column + block {
+    crossed(
+      after,
+      k => (row + k) * rows + column,
+      held,
+      before,
+      k => (column + k) * columns + row,
+      c - column,
+      r - row,
+    )
+  }
 }

@@ -11,6 +11,7 @@
 part proofs/cuts
 
 import ./bands
+import ./buffered
 import ./grid { cell, column_of, is_transposed, moved, origin_of, row_of }
 import ./halving { halvings }
 import ./margins { Row }
@@ -69,8 +70,7 @@ simd fn transpose_small<T: Plain, room>(edit items: [T], rows: Size, columns: Si
   claim never panics
 
   var stack = [items[0]; room]
-  tiles.transpose_each(edit items, rows, columns, 0, edit stack)
-  proof single_matrix(rows, columns)
+  buffered.transpose(edit items, rows, columns, edit stack)
 }
 
 fn transpose_large<T: Plain>(edit items: [T], rows: Size, columns: Size, edit scratch: [T]) {
@@ -107,9 +107,7 @@ pub fn transpose_with<T: Plain>(
   if short <= 1 { return }
 
   if items.size <= buffer.size {
-    tiles.transpose_each(edit items, rows, columns, 0, edit buffer)
-    proof single_matrix(rows, columns)
-    return
+    return buffered.transpose(edit items, rows, columns, edit buffer)
   }
 
   side = choose_side(rows, columns)

@@ -1,14 +1,6 @@
 // Why transposing squares, moving their runs and transposing what's left over transposes a matrix.
 part of cuts
 
-proof fn single_matrix(rows: Int, columns: Int) {
-  require rows > 0, columns > 0
-
-  claim every p in 0..rows * columns {
-    grid.origin_in_each(p, rows, columns) == origin_of(p, rows, columns)
-  }
-}
-
 // What's left of one side is at most half of it.
 pub proof fn leaves_little(long: Int, side: Int, other: Int) {
   require 0 < side <= long, other > 0
