@@ -3,7 +3,7 @@
 pub module
 
 import ./src/axes
-import ./src/cuts
+import ./src/cycles
 import ./src/grid
 import ./src/methods
 import ./src/planner
@@ -59,7 +59,7 @@ pub fn in_place<T: Plain>(
 
   // The method that's reported is the one that ran. Cycles may use tiles for their squares.
   claim if succeeds { (shuffles.transpose called) == (result.method == :shuffles) }
-  claim if succeeds { (cuts.transpose called) == (result.method == :cycles) }
+  claim if succeeds { (cycles.transpose called) == (result.method == :cycles) }
   claim if succeeds and result.method != :cycles {
     (tiles.transpose called) == (result.method == :tiles)
   }

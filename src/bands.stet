@@ -98,7 +98,7 @@ pub fn transpose<T: Plain>(
   total = bands * size
   if rows >= columns {
     // allow(deep-input): `decreases` is the limit, which is under 120.
-    cuts.transpose_with(edit items[total..], row.margin, short, edit buffer, edit marks)
+    cuts.transpose_leftover(edit items[total..], row.margin, short, edit buffer, edit marks)
     spec gathered = items
     spread_bands(edit items, band, bands, row, edit buffer, edit marks)
     spec spread = items
@@ -109,7 +109,7 @@ pub fn transpose<T: Plain>(
     spec spread = items
     gather_bands(edit items, band, bands, row, edit buffer, edit marks)
     spec gathered = items
-    cuts.transpose_with(edit items[total..], short, row.margin, edit buffer, edit marks)
+    cuts.transpose_leftover(edit items[total..], short, row.margin, edit buffer, edit marks)
     proof {
       grid.undoes(items[total..], gathered[total..], short, row.margin)
       matrix_is_transposed(old items, spread, gathered, items, row, run, short, bands)

@@ -20,75 +20,38 @@ import ./permutation { Permutation }
 import ./runs { Layout }
 import ./tiles
 
-// The buffer that's used when the scratch is smaller.
-pub const stack_items = 512
-
 // A smaller square makes runs that are too short to be worth a try.
 const min_side = 64
 
-// How much of the spare scratch to ask for: room for up to 256 rows of a tall matrix, unless the
-// sides have a common factor that's larger, or the stack's buffer has as much room.
-pub fn useful_scratch(rows: Size, columns: Size, spare: Size) -> Size {
-  require rows > 0, columns > 0
+// Runs of this many items take a pass more than long ones do, and shorter ones more in proportion.
+const slow_run = 128.0
 
-  short = min(rows, columns)
-  piece_rows = min(spare / short, 256)
-  if piece_rows * short <= stack_items { return 0 }
-  common = rows.gcd(columns)
-  if piece_rows > (if common >= 4 { common } else { 1 }) { piece_rows * short } else { 0 }
-}
+// About how many passes a margin's own items take, to be gathered, transposed and spread.
+const passes_in_margin = 16.0
 
-pub fn transpose<T: Plain>(edit items: [T], rows: Size, columns: Size, edit scratch: [T]) {
+pub inline fn transpose<T: Plain>(
+  edit items: [T],
+  rows: Size,
+  columns: Size,
+  edit buffer: [T],
+  edit marks: [u64],
+) {
   require items.size == rows * columns, rows > 0, columns > 0
   claim is_transposed(items, old items, rows, columns)
   claim never panics except ["deep recursion"]
   claim terminates
 
-  // An array has to be filled before it's used, and for wide items that costs as much as moving
-  // them. So a small matrix gets a buffer that's little larger than itself.
-  match items.size {
-    0..=8 => transpose_small<T, 8>(edit items, rows, columns)
-    9..=16 => transpose_small<T, 16>(edit items, rows, columns)
-    17..=32 => transpose_small<T, 32>(edit items, rows, columns)
-    33..=48 => transpose_small<T, 48>(edit items, rows, columns)
-    49..=64 => transpose_small<T, 64>(edit items, rows, columns)
-    65..=96 => transpose_small<T, 96>(edit items, rows, columns)
-    97..=128 => transpose_small<T, 128>(edit items, rows, columns)
-    129..=192 => transpose_small<T, 192>(edit items, rows, columns)
-    193..=256 => transpose_small<T, 256>(edit items, rows, columns)
-    257..=320 => transpose_small<T, 320>(edit items, rows, columns)
-    321..=384 => transpose_small<T, 384>(edit items, rows, columns)
-    else => transpose_large(edit items, rows, columns, edit scratch)
-  }
-}
-
-// Being `simd` also keeps this from being inlined, which would add its buffer to the stack of every
-// other call.
-simd fn transpose_small<T: Plain, room>(edit items: [T], rows: Size, columns: Size) {
-  require items.size == rows * columns, rows > 0, columns > 0, items.size <= room
-  claim is_transposed(items, old items, rows, columns)
-  claim never panics
-
-  var stack = [items[0]; room]
-  buffered.transpose(edit items, rows, columns, edit stack)
-}
-
-fn transpose_large<T: Plain>(edit items: [T], rows: Size, columns: Size, edit scratch: [T]) {
-  require items.size == rows * columns, rows > 0, columns > 0
-  claim is_transposed(items, old items, rows, columns)
-  claim never panics except ["deep recursion"]
-  claim terminates
-
-  var marks = [u64(0); permutation.mark_words]
-  if scratch.size > stack_items {
-    transpose_with(edit items, rows, columns, edit scratch, edit marks)
+  side = choose_side(rows, columns)
+  if side == min(rows, columns) {
+    // allow(deep-input): `decreases` is the limit, which is under 120.
+    bands.transpose(edit items, rows, columns, edit buffer, edit marks)
   } else {
-    var stack = [items[0]; stack_items]
-    transpose_with(edit items, rows, columns, edit stack, edit marks)
+    transpose_in_squares(edit items, rows, columns, side, edit buffer, edit marks)
   }
 }
 
-pub fn transpose_with<T: Plain>(
+// What a cut leaves over is cut in its turn, unless it has nothing to move or fits in the buffer.
+pub fn transpose_leftover<T: Plain>(
   edit items: [T],
   rows: Size,
   columns: Size,
@@ -97,25 +60,17 @@ pub fn transpose_with<T: Plain>(
 ) {
   require items.size == rows * columns
 
-  // What a cut leaves over is less than half of the matrix, so the recursion is shallow.
+  // It's less than half of the matrix that was cut, so the recursion is shallow.
   decreases 2 * halvings(items.size) + 1
   claim is_transposed(items, old items, rows, columns)
   claim never panics except ["deep recursion"]
   claim terminates
 
-  short = min(rows, columns)
-  if short <= 1 { return }
-
+  if min(rows, columns) <= 1 { return }
   if items.size <= buffer.size {
-    return buffered.transpose(edit items, rows, columns, edit buffer)
-  }
-
-  side = choose_side(rows, columns)
-  if side == short {
-    // allow(deep-input): `decreases` is the limit, which is under 120.
-    bands.transpose(edit items, rows, columns, edit buffer, edit marks)
+    buffered.transpose(edit items, rows, columns, edit buffer)
   } else {
-    transpose_in_squares(edit items, rows, columns, side, edit buffer, edit marks)
+    transpose(edit items, rows, columns, edit buffer, edit marks)
   }
 }
 
@@ -137,7 +92,7 @@ fn choose_side(rows: Size, columns: Size) -> Size {
 fn passes(rows: Size, columns: Size, side: Size) -> F64 {
   require side > 0
 
-  for_short_runs = if side == min(rows, columns) { 0.0 } else { 128.0 / F64(side) }
+  for_short_runs = if side == min(rows, columns) { 0.0 } else { slow_run / F64(side) }
   for_runs = if max(rows, columns) < 2 * side { 0.0 } else { 1.0 + for_short_runs }
   1.0 + for_runs + margin_passes(rows, side) + margin_passes(columns, side)
 }
@@ -147,7 +102,7 @@ fn margin_passes(size: Size, side: Size) -> F64 {
   require side > 0
 
   margin = size % side
-  if margin == 0 { 0.0 } else { 1.0 + 16.0 * F64(margin) / F64(size) }
+  if margin == 0 { 0.0 } else { 1.0 + passes_in_margin * F64(margin) / F64(size) }
 }
 
 // The runs of a matrix of squares. Each stays in the same row of a square, and goes to the square
@@ -202,8 +157,8 @@ fn transpose_in_squares<T: Plain>(
   margins.gather(edit items, before, 0, squares, edit buffer)
   spec gathered = items
   transpose_squares(edit items[..squares], rows / side, columns / side, side, edit marks)
-  transpose_with(edit items[squares..top], height, before.margin, edit buffer, edit marks)
-  transpose_with(edit items[top..], after.margin, columns, edit buffer, edit marks)
+  transpose_leftover(edit items[squares..top], height, before.margin, edit buffer, edit marks)
+  transpose_leftover(edit items[top..], after.margin, columns, edit buffer, edit marks)
   spec parts = items
   margins.spread(edit items, after, 0, top, edit buffer)
   proof parts_join(items, parts, gathered, old items, before, after)

@@ -1,5 +1,5 @@
 // Transposes a matrix by the method that was planned for it.
-import ./cuts
+import ./cycles
 import ./grid { is_transposed }
 import ./planner { Plan }
 import ./shuffles
@@ -24,6 +24,6 @@ pub inline fn follow<T: Plain>(
     :nothing => {}
     :tiles => tiles.transpose(edit items, rows, columns)
     :shuffles => shuffles.transpose(edit items, rows, columns, edit lent)
-    :cycles => cuts.transpose(edit items, rows, columns, edit lent)
+    :cycles => cycles.transpose(edit items, rows, columns, edit lent)
   }
 }

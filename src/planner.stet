@@ -1,5 +1,5 @@
 // Chooses how to transpose a matrix.
-import ./cuts
+import ./cycles
 
 pub table Method | description: Str {
   // A single row or column, or an empty matrix, is stored just as its transpose is.
@@ -71,7 +71,10 @@ pub fn plan(rows: Size, columns: Size, spare: Size, prefer: Preference? = none) 
       or spare < longer
       or (shorter <= thin_max_shorter and longer >= thin_min_longer) {
     // Cycles could fill more than the longer side, but no plan may take that much.
-    return Plan { method: :cycles, scratch: cuts.useful_scratch(rows, columns, min(spare, longer)) }
+    return Plan {
+      method: :cycles,
+      scratch: cycles.useful_scratch(rows, columns, min(spare, longer)),
+    }
   }
 
   Plan { method: :shuffles, scratch: longer }

@@ -3,6 +3,7 @@
 // The plan can say `:cycles` of a matrix that follows none, such as one that fits in the buffer. So
 // the test here fails if a change to the cuts leaves one of these cases with none to follow.
 import ./cuts
+import ./cycles
 import ./permutation
 import ./planner
 
@@ -20,8 +21,10 @@ pub const cycle_cases: List<(Size, Size, Size)> = [
 fn follows_cycles(rows: Size, columns: Size, spare: Size) -> Bool {
   plan = planner.plan(rows, columns, spare)
   var items = List.filled(rows * columns, 0), marks = [u64(0); permutation.mark_words]
-  var buffer = List.filled(max(plan.scratch, cuts.stack_items), 0)
-  cuts.transpose_with(edit items, rows, columns, edit buffer, edit marks)
+  var buffer = List.filled(max(plan.scratch, cycles.stack_items), 0)
+
+  // Like the method itself, this cuts only what doesn't fit in the buffer.
+  cuts.transpose_leftover(edit items, rows, columns, edit buffer, edit marks)
   plan.method == :cycles and marks.any(word => word != 0)
 }
 

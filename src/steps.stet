@@ -2,7 +2,7 @@
 
 part proofs/steps
 
-import ./cuts
+import ./cycles
 import ./run_matrices
 import ./grid { cell, column_of, moved, origin_in_each, origin_of, row_of }
 import ./methods
@@ -93,7 +93,7 @@ pub fn follow<T: Plain>(step: Step, edit items: [T], edit scratch: [T]) {
 
   // No method runs but the one that's reported. Cycles may use tiles for their squares.
   claim before shuffles.transpose() { step.method == :shuffles }
-  claim before cuts.transpose() { step.method == :cycles }
+  claim before cycles.transpose() { step.method == :cycles }
   claim before run_matrices.transpose() { step.method == :cycles }
   claim before tiles.transpose() { step.method is :tiles | :cycles }
 
