@@ -11,7 +11,7 @@ import ./blocks { Block, block }
 import ./fetch { Offset, chunk }
 import ./grid { cell, moved }
 import ./modular { quotient_of }
-import ./orders { Order }
+import ./sequences { Sequence }
 import ./permutation
 
 const tile_side = 128
@@ -29,7 +29,7 @@ pub spec fn partner(r: Int, x: Int, rows: Int) -> Int {
 }
 
 // No two rows are stored in the same place.
-pub spec fn is_one_to_one(places: Order, rows: Int) -> Bool {
+pub spec fn is_one_to_one(places: Sequence, rows: Int) -> Bool {
   every r in 0..rows {
     every s in 0..rows {
       r == s or places.index_of(r + rows - 1) != places.index_of(s + rows - 1)
@@ -42,7 +42,7 @@ pub spec fn is_reflected<T: Exact>(
   before: [T],
   rows: Int,
   columns: Int,
-  places: Order,
+  places: Sequence,
 ) -> Bool {
   every r in 0..rows {
     every x in 0..columns {
@@ -53,7 +53,7 @@ pub spec fn is_reflected<T: Exact>(
   }
 }
 
-type Matrix { rows: Size, columns: Size, places: Order }
+type Matrix { rows: Size, columns: Size, places: Sequence }
   where 0 < rows <= columns <= rows * columns <= Size.max_items()
   claim @places.limit() <= @rows
 
@@ -65,7 +65,7 @@ inline fn Matrix.start(self, r: Size) -> Size {
 }
 
 // Row r is stored as row `places.at(r + rows - 1)`. Reflecting twice changes nothing.
-pub fn reflect<T: Plain>(edit items: [T], rows: Size, columns: Size, places: Order) {
+pub fn reflect<T: Plain>(edit items: [T], rows: Size, columns: Size, places: Sequence) {
   require items.size == rows * columns, 0 < rows <= columns, places.limit() <= rows
   claim if is_one_to_one(places, rows) { is_reflected(items, old items, rows, columns, places) }
   claim never panics
@@ -122,7 +122,7 @@ fn reflect_in_strips<T: Plain>(edit items: [T], matrix: Matrix) {
           y < left or (y < left + width and (far < r or (far == r and near < s)))
         })
 
-        x = left + orders.wrapped(r + s - 1, rows)
+        x = left + sequences.wrapped(r + s - 1, rows)
         prove is_shift(x - s - r, rows)
         proof later_shift(x - s - r, chunk, rows)
         if is_whole {

@@ -1,11 +1,11 @@
-import ./orders { Order }
+import ./sequences { Sequence }
 import ./plain
 
 test "columns are reflected as promised, and back" {
   (rows, columns) = each((1, 5), (3, 2000), (7, 7), (15, 301), (16, 16), (64, 130), (131, 300))
 
   // The rows are stored in order, or backward.
-  places = Order(1, 0, each(1, rows - 1), 0, rows)
+  places = Sequence(1, 0, each(1, rows - 1), 0, rows)
   var items = plain.numbered(rows, columns)
   reflect(edit items, rows, columns, places)
   for r in 0..rows {

@@ -36,9 +36,9 @@ pub spec fn Walk.has_visited(self, p: Int) -> Bool { 0 <= p < @turns.size and @t
 
 // What position `p` would hold by now, if the two ends of each link but a cycle's last were
 // swapped.
-pub spec fn Walk.origin<P: Permutation>(self, order: P, p: Int) -> Int {
+pub spec fn Walk.origin<P: Permutation>(self, moves: P, p: Int) -> Int {
   opaque
-  if @has_visited(p) { order.source(p) } else if p == @at { @leader } else { p }
+  if @has_visited(p) { moves.source(p) } else if p == @at { @leader } else { p }
 }
 
 // The leader of a cycle that's partly walked, and how far that has got.
@@ -52,59 +52,59 @@ pub spec fn exchanged(p: Int, a: Int, b: Int) -> Int {
 
 // `marks` is working memory, and may have any size. A position that has a bit there is known at
 // once to be a leader or not. Any other costs a walk along its cycle.
-pub inline fn Walk.new<P: Permutation>(order: P, edit marks: [u64]) -> Walk {
-  claim result.is_valid(order, marks), result.open_ends() is none
-  claim every p in 0..order.count() { not result.has_visited(p) and result.origin(order, p) == p }
+pub inline fn Walk.new<P: Permutation>(moves: P, edit marks: [u64]) -> Walk {
+  claim result.is_valid(moves, marks), result.open_ends() is none
+  claim every p in 0..moves.count() { not result.has_visited(p) and result.origin(moves, p) == p }
 
-  count = order.count()
+  count = moves.count()
   marks.first_items(count.ceil_div(64)).fill(0)
   Walk { leader: 0, at: 0, left: count, turns: proof_only(zeros(count)) }
 }
 
 // Returns the next link, or none once every position has been visited.
-pub inline fn Walk.next<P: Permutation>(edit self, order: P, edit marks: [u64]) -> Link? {
-  spec was_valid = (old self).is_valid(order, old marks)
+pub inline fn Walk.next<P: Permutation>(edit self, moves: P, edit marks: [u64]) -> Link? {
+  spec was_valid = (old self).is_valid(moves, old marks)
 
-  claim if was_valid { @is_valid(order, marks) }
+  claim if was_valid { @is_valid(moves, marks) }
   claim if was_valid and result is none {
-    every p in 0..order.count() {
-      (old self).has_visited(p) and (old self).origin(order, p) == order.source(p)
+    every p in 0..moves.count() {
+      (old self).has_visited(p) and (old self).origin(moves, p) == moves.source(p)
     }
   }
 
-  claim if result is some(link) { max(link.leader, max(link.at, link.next)) < order.count() }
+  claim if result is some(link) { max(link.leader, max(link.at, link.next)) < moves.count() }
   claim if result is not none { @left < old @left }
-  claim if was_valid and result is some(link) { @took(old self, order, link) }
+  claim if was_valid and result is some(link) { @took(old self, moves, link) }
   claim never panics
   claim terminates
 
   if @left == 0 { return none }
-  if @at == @leader { @find_leader(order, marks) }
-  if max(@leader, @at) >= order.count() { return none }
-  link = Link { leader: @leader, at: @at, next: order.next(@at) }
+  if @at == @leader { @find_leader(moves, marks) }
+  if max(@leader, @at) >= moves.count() { return none }
+  link = Link { leader: @leader, at: @at, next: moves.next(@at) }
   spec found = self
   if link.at < marks.size * 64 { mark(edit marks, link.at) }
   @turns = proof_only(visited(@turns, link.at, @left))
   @left -= 1
   if link.next == link.leader { @leader += 1 }
   @at = if link.next == link.leader { @leader } else { link.next }
-  proof if was_valid { stepped(self, found, order, link) }
+  proof if was_valid { stepped(self, found, moves, link) }
   link
 }
 
 // Skips the positions that were on earlier cycles.
-inline fn Walk.find_leader<P: Permutation>(edit self, order: P, marks: [u64]) {
-  spec was_valid = (old self).is_valid(order, marks)
+inline fn Walk.find_leader<P: Permutation>(edit self, moves: P, marks: [u64]) {
+  spec was_valid = (old self).is_valid(moves, marks)
 
   require @at == @leader
   claim @at == @leader, @left == old @left, @turns == old @turns
-  claim if was_valid { @is_valid(order, marks) and not @has_visited(@leader) }
+  claim if was_valid { @is_valid(moves, marks) and not @has_visited(@leader) }
 
-  count = order.count()
+  count = moves.count()
   while @leader < count {
     decreases count - @leader
 
-    is_new = if @leader < marks.size * 64 { not is_marked(marks, @leader) } else { @leads(order) }
+    is_new = if @leader < marks.size * 64 { not is_marked(marks, @leader) } else { @leads(moves) }
     if is_new { return }
     @leader += 1
     @at = @leader
@@ -112,22 +112,22 @@ inline fn Walk.find_leader<P: Permutation>(edit self, order: P, marks: [u64]) {
 }
 
 // Whether the position that's being tried is the lowest in its cycle.
-inline fn Walk.leads<P: Permutation>(self, order: P) -> Bool {
-  spec is_sound = @at == @leader and @follows(order)
+inline fn Walk.leads<P: Permutation>(self, moves: P) -> Bool {
+  spec is_sound = @at == @leader and @follows(moves)
 
-  require @leader < order.count()
+  require @leader < moves.count()
   claim if is_sound { result == not @has_visited(@leader) }
 
   // No cycle is longer than this loop.
-  var at = order.next(@leader)
-  for steps in 0..order.count() {
+  var at = moves.next(@leader)
+  for steps in 0..moves.count() {
     invariant if is_sound and not @has_visited(@leader) { not @has_visited(at) }
     invariant if is_sound and @has_visited(@leader) {
       at < @leader or 0 < @turns[at] < @turns[@leader] - steps
     }
 
     if at <= @leader { break }
-    at = order.next(at)
+    at = moves.next(at)
   }
 
   at >= @leader

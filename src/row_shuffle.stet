@@ -16,7 +16,7 @@ import ./copies { Wanted, agrees, can_cross, has_crossed, improves, is_linked }
 import ./fetch { Distance, Offset }
 import ./grid { moved }
 import ./modular { Multiplier, is_multiple, quotient_of }
-import ./orders { Order, wrapped }
+import ./sequences { Sequence, wrapped }
 import ./permutation { Direction }
 import ./weaves
 
@@ -44,7 +44,7 @@ pub type Shuffle {
   rows: Size,
   columns: Size,
   groups: Size,
-  lanes: Order,
+  lanes: Sequence,
   stride: Multiplier,
   strides: [Size; tile_steps],
   patches: [Patch; 2],
@@ -83,7 +83,7 @@ pub fn Shuffle.new(rows: Size, columns: Size) -> Shuffle {
   groups = rows.gcd(columns)
   width = columns / groups
   proof modular.reduced(rows, columns)
-  lanes = Order(groups, width, 0, modular.inverse(rows / groups, width), width)
+  lanes = Sequence(groups, width, 0, modular.inverse(rows / groups, width), width)
   stride = Multiplier(rows, columns)
   var strides: [Size; tile_steps] = [0; tile_steps]
   for i in 1..min(tile_steps, width) {

@@ -71,6 +71,6 @@ pub fn transpose<T: Plain>(
 
   if min(rows, columns) <= 1 { return }
   last = rows * columns - 1
-  order = Transposition { rows, columns, last, multiplier: Multiplier(columns, last) }
-  runs.permute(edit items, layout, order, direction, edit marks)
+  moves = Transposition { rows, columns, last, multiplier: Multiplier(columns, last) }
+  runs.permute(edit items, layout, moves, direction, edit marks)
 }

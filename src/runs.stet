@@ -73,46 +73,46 @@ inline fn Layout.start(self, run: Size) -> Size {
 pub fn permute<T: Plain, P: Permutation>(
   edit items: [T],
   layout: Layout,
-  order: P,
+  moves: P,
   direction: Direction,
   edit marks: [u64],
 ) {
-  spec count = order.count()
+  spec count = moves.count()
 
-  require order.count() * layout.size + max(order.count() - 1, 0) / layout.per_row * layout.gap
+  require moves.count() * layout.size + max(moves.count() - 1, 0) / layout.per_row * layout.gap
     <= items.size
   claim match direction {
-    :apply => layout.is_permuted(items, old items, count, run => order.source(run))
-    :undo => layout.is_permuted(old items, items, count, run => order.source(run))
+    :apply => layout.is_permuted(items, old items, count, run => moves.source(run))
+    :undo => layout.is_permuted(old items, items, count, run => moves.source(run))
   }
 
   claim never panics
   claim terminates
 
   // A batch waits until the next one is known, so that it can fetch the start of that one.
-  var waiting = [Swap {}; 2 * batch_size], waiting_count: Size = 0, walk = Walk(order, edit marks)
+  var waiting = [Swap {}; 2 * batch_size], waiting_count: Size = 0, walk = Walk(moves, edit marks)
   proof all_located(layout, items.size)
   loop {
     spec pending = waiting[..waiting_count]
     spec planned = after_swaps(items, pending, layout.size)
 
-    invariant waiting_count < waiting.size, walk.is_valid(order, marks)
+    invariant waiting_count < waiting.size, walk.is_valid(moves, marks)
 
     // No swap that's waiting is of two runs that overlap.
     invariant every k in 0..waiting_count { waiting[k].fits(layout.size, items.size) }
     invariant are_of_runs(layout, pending)
-    invariant has_reached(planned, old items, layout, order, walk, direction)
+    invariant has_reached(planned, old items, layout, moves, walk, direction)
     decreases walk.left
 
     spec earlier = walk
     spec expected = after_swaps(items, waiting[..waiting_count], layout.size)
-    some(link) = walk.next(order, edit marks) else {
+    some(link) = walk.next(moves, edit marks) else {
       swap_batch(edit items, layout, waiting[..waiting_count], waiting[..waiting_count])
       return
     }
 
     if link.next == link.leader {
-      prove has_reached(expected, old items, layout, order, walk, direction)
+      prove has_reached(expected, old items, layout, moves, walk, direction)
 
       continue
     }
@@ -134,7 +134,7 @@ pub fn permute<T: Plain, P: Permutation>(
     }
 
     prove starts_run(layout, swap.holder), starts_run(layout, swap.other)
-    proof link_swapped(expected, old items, layout, order, walk, earlier, link, swap, direction)
+    proof link_swapped(expected, old items, layout, moves, walk, earlier, link, swap, direction)
     spec so_far = waiting[..waiting_count]
     waiting[waiting_count] = swap
     waiting_count += 1

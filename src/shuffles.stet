@@ -6,7 +6,7 @@
 // 1. Each row is shuffled so that every item is in its final column. If the sides have a common
 //    factor, several items are bound for the same column, so those of group k go k further.
 // 2. Each column is shuffled so that every item is in its final row. That's a reflection, and a
-//    reordering that's the same for all columns, which step 1 does as it writes its rows.
+//    move of rows that's the same in every column, which step 1 does as it writes its rows.
 // 3. The rows of group k are shifted back by k, each one into the end of the one above.
 
 part proofs/shuffles
@@ -15,7 +15,7 @@ import ./column_shuffle
 import ./copies
 import ./grid { cell, column_of, is_transposed, moved, origin_of, row_of }
 import ./modular { quotient_of }
-import ./orders { Order }
+import ./sequences { Sequence }
 import ./permutation { Direction, Link, Permutation, Walk }
 import ./row_shuffle { Shuffle }
 import ./stretches { before_rotation }
@@ -58,7 +58,7 @@ pub fn transpose<T: Plain>(edit items: [T], rows: Size, columns: Size, edit scra
 //
 // The reflection takes each row r to be stored as row `places.at(r + rows - 1)`. If step 1 puts it
 // there, every item ends in its final row.
-type Shape { rows: Size, columns: Size, groups: Size, height: Size, width: Size, places: Order }
+type Shape { rows: Size, columns: Size, groups: Size, height: Size, width: Size, places: Sequence }
   where 0 < rows <= columns,
     rows * columns <= Size.max_items() and groups > 0,
     height > 0,
@@ -78,7 +78,7 @@ fn Shape.new(rows: Size, columns: Size) -> Shape {
   proof modular.reduced(rows, columns)
   inverse = modular.inverse(width, height)
   proof negated(width, inverse, height)
-  places = Order(groups, height, 0, height - inverse, height)
+  places = Sequence(groups, height, 0, height - inverse, height)
   Shape { rows, columns, groups, height, width, places }
 }
 

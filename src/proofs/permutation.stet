@@ -16,16 +16,16 @@ spec fn visited(turns: [Int], at: Int, turn: Int) -> [Int] {
   if 0 <= at < turns.size { turns.with_item_at(at, turn) } else { turns }
 }
 
-pub spec fn Walk.is_valid<P: Permutation>(self, order: P, marks: [u64]) -> Bool {
+pub spec fn Walk.is_valid<P: Permutation>(self, moves: P, marks: [u64]) -> Bool {
   opaque
-  @follows(order)
-    and every p in 0..min(order.count(), marks.size * 64) { has_mark(marks, p) == @has_visited(p) }
+  @follows(moves)
+    and every p in 0..min(moves.count(), marks.size * 64) { has_mark(marks, p) == @has_visited(p) }
 }
 
 // The visited positions are whole cycles with lower leaders, and a path from `leader` up to `at`.
-spec fn Walk.follows<P: Permutation>(self, order: P) -> Bool {
+spec fn Walk.follows<P: Permutation>(self, moves: P) -> Bool {
   is_open = @at != @leader
-  @turns.size == order.count()
+  @turns.size == moves.count()
     and @left == @turns.count(turn => turn == 0)
     and @left <= @turns.size
     and (every p in 0..@leader { @has_visited(p) })
@@ -33,13 +33,13 @@ spec fn Walk.follows<P: Permutation>(self, order: P) -> Bool {
       or (@leader < @at < @turns.size
         and not @has_visited(@at)
         and @has_visited(@leader)
-        and @has_visited(order.target(@at))))
+        and @has_visited(moves.target(@at))))
     and every p in 0..@turns.size {
-      source = order.source(p)
+      source = moves.source(p)
       @turns[p] == 0
         or (@left < @turns[p] <= @turns.size
-          and order.target(source) == p
-          and (@has_visited(order.target(p)) or (is_open and p == @leader))
+          and moves.target(source) == p
+          and (@has_visited(moves.target(p)) or (is_open and p == @leader))
           and not (is_open and source == @leader)
           and if is_open and source == @at {
             @turns[p] == @left + 1
@@ -50,10 +50,10 @@ spec fn Walk.follows<P: Permutation>(self, order: P) -> Bool {
 }
 
 // How a link changes a walk.
-pub spec fn Walk.took<P: Permutation>(self, earlier: Walk, order: P, link: Link) -> Bool {
+pub spec fn Walk.took<P: Permutation>(self, earlier: Walk, moves: P, link: Link) -> Bool {
   Link { leader, at, next } = link
   is_last = next == leader
-  next == order.source(at)
+  next == moves.source(at)
     and not earlier.has_visited(at)
     and (is_last or (next != at and not earlier.has_visited(next)))
     and (if at == leader {
@@ -62,26 +62,26 @@ pub spec fn Walk.took<P: Permutation>(self, earlier: Walk, order: P, link: Link)
       earlier.open_ends() == (leader, at)
     })
     and (if is_last { @open_ends() is none } else { @open_ends() == (leader, next) })
-    and every p in 0..order.count() {
-      was = earlier.origin(order, p)
+    and every p in 0..moves.count() {
+      was = earlier.origin(moves, p)
       @has_visited(p) == (p == at or earlier.has_visited(p))
-        and @origin(order, p) == (if is_last { was } else { exchanged(was, leader, next) })
-        and (is_last or @origin(order, p) == earlier.origin(order, exchanged(p, at, next)))
+        and @origin(moves, p) == (if is_last { was } else { exchanged(was, leader, next) })
+        and (is_last or @origin(moves, p) == earlier.origin(moves, exchanged(p, at, next)))
     }
 }
 
-proof fn stepped<P: Permutation>(walk: Walk, earlier: Walk, order: P, link: Link) {
-  require earlier.follows(order), not earlier.has_visited(earlier.at), earlier.left > 0
-  require link.leader == earlier.leader, link.at == earlier.at, link.at < order.count()
-  require link.next < order.count(),
-    link.next == order.source(link.at),
-    order.target(link.next) == link.at
+proof fn stepped<P: Permutation>(walk: Walk, earlier: Walk, moves: P, link: Link) {
+  require earlier.follows(moves), not earlier.has_visited(earlier.at), earlier.left > 0
+  require link.leader == earlier.leader, link.at == earlier.at, link.at < moves.count()
+  require link.next < moves.count(),
+    link.next == moves.source(link.at),
+    moves.target(link.next) == link.at
   require walk.turns == visited(earlier.turns, link.at, earlier.left), walk.left == earlier.left - 1
   require walk.leader == link.leader + if link.next == link.leader { 1 } else { 0 }
   require walk.at == if link.next == link.leader { walk.leader } else { link.next }
 
-  claim walk.follows(order)
-  claim walk.took(earlier, order, link)
+  claim walk.follows(moves)
+  claim walk.took(earlier, moves, link)
 
   prove link.next == link.leader or (link.next != link.at and not earlier.has_visited(link.next))
 }

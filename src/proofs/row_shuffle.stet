@@ -141,7 +141,7 @@ proof fn first_step(shuffle: Shuffle, first: Int, origin: Int) {
     == if sum >= shuffle.columns { sum - shuffle.columns } else { sum }
 
   modular.product_is(shuffle.stride, shuffle.rows, shuffle.columns, first)
-  orders.sum_wraps(first * shuffle.rows, origin, shuffle.columns)
+  sequences.sum_wraps(first * shuffle.rows, origin, shuffle.columns)
 }
 
 proof fn later_step(shuffle: Shuffle, first: Int, origin: Int, i: Int) {
@@ -153,7 +153,7 @@ proof fn later_step(shuffle: Shuffle, first: Int, origin: Int, i: Int) {
     == if sum >= shuffle.columns { sum - shuffle.columns } else { sum }
   claim 0 <= shuffle.step_at(first + i, origin) < shuffle.columns
 
-  orders.sum_wraps(first * shuffle.rows + origin, i * shuffle.rows, shuffle.columns)
+  sequences.sum_wraps(first * shuffle.rows + origin, i * shuffle.rows, shuffle.columns)
 }
 
 proof fn later_lane(shuffle: Shuffle, step: Int, origin: Int, more: Int) {
@@ -177,7 +177,7 @@ proof fn in_group(shuffle: Shuffle, r: Int, group: Int, i: Int) {
   height = shuffle.rows / shuffle.groups
   grid.cell_in(group, i, shuffle.groups, width)
   total = i * shuffle.rows + r + group
-  orders.sum_wraps(i * shuffle.rows, r + group, columns)
+  sequences.sum_wraps(i * shuffle.rows, r + group, columns)
   prove (r + group) % columns == if r + group >= columns { r + group - columns } else { r + group }
   modular.remainder_is(
     (group * width + i) * shuffle.rows + r + group,
@@ -199,8 +199,8 @@ proof fn cell_is(shuffle: Shuffle, r: Int, step: Int, lane: Int) {
 
   Shuffle { rows, columns, groups, .. } = shuffle
   (height, group) = (rows / groups, lane % groups)
-  orders.gathered_from(shuffle.lanes, groups, width, height, lane)
-  unfold orders.scattered(start, groups, width, height)
+  sequences.gathered_from(shuffle.lanes, groups, width, height, lane)
+  unfold sequences.scattered(start, groups, width, height)
   prove start * groups * height == start * rows, lane % columns == lane
   laps = (group + start * rows) / columns
   rest = (group + 1) * width - start
@@ -276,7 +276,7 @@ spec fn Shuffle.wanted<T: Exact>(self, r: Int, direction: Direction, from: [T]) 
   })
 }
 
-// The lanes' order finds the column that an item came from.
+// The lanes' sequence finds the column that an item came from.
 proof fn came_from(shuffle: Shuffle, r: Int, c: Int) {
   spec column = shuffle.column_for(r, c)
 
@@ -286,7 +286,7 @@ proof fn came_from(shuffle: Shuffle, r: Int, c: Int) {
 
   Shuffle { rows, columns, groups, .. } = shuffle
   (height, width) = (rows / groups, columns / groups)
-  orders.gathers(shuffle.lanes, groups, width, height, c, column - r + columns)
+  sequences.gathers(shuffle.lanes, groups, width, height, c, column - r + columns)
 }
 
 proof fn column_wanted<T: Exact>(
@@ -647,7 +647,7 @@ proof fn few_steps<T: Exact>(
       is_linked(wanted, from, direction.opposite(), steps[i] + k, at + k * steps.size + i)
     }
   } by {
-    orders.gathered_from(
+    sequences.gathered_from(
       shuffle.lanes,
       shuffle.groups,
       steps.size,
@@ -677,7 +677,7 @@ proof fn steps_woven<T: Exact>(
       moved(to, shuffle.target(r, direction, i, k), wanted, shuffle.target(r, direction, i, k))
     }
   } by {
-    orders.gathered_from(
+    sequences.gathered_from(
       shuffle.lanes,
       shuffle.groups,
       steps.size,

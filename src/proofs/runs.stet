@@ -153,21 +153,21 @@ spec fn has_reached<T: Exact, P: Permutation>(
   items: [T],
   before: [T],
   layout: Layout,
-  order: P,
+  moves: P,
   walk: Walk,
   direction: Direction,
 ) -> Bool {
   opaque
   (later, earlier) = if direction is :apply { (items, before) } else { (before, items) }
-  (every run in 0..order.count() { 0 <= walk.origin(order, run) < order.count() })
-    and layout.is_permuted(later, earlier, order.count(), run => walk.origin(order, run))
+  (every run in 0..moves.count() { 0 <= walk.origin(moves, run) < moves.count() })
+    and layout.is_permuted(later, earlier, moves.count(), run => walk.origin(moves, run))
 }
 
 proof fn link_swapped<T: Exact, P: Permutation>(
   items: [T],
   before: [T],
   layout: Layout,
-  order: P,
+  moves: P,
   walk: Walk,
   earlier: Walk,
   link: Link,
@@ -175,22 +175,22 @@ proof fn link_swapped<T: Exact, P: Permutation>(
   direction: Direction,
 ) {
   spec holder = if direction is :apply { link.at } else { link.leader }
-  spec count = order.count()
+  spec count = moves.count()
 
-  require has_reached(items, before, layout, order, earlier, direction),
-    walk.took(earlier, order, link)
+  require has_reached(items, before, layout, moves, earlier, direction),
+    walk.took(earlier, moves, link)
   require link.next != link.leader, max(link.leader, max(link.at, link.next)) < count
   require swap.holder == layout.start_of(holder), swap.other == layout.start_of(link.next)
   require swap.fits(layout.size, items.size)
 
-  claim has_reached(swapped(items, swap, layout.size), before, layout, order, walk, direction)
+  claim has_reached(swapped(items, swap, layout.size), before, layout, moves, walk, direction)
 
-  unfold has_reached(items, before, layout, order, earlier, direction)
+  unfold has_reached(items, before, layout, moves, earlier, direction)
   after = swapped(items, swap, layout.size)
-  prove every run in 0..count { 0 <= walk.origin(order, run) < count }
+  prove every run in 0..count { 0 <= walk.origin(moves, run) < count }
   if direction is :apply {
     prove every p in 0..items.size {
-      moved(after, p, before, layout.lifted(p, count, run => walk.origin(order, run)))
+      moved(after, p, before, layout.lifted(p, count, run => walk.origin(moves, run)))
     } by {
       swap_moves(layout, holder, link.next, p)
       located(layout, p)
@@ -203,11 +203,11 @@ proof fn link_swapped<T: Exact, P: Permutation>(
     }
   } else {
     prove every p in 0..items.size {
-      moved(before, p, after, layout.lifted(p, count, run => walk.origin(order, run)))
+      moved(before, p, after, layout.lifted(p, count, run => walk.origin(moves, run)))
     } by {
-      now = layout.lifted(p, count, run => walk.origin(order, run))
+      now = layout.lifted(p, count, run => walk.origin(moves, run))
       located(layout, p)
-      if 0 <= layout.run_of(p) < count { in_run(layout, walk.origin(order, layout.run_of(p))) }
+      if 0 <= layout.run_of(p) < count { in_run(layout, walk.origin(moves, layout.run_of(p))) }
       swap_moves(layout, holder, link.next, now)
     }
   }

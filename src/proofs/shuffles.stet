@@ -14,16 +14,16 @@ proof fn places_invert(shape: Shape, at: Int) {
   claim 0 <= shape.row_at(at) < shape.rows, shape.place_of(shape.row_at(at)) == at
 
   Shape { rows, groups, height, width, .. } = shape
-  orders.gathered_from(shape.places, groups, height, -width, at + rows - 1)
+  sequences.gathered_from(shape.places, groups, height, -width, at + rows - 1)
   row_is(shape, shape.place_of(at))
   prove (at + rows - 1) % rows == if at == 0 { rows - 1 } else { at - 1 }
 
   position = shape.row_at(at) + rows - 1
-  orders.gathers(shape.places, groups, height, -width, at, position)
+  sequences.gathers(shape.places, groups, height, -width, at, position)
 }
 
 proof fn row_is(shape: Shape, place: Int) {
-  spec before = orders.scattered(place, shape.groups, shape.height, -shape.width)
+  spec before = sequences.scattered(place, shape.groups, shape.height, -shape.width)
 
   claim 0 <= before < shape.rows
   claim shape.row_at(place) == if before == shape.rows - 1 { 0 } else { before + 1 }

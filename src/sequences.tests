@@ -1,4 +1,4 @@
-test "an order follows its formula, singly and in batches" (
+test "a sequence follows its formula, singly and in batches" (
   lap: (u8, u8),
   step: u8,
   carry: u8,
@@ -6,12 +6,12 @@ test "an order follows its formula, singly and in batches" (
   position: u16,
 ) {
   (period, scale, modulus) = (Int(lap.0) + 1, Int(lap.1), Int(largest) + 1)
-  order = Order(period, scale, step, carry, modulus)
+  sequence = Sequence(period, scale, step, carry, modulus)
   var indexes: [Size; 64] = [0; 64]
-  order.fill(position, edit indexes)
+  sequence.fill(position, edit indexes)
   for k, index in indexes {
     at = position + k
     expect index == at % period * scale + (step * at + carry * (at / period)) % modulus
-    expect order.at(at) == index
+    expect sequence.at(at) == index
   }
 }

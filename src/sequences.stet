@@ -1,22 +1,22 @@
-// The orders in which the shuffles take a row's items, and a matrix's rows. They share one formula.
+// The sequences in which shuffles take a row's items, and a matrix's rows. They share one formula.
 
-part proofs/orders
+part proofs/sequences
 
 import ./grid
 import ./modular { Multiplier, is_multiple, quotient_of }
 
 // Counts positions in laps of `period`. The index at a position has two terms: `scale` for each
 // step into its lap, and a remainder, which gains `step` at each position and `carry` at each lap.
-pub type Order { period: Size, scale: Size, modulus: Size, step: Multiplier, carry: Multiplier }
+pub type Sequence { period: Size, scale: Size, modulus: Size, step: Multiplier, carry: Multiplier }
   where period > 0, (period - 1) * scale + modulus <= 1 << 56
   claim @step.is_for(@step.by(), @modulus), @carry.is_for(@carry.by(), @modulus)
 
-pub spec fn Order.index_of(self, position: Int) -> Int {
+pub spec fn Sequence.index_of(self, position: Int) -> Int {
   opaque
   position % @period * @scale + @remainder_of(position)
 }
 
-spec fn Order.remainder_of(self, position: Int) -> Int {
+spec fn Sequence.remainder_of(self, position: Int) -> Int {
   opaque
   (@step.by() * position + @carry.by() * (position / @period)) % @modulus
 }
@@ -32,8 +32,8 @@ pub spec fn scattered(index: Int, groups: Int, length: Int, factor: Int) -> Int 
   }
 }
 
-// The order is the inverse of `scattered`, as `gathers` and `gathered_from` prove.
-pub spec fn Order.inverts(self, groups: Int, length: Int, factor: Int) -> Bool {
+// The sequence is the inverse of `scattered`, as `gathers` and `gathered_from` prove.
+pub spec fn Sequence.inverts(self, groups: Int, length: Int, factor: Int) -> Bool {
   @period == groups
     and @scale == length
     and @modulus == length
@@ -41,13 +41,13 @@ pub spec fn Order.inverts(self, groups: Int, length: Int, factor: Int) -> Bool {
     and is_multiple(factor * @carry.by() - 1, length)
 }
 
-pub fn Order.new(period: Size, scale: Size, step: Size, carry: Size, modulus: Size) -> Order {
+pub fn Sequence.new(period: Size, scale: Size, step: Size, carry: Size, modulus: Size) -> Sequence {
   require period > 0, modulus > 0, (period - 1) * scale + modulus <= 1 << 56
   claim result.limit() == (period - 1) * scale + modulus
   claim result.period == period, result.scale == scale, result.modulus == modulus
   claim result.step.by() == step % modulus, result.carry.by() == carry % modulus
 
-  Order {
+  Sequence {
     period,
     scale,
     modulus,
@@ -57,16 +57,16 @@ pub fn Order.new(period: Size, scale: Size, step: Size, carry: Size, modulus: Si
 }
 
 // Every index is less than this.
-pub fn Order.limit(self) -> Size { (@period - 1) * @scale + @modulus }
+pub fn Sequence.limit(self) -> Size { (@period - 1) * @scale + @modulus }
 
-pub inline fn Order.at(self, position: Size) -> Size {
+pub inline fn Sequence.at(self, position: Size) -> Size {
   claim result == @index_of(position), result < @limit()
   claim never panics
 
   position % @period * @scale + @remainder(position)
 }
 
-inline fn Order.remainder(self, position: Size) -> Size {
+inline fn Sequence.remainder(self, position: Size) -> Size {
   claim result == @remainder_of(position), result < @modulus
   claim never panics
 
@@ -75,7 +75,7 @@ inline fn Order.remainder(self, position: Size) -> Size {
 }
 
 // Gives the indexes from `position` on, without dividing for each one.
-pub fn Order.fill(self, position: Size, edit indexes: [Size]) {
+pub fn Sequence.fill(self, position: Size, edit indexes: [Size]) {
   claim every k in 0..indexes.size { indexes[k] == @index_of(position + k) }
   claim never panics
 

@@ -1,5 +1,5 @@
-// Why an order follows its formula, and which permutation it undoes.
-part of orders
+// Why a sequence follows its formula, and which permutation it undoes.
+part of sequences
 
 pub proof fn sum_wraps(a: Int, b: Int, modulus: Int) {
   spec sum = a % modulus + b % modulus
@@ -9,42 +9,43 @@ pub proof fn sum_wraps(a: Int, b: Int, modulus: Int) {
   claim (a + b) % modulus == if sum >= modulus { sum - modulus } else { sum }
 }
 
-proof fn in_range(order: Order, position: Int) {
+proof fn in_range(sequence: Sequence, position: Int) {
   require position >= 0
 
-  claim 0 <= order.remainder_of(position) < order.modulus
-  claim 0 <= position % order.period * order.scale <= (order.period - 1) * order.scale
-  claim order.index_of(position)
-    == position % order.period * order.scale + order.remainder_of(position)
+  claim 0 <= sequence.remainder_of(position) < sequence.modulus
+  claim 0 <= position % sequence.period * sequence.scale <= (sequence.period - 1) * sequence.scale
+  claim sequence.index_of(position)
+    == position % sequence.period * sequence.scale + sequence.remainder_of(position)
 }
 
-proof fn next_position(order: Order, position: Int) {
-  spec ends_lap = position % order.period + 1 == order.period
-  spec both = order.step.by() + order.carry.by()
+proof fn next_position(sequence: Sequence, position: Int) {
+  spec ends_lap = position % sequence.period + 1 == sequence.period
+  spec both = sequence.step.by() + sequence.carry.by()
   spec gain = if not ends_lap {
-    order.step.by()
-  } else if both >= order.modulus {
-    both - order.modulus
+    sequence.step.by()
+  } else if both >= sequence.modulus {
+    both - sequence.modulus
   } else {
     both
   }
 
-  spec sum = order.remainder_of(position) + gain
+  spec sum = sequence.remainder_of(position) + gain
 
   require position >= 0
 
-  claim (position + 1) % order.period == if ends_lap { 0 } else { position % order.period + 1 }
-  claim order.remainder_of(position + 1)
-    == if sum >= order.modulus { sum - order.modulus } else { sum }
+  claim (position + 1) % sequence.period
+    == if ends_lap { 0 } else { position % sequence.period + 1 }
+  claim sequence.remainder_of(position + 1)
+    == if sum >= sequence.modulus { sum - sequence.modulus } else { sum }
 
-  laps = position / order.period
-  total = order.step.by() * position + order.carry.by() * laps
+  laps = position / sequence.period
+  total = sequence.step.by() * position + sequence.carry.by() * laps
   if ends_lap {
-    modular.remainder_is(position + 1, laps + 1, order.period, 0)
-    sum_wraps(order.step.by(), order.carry.by(), order.modulus)
-    sum_wraps(total, both, order.modulus)
+    modular.remainder_is(position + 1, laps + 1, sequence.period, 0)
+    sum_wraps(sequence.step.by(), sequence.carry.by(), sequence.modulus)
+    sum_wraps(total, both, sequence.modulus)
   } else {
-    sum_wraps(total, order.step.by(), order.modulus)
+    sum_wraps(total, sequence.step.by(), sequence.modulus)
   }
 }
 
@@ -67,17 +68,23 @@ pub proof fn scattered_is(index: Int, groups: Int, length: Int, factor: Int) {
 }
 
 // The index at a position is the one that's scattered there.
-pub proof fn gathered_from(order: Order, groups: Int, length: Int, factor: Int, position: Int) {
-  spec index = order.index_of(position)
+pub proof fn gathered_from(
+  sequence: Sequence,
+  groups: Int,
+  length: Int,
+  factor: Int,
+  position: Int,
+) {
+  spec index = sequence.index_of(position)
 
-  require order.inverts(groups, length, factor), position >= 0
+  require sequence.inverts(groups, length, factor), position >= 0
 
   claim 0 <= index < groups * length, index / length == position % groups
   claim scattered(index, groups, length, factor) == position % (groups * length)
   claim if position < groups { index == position * length }
 
   (group, lap) = (position % groups, position / groups)
-  carry = order.carry.by()
+  carry = sequence.carry.by()
   rest = carry * lap % length
   prove index == group * length + rest
 
@@ -86,24 +93,33 @@ pub proof fn gathered_from(order: Order, groups: Int, length: Int, factor: Int, 
 
 // An index is at the position where it's scattered.
 pub proof fn gathers(
-  order: Order,
+  sequence: Sequence,
   groups: Int,
   length: Int,
   factor: Int,
   index: Int,
   position: Int,
 ) {
-  require order.inverts(groups, length, factor), position >= 0, 0 <= index < groups * length
+  require sequence.inverts(groups, length, factor), position >= 0, 0 <= index < groups * length
   require position % (groups * length) == scattered(index, groups, length, factor)
 
-  claim order.index_of(position) == index
+  claim sequence.index_of(position) == index
 
-  gathered_from(order, groups, length, factor, position)
-  scattered_apart(order, groups, length, factor, index, order.index_of(position))
+  gathered_from(sequence, groups, length, factor, position)
+  scattered_apart(sequence, groups, length, factor, index, sequence.index_of(position))
 }
 
-proof fn scattered_apart(order: Order, groups: Int, length: Int, factor: Int, a: Int, b: Int) {
-  require order.inverts(groups, length, factor), 0 <= a < groups * length, 0 <= b < groups * length
+proof fn scattered_apart(
+  sequence: Sequence,
+  groups: Int,
+  length: Int,
+  factor: Int,
+  a: Int,
+  b: Int,
+) {
+  require sequence.inverts(groups, length, factor),
+    0 <= a < groups * length,
+    0 <= b < groups * length
   require scattered(a, groups, length, factor) == scattered(b, groups, length, factor)
 
   claim a == b
@@ -112,7 +128,7 @@ proof fn scattered_apart(order: Order, groups: Int, length: Int, factor: Int, a:
   scattered_is(b, groups, length, factor)
   times = (a * factor).floor_div(length) - (b * factor).floor_div(length)
   prove (a - b) * factor == times * length
-  carry = order.carry.by()
+  carry = sequence.carry.by()
   extra = quotient_of(factor * carry - 1, length)
   modular.multiple(a - b, times * carry - extra * (a - b), length)
 }
