@@ -4,8 +4,8 @@
 // `(c * rows + r + group) % columns`.
 //
 // So neighbors in the plain row, which make a lane, land `rows` apart. Neighbors in the shuffled
-// row, which make a step, come from different lanes. Step i of lane k is at `lanes.at(k) + i` in
-// the plain row, and at `(i * rows + r + k) % columns` in the shuffled one. Two rectangles of steps
+// row, which make a rung, come from different lanes. Rung i of lane k is at `lanes.at(k) + i` in
+// the plain row, and at `(i * rows + r + k) % columns` in the shuffled one. Two rectangles of rungs
 // and lanes cover the whole row, and they're transposed a block at a time.
 
 part proofs/row_shuffle
@@ -20,15 +20,15 @@ import ./sequences { Sequence, wrapped }
 import ./permutation { Direction }
 import ./weaves
 
-// A rectangle is tall enough with this many steps.
-const min_steps = 32
+// A rectangle is tall enough with this many rungs.
+const min_rungs = 32
 
-// How many steps, and how many lanes, are worked on at a time.
-const tile_steps = 128
+// How many rungs, and how many lanes, are worked on at a time.
+const tile_rungs = 128
 const tile_lanes = 64
 
 // A row of this size is quicker to copy than to cut into blocks.
-const max_short_row = tile_steps
+const max_short_row = tile_rungs
 
 // A row of this size stays in the cache, along with the next one.
 const max_cached_row = 64 * 1024
@@ -36,24 +36,24 @@ const max_cached_row = 64 * 1024
 // In a longer row, lanes are fetched this far ahead.
 const lanes_ahead = 2 * block
 
-// The steps from `first` to `end` of the first `lanes` lanes.
+// The rungs from `first` to `end` of the first `lanes` lanes.
 data Patch { first: Size, end: Size, lanes: Size }
 
-// `strides` has how far each of the first few steps is from step 0.
+// `strides` has how far each of the first few rungs is from rung 0.
 pub type Shuffle {
   rows: Size,
   columns: Size,
   groups: Size,
   lanes: Sequence,
   stride: Multiplier,
-  strides: [Size; tile_steps],
+  strides: [Size; tile_rungs],
   patches: [Patch; 2],
 } where 0 < rows <= columns <= Size.max_items(), groups > 0
   claim @rows * @columns <= Size.max_items()
   claim are_groups(@rows, @columns, @groups),
     @lanes.inverts(@groups, @columns / @groups, @rows / @groups)
   claim @stride.is_for(@rows, @columns), is_cover(@patches, @rows, @columns)
-  claim every i in 0..min(tile_steps, @columns / @groups) { @strides[i] == i * @rows % @columns }
+  claim every i in 0..min(tile_rungs, @columns / @groups) { @strides[i] == i * @rows % @columns }
 
 pub spec fn Shuffle.is_for(self, rows: Int, columns: Int) -> Bool {
   @rows == rows and @columns == columns
@@ -85,8 +85,8 @@ pub fn Shuffle.new(rows: Size, columns: Size) -> Shuffle {
   proof modular.reduced(rows, columns)
   lanes = Sequence(groups, width, 0, modular.inverse(rows / groups, width), width)
   stride = Multiplier(rows, columns)
-  var strides: [Size; tile_steps] = [0; tile_steps]
-  for i in 1..min(tile_steps, width) {
+  var strides: [Size; tile_rungs] = [0; tile_rungs]
+  for i in 1..min(tile_rungs, width) {
     invariant every k in 0..i { strides[k] == k * rows % columns }
 
     strides[i] = stride.times(i)
@@ -95,8 +95,8 @@ pub fn Shuffle.new(rows: Size, columns: Size) -> Shuffle {
   Shuffle { rows, columns, groups, lanes, stride, strides, patches: cover(rows, columns) }
 }
 
-// This is Euclid's algorithm. `up` steps move `up_gap` columns to the right, and `down` steps move
-// `down_gap` columns to the left. Among the first `up + down` steps, those are the only two gaps.
+// This is Euclid's algorithm. Going on by `up` rungs moves `up_gap` columns to the right, and by
+// `down` rungs, `down_gap` columns to the left. The first `up + down` rungs have no other gaps.
 fn cover(rows: Size, columns: Size) -> [Patch; 2] {
   require 0 < rows <= columns <= Size.max_items()
   claim is_cover(result, rows, columns)
@@ -104,7 +104,7 @@ fn cover(rows: Size, columns: Size) -> [Patch; 2] {
   claim terminates
 
   var up: Size = 1, up_gap: Size = rows, down: Size = 0, down_gap: Size = columns
-  while max(up, down) < min_steps and down_gap > 0 {
+  while max(up, down) < min_rungs and down_gap > 0 {
     invariant if down == 0 {
       up == 1 and up_gap == rows and down_gap == columns
     } else {
@@ -117,7 +117,7 @@ fn cover(rows: Size, columns: Size) -> [Patch; 2] {
       proof fewer_down(rows, columns, up, up_gap, down, down_gap, down_gap / up_gap)
       (down, down_gap) = (down + down_gap / up_gap * up, down_gap % up_gap)
     } else {
-      // A gap of 0 is left to the other branch, whose steps come first.
+      // A gap of 0 is left to the other branch, whose rungs come first.
       times = (up_gap - 1) / down_gap
       proof fewer_up(rows, columns, up, up_gap, down, down_gap, times)
       (up, up_gap) = (up + times * down, up_gap - times * down_gap)
@@ -132,7 +132,7 @@ fn cover(rows: Size, columns: Size) -> [Patch; 2] {
 
 // What to fetch along with each block. It's the next row if that fits in the cache, from the given
 // position on. Otherwise it's a later block of both rows.
-type Fetch = row(Offset) | later_lanes | later_steps
+type Fetch = row(Offset) | later_lanes | later_rungs
 
 // The next row to be copied starts `ahead` items after `from`.
 pub fn Shuffle.copy_row<T: Plain>(
@@ -200,9 +200,9 @@ simd fn Shuffle.copy_patches<T: Plain>(
   claim terminates
 
   next_row: Distance? = if @columns <= max_cached_row { ahead } else { none }
-  var all_starts: [Size; tile_steps] = [0; tile_steps], woven: Size = 0, copied: Size = 0
+  var all_starts: [Size; tile_rungs] = [0; tile_rungs], woven: Size = 0, copied: Size = 0
 
-  // If there are only a few lanes, their steps fill the shuffled row in order.
+  // If there are only a few lanes, their rungs fill the shuffled row in order.
   if weaves.can_weave(@rows) and @patches[0].lanes == @rows {
     @lanes.fill(0, edit all_starts[..@rows])
     woven = (@columns - r) / @rows
@@ -232,19 +232,19 @@ simd fn Shuffle.copy_patches<T: Plain>(
     proof patch_fits(self, n)
     spec earlier = to
     spec before = copied
-    fetching: Fetch = if patch.end - begin > tile_steps { :later_steps } else { :later_lanes }
-    for next in begin..patch.end by tile_steps {
+    fetching: Fetch = if patch.end - begin > tile_rungs { :later_rungs } else { :later_lanes }
+    for next in begin..patch.end by tile_rungs {
       invariant copied <= before + (next - begin) * patch.lanes, improves(to, earlier, wanted)
       invariant @has_cells(to, wanted, r, direction, (i, _) => begin <= i < min(next, patch.end))
 
       // A block that would be cut short overlaps the one before it.
       first = max(min(next, patch.end - block), begin)
-      edit steps = all_starts[..min(tile_steps, patch.end - first)]
-      @copy_steps(
+      edit rungs = all_starts[..min(tile_rungs, patch.end - first)]
+      @copy_rungs(
         r,
         n,
         first,
-        edit steps,
+        edit rungs,
         direction,
         from,
         edit to,
@@ -258,13 +258,13 @@ simd fn Shuffle.copy_patches<T: Plain>(
   proof cells_copied(self, to, from, r, direction)
 }
 
-// Copies every lane of patch n, for as many steps from `first` on as `steps` has room for.
-inline fn Shuffle.copy_steps<T: Plain>(
+// Copies every lane of patch n, for as many rungs from `first` on as `rungs` has room for.
+inline fn Shuffle.copy_rungs<T: Plain>(
   self,
   r: Size,
   n: Size,
   first: Size,
-  edit steps: [Size],
+  edit rungs: [Size],
   direction: Direction,
   from: [T],
   edit to: [T],
@@ -274,11 +274,11 @@ inline fn Shuffle.copy_steps<T: Plain>(
 ) {
   spec wanted = @wanted(r, direction, from)
 
-  require from.size == @columns, to.size == @columns, r < @rows, n < 2, 0 < steps.size <= tile_steps
-  require @patches[n].first <= first, first + steps.size <= @patches[n].end
+  require from.size == @columns, to.size == @columns, r < @rows, n < 2, 0 < rungs.size <= tile_rungs
+  require @patches[n].first <= first, first + rungs.size <= @patches[n].end
   require copied <= 1 << 52, fetching is not :row(_)
-  claim @has_cells(to, wanted, r, direction, (i, _) => first <= i < first + steps.size)
-  claim improves(to, old to, wanted), copied <= old copied + tile_steps * @patches[n].lanes
+  claim @has_cells(to, wanted, r, direction, (i, _) => first <= i < first + rungs.size)
+  claim improves(to, old to, wanted), copied <= old copied + tile_rungs * @patches[n].lanes
   claim never panics
   claim terminates
 
@@ -286,98 +286,98 @@ inline fn Shuffle.copy_steps<T: Plain>(
   proof patch_fits(self, n)
   var left: Size = 0
   while left < lanes {
-    invariant left <= lanes, copied <= old copied + tile_steps * left, improves(to, old to, wanted)
+    invariant left <= lanes, copied <= old copied + tile_rungs * left, improves(to, old to, wanted)
     invariant @has_cells(
       to,
       wanted,
       r,
       direction,
-      (i, k) => first <= i < first + steps.size and k < left,
+      (i, k) => first <= i < first + rungs.size and k < left,
     )
     decreases lanes - left
 
-    proof cell_is(self, r, first + steps.size - 1, left)
+    proof cell_is(self, r, first + rungs.size - 1, left)
 
-    // One of the steps may wrap around the end of the row, and then the lanes are split there.
-    right = min(lanes, left + @find_steps(first, r + left, edit steps))
-    if weaves.can_weave(steps.size) and steps.size * lanes == @columns {
-      // These are all the steps, so their lanes fill the plain row in order.
-      proof few_steps(self, r, direction, from, steps, n, first, left, right)
-      at = left * steps.size
+    // One of the rungs may wrap around the end of the row, and then the lanes are split there.
+    right = min(lanes, left + @find_rungs(first, r + left, edit rungs))
+    if weaves.can_weave(rungs.size) and rungs.size * lanes == @columns {
+      // These are all the rungs, so their lanes fill the plain row in order.
+      proof few_rungs(self, r, direction, from, rungs, n, first, left, right)
+      at = left * rungs.size
       weaves.weave(
         from,
         edit to,
-        steps,
+        rungs,
         at,
         right - left,
         direction.opposite(),
         next_row,
         proof_only(wanted),
       )
-      proof steps_woven(self, to, wanted, r, direction, steps, left, right)
+      proof rungs_woven(self, to, wanted, r, direction, rungs, left, right)
     } else {
       what: Fetch = if next_row is some(start) { :row(start + copied) } else { fetching }
-      @copy_lanes(r, left, right, first, steps, direction, from, edit to, what)
-      copied += (right - left) * steps.size
+      @copy_lanes(r, left, right, first, rungs, direction, from, edit to, what)
+      copied += (right - left) * rungs.size
     }
 
     left = right
   }
 }
 
-// Finds where the steps from `first` on start in the shuffled row, if step 0 starts at `origin`.
+// Finds where the rungs from `first` on start in the shuffled row, if rung 0 starts at `origin`.
 // Returns how many items they all have before the row ends.
-inline fn Shuffle.find_steps(self, first: Size, origin: Size, edit steps: [Size]) -> Size {
-  require steps.size <= tile_steps, steps.size <= @columns / @groups, origin < 2 * @columns
-  claim result > 0, steps.all(step => step + result <= @columns)
-  claim every i in 0..steps.size { steps[i] == @step_at(first + i, origin) }
+inline fn Shuffle.find_rungs(self, first: Size, origin: Size, edit rungs: [Size]) -> Size {
+  require rungs.size <= tile_rungs, rungs.size <= @columns / @groups, origin < 2 * @columns
+  claim result > 0, rungs.all(rung => rung + result <= @columns)
+  claim every i in 0..rungs.size { rungs[i] == @rung_at(first + i, origin) }
   claim never panics
 
-  proof first_step(self, first, origin)
+  proof first_rung(self, first, origin)
   start: Size = wrapped(@stride.times(first) + wrapped(origin, @columns), @columns)
   var last: Size = 0
-  for i, edit step in steps {
+  for i, edit rung in rungs {
     invariant last < @columns
-    invariant every k in 0..i { steps[k] == @step_at(first + k, origin) and steps[k] <= last }
+    invariant every k in 0..i { rungs[k] == @rung_at(first + k, origin) and rungs[k] <= last }
 
-    proof later_step(self, first, origin, i)
-    step = wrapped(start + @strides[i], @columns)
-    last = max(last, step)
+    proof later_rung(self, first, origin, i)
+    rung = wrapped(start + @strides[i], @columns)
+    last = max(last, rung)
   }
 
   @columns - last
 }
 
-// Whether the step and the lane are in one of the patches.
-fn Shuffle.has_cell(self, step: Int, lane: Int) -> Bool {
-  0 <= step < @patches[1].end
-    and 0 <= lane < @patches[if step < @patches[0].end { 0 } else { 1 }].lanes
+// Whether the rung and the lane are in one of the patches.
+fn Shuffle.has_cell(self, rung: Int, lane: Int) -> Bool {
+  0 <= rung < @patches[1].end
+    and 0 <= lane < @patches[if rung < @patches[0].end { 0 } else { 1 }].lanes
 }
 
-// Copies the steps from `first` on of the lanes from `left` to `right`.
+// Copies the rungs from `first` on of the lanes from `left` to `right`.
 simd fn Shuffle.copy_lanes<T: Plain>(
   self,
   r: Size,
   left: Size,
   right: Size,
   first: Size,
-  steps: [Size],
+  rungs: [Size],
   direction: Direction,
   from: [T],
   edit to: [T],
   what: Fetch,
 ) {
   spec wanted = @wanted(r, direction, from)
-  spec is_sound = @are_steps(steps, r, first, left, right - left)
-  spec end = first + steps.size
+  spec is_sound = @are_rungs(rungs, r, first, left, right - left)
+  spec end = first + rungs.size
 
   require from.size == @columns,
     to.size == @columns,
     r < @rows,
     left < right,
-    0 < steps.size <= tile_steps
-  require @has_cell(first, right - 1), @has_cell(first + steps.size - 1, right - 1)
-  require steps.all(step => step + (right - left) <= @columns)
+    0 < rungs.size <= tile_rungs
+  require @has_cell(first, right - 1), @has_cell(first + rungs.size - 1, right - 1)
+  require rungs.all(rung => rung + (right - left) <= @columns)
   require if what is :row(start) { start <= 1 << 58 }
   claim if is_sound {
     @has_cells(to, wanted, r, direction, (i, k) => first <= i < end and left <= k < right)
@@ -389,8 +389,8 @@ simd fn Shuffle.copy_lanes<T: Plain>(
   simd512.enable()
   var all_starts: [Size; tile_lanes + lanes_ahead] = [0; tile_lanes + lanes_ahead]
   var held = blocks.blank(from[0]), fetched: Offset = if what is :row(start) { start } else { 0 }
-  (lanes_on, steps_on, shuffled_on): (Size, Size, Size) = if what is :later_steps {
-    (0, tile_steps, @stride.times(tile_steps))
+  (lanes_on, rungs_on, shuffled_on): (Size, Size, Size) = if what is :later_rungs {
+    (0, tile_rungs, @stride.times(tile_rungs))
   } else {
     (lanes_ahead, 0, lanes_ahead)
   }
@@ -421,13 +421,13 @@ simd fn Shuffle.copy_lanes<T: Plain>(
     prove @are_lanes(all_starts[..count], origin)
     proof lanes_fit(self, all_starts[..count], origin, end - 1)
     spec earlier = to
-    if min(count, steps.size) < block {
+    if min(count, rungs.size) < block {
       @copy_items(
         r,
         origin,
         all_starts[..count],
         first,
-        steps,
+        rungs,
         origin - left,
         direction,
         from,
@@ -451,19 +451,19 @@ simd fn Shuffle.copy_lanes<T: Plain>(
       k = min(next_k, count - block)
       lanes = all_starts[k..][..block]
       later_lanes = all_starts[k + lanes_on..][..block]
-      in_step: Size = origin - left + k
+      in_rung: Size = origin - left + k
       spec so_far = to
       prove @are_lanes(lanes, origin + k)
-      for next_i in 0..steps.size by block {
+      for next_i in 0..rungs.size by block {
         invariant next_i % block == 0, fetched <= (1 << 58) + 256 * next + 128 * next_k + 8 * next_i
         invariant if is_sound {
-          @has_cells(to, wanted, r, direction, (step, lane) => {
-            first <= step < min(first + next_i, end) and origin + k <= lane < origin + k + block
+          @has_cells(to, wanted, r, direction, (rung, lane) => {
+            first <= rung < min(first + next_i, end) and origin + k <= lane < origin + k + block
           }) and improves(to, so_far, wanted)
         }
 
-        i = min(next_i, steps.size - block)
-        own = steps[i..][..block]
+        i = min(next_i, rungs.size - block)
+        own = rungs[i..][..block]
         in_lane: Size = first + i
         if what is :row(_) {
           fetch.sweep(from, fetched)
@@ -472,18 +472,18 @@ simd fn Shuffle.copy_lanes<T: Plain>(
         } else {
           plain = if direction is :apply { from } else { to }
           shuffled = if direction is :apply { to } else { from }
-          for start in later_lanes { fetch.run<T, block>(plain, start + in_lane + steps_on) }
-          for start in own { fetch.run<T, block>(shuffled, start + in_step + shuffled_on) }
+          for start in later_lanes { fetch.run<T, block>(plain, start + in_lane + rungs_on) }
+          for start in own { fetch.run<T, block>(shuffled, start + in_rung + shuffled_on) }
         }
 
-        prove if is_sound { @are_steps(own, r, in_lane, left, right - left) }
+        prove if is_sound { @are_rungs(own, r, in_lane, left, right - left) }
         @copy_block(
           r,
           origin + k,
           lanes,
           in_lane,
           own,
-          in_step,
+          in_rung,
           direction,
           from,
           edit to,
@@ -494,24 +494,24 @@ simd fn Shuffle.copy_lanes<T: Plain>(
   }
 }
 
-// Copies a block of the lanes from `lane` on, and the steps from `in_lane` on.
+// Copies a block of the lanes from `lane` on, and the rungs from `in_lane` on.
 inline fn Shuffle.copy_block<T: Plain>(
   self,
   r: Size,
   lane: Size,
   lanes: [Size],
   in_lane: Size,
-  steps: [Size],
-  in_step: Size,
+  rungs: [Size],
+  in_rung: Size,
   direction: Direction,
   from: [T],
   edit to: [T],
   edit held: Block<T>,
 ) {
   spec wanted = @wanted(r, direction, from)
-  spec is_sound = @is_rectangle(r, lane, lanes, in_lane, steps, in_step) and from.size == @columns
+  spec is_sound = @is_rectangle(r, lane, lanes, in_lane, rungs, in_rung) and from.size == @columns
 
-  require lanes.size == block, steps.size == block, to.size == from.size
+  require lanes.size == block, rungs.size == block, to.size == from.size
   claim if is_sound {
     @has_cells(
       to,
@@ -523,32 +523,32 @@ inline fn Shuffle.copy_block<T: Plain>(
   }
 
   proof if is_sound {
-    rectangle_wanted(self, r, direction, from, lane, lanes, in_lane, steps, in_step)
+    rectangle_wanted(self, r, direction, from, lane, lanes, in_lane, rungs, in_rung)
   }
 
-  (sources, read_at) = if direction is :apply { (lanes, in_lane) } else { (steps, in_step) }
-  (targets, write_at) = if direction is :apply { (steps, in_step) } else { (lanes, in_lane) }
+  (sources, read_at) = if direction is :apply { (lanes, in_lane) } else { (rungs, in_rung) }
+  (targets, write_at) = if direction is :apply { (rungs, in_rung) } else { (lanes, in_lane) }
   cross_block(sources, read_at, targets, write_at, from, edit to, edit held, proof_only(wanted))
   proof if is_sound {
-    rectangle_copied(self, to, wanted, r, direction, lane, lanes, in_lane, steps, in_step)
+    rectangle_copied(self, to, wanted, r, direction, lane, lanes, in_lane, rungs, in_rung)
   }
 }
 
-// For lanes or steps that are too few to fill a block.
+// For lanes or rungs that are too few to fill a block.
 fn Shuffle.copy_items<T: Plain>(
   self,
   r: Size,
   lane: Size,
   lanes: [Size],
   in_lane: Size,
-  steps: [Size],
-  in_step: Size,
+  rungs: [Size],
+  in_rung: Size,
   direction: Direction,
   from: [T],
   edit to: [T],
 ) {
   spec wanted = @wanted(r, direction, from)
-  spec is_sound = @is_rectangle(r, lane, lanes, in_lane, steps, in_step) and from.size == @columns
+  spec is_sound = @is_rectangle(r, lane, lanes, in_lane, rungs, in_rung) and from.size == @columns
 
   require to.size == from.size
   claim if is_sound {
@@ -557,21 +557,21 @@ fn Shuffle.copy_items<T: Plain>(
       wanted,
       r,
       direction,
-      (i, k) => in_lane <= i < in_lane + steps.size and lane <= k < lane + lanes.size,
+      (i, k) => in_lane <= i < in_lane + rungs.size and lane <= k < lane + lanes.size,
     ) and improves(to, old to, wanted)
   }
 
   proof if is_sound {
-    rectangle_wanted(self, r, direction, from, lane, lanes, in_lane, steps, in_step)
+    rectangle_wanted(self, r, direction, from, lane, lanes, in_lane, rungs, in_rung)
   }
 
   match direction {
-    :apply => cross_items(lanes, in_lane, steps, in_step, from, edit to, proof_only(wanted))
-    :undo => cross_items(steps, in_step, lanes, in_lane, from, edit to, proof_only(wanted))
+    :apply => cross_items(lanes, in_lane, rungs, in_rung, from, edit to, proof_only(wanted))
+    :undo => cross_items(rungs, in_rung, lanes, in_lane, from, edit to, proof_only(wanted))
   }
 
   proof if is_sound {
-    rectangle_copied(self, to, wanted, r, direction, lane, lanes, in_lane, steps, in_step)
+    rectangle_copied(self, to, wanted, r, direction, lane, lanes, in_lane, rungs, in_rung)
   }
 }
 

@@ -1,6 +1,6 @@
 // Why the two patches cover a row exactly, and copying them shuffles it.
 //
-// A cell is one step of one lane.
+// A cell is one rung of one lane.
 part of row_shuffle
 
 spec fn are_groups(rows: Size, columns: Size, groups: Int) -> Bool {
@@ -12,7 +12,7 @@ spec fn are_groups(rows: Size, columns: Size, groups: Int) -> Bool {
     and columns == groups * (columns / groups)
 }
 
-// `up` steps move `up_gap` columns to the right, and `down` steps move `down_gap` to the left.
+// Going on by `up` rungs moves `up_gap` to the right, and by `down`, `down_gap` to the left.
 // Patches of those sizes have as many cells as the row has items.
 spec fn is_basis(rows: Int, columns: Int, up: Int, up_gap: Int, down: Int, down_gap: Int) -> Bool {
   up > 0
@@ -74,22 +74,22 @@ proof fn patch_fits(shuffle: Shuffle, n: Int) {
 }
 
 // No cell but the first lands on the row's first item. Nor does one that a lane has passed.
-proof fn never_returns(shuffle: Shuffle, step: Int, lane: Int, laps: Int) {
+proof fn never_returns(shuffle: Shuffle, rung: Int, lane: Int, laps: Int) {
   spec down = shuffle.patches[0].end
   spec up = shuffle.patches[1].end - down
   spec up_gap = shuffle.patches[0].lanes
   spec down_gap = shuffle.patches[1].lanes
 
-  require step > 0, lane >= 0, step * shuffle.rows + lane == laps * shuffle.columns
+  require rung > 0, lane >= 0, rung * shuffle.rows + lane == laps * shuffle.columns
 
-  claim not (step < down and lane < up_gap), not (step < down + up and lane < down_gap)
+  claim not (rung < down and lane < up_gap), not (rung < down + up and lane < down_gap)
 
   Shuffle { rows, columns, .. } = shuffle
   a = quotient_of(up * rows - up_gap, columns)
   b = quotient_of(down * rows + down_gap, columns)
   determinant(rows, columns, up, up_gap, down, down_gap, a, b)
-  (ups, downs) = (step * b - down * laps, up * laps - step * a)
-  signs(step, lane, up, up_gap, down, down_gap, ups, downs)
+  (ups, downs) = (rung * b - down * laps, up * laps - rung * a)
+  signs(rung, lane, up, up_gap, down, down_gap, ups, downs)
 }
 
 proof fn determinant(
@@ -109,7 +109,7 @@ proof fn determinant(
 }
 
 proof fn signs(
-  step: Int,
+  rung: Int,
   lane: Int,
   up: Int,
   up_gap: Int,
@@ -118,51 +118,51 @@ proof fn signs(
   ups: Int,
   downs: Int,
 ) {
-  require step > 0, lane >= 0, up > 0, up_gap > 0, down > 0, down_gap >= 0
-  require step == ups * up + downs * down, lane == downs * down_gap - ups * up_gap
+  require rung > 0, lane >= 0, up > 0, up_gap > 0, down > 0, down_gap >= 0
+  require rung == ups * up + downs * down, lane == downs * down_gap - ups * up_gap
 
-  claim not (step < down and lane < up_gap), not (step < down + up and lane < down_gap)
+  claim not (rung < down and lane < up_gap), not (rung < down + up and lane < down_gap)
 }
 
-// Where a step starts in the shuffled row, if step 0 starts at `origin`.
-spec fn Shuffle.step_at(self, step: Int, origin: Int) -> Int {
+// Where a rung starts in the shuffled row, if rung 0 starts at `origin`.
+spec fn Shuffle.rung_at(self, rung: Int, origin: Int) -> Int {
   opaque
-  (step * @rows + origin) % @columns
+  (rung * @rows + origin) % @columns
 }
 
-proof fn first_step(shuffle: Shuffle, first: Int, origin: Int) {
+proof fn first_rung(shuffle: Shuffle, first: Int, origin: Int) {
   spec sum = first * shuffle.stride.by() % shuffle.columns + origin % shuffle.columns
 
   require first >= 0, 0 <= origin < 2 * shuffle.columns
 
   claim origin % shuffle.columns
     == if origin >= shuffle.columns { origin - shuffle.columns } else { origin }
-  claim shuffle.step_at(first, origin)
+  claim shuffle.rung_at(first, origin)
     == if sum >= shuffle.columns { sum - shuffle.columns } else { sum }
 
   modular.product_is(shuffle.stride, shuffle.rows, shuffle.columns, first)
   sequences.sum_wraps(first * shuffle.rows, origin, shuffle.columns)
 }
 
-proof fn later_step(shuffle: Shuffle, first: Int, origin: Int, i: Int) {
-  spec sum = shuffle.step_at(first, origin) + i * shuffle.rows % shuffle.columns
+proof fn later_rung(shuffle: Shuffle, first: Int, origin: Int, i: Int) {
+  spec sum = shuffle.rung_at(first, origin) + i * shuffle.rows % shuffle.columns
 
   require first >= 0, origin >= 0, i >= 0
 
-  claim shuffle.step_at(first + i, origin)
+  claim shuffle.rung_at(first + i, origin)
     == if sum >= shuffle.columns { sum - shuffle.columns } else { sum }
-  claim 0 <= shuffle.step_at(first + i, origin) < shuffle.columns
+  claim 0 <= shuffle.rung_at(first + i, origin) < shuffle.columns
 
   sequences.sum_wraps(first * shuffle.rows + origin, i * shuffle.rows, shuffle.columns)
 }
 
-proof fn later_lane(shuffle: Shuffle, step: Int, origin: Int, more: Int) {
-  require step >= 0, origin >= 0, more >= 0, shuffle.step_at(step, origin) + more < shuffle.columns
+proof fn later_lane(shuffle: Shuffle, rung: Int, origin: Int, more: Int) {
+  require rung >= 0, origin >= 0, more >= 0, shuffle.rung_at(rung, origin) + more < shuffle.columns
 
-  claim shuffle.step_at(step, origin + more) == shuffle.step_at(step, origin) + more
+  claim shuffle.rung_at(rung, origin + more) == shuffle.rung_at(rung, origin) + more
 }
 
-// Step i of a group's first lane.
+// Rung i of a group's first lane.
 proof fn in_group(shuffle: Shuffle, r: Int, group: Int, i: Int) {
   spec width = shuffle.columns / shuffle.groups
   spec columns = shuffle.columns
@@ -187,15 +187,15 @@ proof fn in_group(shuffle: Shuffle, r: Int, group: Int, i: Int) {
   )
 }
 
-// A cell is where its lane says in the plain row, and where its step says in the shuffled one.
-proof fn cell_is(shuffle: Shuffle, r: Int, step: Int, lane: Int) {
+// A cell is where its lane says in the plain row, and where its rung says in the shuffled one.
+proof fn cell_is(shuffle: Shuffle, r: Int, rung: Int, lane: Int) {
   spec start = shuffle.lanes.index_of(lane)
   spec width = shuffle.columns / shuffle.groups
 
-  require r >= 0, shuffle.is_cell(step, lane)
+  require r >= 0, shuffle.is_cell(rung, lane)
 
-  claim step < width, 0 <= start <= start + step < shuffle.columns
-  claim shuffle.column_for(r, start + step) == shuffle.step_at(step, r + lane)
+  claim rung < width, 0 <= start <= start + rung < shuffle.columns
+  claim shuffle.column_for(r, start + rung) == shuffle.rung_at(rung, r + lane)
 
   Shuffle { rows, columns, groups, .. } = shuffle
   (height, group) = (rows / groups, lane % groups)
@@ -205,38 +205,38 @@ proof fn cell_is(shuffle: Shuffle, r: Int, step: Int, lane: Int) {
   laps = (group + start * rows) / columns
   rest = (group + 1) * width - start
   never_returns(shuffle, rest, lane - group, (group + 1) * height - laps)
-  grid.cell_in(group, start + step - group * width, groups, width)
-  total = step * rows + r + lane
+  grid.cell_in(group, start + rung - group * width, groups, width)
+  total = rung * rows + r + lane
   modular.remainder_is(
-    (start + step) * rows + r + group,
+    (start + rung) * rows + r + group,
     laps + total / columns,
     columns,
     total % columns,
   )
 }
 
-spec fn Shuffle.is_cell(self, step: Int, lane: Int) -> Bool {
-  0 <= step < @patches[1].end
-    and 0 <= lane < if step < @patches[0].end { @patches[0].lanes } else { @patches[1].lanes }
+spec fn Shuffle.is_cell(self, rung: Int, lane: Int) -> Bool {
+  0 <= rung < @patches[1].end
+    and 0 <= lane < if rung < @patches[0].end { @patches[0].lanes } else { @patches[1].lanes }
 }
 
-// The step and the lane that land y columns to the right of the first cell.
+// The rung and the lane that land y columns to the right of the first cell.
 spec fn Shuffle.cell_at(self, y: Int) -> (Int, Int) {
   if y <= 0 { return (0, 0) }
-  (step, lane) = @cell_at(y - 1)
+  (rung, lane) = @cell_at(y - 1)
   (down, up) = (@patches[0].end, @patches[1].end - @patches[0].end)
-  if @is_cell(step, lane + 1) { return (step, lane + 1) }
-  if step >= down { return (step - down, 0) }
-  (if @patches[1].lanes == 0 { (step + up) % down } else { step + up }, 0)
+  if @is_cell(rung, lane + 1) { return (rung, lane + 1) }
+  if rung >= down { return (rung - down, 0) }
+  (if @patches[1].lanes == 0 { (rung + up) % down } else { rung + up }, 0)
 }
 
 proof fn covered(shuffle: Shuffle, y: Int) {
-  spec step = shuffle.cell_at(y).0
+  spec rung = shuffle.cell_at(y).0
   spec lane = shuffle.cell_at(y).1
 
   require y >= 0
 
-  claim shuffle.is_cell(step, lane), is_multiple(step * shuffle.rows + lane - y, shuffle.columns)
+  claim shuffle.is_cell(rung, lane), is_multiple(rung * shuffle.rows + lane - y, shuffle.columns)
 
   Shuffle { rows, columns, patches, .. } = shuffle
   if y == 0 {
@@ -251,16 +251,16 @@ proof fn covered(shuffle: Shuffle, y: Int) {
   a = quotient_of(up * rows - patches[0].lanes, columns)
   b = quotient_of(down * rows + patches[1].lanes, columns)
   if shuffle.is_cell(i, k + 1) {
-    modular.multiple(step * rows + lane - y, laps, columns)
+    modular.multiple(rung * rows + lane - y, laps, columns)
   } else if i >= down {
-    modular.multiple(step * rows + lane - y, laps - b, columns)
+    modular.multiple(rung * rows + lane - y, laps - b, columns)
   } else if patches[1].lanes > 0 {
-    modular.multiple(step * rows + lane - y, laps + a, columns)
+    modular.multiple(rung * rows + lane - y, laps + a, columns)
   } else {
     times = (i + up) / down
-    prove step * rows == (i + up - times * down) * rows,
+    prove rung * rows == (i + up - times * down) * rows,
       times * (down * rows) == times * (b * columns)
-    modular.multiple(step * rows + lane - y, laps + a - times * b, columns)
+    modular.multiple(rung * rows + lane - y, laps + a - times * b, columns)
   }
 }
 
@@ -337,9 +337,9 @@ proof fn columns_copied<T: Exact>(
 }
 
 // Where a cell's item is written.
-spec fn Shuffle.target(self, r: Int, direction: Direction, step: Int, lane: Int) -> Int {
+spec fn Shuffle.target(self, r: Int, direction: Direction, rung: Int, lane: Int) -> Int {
   opaque
-  if direction is :apply { @step_at(step, r + lane) } else { @lanes.index_of(lane) + step }
+  if direction is :apply { @rung_at(rung, r + lane) } else { @lanes.index_of(lane) + rung }
 }
 
 // The items of the cells that pass `done` are copied.
@@ -351,10 +351,10 @@ spec fn Shuffle.has_cells<T: Exact>(
   direction: Direction,
   done: fn(Int, Int) -> Bool,
 ) -> Bool {
-  every step in 0..@patches[1].end {
+  every rung in 0..@patches[1].end {
     every lane in 0..@rows {
-      t = @target(r, direction, step, lane)
-      if @is_cell(step, lane) and done(step, lane) { moved(to, t, wanted, t) }
+      t = @target(r, direction, rung, lane)
+      if @is_cell(rung, lane) and done(rung, lane) { moved(to, t, wanted, t) }
     }
   }
 }
@@ -376,13 +376,13 @@ proof fn cells_copied<T: Exact>(
   } by {
     column = shuffle.column_for(r, c)
     y = column - r + shuffle.columns
-    (step, lane) = shuffle.cell_at(y)
+    (rung, lane) = shuffle.cell_at(y)
     covered(shuffle, y)
-    laps = quotient_of(step * shuffle.rows + lane - y, shuffle.columns)
-    modular.remainder_is(step * shuffle.rows + r + lane, laps + 1, shuffle.columns, column)
-    cell_is(shuffle, r, step, lane)
-    came_from(shuffle, r, shuffle.lanes.index_of(lane) + step)
-    t = shuffle.target(r, direction, step, lane)
+    laps = quotient_of(rung * shuffle.rows + lane - y, shuffle.columns)
+    modular.remainder_is(rung * shuffle.rows + r + lane, laps + 1, shuffle.columns, column)
+    cell_is(shuffle, r, rung, lane)
+    came_from(shuffle, r, shuffle.lanes.index_of(lane) + rung)
+    t = shuffle.target(r, direction, rung, lane)
     prove moved(to, t, wanted, t), t == if direction is :apply { column } else { c }
   }
 }
@@ -392,10 +392,10 @@ spec fn Shuffle.are_lanes(self, lanes: [Size], first: Int) -> Bool {
   every k in 0..lanes.size { lanes[k] == @lanes.index_of(first + k) }
 }
 
-// `steps` has where lane `lane` is in the steps from `first` on, which have room for `count` lanes.
-spec fn Shuffle.are_steps(self, steps: [Size], r: Int, first: Int, lane: Int, count: Int) -> Bool {
-  every i in 0..steps.size {
-    steps[i] == @step_at(first + i, r + lane) and steps[i] + count <= @columns
+// `rungs` has where lane `lane` is in the rungs from `first` on, which have room for `count` lanes.
+spec fn Shuffle.are_rungs(self, rungs: [Size], r: Int, first: Int, lane: Int, count: Int) -> Bool {
+  every i in 0..rungs.size {
+    rungs[i] == @rung_at(first + i, r + lane) and rungs[i] + count <= @columns
   }
 }
 
@@ -405,22 +405,22 @@ spec fn Shuffle.is_rectangle(
   lane: Int,
   lanes: [Size],
   in_lane: Int,
-  steps: [Size],
-  in_step: Int,
+  rungs: [Size],
+  in_rung: Int,
 ) -> Bool {
   0 <= r < @rows
-    and 0 <= in_step <= lane
+    and 0 <= in_rung <= lane
     and @is_cell(in_lane, lane + lanes.size - 1)
-    and @is_cell(in_lane + steps.size - 1, lane + lanes.size - 1)
+    and @is_cell(in_lane + rungs.size - 1, lane + lanes.size - 1)
     and @are_lanes(lanes, lane)
-    and @are_steps(steps, r, in_lane, lane - in_step, in_step + lanes.size)
+    and @are_rungs(rungs, r, in_lane, lane - in_rung, in_rung + lanes.size)
 }
 
-proof fn lanes_fit(shuffle: Shuffle, lanes: [Size], first: Int, step: Int) {
-  require first >= 0, shuffle.are_lanes(lanes, first), shuffle.is_cell(step, first + lanes.size - 1)
+proof fn lanes_fit(shuffle: Shuffle, lanes: [Size], first: Int, rung: Int) {
+  require first >= 0, shuffle.are_lanes(lanes, first), shuffle.is_cell(rung, first + lanes.size - 1)
 
-  claim every k in 0..lanes.size { lanes[k] + step < shuffle.columns } by {
-    cell_is(shuffle, 0, step, first + k)
+  claim every k in 0..lanes.size { lanes[k] + rung < shuffle.columns } by {
+    cell_is(shuffle, 0, rung, first + k)
   }
 }
 
@@ -429,22 +429,22 @@ proof fn cell_wanted<T: Exact>(
   r: Int,
   direction: Direction,
   from: [T],
-  step: Int,
+  rung: Int,
   lane: Int,
 ) {
-  spec plain = shuffle.lanes.index_of(lane) + step
+  spec plain = shuffle.lanes.index_of(lane) + rung
 
-  require 0 <= r < shuffle.rows, from.size == shuffle.columns, shuffle.is_cell(step, lane)
+  require 0 <= r < shuffle.rows, from.size == shuffle.columns, shuffle.is_cell(rung, lane)
 
   claim is_linked(
     shuffle.wanted(r, direction, from),
     from,
     direction,
     plain,
-    shuffle.step_at(step, r + lane),
+    shuffle.rung_at(rung, r + lane),
   )
 
-  cell_is(shuffle, r, step, lane)
+  cell_is(shuffle, r, rung, lane)
   column_wanted(shuffle, r, direction, from, plain)
 }
 
@@ -456,30 +456,30 @@ proof fn rectangle_wanted<T: Exact>(
   lane: Int,
   lanes: [Size],
   in_lane: Int,
-  steps: [Size],
-  in_step: Int,
+  rungs: [Size],
+  in_rung: Int,
 ) {
   spec wanted = shuffle.wanted(r, direction, from)
 
-  require shuffle.is_rectangle(r, lane, lanes, in_lane, steps, in_step),
+  require shuffle.is_rectangle(r, lane, lanes, in_lane, rungs, in_rung),
     from.size == shuffle.columns
 
   claim match direction {
-    :apply => can_cross(wanted, from, lanes, in_lane, steps, in_step)
-    :undo => can_cross(wanted, from, steps, in_step, lanes, in_lane)
+    :apply => can_cross(wanted, from, lanes, in_lane, rungs, in_rung)
+    :undo => can_cross(wanted, from, rungs, in_rung, lanes, in_lane)
   }
 
   prove every k in 0..lanes.size {
-    every i in 0..steps.size {
-      is_linked(wanted, from, direction, lanes[k] + in_lane + i, steps[i] + in_step + k)
+    every i in 0..rungs.size {
+      is_linked(wanted, from, direction, lanes[k] + in_lane + i, rungs[i] + in_rung + k)
     }
   } by {
     cell_wanted(shuffle, r, direction, from, in_lane + i, lane + k)
-    later_lane(shuffle, in_lane + i, r + lane - in_step, in_step + k)
+    later_lane(shuffle, in_lane + i, r + lane - in_rung, in_rung + k)
   }
 
-  unfold can_cross(wanted, from, lanes, in_lane, steps, in_step)
-  unfold can_cross(wanted, from, steps, in_step, lanes, in_lane)
+  unfold can_cross(wanted, from, lanes, in_lane, rungs, in_rung)
+  unfold can_cross(wanted, from, rungs, in_rung, lanes, in_lane)
 }
 
 proof fn rectangle_copied<T: Exact>(
@@ -491,36 +491,36 @@ proof fn rectangle_copied<T: Exact>(
   lane: Int,
   lanes: [Size],
   in_lane: Int,
-  steps: [Size],
-  in_step: Int,
+  rungs: [Size],
+  in_rung: Int,
 ) {
-  require shuffle.is_rectangle(r, lane, lanes, in_lane, steps, in_step)
+  require shuffle.is_rectangle(r, lane, lanes, in_lane, rungs, in_rung)
   require match direction {
-    :apply => has_crossed(to, wanted, steps, in_step, lanes.size)
-    :undo => has_crossed(to, wanted, lanes, in_lane, steps.size)
+    :apply => has_crossed(to, wanted, rungs, in_rung, lanes.size)
+    :undo => has_crossed(to, wanted, lanes, in_lane, rungs.size)
   }
 
-  claim every i in in_lane..in_lane + steps.size {
+  claim every i in in_lane..in_lane + rungs.size {
     every k in lane..lane + lanes.size {
       moved(to, shuffle.target(r, direction, i, k), wanted, shuffle.target(r, direction, i, k))
     }
   } by {
-    prove steps[i - in_lane] == shuffle.step_at(i, r + lane - in_step),
+    prove rungs[i - in_lane] == shuffle.rung_at(i, r + lane - in_rung),
       lanes[k - lane] == shuffle.lanes.index_of(k)
-    later_lane(shuffle, i, r + lane - in_step, in_step + k - lane)
+    later_lane(shuffle, i, r + lane - in_rung, in_rung + k - lane)
   }
 }
 
-// With every lane in the first patch, the steps that don't wrap lie end to end.
-proof fn unwrapped(shuffle: Shuffle, r: Int, step: Int, lane: Int) {
+// With every lane in the first patch, the rungs that don't wrap lie end to end.
+proof fn unwrapped(shuffle: Shuffle, r: Int, rung: Int, lane: Int) {
   require shuffle.patches[0].lanes == shuffle.rows, 0 <= r < shuffle.rows
-  require 0 <= step < (shuffle.columns - r) / shuffle.rows, 0 <= lane < shuffle.rows
+  require 0 <= rung < (shuffle.columns - r) / shuffle.rows, 0 <= lane < shuffle.rows
 
-  claim step < shuffle.patches[0].end,
-    shuffle.step_at(step, r + lane) == r + step * shuffle.rows + lane
-  claim 0 <= step * shuffle.rows + lane < (shuffle.columns - r) / shuffle.rows * shuffle.rows
+  claim rung < shuffle.patches[0].end,
+    shuffle.rung_at(rung, r + lane) == r + rung * shuffle.rows + lane
+  claim 0 <= rung * shuffle.rows + lane < (shuffle.columns - r) / shuffle.rows * shuffle.rows
 
-  if step >= shuffle.patches[0].end {
+  if rung >= shuffle.patches[0].end {
     grid.product_grows(
       shuffle.patches[0].end + 1,
       (shuffle.columns - r) / shuffle.rows,
@@ -606,51 +606,51 @@ proof fn whole_patch(shuffle: Shuffle, n: Int, count: Int) {
   prove up_gap == groups
 }
 
-// `steps` has every step, from lane `left` on.
-spec fn Shuffle.has_all_steps(self, steps: [Size], r: Int, left: Int, right: Int) -> Bool {
+// `rungs` has every rung, from lane `left` on.
+spec fn Shuffle.has_all_rungs(self, rungs: [Size], r: Int, left: Int, right: Int) -> Bool {
   0 <= r < @rows
     and 0 <= left < right <= @groups
     and @groups == @patches[0].lanes
-    and steps.size == @patches[0].end
-    and steps.size == @columns / @groups
-    and @are_steps(steps, r, 0, left, right - left)
+    and rungs.size == @patches[0].end
+    and rungs.size == @columns / @groups
+    and @are_rungs(rungs, r, 0, left, right - left)
 }
 
-proof fn few_steps<T: Exact>(
+proof fn few_rungs<T: Exact>(
   shuffle: Shuffle,
   r: Int,
   direction: Direction,
   from: [T],
-  steps: [Size],
+  rungs: [Size],
   n: Int,
   first: Int,
   left: Int,
   right: Int,
 ) {
   spec wanted = shuffle.wanted(r, direction, from)
-  spec at = left * steps.size
+  spec at = left * rungs.size
 
-  require 0 <= r < shuffle.rows, from.size == shuffle.columns, 0 <= n < 2, steps.size > 0
-  require shuffle.patches[n].first <= first, first + steps.size <= shuffle.patches[n].end
+  require 0 <= r < shuffle.rows, from.size == shuffle.columns, 0 <= n < 2, rungs.size > 0
+  require shuffle.patches[n].first <= first, first + rungs.size <= shuffle.patches[n].end
   require 0 <= left < right <= shuffle.patches[n].lanes,
-    steps.size * shuffle.patches[n].lanes == shuffle.columns
-  require shuffle.are_steps(steps, r, first, left, right - left)
+    rungs.size * shuffle.patches[n].lanes == shuffle.columns
+  require shuffle.are_rungs(rungs, r, first, left, right - left)
 
   claim first == 0,
-    shuffle.has_all_steps(steps, r, left, right),
-    at + (right - left) * steps.size <= from.size
-  claim weaves.is_wanted(wanted, from, steps, at, right - left, direction.opposite())
+    shuffle.has_all_rungs(rungs, r, left, right),
+    at + (right - left) * rungs.size <= from.size
+  claim weaves.is_wanted(wanted, from, rungs, at, right - left, direction.opposite())
 
-  whole_patch(shuffle, n, steps.size)
-  prove every i in 0..steps.size {
+  whole_patch(shuffle, n, rungs.size)
+  prove every i in 0..rungs.size {
     every k in 0..right - left {
-      is_linked(wanted, from, direction.opposite(), steps[i] + k, at + k * steps.size + i)
+      is_linked(wanted, from, direction.opposite(), rungs[i] + k, at + k * rungs.size + i)
     }
   } by {
     sequences.gathered_from(
       shuffle.lanes,
       shuffle.groups,
-      steps.size,
+      rungs.size,
       shuffle.rows / shuffle.groups,
       left + k,
     )
@@ -659,20 +659,20 @@ proof fn few_steps<T: Exact>(
   }
 }
 
-proof fn steps_woven<T: Exact>(
+proof fn rungs_woven<T: Exact>(
   shuffle: Shuffle,
   to: [T],
   wanted: [T],
   r: Int,
   direction: Direction,
-  steps: [Size],
+  rungs: [Size],
   left: Int,
   right: Int,
 ) {
-  require shuffle.has_all_steps(steps, r, left, right)
-  require weaves.is_woven(to, wanted, steps, left * steps.size, right - left, direction.opposite())
+  require shuffle.has_all_rungs(rungs, r, left, right)
+  require weaves.is_woven(to, wanted, rungs, left * rungs.size, right - left, direction.opposite())
 
-  claim every i in 0..steps.size {
+  claim every i in 0..rungs.size {
     every k in left..right {
       moved(to, shuffle.target(r, direction, i, k), wanted, shuffle.target(r, direction, i, k))
     }
@@ -680,11 +680,11 @@ proof fn steps_woven<T: Exact>(
     sequences.gathered_from(
       shuffle.lanes,
       shuffle.groups,
-      steps.size,
+      rungs.size,
       shuffle.rows / shuffle.groups,
       k,
     )
     later_lane(shuffle, i, r + left, k - left)
-    grid.cell_in(k - left, i, right - left, steps.size)
+    grid.cell_in(k - left, i, right - left, rungs.size)
   }
 }
