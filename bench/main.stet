@@ -13,9 +13,9 @@ data Complex { re: F64, im: F64 }
 data Table { item: Item, rows: Size, columns: Size }
 
 // What the planner is told.
-data Route { spare: Size, prefer: Preference? = none }
+data Offer { spare: Size, prefer: Preference? = none }
 
-fn Route.run<T: Plain>(self, edit items: [T], rows: Size, columns: Size, edit scratch: [T]) {
+fn Offer.run<T: Plain>(self, edit items: [T], rows: Size, columns: Size, edit scratch: [T]) {
   _ = transpose.in_place(edit items, rows, columns, edit scratch, @prefer) catch e { panic("{e}") }
 }
 
@@ -37,44 +37,44 @@ const tables: List<Table> = [
   Table { item: :u8, rows: 16_384, columns: 16_384 },
 ]
 
-fn time_table(shape: Table, route: Route, duration: Duration) {
+fn time_table(shape: Table, offer: Offer, duration: Duration) {
   match shape.item {
-    :f64 => time_items(shape, route, duration, at => F64(at))
-    :f32 => time_items(shape, route, duration, at => F32(scrambled(at, 24)))
-    :complex => time_items(shape, route, duration, at => Complex { re: F64(at), im: -F64(at) })
-    :u16 => time_items(shape, route, duration, at => u16(scrambled(at, 16)))
-    :u8 => time_items(shape, route, duration, at => u8(scrambled(at, 8)))
+    :f64 => time_items(shape, offer, duration, at => F64(at))
+    :f32 => time_items(shape, offer, duration, at => F32(scrambled(at, 24)))
+    :complex => time_items(shape, offer, duration, at => Complex { re: F64(at), im: -F64(at) })
+    :u16 => time_items(shape, offer, duration, at => u16(scrambled(at, 16)))
+    :u8 => time_items(shape, offer, duration, at => u8(scrambled(at, 8)))
   }
 }
 
 // Prints the time of one transpose, from the fastest round, since other programs slow some down.
 fn time_items<T: Plain + Equal>(
   shape: Table,
-  route: Route,
+  offer: Offer,
   duration: Duration,
   item_at: pure fn(Int) -> T,
 ) {
   Table { rows, columns, .. } = shape
   var items = List.filled_by(rows * columns, at => item_at(at))
-  var scratch = List.filled(route.spare, item_at(0))
+  var scratch = List.filled(offer.spare, item_at(0))
 
   // The first round is checked halfway too. Doing nothing would pass the last check.
-  route.run(edit items, rows, columns, edit scratch)
+  offer.run(edit items, rows, columns, edit scratch)
   check(items, columns, rows, (c, r) => item_at(r * columns + c))
-  route.run(edit items, columns, rows, edit scratch)
+  offer.run(edit items, columns, rows, edit scratch)
 
   // A small table takes many trips in a round, so that reading the clock doesn't count.
   trips = 100_000 / (items.size + 100) + 1
   seconds = fastest_round(duration, () => {
     for _ in 0..trips {
-      route.run(edit items, rows, columns, edit scratch)
-      route.run(edit items, columns, rows, edit scratch)
+      offer.run(edit items, rows, columns, edit scratch)
+      offer.run(edit items, columns, rows, edit scratch)
     }
   })
 
   check(items, rows, columns, (r, c) => item_at(r * columns + c))
   nanoseconds = seconds * 1e9 / F64(2 * trips * max(items.size, 1))
-  plan = transpose.plan(rows, columns, route.spare, route.prefer)
+  plan = transpose.plan(rows, columns, offer.spare, offer.prefer)
   Console.print("{nanoseconds.to_fixed(2).pad_start(6)} ns an item  {plan}")
 }
 
@@ -104,13 +104,13 @@ fn time_every_table() {
     var plans = List<transpose.Plan>()
     for spare in [transpose.useful_scratch(rows, columns), 4096, 0] {
       plan = transpose.plan(rows, columns, spare)
-      if not plans.has(plan) { time_table(shape, Route { spare }, 2s) }
+      if not plans.has(plan) { time_table(shape, Offer { spare }, 2s) }
       plans.push(plan)
     }
   }
 }
 
-data Case { shape: Table, route: Route, duration: Duration }
+data Case { shape: Table, offer: Offer, duration: Duration }
 
 fn parse_case(args: [Text]) -> Case? {
   [rows, columns, spare, ..] = args else return none
@@ -119,7 +119,7 @@ fn parse_case(args: [Text]) -> Case? {
   shape = Table { item, rows: try parse_size(rows), columns: try parse_size(columns) }
   prefer = Preference.from_name(spare)
   offered = if prefer is none { try parse_size(spare) } else { max(shape.rows, shape.columns) }
-  Case { shape, route: Route { spare: offered, prefer }, duration: Duration.from_seconds(seconds) }
+  Case { shape, offer: Offer { spare: offered, prefer }, duration: Duration.from_seconds(seconds) }
 }
 
 fn parse_size(text: Str) -> Size? { Size.of(try text.to_int()) }
@@ -129,7 +129,7 @@ fn main() -> u8 {
   if args.is_empty() {
     time_every_table()
   } else if parse_case(args) is some(chosen) {
-    time_table(chosen.shape, chosen.route, chosen.duration)
+    time_table(chosen.shape, chosen.offer, chosen.duration)
   } else {
     Log.line(
       "usage: bench [ROWS COLUMNS SCRATCH|shuffles|cycles [f64|f32|complex|u16|u8 [SECONDS]]]"

@@ -5,7 +5,7 @@
 // 2. Any rows that didn't fill a band are transposed too, and spread out to where the answer's rows
 //    end. That's done a band at a time, while the band is still in the cache.
 // 3. The runs are moved along cycles, as the items of a smaller matrix.
-// A wide matrix takes the same steps backward.
+// A wide matrix takes the same phases backward.
 //
 // A band is made of pieces, each of which is a square, or else fits in the buffer. Once those are
 // transposed, their short runs are moved along cycles within the band.
@@ -117,7 +117,7 @@ pub fn transpose<T: Plain>(
   }
 }
 
-// Steps 1 and 2, for a tall matrix.
+// Phases 1 and 2, for a tall matrix.
 inline fn spread_bands<T: Plain>(
   edit items: [T],
   band: Band,

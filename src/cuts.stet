@@ -6,7 +6,7 @@
 // 3. The runs are moved along cycles.
 // 4. The columns and rows that were left over are transposed as matrices of their own, and those
 //    rows are spread out to where the answer's rows end.
-// If the best square spans the short side, bands.stet takes these steps in fewer passes.
+// If the best square spans the short side, bands.stet takes these phases in fewer passes.
 
 part proofs/cuts
 
@@ -164,7 +164,7 @@ fn transpose_in_squares<T: Plain>(
   proof parts_join(items, parts, gathered, old items, before, after)
 }
 
-// Steps 2 and 3, for a matrix that's `down` by `across` squares.
+// Phases 2 and 3, for a matrix that's `down` by `across` squares.
 fn transpose_squares<T: Plain>(
   edit items: [T],
   down: Size,

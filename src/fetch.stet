@@ -16,7 +16,7 @@ pub const chunk = 32
 
 // A sweep fetches a window at a time, in this many places at once.
 pub const window = 8192
-const lanes = 8
+const streams = 8
 
 // Fetches `size` neighboring items, which may be out of range.
 pub inline fn run<T: Plain, size>(items: [T], start: Int) {
@@ -29,6 +29,6 @@ pub inline fn sweep<T: Plain>(items: [T], position: Int) {
   turn = (position & (window - 1)) / chunk
   run<T, chunk>(
     items,
-    (position & ~(window - 1)) + turn % lanes * (window / lanes) + turn / lanes * chunk,
+    (position & ~(window - 1)) + turn % streams * (window / streams) + turn / streams * chunk,
   )
 }

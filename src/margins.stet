@@ -1,9 +1,9 @@
 // Takes a matrix's last few columns out of its rows, and puts them back, with hardly any memory.
 //
 // Each row is a body and then a margin. Gathering the margins leaves all the bodies in order, and
-// then all the margins. Those that have been gathered roll through the slice as one block, which
+// then all the margins. Those that have been gathered roll through the slice as one pile, which
 // trades places with as many items of the bodies as it has itself, so it stays in order. Any
-// margins among those items are gathered first, and join the block.
+// margins among those items are gathered first, and join the pile.
 //
 // Progress is counted in items of the bodies. If the margins are gathered up to `at`, the slice
 // holds that many items, then the margins of the rows that they complete, and then the rest as it
@@ -50,8 +50,8 @@ spec fn Row.depth(self, range: Int) -> Int {
   if @margin <= @body { halvings(range - @body) } else { range }
 }
 
-spec fn Row.is_shorter(self, step: Int, range: Int) -> Bool {
-  step < range and (@margin > @body or (range > @body and 2 * step <= range + @body))
+spec fn Row.is_shorter(self, roll: Int, range: Int) -> Bool {
+  roll < range and (@margin > @body or (range > @body and 2 * roll <= range + @body))
 }
 
 // `later` has the margins after `origin` gathered up to `to`, where `earlier` has them up to
@@ -71,17 +71,17 @@ pub spec fn Row.is_gathered<T: Exact>(
 }
 
 // The size of the margins of the rows that end after `from`, and no later than `to`.
-fn Row.block_size(self, from: Size, to: Size) -> Size {
+fn Row.pile_size(self, from: Size, to: Size) -> Size {
   claim result == @margins_before(to) - @margins_before(from)
 
   (to / @body - from / @body) * @margin
 }
 
 // Where the item at `at` is, once the margins that lie before `origin` are in their rows.
-fn Row.position(self, origin: Size, at: Size) -> Size { at + @block_size(0, origin) }
+fn Row.position(self, origin: Size, at: Size) -> Size { at + @pile_size(0, origin) }
 
-// A small block can go around through the buffer, so it can pass any number of items at once.
-fn Row.is_small(self, block: Size, buffer: Size) -> Bool { block <= min(buffer, @body / 2) }
+// A small pile can go around through the buffer, so it can pass any number of items at once.
+fn Row.is_small(self, pile: Size, buffer: Size) -> Bool { pile <= min(buffer, @body / 2) }
 
 // Given margins that are gathered up to `from`, gathers them up to `to`.
 pub fn gather<T: Plain>(edit items: [T], row: Row, from: Size, to: Size, edit buffer: [T]) {
@@ -103,7 +103,7 @@ pub fn spread<T: Plain>(edit items: [T], row: Row, from: Size, to: Size, edit bu
   if row.margin > 0 { spread_after(edit items, row, 0, from, to, edit buffer) }
 }
 
-// Only the margins after `origin` make up the block.
+// Only the margins after `origin` make up the pile.
 fn gather_after<T: Plain>(
   edit items: [T],
   row: Row,
@@ -131,30 +131,30 @@ fn gather_after<T: Plain>(
     }
 
     spec started = items
-    block = row.block_size(origin, at)
+    pile = row.pile_size(origin, at)
     in_row = row.body - at % row.body
-    stride = if row.is_small(block, buffer.size) { in_row } else { block * max(in_row / block, 1) }
-    step = min(stride, to - at)
-    prove step > 0, step <= in_row or (at > origin and step <= block)
+    stride = if row.is_small(pile, buffer.size) { in_row } else { pile * max(in_row / pile, 1) }
+    roll = min(stride, to - at)
+    prove roll > 0, roll <= in_row or (at > origin and roll <= pile)
     proof {
-      margins_grow(row, at, at + step)
-      margins_grow(row, at + step, to)
+      margins_grow(row, at, at + roll)
+      margins_grow(row, at + roll, to)
     }
 
-    if step > in_row {
-      proof step_is_shorter(row, origin, at, step, to)
+    if roll > in_row {
+      proof roll_is_shorter(row, origin, at, roll, to)
 
       // allow(deep-input): `Row.depth` is the limit.
-      gather_after(edit items, row, at, at, at + step, edit buffer)
+      gather_after(edit items, row, at, at, at + roll, edit buffer)
     } else {
-      proof within_a_row(row, items, at, at + step)
+      proof within_a_row(row, items, at, at + roll)
     }
 
     spec joined = items
-    stretches.rotate(edit items, row.position(origin, at), block, step, :forward, edit buffer)
-    proof rolled(row, items, joined, started, origin, at, at + step)
-    proof in_two_legs(row, items, started, old items, origin, from, at, at + step)
-    at += step
+    stretches.rotate(edit items, row.position(origin, at), pile, roll, :forward, edit buffer)
+    proof rolled(row, items, joined, started, origin, at, at + roll)
+    proof in_two_legs(row, items, started, old items, origin, from, at, at + roll)
+    at += roll
   }
 }
 
@@ -181,19 +181,19 @@ fn spread_after<T: Plain>(
     proof margins_grow(row, end, to)
     spec started = items
     in_row = (end - 1) % row.body + 1
-    step = min(stride_back(row, origin, end, in_row, buffer.size), end - from)
-    at = end - step
+    roll = min(stride_back(row, origin, end, in_row, buffer.size), end - from)
+    at = end - roll
     proof {
       margins_grow(row, 0, origin)
       margins_grow(row, origin, at)
       margins_grow(row, at, end)
     }
 
-    block = row.block_size(origin, at)
-    stretches.rotate(edit items, row.position(origin, at), step, block, :backward, edit buffer)
+    pile = row.pile_size(origin, at)
+    stretches.rotate(edit items, row.position(origin, at), roll, pile, :backward, edit buffer)
     spec joined = items
-    if step > in_row {
-      proof goes_shallower(row, step, end - origin, to - origin)
+    if roll > in_row {
+      proof goes_shallower(row, roll, end - origin, to - origin)
 
       // allow(deep-input): `Row.depth` is the limit.
       spread_after(edit items, row, at, at, end, edit buffer)
@@ -207,17 +207,17 @@ fn spread_after<T: Plain>(
   }
 }
 
-// How far the block should roll back from `end`. That's best if it's a multiple of what's left of
-// the block, which drops a margin for each row that it passes.
+// How far the pile should roll back from `end`. That's best if it's a multiple of what's left of
+// the pile, which drops a margin for each row that it passes.
 fn stride_back(row: Row, origin: Size, end: Size, in_row: Size, buffer: Size) -> Int {
   require origin < end, in_row > 0, end + end / row.body * row.margin <= 1 << 56
   claim result > 0
   claim result <= max(in_row, (end - 1) % row.body + 1) or row.is_shorter(result, end - origin)
   claim never panics
 
-  block = row.block_size(origin, end - 1)
-  if row.is_small(block, buffer) { return in_row }
-  if block <= in_row { return in_row / block * block }
+  pile = row.pile_size(origin, end - 1)
+  if row.is_small(pile, buffer) { return in_row }
+  if pile <= in_row { return in_row / pile * pile }
 
   rows_before = origin / row.body
   rows_kept = row.position(origin, end) / (row.body + row.margin) - rows_before

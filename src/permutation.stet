@@ -23,7 +23,7 @@ pub trait Permutation {
     claim result < @count(), result == @source(at), @target(result) == at
 }
 
-// A step along a cycle, whose lowest position is its leader. The last step returns to the leader.
+// One link of a cycle, whose lowest position is its leader. The last link returns to the leader.
 pub data Link { leader: Size, at: Size, next: Size }
 
 // Walks once around each cycle of a permutation.
@@ -88,7 +88,7 @@ pub inline fn Walk.next<P: Permutation>(edit self, moves: P, edit marks: [u64]) 
   @left -= 1
   if link.next == link.leader { @leader += 1 }
   @at = if link.next == link.leader { @leader } else { link.next }
-  proof if was_valid { stepped(self, found, moves, link) }
+  proof if was_valid { followed(self, found, moves, link) }
   link
 }
 
@@ -120,10 +120,10 @@ inline fn Walk.leads<P: Permutation>(self, moves: P) -> Bool {
 
   // No cycle is longer than this loop.
   var at = moves.next(@leader)
-  for steps in 0..moves.count() {
+  for links in 0..moves.count() {
     invariant if is_sound and not @has_visited(@leader) { not @has_visited(at) }
     invariant if is_sound and @has_visited(@leader) {
-      at < @leader or 0 < @turns[at] < @turns[@leader] - steps
+      at < @leader or 0 < @turns[at] < @turns[@leader] - links
     }
 
     if at <= @leader { break }

@@ -1,7 +1,7 @@
 // Moves runs of neighboring items, so that every cache line that's fetched is used in full.
 //
 // Memory is nearly twice as fast when it's read in several places at once. So swaps are gathered in
-// batches, whose runs advance side by side.
+// bundles, whose runs advance side by side.
 part proofs/runs
 
 import cpu/simd512
@@ -10,7 +10,7 @@ import ./grid { cell, column_of, moved, row_of }
 import ./permutation { Direction, Link, Permutation, Walk, exchanged }
 import ./stretches { before_swap }
 
-const batch_size = 8
+const bundle_size = 8
 
 // Each run moves a chunk in its turn, and is fetched this far ahead.
 const lookahead = 2 * chunk
@@ -89,8 +89,8 @@ pub fn permute<T: Plain, P: Permutation>(
   claim never panics
   claim terminates
 
-  // A batch waits until the next one is known, so that it can fetch the start of that one.
-  var waiting = [Swap {}; 2 * batch_size], waiting_count: Size = 0, walk = Walk(moves, edit marks)
+  // A bundle waits until the next one is known, so that it can fetch the start of that one.
+  var waiting = [Swap {}; 2 * bundle_size], waiting_count: Size = 0, walk = Walk(moves, edit marks)
   proof all_located(layout, items.size)
   loop {
     spec pending = waiting[..waiting_count]
@@ -107,7 +107,7 @@ pub fn permute<T: Plain, P: Permutation>(
     spec earlier = walk
     spec expected = after_swaps(items, waiting[..waiting_count], layout.size)
     some(link) = walk.next(moves, edit marks) else {
-      swap_batch(edit items, layout, waiting[..waiting_count], waiting[..waiting_count])
+      swap_bundle(edit items, layout, waiting[..waiting_count], waiting[..waiting_count])
       return
     }
 
@@ -141,17 +141,17 @@ pub fn permute<T: Plain, P: Permutation>(
     prove waiting[..waiting_count][..waiting_count - 1] == so_far
     if waiting_count == waiting.size {
       spec all = waiting[..waiting_count]
-      proof in_batches(items, all, batch_size, layout.size)
-      swap_batch(edit items, layout, waiting[..batch_size], waiting[batch_size..])
-      waiting.copy_items(batch_size, 0, batch_size)
-      waiting_count = batch_size
-      prove waiting[..waiting_count] == all[batch_size..]
+      proof in_bundles(items, all, bundle_size, layout.size)
+      swap_bundle(edit items, layout, waiting[..bundle_size], waiting[bundle_size..])
+      waiting.copy_items(bundle_size, 0, bundle_size)
+      waiting_count = bundle_size
+      prove waiting[..waiting_count] == all[bundle_size..]
     }
   }
 }
 
 // Makes the swaps in order.
-simd fn swap_batch<T: Plain>(edit items: [T], layout: Layout, swaps: [Swap], following: [Swap]) {
+simd fn swap_bundle<T: Plain>(edit items: [T], layout: Layout, swaps: [Swap], following: [Swap]) {
   spec is_aligned = are_of_runs(layout, swaps)
 
   require following.size == swaps.size, every swap in swaps { swap.fits(layout.size, items.size) }

@@ -3,7 +3,7 @@ import ./listed { Listed }
 import ./plain
 
 test "runs are permuted whole, and back, and the gaps between them are left alone" {
-  count = each(0, 1, 2, batch_size + 1, 2 * batch_size + 1, 50)
+  count = each(0, 1, 2, bundle_size + 1, 2 * bundle_size + 1, 50)
   size = each(1, 7, 9, chunk, chunk + 1, lookahead, lookahead + chunk + 11)
   stride = size + each(0, 3)
   var sources = List.filled_by(count, k => k), rng = random.new(size), marks = [u64(0)]

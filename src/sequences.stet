@@ -6,10 +6,10 @@ import ./grid
 import ./modular { Multiplier, is_multiple, quotient_of }
 
 // Counts positions in laps of `period`. The index at a position has two terms: `scale` for each
-// step into its lap, and a remainder, which gains `step` at each position and `carry` at each lap.
-pub type Sequence { period: Size, scale: Size, modulus: Size, step: Multiplier, carry: Multiplier }
+// position into its lap, and a remainder, which grows by `gain` each position and `carry` each lap.
+pub type Sequence { period: Size, scale: Size, modulus: Size, gain: Multiplier, carry: Multiplier }
   where period > 0, (period - 1) * scale + modulus <= 1 << 56
-  claim @step.is_for(@step.by(), @modulus), @carry.is_for(@carry.by(), @modulus)
+  claim @gain.is_for(@gain.by(), @modulus), @carry.is_for(@carry.by(), @modulus)
 
 pub spec fn Sequence.index_of(self, position: Int) -> Int {
   opaque
@@ -18,10 +18,10 @@ pub spec fn Sequence.index_of(self, position: Int) -> Int {
 
 spec fn Sequence.remainder_of(self, position: Int) -> Int {
   opaque
-  (@step.by() * position + @carry.by() * (position / @period)) % @modulus
+  (@gain.by() * position + @carry.by() * (position / @period)) % @modulus
 }
 
-// Reads `groups * length` indexes as groups of `length`. Each step along a group goes `factor`
+// Reads `groups * length` indexes as groups of `length`. Each index of a group goes `factor`
 // laps of `groups` further, and each group starts one further than the last.
 pub spec fn scattered(index: Int, groups: Int, length: Int, factor: Int) -> Int {
   opaque
@@ -37,21 +37,21 @@ pub spec fn Sequence.inverts(self, groups: Int, length: Int, factor: Int) -> Boo
   @period == groups
     and @scale == length
     and @modulus == length
-    and @step.by() == 0
+    and @gain.by() == 0
     and is_multiple(factor * @carry.by() - 1, length)
 }
 
-pub fn Sequence.new(period: Size, scale: Size, step: Size, carry: Size, modulus: Size) -> Sequence {
+pub fn Sequence.new(period: Size, scale: Size, gain: Size, carry: Size, modulus: Size) -> Sequence {
   require period > 0, modulus > 0, (period - 1) * scale + modulus <= 1 << 56
   claim result.limit() == (period - 1) * scale + modulus
   claim result.period == period, result.scale == scale, result.modulus == modulus
-  claim result.step.by() == step % modulus, result.carry.by() == carry % modulus
+  claim result.gain.by() == gain % modulus, result.carry.by() == carry % modulus
 
   Sequence {
     period,
     scale,
     modulus,
-    step: Multiplier(step, modulus),
+    gain: Multiplier(gain, modulus),
     carry: Multiplier(carry, modulus),
   }
 }
@@ -70,8 +70,8 @@ inline fn Sequence.remainder(self, position: Size) -> Size {
   claim result == @remainder_of(position), result < @modulus
   claim never panics
 
-  proof sum_wraps(position * @step.by(), position / @period * @carry.by(), @modulus)
-  wrapped(@step.times(position) + @carry.times(position / @period), @modulus)
+  proof sum_wraps(position * @gain.by(), position / @period * @carry.by(), @modulus)
+  wrapped(@gain.times(position) + @carry.times(position / @period), @modulus)
 }
 
 // Gives the indexes from `position` on, without dividing for each one.
@@ -79,8 +79,8 @@ pub fn Sequence.fill(self, position: Size, edit indexes: [Size]) {
   claim every k in 0..indexes.size { indexes[k] == @index_of(position + k) }
   claim never panics
 
-  step: Size = @step.times(1)
-  step_and_carry: Size = wrapped(step + @carry.times(1), @modulus)
+  gain: Size = @gain.times(1)
+  gain_and_carry: Size = wrapped(gain + @carry.times(1), @modulus)
   var in_lap: Size = position % @period, remainder: Size = @remainder(position)
   for k, edit index in indexes {
     invariant in_lap == (position + k) % @period, remainder == @remainder_of(position + k)
@@ -93,7 +93,7 @@ pub fn Sequence.fill(self, position: Size, edit indexes: [Size]) {
     index = in_lap * @scale + remainder
     ends_lap = in_lap + 1 == @period
     in_lap = if ends_lap { 0 } else { in_lap + 1 }
-    remainder = wrapped(remainder + if ends_lap { step_and_carry } else { step }, @modulus)
+    remainder = wrapped(remainder + if ends_lap { gain_and_carry } else { gain }, @modulus)
   }
 }
 

@@ -6,7 +6,7 @@
 // 1. Each row is shuffled so that every item is in its final column. If the sides have a common
 //    factor, several items are bound for the same column, so those of group k go k further.
 // 2. Each column is shuffled so that every item is in its final row. That's a reflection, and a
-//    move of rows that's the same in every column, which step 1 does as it writes its rows.
+//    move of rows that's the same in every column, which phase 1 does as it writes its rows.
 // 3. The rows of group k are shifted back by k, each one into the end of the one above.
 
 part proofs/shuffles
@@ -27,7 +27,7 @@ pub fn transpose<T: Plain>(edit items: [T], rows: Size, columns: Size, edit scra
   claim never panics
   claim terminates
 
-  // A tall matrix is the transpose of a wide one, so it takes that one's steps backward. Either
+  // A tall matrix is the transpose of a wide one, so it takes that one's phases backward. Either
   // way, the long side lies along the rows, where it's read in order.
   short = min(rows, columns)
   long = max(rows, columns)
@@ -40,7 +40,7 @@ pub fn transpose<T: Plain>(edit items: [T], rows: Size, columns: Size, edit scra
     column_shuffle.reflect(edit items, short, long, shape.places)
     spec reflected = items
     shift_groups(edit items, shape, :apply, edit saved)
-    proof steps_join(items, reflected, shuffled, old items, shape, :apply)
+    proof phases_join(items, reflected, shuffled, old items, shape, :apply)
   } else {
     shift_groups(edit items, shape, :undo, edit saved)
     spec reflected = items
@@ -48,7 +48,7 @@ pub fn transpose<T: Plain>(edit items: [T], rows: Size, columns: Size, edit scra
     spec shuffled = items
     shuffle_rows(edit items, shape, :undo, edit saved)
     proof {
-      steps_join(old items, reflected, shuffled, items, shape, :undo)
+      phases_join(old items, reflected, shuffled, items, shape, :undo)
       grid.undoes(old items, items, short, long)
     }
   }
@@ -56,7 +56,7 @@ pub fn transpose<T: Plain>(edit items: [T], rows: Size, columns: Size, edit scra
 
 // A wide matrix, whose rows make `groups` groups of `height`, and its columns as many of `width`.
 //
-// The reflection takes each row r to be stored as row `places.at(r + rows - 1)`. If step 1 puts it
+// The reflection takes each row r to be stored as row `places.at(r + rows - 1)`. If phase 1 puts it
 // there, every item ends in its final row.
 type Shape { rows: Size, columns: Size, groups: Size, height: Size, width: Size, places: Sequence }
   where 0 < rows <= columns,
@@ -115,7 +115,7 @@ Moves is Permutation {
   }
 }
 
-// Step 1. Rows move along cycles, so that each is written over the one that was just read.
+// Phase 1. Rows move along cycles, so that each is written over the one that was just read.
 fn shuffle_rows<T: Plain>(edit items: [T], shape: Shape, direction: Direction, edit saved: [T]) {
   require items.size == shape.rows * shape.columns, saved.size == shape.columns
   claim match direction {
@@ -173,7 +173,7 @@ fn shuffle_rows<T: Plain>(edit items: [T], shape: Shape, direction: Direction, e
   }
 }
 
-// Step 3.
+// Phase 3.
 fn shift_groups<T: Plain>(edit items: [T], shape: Shape, direction: Direction, edit saved: [T]) {
   require items.size == shape.rows * shape.columns
   claim shape.has_shifted(items, old items, direction, 0, shape.groups)

@@ -78,7 +78,7 @@ inline fn transpose_tiles<T: Plain>(edit items: [T], side: Size, stride: Size, a
             and (near < top or (near < bottom and far < left) or (near < row and far < right))
         })
 
-        (above, below, step) = if ahead is some(distance) {
+        (above, below, per_column) = if ahead is some(distance) {
           (row * stride + distance, row + distance, Int(stride))
         } else {
           // Fetch a part of the next tile and of its mirror, each in the order of its rows.
@@ -103,7 +103,7 @@ inline fn transpose_tiles<T: Plain>(edit items: [T], side: Size, stride: Size, a
 
           for k in 0..block {
             fetch.run<T, block>(items, above + k * stride + column)
-            fetch.run<T, block>(items, below + k * stride + column * step)
+            fetch.run<T, block>(items, below + k * stride + column * per_column)
           }
 
           swap_blocks(edit items, side, stride, row, column, edit upper, edit lower)

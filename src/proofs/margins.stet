@@ -1,4 +1,4 @@
-// Why rolling the block gathers the margins.
+// Why rolling the pile gathers the margins.
 part of margins
 
 pub proof fn margins_grow(row: Row, from: Int, to: Int) {
@@ -85,7 +85,7 @@ pub proof fn stays_inside(row: Row, origin: Int, at: Int, to: Int, size: Int) {
   claim every q in 0..size { 0 <= row.place(origin, at, q) < size }
 }
 
-// A step that passes no margin has none to gather.
+// A roll that passes no margin has none to gather.
 proof fn within_a_row<T: Exact>(row: Row, items: [T], at: Int, end: Int) {
   require 0 <= at < end,
     end - at <= row.body - at % row.body or end - at <= (end - 1) % row.body + 1
@@ -93,7 +93,7 @@ proof fn within_a_row<T: Exact>(row: Row, items: [T], at: Int, end: Int) {
   claim row.is_gathered(items, items, at, at, end)
 }
 
-// Gathering the margins from `at` to `end`, and rolling the block past those bodies, extends it.
+// Gathering the margins from `at` to `end`, and rolling the pile past those bodies, extends it.
 proof fn rolled<T: Exact>(
   row: Row,
   later: [T],
@@ -104,13 +104,13 @@ proof fn rolled<T: Exact>(
   end: Int,
 ) {
   spec start = at + row.margins_before(origin)
-  spec block = row.margins_before(at) - row.margins_before(origin)
+  spec pile = row.margins_before(at) - row.margins_before(origin)
 
   require 0 <= origin <= at <= end, end + row.margins_before(end) <= later.size
   require row.is_gathered(joined, earlier, at, at, end), later.size == joined.size
   require every p in 0..later.size {
-    0 <= before_rotation(p, start, block, end - at) < later.size
-      and identical(later[p], joined[before_rotation(p, start, block, end - at)])
+    0 <= before_rotation(p, start, pile, end - at) < later.size
+      and identical(later[p], joined[before_rotation(p, start, pile, end - at)])
   }
 
   claim row.is_gathered(later, earlier, origin, at, end)
@@ -124,11 +124,11 @@ proof fn rolled<T: Exact>(
 
 proof fn roll_moves(row: Row, origin: Int, at: Int, end: Int, q: Int) {
   spec start = at + row.margins_before(origin)
-  spec block = row.margins_before(at) - row.margins_before(origin)
+  spec pile = row.margins_before(at) - row.margins_before(origin)
 
   require 0 <= origin <= at <= end, q >= 0
 
-  claim before_rotation(row.place(origin, end, q), start, block, end - at)
+  claim before_rotation(row.place(origin, end, q), start, pile, end - at)
     == row.place(at, end, row.place(origin, at, q))
 
   compared(row, q, origin)
@@ -160,19 +160,19 @@ proof fn rows_kept_fit(row: Row, origin: Int, end: Int, kept: Int) {
   claim 0 <= kept * row.margin
 }
 
-proof fn goes_shallower(row: Row, step: Int, range: Int, whole: Int) {
-  require step > 0, row.is_shorter(step, range), range <= whole
+proof fn goes_shallower(row: Row, roll: Int, range: Int, whole: Int) {
+  require roll > 0, row.is_shorter(roll, range), range <= whole
 
-  claim 0 <= row.depth(step) < row.depth(whole)
+  claim 0 <= row.depth(roll) < row.depth(whole)
 
-  if row.margin <= row.body { halving.takes_fewer(step - row.body, whole - row.body) }
+  if row.margin <= row.body { halving.takes_fewer(roll - row.body, whole - row.body) }
 }
 
-proof fn step_is_shorter(row: Row, origin: Int, at: Int, step: Int, to: Int) {
-  require 0 <= origin < at, at + step <= to, step > row.body - at % row.body
-  require step <= row.margins_before(at) - row.margins_before(origin)
+proof fn roll_is_shorter(row: Row, origin: Int, at: Int, roll: Int, to: Int) {
+  require 0 <= origin < at, at + roll <= to, roll > row.body - at % row.body
+  require roll <= row.margins_before(at) - row.margins_before(origin)
 
-  claim 0 <= row.depth(step) < row.depth(to - origin)
+  claim 0 <= row.depth(roll) < row.depth(to - origin)
 
-  goes_shallower(row, step, to - origin, to - origin)
+  goes_shallower(row, roll, to - origin, to - origin)
 }

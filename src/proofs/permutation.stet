@@ -70,7 +70,7 @@ pub spec fn Walk.took<P: Permutation>(self, earlier: Walk, moves: P, link: Link)
     }
 }
 
-proof fn stepped<P: Permutation>(walk: Walk, earlier: Walk, moves: P, link: Link) {
+proof fn followed<P: Permutation>(walk: Walk, earlier: Walk, moves: P, link: Link) {
   require earlier.follows(moves), not earlier.has_visited(earlier.at), earlier.left > 0
   require link.leader == earlier.leader, link.at == earlier.at, link.at < moves.count()
   require link.next < moves.count(),

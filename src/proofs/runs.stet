@@ -1,4 +1,4 @@
-// Why swaps that are made in batches, a chunk at a time, permute the runs.
+// Why swaps that are made in bundles, a chunk at a time, permute the runs.
 part of runs
 
 pub proof fn in_run(layout: Layout, run: Int) {
@@ -54,7 +54,7 @@ spec fn after_swaps<T: Exact>(items: [T], swaps: [Swap], size: Int) -> [T] {
   swapped(after_swaps(items, swaps[..swaps.size - 1], size), last, size)
 }
 
-proof fn in_batches<T: Exact>(items: [T], swaps: [Swap], count: Int, size: Int) {
+proof fn in_bundles<T: Exact>(items: [T], swaps: [Swap], count: Int, size: Int) {
   require 0 <= count <= swaps.size
   decreases swaps.size
 
@@ -65,7 +65,7 @@ proof fn in_batches<T: Exact>(items: [T], swaps: [Swap], count: Int, size: Int) 
 
   if count < swaps.size {
     fewer = swaps[..swaps.size - 1]
-    in_batches(items, fewer, count, size)
+    in_bundles(items, fewer, count, size)
   }
 }
 

@@ -20,16 +20,16 @@ proof fn in_range(sequence: Sequence, position: Int) {
 
 proof fn next_position(sequence: Sequence, position: Int) {
   spec ends_lap = position % sequence.period + 1 == sequence.period
-  spec both = sequence.step.by() + sequence.carry.by()
-  spec gain = if not ends_lap {
-    sequence.step.by()
+  spec both = sequence.gain.by() + sequence.carry.by()
+  spec gained = if not ends_lap {
+    sequence.gain.by()
   } else if both >= sequence.modulus {
     both - sequence.modulus
   } else {
     both
   }
 
-  spec sum = sequence.remainder_of(position) + gain
+  spec sum = sequence.remainder_of(position) + gained
 
   require position >= 0
 
@@ -39,13 +39,13 @@ proof fn next_position(sequence: Sequence, position: Int) {
     == if sum >= sequence.modulus { sum - sequence.modulus } else { sum }
 
   laps = position / sequence.period
-  total = sequence.step.by() * position + sequence.carry.by() * laps
+  total = sequence.gain.by() * position + sequence.carry.by() * laps
   if ends_lap {
     modular.remainder_is(position + 1, laps + 1, sequence.period, 0)
-    sum_wraps(sequence.step.by(), sequence.carry.by(), sequence.modulus)
+    sum_wraps(sequence.gain.by(), sequence.carry.by(), sequence.modulus)
     sum_wraps(total, both, sequence.modulus)
   } else {
-    sum_wraps(total, sequence.step.by(), sequence.modulus)
+    sum_wraps(total, sequence.gain.by(), sequence.modulus)
   }
 }
 

@@ -1,4 +1,4 @@
-// Why the three steps of the shuffles put each item in its place.
+// Why the three phases of the shuffles put each item in its place.
 part of shuffles
 
 proof fn negated(factor: Int, inverse: Int, modulus: Int) {
@@ -71,7 +71,7 @@ proof fn others_stay<T: Exact>(shape: Shape, after: [T], before: [T], at: Int) {
   }
 }
 
-// The column where step 1 puts the item of row r and column c.
+// The column where phase 1 puts the item of row r and column c.
 spec fn Shape.column_for(self, r: Int, c: Int) -> Int { (c * @rows + r + c / @width) % @columns }
 
 spec fn Shape.is_copied<T: Exact>(self, to: [T], from: [T], r: Int, direction: Direction) -> Bool {
@@ -94,7 +94,7 @@ proof fn row_copied<T: Exact>(
   prove shape.columns / shape.groups == shape.width
 }
 
-// Row `at` holds what it should after step 1.
+// Row `at` holds what it should after phase 1.
 spec fn Moves.has_written<T: Exact>(self, items: [T], before: [T], at: Int) -> Bool {
   source = Permutation.source(self, at)
   r = if @direction is :apply { source } else { at }
@@ -212,7 +212,7 @@ proof fn group_shifted<T: Exact>(
   }
 }
 
-// Before step 3, an item is k further on than it ends, within its group k.
+// Before phase 3, an item is k further on than it ends, within its group k.
 proof fn item_shifted<T: Exact>(
   later: [T],
   earlier: [T],
@@ -236,7 +236,7 @@ proof fn item_shifted<T: Exact>(
   grid.cell_is(k, j, size)
 }
 
-// That position is in the column where step 1 put the item, and in the row that it's reflected to.
+// That position is in the column where phase 1 put the item, and in the row that it's reflected to.
 proof fn item_meets(shape: Shape, r: Int, c: Int, laps: Int, q: Int) {
   spec size = shape.height * shape.columns
   spec k = c / shape.width
@@ -259,7 +259,7 @@ proof fn item_meets(shape: Shape, r: Int, c: Int, laps: Int, q: Int) {
   modular.remainder_is(x + 1 - s, times, rows, r)
 }
 
-proof fn steps_join<T: Exact>(
+proof fn phases_join<T: Exact>(
   answer: [T],
   reflected: [T],
   shuffled: [T],
