@@ -75,7 +75,7 @@ pub fn transpose<T: Plain>(
   edit marks: [u64],
 ) {
   require items.size == rows * columns, rows > 0, columns > 0
-  decreases 2 * halvings(items.size)
+  decreases 3 * halvings(items.size)
   claim is_transposed(items, old items, rows, columns)
   claim never panics except ["deep recursion"]
   claim terminates
@@ -97,7 +97,7 @@ pub fn transpose<T: Plain>(
   size = run * short
   total = bands * size
   if rows >= columns {
-    // allow(deep-input): `decreases` is the limit, which is under 120.
+    // allow(deep-input): `decreases` is the limit.
     cuts.transpose_leftover(edit items[total..], row.margin, short, edit buffer, edit marks)
     spec gathered = items
     spread_bands(edit items, band, bands, row, edit buffer, edit marks)

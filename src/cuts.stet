@@ -37,13 +37,14 @@ pub inline fn transpose<T: Plain>(
   edit marks: [u64],
 ) {
   require items.size == rows * columns, rows > 0, columns > 0
+  decreases 3 * halvings(items.size) + 1
   claim is_transposed(items, old items, rows, columns)
   claim never panics except ["deep recursion"]
   claim terminates
 
   side = choose_side(rows, columns)
   if side == min(rows, columns) {
-    // allow(deep-input): `decreases` is the limit, which is under 120.
+    // allow(deep-input): `decreases` is the limit.
     bands.transpose(edit items, rows, columns, edit buffer, edit marks)
   } else {
     transpose_in_squares(edit items, rows, columns, side, edit buffer, edit marks)
@@ -60,8 +61,9 @@ pub fn transpose_leftover<T: Plain>(
 ) {
   require items.size == rows * columns
 
-  // It's less than half of the matrix that was cut, so the recursion is shallow.
-  decreases 2 * halvings(items.size) + 1
+  // It's at most half of the matrix that was cut. `transpose` is inlined, so each halving takes two
+  // calls, and the recursion is under 120 deep.
+  decreases 3 * halvings(items.size) + 2
   claim is_transposed(items, old items, rows, columns)
   claim never panics except ["deep recursion"]
   claim terminates
@@ -138,7 +140,7 @@ fn transpose_in_squares<T: Plain>(
   edit marks: [u64],
 ) {
   require items.size == rows * columns, 0 < side <= min(rows, columns)
-  decreases 2 * halvings(items.size)
+  decreases 3 * halvings(items.size)
   claim is_transposed(items, old items, rows, columns)
   claim never panics except ["deep recursion"]
   claim terminates
