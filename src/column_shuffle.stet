@@ -28,11 +28,20 @@ pub spec fn partner(r: Int, x: Int, rows: Int) -> Int {
   if rows > 0 { (x + 1 - r).floor_mod(rows) } else { 0 }
 }
 
+// Where row r is stored. `places` begins with row 1's place, and goes around to row 0's.
+pub spec fn place_of(r: Int, places: Sequence, rows: Int) -> Int { places.index_of(r + rows - 1) }
+
+pub inline fn find_place(r: Size, places: Sequence, rows: Size) -> Size {
+  claim result == place_of(r, places, rows), result < places.limit()
+
+  places.at(r + rows - 1)
+}
+
 // No two rows are stored in the same place.
 pub spec fn is_one_to_one(places: Sequence, rows: Int) -> Bool {
   every r in 0..rows {
     every s in 0..rows {
-      r == s or places.index_of(r + rows - 1) != places.index_of(s + rows - 1)
+      r == s or place_of(r, places, rows) != place_of(s, places, rows)
     }
   }
 }
@@ -46,8 +55,7 @@ pub spec fn is_reflected<T: Exact>(
 ) -> Bool {
   every r in 0..rows {
     every x in 0..columns {
-      (own, other) =
-        (places.index_of(r + rows - 1), places.index_of(partner(r, x, rows) + rows - 1))
+      (own, other) = (place_of(r, places, rows), place_of(partner(r, x, rows), places, rows))
       moved(after, cell(own, x, columns), before, cell(other, x, columns))
     }
   }
@@ -61,10 +69,10 @@ inline fn Matrix.start(self, r: Size) -> Size {
   require r < @rows
   claim result == @stored(r) * @columns, result + @columns <= @rows * @columns
 
-  @places.at(r + @rows - 1) * @columns
+  find_place(r, @places, @rows) * @columns
 }
 
-// Row r is stored as row `places.at(r + rows - 1)`. Reflecting twice changes nothing.
+// Each row is stored where `place_of` says. Reflecting twice changes nothing.
 pub fn reflect<T: Plain>(edit items: [T], rows: Size, columns: Size, places: Sequence) {
   require items.size == rows * columns, 0 < rows <= columns, places.limit() <= rows
   claim if is_one_to_one(places, rows) { is_reflected(items, old items, rows, columns, places) }
@@ -381,7 +389,7 @@ inline fn fetch_block<T: Plain>(
   for start in own.starts[i..][..block] { fetch.run<T, block>(items, start + at) }
 }
 
-// For a block that's cut short by an edge of the tile.matrix.
+// For a block that's cut short by an edge of the matrix.
 fn trade_items<T: Plain>(edit items: [T], tile: Tile, top: Size, left: Size) {
   require items.size == tile.matrix.rows * tile.matrix.columns,
     top + block <= tile_side,

@@ -56,8 +56,8 @@ pub fn transpose<T: Plain>(edit items: [T], rows: Size, columns: Size, edit scra
 
 // A wide matrix, whose rows make `groups` groups of `height`, and its columns as many of `width`.
 //
-// The reflection takes each row r to be stored as row `places.at(r + rows - 1)`. If phase 1 puts it
-// there, every item ends in its final row.
+// The reflection takes each row to be stored where `place_of` says. If phase 1 puts it there,
+// every item ends in its final row.
 type Shape { rows: Size, columns: Size, groups: Size, height: Size, width: Size, places: Sequence }
   where 0 < rows <= columns,
     rows * columns <= Size.max_items() and groups > 0,
@@ -82,7 +82,7 @@ fn Shape.new(rows: Size, columns: Size) -> Shape {
   Shape { rows, columns, groups, height, width, places }
 }
 
-spec fn Shape.place_of(self, row: Int) -> Int { @places.index_of(row + @rows - 1) }
+spec fn Shape.place_of(self, row: Int) -> Int { column_shuffle.place_of(row, @places, @rows) }
 
 // The inverse of `place_of`.
 spec fn Shape.row_at(self, place: Int) -> Int {
@@ -110,7 +110,7 @@ Moves is Permutation {
 
     match @direction {
       :apply => (1 + at / height - at * columns).floor_mod(rows)
-      :undo => @shape.places.at(at + rows - 1)
+      :undo => column_shuffle.find_place(at, @shape.places, rows)
     }
   }
 }

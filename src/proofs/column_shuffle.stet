@@ -43,7 +43,7 @@ proof fn partners_agree(r: Int, x: Int, rows: Int) {
   claim partner(partner(r, x, rows), x, rows) == r
 }
 
-spec fn Matrix.stored(self, r: Int) -> Int { @places.index_of(r + @rows - 1) }
+spec fn Matrix.stored(self, r: Int) -> Int { place_of(r, @places, @rows) }
 
 spec fn Matrix.position(self, r: Int, x: Int) -> Int { cell(@stored(r), x, @columns) }
 
