@@ -13,11 +13,12 @@ part proofs/row_shuffle
 import cpu/simd512
 import ./blocks { Block, block }
 import ./copies { Wanted, agrees, can_cross, has_crossed, improves, is_linked }
-import ./fetch { Distance, Offset }
+import ./fetch { Distance }
 import ./grid { moved }
 import ./modular { Multiplier, is_multiple, quotient_of }
 import ./sequences { Sequence, wrapped }
 import ./permutation { Direction }
+import ./row_fetch { Fetch, lanes_ahead }
 import ./weaves
 
 // A rectangle is tall enough with this many rungs.
@@ -32,9 +33,6 @@ const max_short_row = tile_rungs
 
 // A row of this size stays in the cache, along with the next one.
 const max_cached_row = 64 * 1024
-
-// In a longer row, lanes are fetched this far ahead.
-const lanes_ahead = 2 * block
 
 // The rungs from `first` to `end` of the first `lanes` lanes.
 data Patch { first: Size, end: Size, lanes: Size }
@@ -130,10 +128,6 @@ fn cover(rows: Size, columns: Size) -> [Patch; 2] {
   ]
 }
 
-// What to fetch along with each block. It's the next row if that fits in the cache, from the given
-// position on. Otherwise it's a later block of both rows.
-type Fetch = row(Offset) | later_lanes | later_rungs
-
 // The next row to be copied starts `ahead` items after `from`.
 pub fn Shuffle.copy_row<T: Plain>(
   self,
@@ -184,6 +178,17 @@ fn Shuffle.copy_in_order<T: Plain>(self, r: Size, direction: Direction, from: [T
   proof columns_copied(self, to, from, r, direction)
 }
 
+// The next row is worth fetching if it will stay in the cache. Otherwise it's the blocks that come
+// next in a patch of this many rungs.
+inline fn Shuffle.choose_fetch(self, ahead: Distance, rungs: Int) -> Fetch {
+  if @columns <= max_cached_row { return :next_row(ahead) }
+  if rungs > tile_rungs {
+    :later_rungs(tile_rungs, @stride.times(tile_rungs))
+  } else {
+    :later_lanes
+  }
+}
+
 simd fn Shuffle.copy_patches<T: Plain>(
   self,
   r: Size,
@@ -199,8 +204,7 @@ simd fn Shuffle.copy_patches<T: Plain>(
   claim never panics
   claim terminates
 
-  next_row: Distance? = if @columns <= max_cached_row { ahead } else { none }
-  var all_starts: [Size; tile_rungs] = [0; tile_rungs], woven: Size = 0, copied: Size = 0
+  var all_starts: [Size; tile_rungs] = [0; tile_rungs], woven: Size = 0
 
   // If there are only a few lanes, their rungs fill the shuffled row in order.
   if weaves.can_weave(@rows) and @patches[0].lanes == @rows {
@@ -216,14 +220,14 @@ simd fn Shuffle.copy_patches<T: Plain>(
       r,
       woven,
       direction,
-      next_row,
+      @choose_fetch(ahead, woven),
       proof_only(wanted),
     )
     proof lanes_woven(self, to, wanted, r, direction, all_starts[..@rows])
   }
 
   for n, patch in @patches {
-    invariant copied <= n << 50, woven <= @patches[0].end
+    invariant woven <= @patches[0].end
     invariant @has_cells(to, wanted, r, direction, (i, _) => {
       i < woven or (n > 0 and i < @patches[0].end) or n > 1
     })
@@ -231,27 +235,15 @@ simd fn Shuffle.copy_patches<T: Plain>(
     begin = max(patch.first, woven)
     proof patch_fits(self, n)
     spec earlier = to
-    spec before = copied
-    fetching: Fetch = if patch.end - begin > tile_rungs { :later_rungs } else { :later_lanes }
+    what = @choose_fetch(ahead, patch.end - begin)
     for next in begin..patch.end by tile_rungs {
-      invariant copied <= before + (next - begin) * patch.lanes, improves(to, earlier, wanted)
+      invariant improves(to, earlier, wanted)
       invariant @has_cells(to, wanted, r, direction, (i, _) => begin <= i < min(next, patch.end))
 
       // A block that would be cut short overlaps the one before it.
       first = max(min(next, patch.end - block), begin)
       edit rungs = all_starts[..min(tile_rungs, patch.end - first)]
-      @copy_rungs(
-        r,
-        n,
-        first,
-        edit rungs,
-        direction,
-        from,
-        edit to,
-        next_row,
-        fetching,
-        edit copied,
-      )
+      @copy_rungs(r, n, first, edit rungs, direction, from, edit to, what)
     }
   }
 
@@ -268,17 +260,14 @@ inline fn Shuffle.copy_rungs<T: Plain>(
   direction: Direction,
   from: [T],
   edit to: [T],
-  next_row: Distance?,
-  fetching: Fetch,
-  edit copied: Size,
+  what: Fetch,
 ) {
   spec wanted = @wanted(r, direction, from)
 
   require from.size == @columns, to.size == @columns, r < @rows, n < 2, 0 < rungs.size <= tile_rungs
   require @patches[n].first <= first, first + rungs.size <= @patches[n].end
-  require copied <= 1 << 52, fetching is not :row(_)
   claim @has_cells(to, wanted, r, direction, (i, _) => first <= i < first + rungs.size)
-  claim improves(to, old to, wanted), copied <= old copied + tile_rungs * @patches[n].lanes
+  claim improves(to, old to, wanted)
   claim never panics
   claim terminates
 
@@ -286,7 +275,7 @@ inline fn Shuffle.copy_rungs<T: Plain>(
   proof patch_fits(self, n)
   var left: Size = 0
   while left < lanes {
-    invariant left <= lanes, copied <= old copied + tile_rungs * left, improves(to, old to, wanted)
+    invariant left <= lanes, improves(to, old to, wanted)
     invariant @has_cells(
       to,
       wanted,
@@ -311,14 +300,12 @@ inline fn Shuffle.copy_rungs<T: Plain>(
         at,
         right - left,
         direction.opposite(),
-        next_row,
+        what,
         proof_only(wanted),
       )
       proof rungs_woven(self, to, wanted, r, direction, rungs, left, right)
     } else {
-      what: Fetch = if next_row is some(start) { :row(start + copied) } else { fetching }
       @copy_lanes(r, left, right, first, rungs, direction, from, edit to, what)
-      copied += (right - left) * rungs.size
     }
 
     left = right
@@ -354,7 +341,17 @@ fn Shuffle.has_cell(self, rung: Int, lane: Int) -> Bool {
     and 0 <= lane < @patches[if rung < @patches[0].end { 0 } else { 1 }].lanes
 }
 
-// Copies the rungs from `first` on of the lanes from `left` to `right`.
+// How many items are copied before a lane's, in the `count` rungs from `first` on.
+inline fn Shuffle.copied_before(self, first: Size, count: Size, lane: Size) -> Size {
+  require @has_cell(first, lane), count <= tile_rungs
+  claim never panics
+
+  proof earlier_rungs_fit(self, first)
+  in_first = min(first, @patches[0].end)
+  in_first * @patches[0].lanes + (first - in_first) * @patches[1].lanes + lane * count
+}
+
+// Copies the rungs from `first` on of the lanes from `left` to `right`, a tile at a time.
 simd fn Shuffle.copy_lanes<T: Plain>(
   self,
   r: Size,
@@ -378,7 +375,6 @@ simd fn Shuffle.copy_lanes<T: Plain>(
     0 < rungs.size <= tile_rungs
   require @has_cell(first, right - 1), @has_cell(first + rungs.size - 1, right - 1)
   require rungs.all(rung => rung + (right - left) <= @columns)
-  require if what is :row(start) { start <= 1 << 58 }
   claim if is_sound {
     @has_cells(to, wanted, r, direction, (i, k) => first <= i < end and left <= k < right)
       and improves(to, old to, wanted)
@@ -388,20 +384,14 @@ simd fn Shuffle.copy_lanes<T: Plain>(
 
   simd512.enable()
   var all_starts: [Size; tile_lanes + lanes_ahead] = [0; tile_lanes + lanes_ahead]
-  var held = blocks.blank(from[0]), fetched: Offset = if what is :row(start) { start } else { 0 }
-  (lanes_on, rungs_on, shuffled_on): (Size, Size, Size) = if what is :later_rungs {
-    (0, tile_rungs, @stride.times(tile_rungs))
-  } else {
-    (lanes_ahead, 0, lanes_ahead)
-  }
-
+  var held = blocks.blank(from[0])
+  copied = @copied_before(first, rungs.size, left)
   proof {
     patch_fits(self, 0)
     patch_fits(self, 1)
   }
 
   for next in left..right by tile_lanes {
-    invariant fetched <= (1 << 58) + 256 * next
     invariant if is_sound {
       @has_cells(
         to,
@@ -412,84 +402,114 @@ simd fn Shuffle.copy_lanes<T: Plain>(
       ) and improves(to, old to, wanted)
     }
 
+    // A block that would be cut short overlaps the one before it.
     origin: Size = max(min(next, right - block), left)
     count: Size = min(tile_lanes, right - origin)
-    @lanes.fill(
-      origin,
-      edit all_starts[..count + if what is :later_lanes { lanes_ahead } else { 0 }],
-    )
+    @lanes.fill(origin, edit all_starts[..count + what.extra_lanes()])
     prove @are_lanes(all_starts[..count], origin)
     proof lanes_fit(self, all_starts[..count], origin, end - 1)
-    spec earlier = to
+    in_rung: Size = origin - left
     if min(count, rungs.size) < block {
-      @copy_items(
+      @copy_items(r, origin, all_starts[..count], first, rungs, in_rung, direction, from, edit to)
+    } else {
+      @copy_tile(
         r,
         origin,
-        all_starts[..count],
+        all_starts[..count + lanes_ahead],
         first,
         rungs,
-        origin - left,
+        in_rung,
         direction,
         from,
         edit to,
+        edit held,
+        what,
+        copied + (next - left) * rungs.size.round_up(block),
       )
-      continue
+    }
+  }
+}
+
+// Copies the lanes from `lane` on, and the rungs from `in_lane` on, a block at a time. `starts` has
+// where those lanes start, and then room for `lanes_ahead` more.
+inline fn Shuffle.copy_tile<T: Plain>(
+  self,
+  r: Size,
+  lane: Size,
+  starts: [Size],
+  in_lane: Size,
+  rungs: [Size],
+  in_rung: Size,
+  direction: Direction,
+  from: [T],
+  edit to: [T],
+  edit held: Block<T>,
+  what: Fetch,
+  copied: Int,
+) {
+  spec wanted = @wanted(r, direction, from)
+  spec end = in_lane + rungs.size
+  spec own_lanes = starts[..starts.size - lanes_ahead]
+  spec is_sound =
+    @is_rectangle(r, lane, own_lanes, in_lane, rungs, in_rung) and from.size == @columns
+
+  require starts.size >= block + lanes_ahead, rungs.size >= block, to.size == from.size
+  claim if is_sound {
+    @has_cells(
+      to,
+      wanted,
+      r,
+      direction,
+      (i, k) => in_lane <= i < end and lane <= k < lane + own_lanes.size,
+    ) and improves(to, old to, wanted)
+  }
+
+  count = starts.size - lanes_ahead
+  for next_k in 0..count by block {
+    invariant if is_sound {
+      @has_cells(
+        to,
+        wanted,
+        r,
+        direction,
+        (i, k) => in_lane <= i < end and lane <= k < lane + min(next_k, count),
+      ) and improves(to, old to, wanted)
     }
 
-    for next_k in 0..count by block {
-      invariant fetched <= (1 << 58) + 256 * next + 128 * next_k
+    k = min(next_k, count - block)
+    lanes = starts[k..][..block]
+    spec so_far = to
+    prove if is_sound { @are_lanes(lanes, lane + k) }
+    for next_i in 0..rungs.size by block {
+      invariant next_i % block == 0
       invariant if is_sound {
-        @has_cells(
-          to,
-          wanted,
-          r,
-          direction,
-          (i, k) => first <= i < end and origin <= k < origin + min(next_k, count),
-        ) and improves(to, earlier, wanted)
+        @has_cells(to, wanted, r, direction, (rung, other) => {
+          in_lane <= rung < min(in_lane + next_i, end) and lane + k <= other < lane + k + block
+        }) and improves(to, so_far, wanted)
       }
 
-      k = min(next_k, count - block)
-      lanes = all_starts[k..][..block]
-      later_lanes = all_starts[k + lanes_on..][..block]
-      in_rung: Size = origin - left + k
-      spec so_far = to
-      prove @are_lanes(lanes, origin + k)
-      for next_i in 0..rungs.size by block {
-        invariant next_i % block == 0, fetched <= (1 << 58) + 256 * next + 128 * next_k + 8 * next_i
-        invariant if is_sound {
-          @has_cells(to, wanted, r, direction, (rung, lane) => {
-            first <= rung < min(first + next_i, end) and origin + k <= lane < origin + k + block
-          }) and improves(to, so_far, wanted)
-        }
+      i = min(next_i, rungs.size - block)
+      own = rungs[i..][..block]
 
-        i = min(next_i, rungs.size - block)
-        own = rungs[i..][..block]
-        in_lane: Size = first + i
-        if what is :row(_) {
-          fetch.sweep(from, fetched)
-          fetch.sweep(from, fetched + fetch.chunk)
-          fetched += 2 * fetch.chunk
-        } else {
-          plain = if direction is :apply { from } else { to }
-          shuffled = if direction is :apply { to } else { from }
-          for start in later_lanes { fetch.run<T, block>(plain, start + in_lane + rungs_on) }
-          for start in own { fetch.run<T, block>(shuffled, start + in_rung + shuffled_on) }
-        }
-
-        prove if is_sound { @are_rungs(own, r, in_lane, left, right - left) }
-        @copy_block(
-          r,
-          origin + k,
-          lanes,
-          in_lane,
-          own,
-          in_rung,
-          direction,
-          from,
-          edit to,
-          edit held,
-        )
+      // A block that overlaps another counts in full, so that each fetches something new.
+      done = copied + next_k * rungs.size.round_up(block) + next_i * block
+      what.for_block(done, starts[k..], in_lane + i, own, in_rung + k, direction, from, to)
+      prove if is_sound {
+        @are_rungs(own, r, in_lane + i, lane - in_rung, in_rung + count)
       }
+
+      @copy_block(
+        r,
+        lane + k,
+        lanes,
+        in_lane + i,
+        own,
+        in_rung + k,
+        direction,
+        from,
+        edit to,
+        edit held,
+      )
     }
   }
 }

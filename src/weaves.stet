@@ -3,9 +3,10 @@
 // So few strands don't fill a block, but the loop is vectorized if the compiler knows how many.
 import cpu/simd512
 import ./copies { Wanted, agrees, improves, is_linked }
-import ./fetch { Distance, chunk }
+import ./fetch { chunk }
 import ./grid { moved }
 import ./permutation { Direction }
+import ./row_fetch { Fetch }
 
 pub fn can_weave(strands: Size) -> Bool { 2 <= strands <= 4 }
 
@@ -45,7 +46,7 @@ pub spec fn is_woven<T: Exact>(
 }
 
 // Item i of strand k is at `starts[k] + i`, and once it's woven, at `woven + i * starts.size + k`.
-// Meanwhile it fetches the row that starts `ahead` items after `from`, or else its own next items.
+// Meanwhile it fetches the next row, if `what` says so, or else its own next items.
 pub simd fn weave<T: Plain>(
   from: [T],
   edit to: [T],
@@ -53,7 +54,7 @@ pub simd fn weave<T: Plain>(
   woven: Size,
   length: Size,
   direction: Direction,
-  ahead: Distance?,
+  what: Fetch,
   wanted: Wanted<T>,
 ) {
   require can_weave(starts.size), from.size > 0
@@ -67,9 +68,9 @@ pub simd fn weave<T: Plain>(
 
   simd512.enable()
   match starts.size {
-    2 => weave_strands<T, 2>(from, edit to, starts, woven, length, direction, ahead, wanted)
-    3 => weave_strands<T, 3>(from, edit to, starts, woven, length, direction, ahead, wanted)
-    else => weave_strands<T, 4>(from, edit to, starts, woven, length, direction, ahead, wanted)
+    2 => weave_strands<T, 2>(from, edit to, starts, woven, length, direction, what, wanted)
+    3 => weave_strands<T, 3>(from, edit to, starts, woven, length, direction, what, wanted)
+    else => weave_strands<T, 4>(from, edit to, starts, woven, length, direction, what, wanted)
   }
 }
 
@@ -82,7 +83,7 @@ inline fn weave_strands<T: Plain, count>(
   woven: Size,
   length: Size,
   direction: Direction,
-  ahead: Distance?,
+  what: Fetch,
   wanted: Wanted<T>,
 ) {
   spec is_sound = is_wanted(wanted, from, starts, woven, length, direction)
@@ -108,7 +109,7 @@ inline fn weave_strands<T: Plain, count>(
     for k in 0..count {
       strand = starts[k] + i + lookahead
       braid = at + lookahead * count + k * chunk
-      if ahead is some(distance) {
+      if what is :next_row(distance) {
         fetch.sweep(from, distance + i * count + k * chunk + woven)
       } else {
         fetch.run<T, chunk>(from, if direction is :apply { strand } else { braid })

@@ -63,6 +63,7 @@ proof fn fewer_up(
   claim is_basis(rows, columns, up + times * down, up_gap - times * down_gap, down, down_gap)
 }
 
+// A slice has at most 2^48 items, so the shorter side is at most 2^24.
 proof fn patch_fits(shuffle: Shuffle, n: Int) {
   require 0 <= n < 2
 
@@ -71,6 +72,22 @@ proof fn patch_fits(shuffle: Shuffle, n: Int) {
     <= (shuffle.patches[n].end - shuffle.patches[n].first) * shuffle.patches[n].lanes
     <= shuffle.columns
   claim shuffle.patches[n].first < shuffle.patches[n].end
+}
+
+// Each patch's rungs before this one have no more cells than the row has items.
+proof fn earlier_rungs_fit(shuffle: Shuffle, rung: Int) {
+  spec patches = shuffle.patches
+  spec in_first = min(rung, patches[0].end)
+
+  require 0 <= rung < patches[1].end
+
+  claim 0 <= in_first * patches[0].lanes <= shuffle.columns
+  claim 0 <= (rung - in_first) * patches[1].lanes <= shuffle.columns
+
+  patch_fits(shuffle, 0)
+  patch_fits(shuffle, 1)
+  grid.product_grows(in_first, patches[0].end, patches[0].lanes)
+  grid.product_grows(rung - in_first, patches[1].end - patches[1].first, patches[1].lanes)
 }
 
 // No cell but the first lands on the row's first item. Nor does one that a lane has passed.
