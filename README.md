@@ -231,7 +231,7 @@ These hold of the tuned code itself, for every shape and order, any amount of sc
 
 `stet add` still reports about 90 guards, one `panic` and one loop, since it searches only briefly, and doesn't use these proofs. Those guards stay in your build as run-time checks, but are proved never to fail for the types above. Even so, a release refuses a caller that says `must not panic`. A function of yours can say `claim never panics except ["deep recursion"]` instead.
 
-The round trips are in proved.stet, and the lemmas in src/proofs/. src/grid.stet and src/axes.stet have the terms that they share. `stet doc src/cuts.stet --code` prints a module without its proofs.
+The round trips are in proved.stet, and [src/README.md](src/README.md) says where the other claims and their lemmas are.
 
 ## What's only tested
 - **Other item types.** Arrays and optionals are compared with a plain copy by every method. test/wide.sh runs items of 64 KB and 128 KB, and test/wasm.sh runs items of 12 KB in Wasm.

@@ -1,8 +1,8 @@
 // This file is only here for its proofs. It has no "pub module" line, so users can't import it.
-import ./src/axes { is_inverse, position }
-import ./src/requests
+import ./src/common/grid
+import ./src/reorder/axes { is_inverse, position }
+import ./src/reorder/requests
 import ./transpose { Preference, Refusal, WrongSize, is_reordered, is_transpose }
-import ./src/grid
 
 // Transposing twice succeeds and restores the original, whatever scratch and preference each call
 // is given.

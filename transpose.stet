@@ -2,16 +2,16 @@
 
 pub module
 
-import ./src/axes
-import ./src/cycles
-import ./src/grid
+import ./src/common/grid
+import ./src/cycles/cycles
 import ./src/methods
 import ./src/planner
-import ./src/reorderings { batches_of }
-import ./src/requests
-import ./src/routes
-import ./src/shuffles
-import ./src/steps
+import ./src/reorder/axes
+import ./src/reorder/reorderings { batches_of }
+import ./src/reorder/requests
+import ./src/reorder/routes
+import ./src/reorder/steps
+import ./src/shuffles/shuffles
 import ./src/tiles
 
 pub type Method = planner.Method

@@ -1,8 +1,8 @@
 // Transposes a matrix by the method that was planned for it.
-import ./cycles
-import ./grid { is_transposed }
+import ./common/grid { is_transposed }
+import ./cycles/cycles
 import ./planner { Plan }
-import ./shuffles
+import ./shuffles/shuffles
 import ./tiles
 
 pub inline fn follow<T: Plain>(

@@ -1,5 +1,5 @@
 // Chooses how to transpose a matrix.
-import ./cycles
+import ./cycles/cycles
 
 pub table Method | description: Str {
   // A single row or column, or an empty matrix, is stored just as its transpose is.

@@ -2,9 +2,9 @@
 part proofs/tiles
 
 import cpu/simd512
-import ./blocks { Block, block }
-import ./fetch { Offset }
-import ./grid { cell, column_of, is_transposed, moved, row_of }
+import ./common/blocks { Block, block }
+import ./common/fetch { Offset }
+import ./common/grid { cell, column_of, is_transposed, moved, row_of }
 
 // A tile is tall, so that the rows of its mirror image are long enough to be fetched quickly, and
 // few enough to stay in the cache even if they're a power of two apart.

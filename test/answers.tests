@@ -3,7 +3,7 @@ import random
 import transpose { Plan, Preference, in_place, reorder }
 import ./checked { preferences }
 import ../src/plain
-import ../src/reach
+import ../src/cycles/reach
 
 test "rows become columns" {
   var items = [1, 2, 3, 4, 5, 6], scratch = List.filled(each(0, 3), 0)

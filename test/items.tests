@@ -1,7 +1,7 @@
 // Items of any plain type arrive unchanged. The scripts try wide items, and a NaN's bits.
 import transpose { in_place, reorder }
 import ../src/plain
-import ../src/reach
+import ../src/cycles/reach
 
 // These take tiles, shuffles both ways, and the `:cycles` method's ways to do without a cycle.
 const other_cases: List<(Size, Size, Size)> = [

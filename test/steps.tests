@@ -1,5 +1,5 @@
-// The steps that a reordering takes, and the method and scratch of each. src/routes.tests tries
-// the rules for how many there are on every order.
+// The steps that a reordering takes, and the method and scratch of each. src/reorder/routes.tests
+// tries the rules for how many there are on every order.
 import transpose { Method, Preference, Step, reorder, reorder_plan, useful_reorder_scratch }
 import ./checked { Outcome, preferences }
 import ../src/plain
