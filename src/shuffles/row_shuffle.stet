@@ -12,7 +12,7 @@ part proofs/row_shuffle
 
 import cpu/simd512
 import ../common/blocks { Block, block }
-import ../common/fetch { Distance }
+import ../common/fetch { Distance, Offset }
 import ../common/grid { moved }
 import ../common/modular { Multiplier, is_multiple, quotient_of }
 import ../common/permutation { Direction }
@@ -445,7 +445,7 @@ inline fn Shuffle.copy_tile<T: Plain>(
   edit to: [T],
   edit held: Block<T>,
   what: Fetch,
-  copied: Int,
+  copied: Offset,
 ) {
   spec wanted = @wanted(r, direction, from)
   spec end = in_lane + rungs.size
@@ -453,7 +453,11 @@ inline fn Shuffle.copy_tile<T: Plain>(
   spec is_sound =
     @is_rectangle(r, lane, own_lanes, in_lane, rungs, in_rung) and from.size == @columns
 
-  require starts.size >= block + lanes_ahead, rungs.size >= block, to.size == from.size
+  require block <= starts.size - lanes_ahead <= tile_lanes, block <= rungs.size <= tile_rungs
+  require to.size == from.size
+  proved require in_rung <= lane, lane + own_lanes.size <= @rows
+  proved require every k in 0..own_lanes.size { starts[k] + end <= from.size }
+  proved require every rung in rungs { rung + in_rung + own_lanes.size <= from.size }
   claim if is_sound {
     @has_cells(
       to,
@@ -463,6 +467,8 @@ inline fn Shuffle.copy_tile<T: Plain>(
       (i, k) => in_lane <= i < end and lane <= k < lane + own_lanes.size,
     ) and improves(to, old to, wanted)
   }
+
+  claim never panics
 
   count = starts.size - lanes_ahead
   for next_k in 0..count by block {
