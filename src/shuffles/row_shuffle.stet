@@ -17,7 +17,7 @@ import ../common/grid { moved }
 import ../common/modular { Multiplier, is_multiple, quotient_of }
 import ../common/permutation { Direction }
 import ./copies { Wanted, agrees, can_cross, has_crossed, improves, is_linked }
-import ./row_fetch { Fetch, lanes_ahead }
+import ./row_fetch { Fetch, Lead, lanes_ahead }
 import ./sequences { Sequence, wrapped }
 import ./weaves
 
@@ -183,9 +183,9 @@ fn Shuffle.copy_in_order<T: Plain>(self, r: Size, direction: Direction, from: [T
 inline fn Shuffle.choose_fetch(self, ahead: Distance, rungs: Int) -> Fetch {
   if @columns <= max_cached_row { return :next_row(ahead) }
   if rungs > tile_rungs {
-    :later_rungs(tile_rungs, @stride.times(tile_rungs))
+    :later_block(Lead { lanes: 0, rungs: tile_rungs, shuffled: @stride.times(tile_rungs) })
   } else {
-    :later_lanes
+    :later_block(Lead { lanes: lanes_ahead, rungs: 0, shuffled: lanes_ahead })
   }
 }
 
