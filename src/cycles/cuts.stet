@@ -29,7 +29,7 @@ const slow_run = 128.0
 // About how many passes a margin's own items take, to be gathered, transposed and spread.
 const passes_in_margin = 16.0
 
-pub inline fn transpose<T: Plain>(
+pub fn transpose<T: Plain>(
   edit items: [T],
   rows: Size,
   columns: Size,
@@ -52,7 +52,7 @@ pub inline fn transpose<T: Plain>(
 }
 
 // What a cut leaves over is cut in its turn, unless it has nothing to move or fits in the buffer.
-pub fn transpose_leftover<T: Plain>(
+pub inline fn transpose_leftover<T: Plain>(
   edit items: [T],
   rows: Size,
   columns: Size,
@@ -61,8 +61,8 @@ pub fn transpose_leftover<T: Plain>(
 ) {
   require items.size == rows * columns
 
-  // It's at most half of the matrix that was cut. `transpose` is inlined, so each halving takes two
-  // calls, and the recursion is under 120 deep.
+  // It's at most half of the matrix that was cut. This is inlined, so each halving takes two calls,
+  // and the recursion is under 120 deep.
   decreases 3 * halvings(items.size) + 2
   claim is_transposed(items, old items, rows, columns)
   claim never panics except ["deep recursion"]
