@@ -1,7 +1,8 @@
 # transpose
-Swaps a matrix's rows and columns inside the slice that holds it, with whatever scratch space you can spare, even none. Use it when a table arrived by rows, you need it by columns, and there's no room for a second copy. It can also [reorder the axes](#reordering-axes) of an array that has up to 8.
+This package swaps a matrix's rows and columns inside the slice that holds it. Use it when a table arrived by rows, you need it by columns, and there's no room for a second copy. It works with whatever scratch space you can spare, even none. It can also [reorder the axes](#reordering-axes) of an array.
 
-Add it to your project with `stet add PATH/TO/THIS/FOLDER local/transpose`, and then:
+## Transposing a matrix
+Add the package to your project with `stet add PATH/TO/THIS/FOLDER local/transpose`. Save this as example.stet, and run it with `stet run example.stet`.
 
 ```stet
 import local/transpose
@@ -15,7 +16,7 @@ fn main() {
 }
 ```
 
-demo/main.stet is a longer example. Build it with `stet build demo/main.stet -o tmp/demo`.
+demo/main.stet is a longer example, which `stet run demo/main.stet` runs.
 
 | Call | What it does |
 |-|-|
@@ -23,19 +24,11 @@ demo/main.stet is a longer example. Build it with `stet build demo/main.stet -o 
 | `plan(rows, columns, spare)` | Returns that `Plan` without a matrix: its `method`, and how many items of `scratch` it may overwrite. |
 | `useful_scratch(rows, columns)` | The most scratch that a plan for this shape would use, which is never more than its longer side. |
 
-Each can also take [a method that you prefer](#preferring-a-method).
-
-Items may be of any `Plain` type, such as a number or a record of numbers, of up to 64 KB, or 12 KB in Wasm. **In a JavaScript build, any NaN's bits can change,** so if you mark missing values by them, see [JavaScript and Wasm](#javascript-and-wasm).
-
-Scratch is a slice of the same type. Besides it, a call uses one thread, and stack space for up to 16 KB and 700 items. In all, that measures 9 KB for bytes, 13 KB for F64, and 649 KB for items of 1 KB.
-
-If another language calls your code, give its thread 128 KB of stack, and room for 1,400 of the widest items that your library transposes. `:cycles` recurses, and a recursion panics, perhaps partway through, unless Stet's reserve is free too. That grows with your library's largest frames.
-
-**If that library has parallel loops, tasks or async calls, it needs a stack of 256 KB plus 1,400 of its widest items.** Build it with `--stack` of at least that many bytes, since its own threads otherwise get only 1 MiB, and give the calling thread as much. For items of 2 KB that's `--stack 3129344`, and for items of 64 KB, `--stack 92012544`. A Stet program needs no flag for such items, as each of its threads gets 64 MiB.
-
-In native code, wider items need more than a program's default stack of 64 MiB, so build with `--stack`, as in `stet build --stack 134217728` for `[F64; 16384]`. Otherwise the build fails with `frame-too-large`, or from about 100 KB, a call can panic partway through for want of stack. Transposing indexes to such items is cheaper anyway.
+Items may be of any `Plain` type, such as a number or a record of numbers, within the [limits](#limits-and-the-stack) on their width. Scratch is a slice of the same type. **In a JavaScript build, any NaN's bits can change,** so if you mark missing values by them, see [JavaScript and Wasm](#javascript-and-wasm).
 
 ## The methods
+The planner picks one of four methods. A rectangle here is a matrix whose sides differ, and are both over 1.
+
 | Method | Chosen for | How it works |
 |-|-|-|
 | `:nothing` | One row, one column or no items | These are stored just as their transposes are. |
@@ -43,40 +36,14 @@ In native code, wider items need more than a program's default stack of 64 MiB, 
 | `:shuffles` | A rectangle with scratch for its longer side, unless it has a large factor or is thin | Shuffles items within single rows, and then within columns, 8 by 8 items at a time. If the sides have a common factor, it then shifts the rows. |
 | `:cycles` | Any other rectangle | Transposes squares or small pieces of the matrix where they lie, which lines up runs of neighboring items, and moves those along cycles of positions. It needs no scratch. A matrix that fits in its buffer of 512 items is a single piece. |
 
-A rectangle's sides differ, and are both over 1. Unless you prefer shuffles, two kinds take cycles whatever scratch is offered, either way round:
+Unless you prefer shuffles, two kinds take cycles whatever scratch is offered, either way round:
 - One has a **large factor** if its sides' greatest common factor is 128 or more. Its cycles take no scratch.
 - One is **thin** if its shorter side is at most 8 and its longer is at least 1,000,000. Its cycles take at most 2,048 items of scratch, and offering its longer side or more gets the same plan as one item less than that side.
 
 The planner can't see how wide an item is, so this rule sometimes picks the slower method, as for some tables of 16-byte items.
 
-Every time on this page is for native code, unless it says otherwise. These are nanoseconds per item, on one core of a Xeon server, where a time can vary by 40% between runs. To measure your own machine, run `stet build bench/main.stet -o tmp/bench && tmp/bench`.
-
-| Shape | Items | All the useful scratch | 4,096 items of scratch | No scratch |
-|-|-|-:|-:|-:|
-| 10,007 by 10,007 | F64 | 0.9 | 0.9 | 0.9 |
-| 8,192 by 8,192 | F64 | 1.6 | 1.6 | 1.6 |
-| 12,000 by 8,000 | F64 | 2.2 | 2.2 | 2.2 |
-| 4,096 by 16,384 | F64 | 2.6 | 2.6 | 2.6 |
-| 9,973 by 10,007 | F64 | 3.0 | 3.1 | 3.1 |
-| 1,009 by 100,003 | F64 | 3.1 | 3.0 | 3.3 |
-| 1,000,000 by 64 | F64 | 3.9 | 3.2 | 3.2 |
-| 500,009 by 101 | F64 | 2.6 | 2.9 | 3.0 |
-| 20,000,003 by 3 | F64 | 2.3 | 2.3 | 2.2 |
-| 8,192 by 8,192 | F32 | 1.0 | 1.0 | 1.0 |
-| 50,257 by 768 | F32 | 1.5 | 1.7 | 1.8 |
-| 2 by 28,800,000 | F32 | 1.1 | 1.1 | 1.1 |
-| 4,096 by 8,192 | Two F64s | 6.6 | 6.6 | 6.6 |
-| 30,000 by 2,001 | u16 | 1.5 | 1.0 | 1.0 |
-| 16,384 by 16,384 | u8 | 0.8 | 0.8 | 0.8 |
-
-So in native code scratch seldom buys speed, and if memory is short, pass none. Shuffles can be faster if no large square nearly divides both sides, as in 6,007 by 10,007 (2.4 against 3.9). A JavaScript build is much slower with no scratch, so [call Wasm from JavaScript](#javascript-and-wasm).
-
-Wide items cost more in cycles' buffer. On matrices of up to 512 items of 64 KB, cycles take from as long as shuffles to about three times as long: 1.2 times for 2 by 3, and 2.1 for 5 by 7. Somewhat larger ones, such as 13 by 57, can take nearly five times as long. test/wide_speed.sh measures the small ones.
-
-To time a method that the planner wouldn't pick, name `shuffles` or `cycles`, as in `tmp/bench 4096 16384 shuffles f64 2`. Shuffles take 6.2 there, and 1.8 on the 2 by 28,800,000 above. But on 8 by 4,000,037, of two F64s, their best of four runs took 5.3, and that of cycles 6.6.
-
-## Preferring a method
-If you've timed your own data, pass `prefer: :shuffles` or `prefer: :cycles` as the last argument of any call, including those that [reorder axes](#reordering-axes). Its type is `Preference?`, and `none`, the default, leaves the choice to the planner. Name the same one when you ask for the useful scratch, or for a plan.
+### Preferring a method
+If you've timed your own data, pass `prefer: :shuffles` or `prefer: :cycles` as the last argument of any call. Its type is `Preference?`, and the default of `none` leaves the choice to the planner. Name the same one when you ask for the useful scratch, or for a plan.
 
 ```stet
 import local/transpose
@@ -86,9 +53,6 @@ fn main() {
   var scratch = List.filled(transpose.useful_scratch(128, 256, prefer: :shuffles), 0)
   plan = transpose.in_place(edit items, 128, 256, edit scratch, prefer: :shuffles)
   Console.print("{plan}")  // row and column shuffles, with 256 items of scratch
-
-  // 200 matrices of 300 by 500, with runs of 1: cycle following, with no scratch
-  Console.print("{transpose.reorder_plan([200, 300, 500], [0, 2, 1], 500, prefer: :cycles)}")
 }
 ```
 
@@ -99,19 +63,10 @@ fn main() {
 
 A square keeps its tiled swaps, and one row, one column or no items still has nothing to move. A reordering keeps its steps, and the preference applies to each one with runs of 1.
 
-To keep a call in a variable, write `_` for each argument that you'll pass later. A bare `planner = transpose.plan` would need all four, including the preference. The other calls work in the same way.
-
-```stet
-import local/transpose
-
-fn main() {
-  planner = transpose.plan(_, _, _)
-  Console.print("{planner(2, 3, 10)}")  // row and column shuffles, with 3 items of scratch
-}
-```
+To keep a call in a variable, write `_` for each argument that you'll pass later. After `planner = transpose.plan(_, _, _)`, you can call `planner(2, 3, 10)`. A bare `planner = transpose.plan` would need all four arguments, including the preference. The other calls work in the same way.
 
 ## Reordering axes
-The last axis varies fastest. Axes are numbered from 0, and axis k of the result is the original's axis `order[k]`. There may be 0 to 8 of them, and an array with none has one item.
+An array's last axis varies fastest. Axes are numbered from 0, and axis k of the result is the original's axis `order[k]`. An array with no axes has one item.
 
 ```stet
 import local/transpose
@@ -136,8 +91,6 @@ fn main() {
 | `reorder_plan(sides, order, spare)` | Returns that `Reordering` without an array: its new `sides()`, its `steps()`, and its `scratch`, which is the most that any step takes. |
 | `useful_reorder_scratch(sides, order)` | The most scratch that a plan for this request would use. |
 
-Each can also take [a method that you prefer](#preferring-a-method).
-
 A `Step` transposes `matrices` equal matrices of `rows` by `columns`, which lie end to end and fill the slice. Each cell is a `run` of neighboring items that stay together. With runs of 1, its `method` and `scratch` are what `plan` gives for one matrix. Longer runs take `:cycles` and no scratch.
 - Sides of 1 are ignored. Axes that are then neighbors, in the same order before and after, count as one. Requests that are the same when counted so get the same steps.
 - If one axis or none remains, or a side is 0, there are no steps.
@@ -153,25 +106,34 @@ A call fails with the first `Refusal` that applies. The two questions can fail w
 | `:too_large(sides)` | The sides multiply to over 2^56 | an array of 4294967296 by 4294967296 is too large |
 | `:wrong_size(size, sides)` | The slice has another number of items | 23 items don't make an array of 2 by 3 by 4 |
 
-Items are as for `in_place`. A call uses stack space for up to 18 KB and 700 items, which is 2 KB more. In all, that measures 15 KB for bytes, 18 KB for F64, and 655 KB for items of 1 KB. The advice above on a library's threads, and on wider items, applies unchanged.
+## Limits and the stack
+- An item may have up to 64 KB, or 12 KB (12,288 bytes, as `[F64; 1536]` has) in Wasm.
+- An array may have up to 8 axes, and its sides may multiply to at most 2^56.
+- A call uses one thread, and no memory but your scratch and the stack.
 
-These are nanoseconds per item, on the same machine, for `reorder` and then for the fastest chain of `in_place` calls that was tried. To measure yours, run `stet build bench/reorder.stet -o tmp/reorder && tmp/reorder`.
+| Call | The most stack that it uses | Measured for bytes | For F64 | For items of 1 KB |
+|-|-|-:|-:|-:|
+| `in_place` | 16 KB and 700 items | 9 KB | 13 KB | 649 KB |
+| `reorder` | 18 KB and 700 items | 15 KB | 18 KB | 655 KB |
 
-| Sides | Order | Items | Steps | Ample scratch | Its chain | No scratch | Its chain |
-|-|-|-|-:|-:|-:|-:|-:|
-| 256 by 224 by 224 by 3 | 0, 3, 1, 2 | F32 | 1 | 0.7 | 0.7 | 0.9 | 0.9 |
-| 8 by 2,048 by 32 by 128 | 0, 2, 1, 3 | F32 | 1 | 0.4 | 1.6 | 0.4 | 1.6 |
-| 4,000 by 6,000 by 3 | 1, 0, 2 | u8 | 2 | 1.0 | 1.0 | 0.7 | 0.7 |
-| 300 by 400 by 500 | 2, 1, 0 | F32 | 2 | 1.0 | 1.8 | 1.0 | 1.3 |
+A thread needs more stack than that. Cycles recurse, and a recursion panics, perhaps partway through, unless Stet's reserve is free too. The reserve grows with your library's largest frames. For either call, do as the table says.
 
-The gain comes from long runs. The images and the photo have none, so their steps are the very transposes that a chain makes, and take as long.
+| What you build | What to do about the stack |
+|-|-|
+| A Stet program | You needn't do anything, since each of its threads gets 64 MiB. |
+| A library that another language calls | Give the calling thread 128 KB, and room for 1,400 of the widest items that the library transposes. |
+| **Such a library with parallel loops, tasks or async calls** | **It needs 256 KB plus 1,400 of its widest items.** Build it with `--stack` of at least that many bytes, since its own threads otherwise get only 1 MiB, and give the calling thread as much. That's `--stack 3129344` for items of 2 KB, and `--stack 92012544` for items of 64 KB. |
+| Wasm | Its stack is at most 8 MiB, and it doesn't take `--stack`, so the build fails for items from about 13 KB. With items of 12 KB, a call leaves room for about 32 of them in your own variables. Keep any more in a List. |
+| Native code with items of over 64 KB | Raise the default of 64 MiB, as in `stet build --stack 134217728` for `[F64; 16384]`. Otherwise the build fails with `frame-too-large`, or from about 100 KB, a call can panic partway through. Transposing indexes to such items is cheaper anyway. |
 
-**If your array has small axes, pass `prefer: :cycles`.** Otherwise scratch gets its tiny matrices shuffles, which are slow on them, perhaps at every step. 8,000,000 matrices of 2 by 3 take 36 ns an item by shuffles, and 3 by cycles. Items of many kilobytes are the exception, as [above](#the-methods).
+## Speed
+In native code, a huge table of numbers takes about 1 to 4 ns an item. [bench/README.md](bench/README.md) has the measurements, and says how to make your own.
+- **Scratch seldom buys speed in native code,** so if memory is short, pass none. Shuffles can be faster if no large square nearly divides both sides.
+- **If your array has small axes, pass `prefer: :cycles`.** Otherwise scratch gets its tiny matrices shuffles, which are slow on them, perhaps at every step. 8,000,000 matrices of 2 by 3 take 36 ns an item by shuffles, and 3 by cycles.
+- **Items of many kilobytes are the exception,** since they cost more in cycles' buffer. On matrices of up to 512 items of 64 KB, cycles take from as long as shuffles to about three times as long. Somewhat larger ones, such as 13 by 57, can take nearly five times as long.
 
 ## JavaScript and Wasm
 **To call this from JavaScript, build with `--lib wasm`.** A JavaScript build (`--lib js`) is far slower, above all by cycles: 1,009 by 100,003 F64s took 3.4 s there with scratch, and 38 s without.
-
-In Wasm, an item may have up to 12 KB (12,288 bytes), as `[F64; 1536]` does. Wasm's stack is at most 8 MiB, and it doesn't take `--stack`, so from about 13 KB the build fails. With items of 12 KB, a call leaves room for about 32 of them in your own variables. Keep any more in a List.
 
 A JavaScript build may silently change any NaN's sign or payload, or turn a signaling one quiet, whether it's an F64, an F32 or a part of a record. It does stay a NaN. No code here can prevent that: each float that's moved passes through a JavaScript number, JavaScript lets an engine store any NaN in place of another, and generic code can't read an item as integers.
 
