@@ -85,9 +85,6 @@ proof fn earlier_rungs_fit(shuffle: Shuffle, rung: Int) {
   claim 0 <= (rung - in_first) * patches[1].lanes <= shuffle.columns
 
   patch_fits(shuffle, 0)
-  patch_fits(shuffle, 1)
-  grid.product_grows(in_first, patches[0].end, patches[0].lanes)
-  grid.product_grows(rung - in_first, patches[1].end - patches[1].first, patches[1].lanes)
 }
 
 // No cell but the first lands on the row's first item. Nor does one that a lane has passed.
