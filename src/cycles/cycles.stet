@@ -2,7 +2,6 @@
 //
 // A small matrix is copied through one on the stack. A larger one goes to cuts.stet, with the
 // caller's scratch or the stack's buffer, whichever has more room.
-import hint
 import ../common/grid { is_transposed }
 import ../common/permutation
 import ./buffered
@@ -79,14 +78,13 @@ simd fn through_stack<T: Plain, room>(edit items: [T], rows: Size, columns: Size
   buffered.transpose(edit items, rows, columns, edit stack)
 }
 
-fn transpose_large<T: Plain>(edit items: [T], rows: Size, columns: Size, edit scratch: [T]) {
+// This is `simd` too, or a small matrix would need stack for this buffer as well as its own.
+simd fn transpose_large<T: Plain>(edit items: [T], rows: Size, columns: Size, edit scratch: [T]) {
   require items.size == rows * columns, rows > 0, columns > 0
   claim is_transposed(items, old items, rows, columns)
   claim never panics except ["deep recursion"]
   claim terminates
 
-  // If this were inlined, a small matrix would need stack for this buffer as well as its own.
-  hint.no_inline()
   var marks = [u64(0); permutation.mark_words]
   if scratch.size > stack_items {
     cuts.transpose(edit items, rows, columns, edit scratch, edit marks)
